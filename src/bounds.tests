@@ -1,0 +1,34 @@
+import ./exhaustive
+import ./sketch { span }
+
+test "two sightings show a missed substitution, and a third shows who went off" {
+  spans = [
+    span(0, 2, 2, "FF."),
+    span(600, 2, 0, "..."),
+    span(0, 2, 0, "..F"),
+    span(300, 2, 0, "..."),
+    span(0, 2, 0, "F.F"),
+    span(100, 2, 0, "..."),
+    span(0, 2, 0, "..F"),
+  ]
+  expect fewest_mistakes(spans) == 1
+  expect playing_time(spans, 0) == Bounds { least: 1000, greatest: 1000 }
+  expect playing_time(spans, 1) == Bounds { least: 0, greatest: 600 }
+  expect playing_time(spans, 2) == Bounds { least: 400, greatest: 1000 }
+}
+
+test "a whole day of play isn't worth one more mistake" {
+  spans = [span(0, 1, 1, "F."), span(86_400, 1, 0, "..")]
+  expect playing_time(spans, 1) == Bounds { least: 0, greatest: 0 }
+}
+
+test "the bounds match a search of every account" (seed: u64) {
+  spans = exhaustive.random_spans(seed)
+  best = exhaustive.best_candidates(spans)
+  expect fewest_mistakes(spans) == best[0].mistakes
+  for child in 0..exhaustive.child_count {
+    times = best.map(candidate => candidate.seconds(spans, child))
+    bounds = playing_time(spans, child)
+    expect bounds.least == times.min() and bounds.greatest == times.max()
+  }
+}

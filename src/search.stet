@@ -1,0 +1,117 @@
+// Finds a best account of a match, as a minimum-cost flow.
+//
+// Each place in the team is one unit of flow. It runs through the spans along the track of
+// whichever child holds it, and between two spans it can switch tracks, through a pair of nodes
+// that stand for going off and coming on. Each mistake that this implies has a cost.
+import graph
+import ./accounts { Lineup, Span, is_mistyped, seconds_per_day }
+
+// This is more than anyone can play, so no amount of playing time is worth another mistake.
+pub const mistake_cost = seconds_per_day + 1
+
+// Breaks ties between best accounts, by charging `per_second` for the time that `child` plays.
+pub data Bias { child: Size, per_second: Int } where -1 <= per_second <= 1
+
+pub const no_bias = Bias { child: 0, per_second: 0 }
+
+// What it costs for a child to be on or off the field during a span.
+pub fn placement_cost(span: Span, bias: Bias, child: Size, is_on: Bool) -> Int {
+  for_mistake = if is_mistyped(span.marks[child], is_on) { mistake_cost } else { 0 }
+  for_time = if is_on and child == bias.child { bias.per_second * span.seconds } else { 0 }
+  for_mistake + for_time
+}
+
+// The flow library takes no negative costs, so this is added for each place in each span. Every
+// account fills the same number of places, so it changes no comparison.
+const place_surcharge = 2 * mistake_cost
+
+data Edge { from: Size, to: Size, capacity: Size, cost: Int }
+
+// Numbers the nodes. Boundary `at` is just before span `at`, and there's one after the last span.
+data Layout { span_count: Size, child_count: Size }
+
+fn Layout.track(self, at: Size, child: Size) -> Size { at * (@child_count + 2) + child }
+fn Layout.going_off(self, at: Size) -> Size { @track(at, @child_count) }
+fn Layout.coming_on(self, at: Size) -> Size { @track(at, @child_count + 1) }
+fn Layout.source(self) -> Size { @track(@span_count + 1, 0) }
+fn Layout.sink(self) -> Size { @source() + 1 }
+fn Layout.node_count(self) -> Size { @sink() + 1 }
+
+// The edges for playing come first, span by span.
+fn Layout.playing_edge(self, at: Size, child: Size) -> Size { at * @child_count + child }
+
+fn playing_edges(layout: Layout, spans: [Span], bias: Bias) -> List<Edge> {
+  var edges = List<Edge>()
+  for at, span in spans {
+    for child, mark in span.marks {
+      cost = placement_cost(span, bias, child, true) - placement_cost(span, bias, child, false)
+      edges.push(Edge {
+        from: layout.track(at, child),
+        to: layout.track(at + 1, child),
+        capacity: if mark == :absent { 0 } else { 1 },
+        cost: cost + place_surcharge,
+      })
+    }
+  }
+
+  edges
+}
+
+// The edges for changing the lineup at one boundary, where the team gains `growth` places.
+fn changing_edges(layout: Layout, at: Size, free_entries: Size, growth: Int) -> List<Edge> {
+  off = layout.going_off(at)
+  on = layout.coming_on(at)
+  ample = layout.child_count + 1
+  var edges: List<Edge> = [
+    Edge { from: off, to: on, capacity: free_entries, cost: 0 },
+    Edge { from: off, to: on, capacity: ample, cost: mistake_cost },
+  ]
+  for child in 0..layout.child_count {
+    edges.push(Edge { from: layout.track(at, child), to: off, capacity: ample, cost: 0 })
+    edges.push(Edge { from: on, to: layout.track(at, child), capacity: ample, cost: 0 })
+  }
+
+  if growth > 0 {
+    edges.push(Edge { from: layout.source(), to: off, capacity: growth, cost: 0 })
+  }
+
+  if growth < 0 {
+    edges.push(Edge { from: off, to: layout.sink(), capacity: -growth, cost: 0 })
+  }
+
+  edges
+}
+
+fn network_of(layout: Layout, edges: [Edge]) -> graph.Network {
+  graph.Network.from_edges(layout.node_count(), edges.map(edge => (Int(edge.from), Int(edge.to))))
+    else panic("a match's network has fewer than 2^30 edges")
+}
+
+pub type Solution { layout: Layout, edges: List<Edge>, flows: List<u32> }
+
+// Every span has to have the same roster, with enough children present to fill its team.
+pub fn solve(spans: [Span], bias: Bias) -> Solution {
+  layout = Layout { span_count: spans.size, child_count: spans.first()?.marks.size else 0 }
+  var edges = playing_edges(layout, spans, bias), team_size = 0
+  for at, span in spans {
+    edges.append(changing_edges(layout, at, span.free_entries, span.team_size - team_size))
+    team_size = span.team_size
+  }
+
+  edges.append(changing_edges(layout, spans.size, 0, -team_size))
+  flow = network_of(layout, edges).min_cost_flow(
+    layout.source(),
+    layout.sink(),
+    edges.map(edge => u32(edge.capacity)),
+    edges.map(edge => u32(edge.cost)),
+    Int.max_value(),
+  )
+
+  Solution { layout, edges, flows: flow.edge_flows }
+}
+
+pub fn Solution.account(self) -> List<Lineup> {
+  List.filled_by(@layout.span_count, at => {
+    List.filled_by(@layout.child_count, child => @flows[@layout.playing_edge(at, child)] == 1)
+  })
+}
