@@ -1,0 +1,71 @@
+// A match as it was written down: the league's rules, the roster and the notes in order of time.
+import time
+import unicode
+import ./accounts { Seconds }
+import ./notes { Event, Line, Note }
+
+pub type Percent = Int where 0 <= it <= 100
+
+// `is_absent` means for the whole match.
+pub data Child { shirt: Text, name: Text, is_absent: Bool = false, line: Line }
+
+pub data Period { start: Seconds, end: Seconds }
+
+pub data Match {
+  team: Text,
+  date: time.Date,
+  title: Text,  // whatever follows the date, such as "v Herons"
+  allowed_size: Size,
+  promise: Percent,
+  roster: List<Child>,
+  notes: List<Note>,
+  periods: List<Period>,
+}
+
+pub fn Match.label(self) -> Text {
+  if @title.is_empty() { "{@date}" } else { "{@date} {@title}" }
+}
+
+pub fn find_child(roster: [Child], name: Str) -> Size? {
+  key = unicode.name_key(name)
+  roster.find_where(child => unicode.name_key(child.name) == key)
+}
+
+pub fn child_named(roster: [Child], name: Str, line: Line) -> Size {
+  find_child(roster, name) else fail line.invalid("nobody on the roster is called '{name}'")
+}
+
+// Notes with the same time stay as they were written, except that a child is there for all of the
+// notes at the time when they arrive or leave.
+table tie_rank(event: Event) -> Int {
+  :arrives(_) => 0
+  :leaves(_)  => 2
+  else        => 1
+}
+
+pub fn in_time_order(written: [Note]) -> List<Note> {
+  written.sorted_by(note => (note.time, tie_rank(note.event)))
+}
+
+// Pairs up the whistles among notes that are in order of time.
+pub fn periods_of(ordered: [Note]) -> List<Period> {
+  var periods = List<Period>(), kickoff: Note? = none
+  for note in ordered {
+    if note.event is :start {
+      if kickoff is some(earlier) {
+        fail note.line.invalid(
+          "the period from line {earlier.line.number} hasn't ended by this time"
+            + " (the stopwatch can't go back between periods)"
+        )
+      }
+
+      kickoff = note
+    } else if note.event is :end {
+      started = kickoff.take() else fail note.line.invalid("no period is under way at this time")
+      periods.push(Period { start: started.time, end: note.time })
+    }
+  }
+
+  if kickoff is some(unended) { fail unended.line.invalid("this period has no 'end'") }
+  periods
+}
