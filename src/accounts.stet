@@ -11,6 +11,8 @@ pub type Mark = unseen | on_field | on_bench | absent
 
 // A part of a match with one lineup: either the play between two notes, or the instant of a note.
 pub data Span {
+  note: Size = 0,  // the position of the note that it's for, or that it follows
+  start: Seconds = 0,
   seconds: Seconds,
   team_size: Size,
   // How many children can come on as the span begins without that being a missed substitution.

@@ -69,3 +69,14 @@ pub fn periods_of(ordered: [Note]) -> List<Period> {
   if kickoff is some(unended) { fail unended.line.invalid("this period has no 'end'") }
   periods
 }
+
+// The child who wears a shirt in this match, or else the absent child who usually does.
+pub fn Match.wearer(self, shirt: Str) -> Size? {
+  @roster.find_where(child => child.shirt == shirt and not child.is_absent)
+    else @roster.find_where(child => child.shirt == shirt)
+}
+
+// Whether a time is in a break between two periods, or at either of its whistles.
+pub fn Match.is_at_break(self, time: Seconds) -> Bool {
+  any at in 1..@periods.size { @periods[at - 1].end <= time <= @periods[at].start }
+}

@@ -1,5 +1,7 @@
-// A short way for tests to write spans and lineups, with a character for each child.
+// Short ways for tests to write spans, lineups and matches.
 import ./accounts { Lineup, Mark, Seconds, Span }
+import ./matches { Match }
+import ./team_file
 
 table mark_of(symbol: u8) -> Mark {
   'F'  => :on_field
@@ -17,3 +19,14 @@ pub fn span(seconds: Seconds, team_size: Size, free_entries: Size, marks: Str) -
 pub fn lineups(text: Str) -> List<Lineup> {
   text.words().map(word => word.bytes.map(digit => digit == '1'))
 }
+
+// A file with one match, for a team of four that plays two at a time. The match's own lines begin
+// at line 9, and a semicolon in `body` starts a new one.
+pub fn small_file(body: Str) -> Text {
+  (
+    "team Otters; size 2; promise 50%; player 1 Ava; player 2 Bo; player 3 Cy; player 4 Di; "
+      + "match 2026-09-12; {body}\n"
+  ).replace("; ", "\n")
+}
+
+pub fn small_match(body: Str) -> Match { team_file.parse(small_file(body))[0] }

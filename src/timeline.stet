@@ -1,0 +1,151 @@
+// Lays a match's notes out as spans.
+//
+// A sighting is an instant with marks. A substitution is two instants, with the children in their
+// places before it and after it, and a free entry between them. The play between notes has no
+// marks.
+import ./accounts { Mark, Seconds, Span }
+import ./matches { Child, Match }
+import ./notes { Note, Shirt }
+
+// What's wrong with a note, whatever the other notes about the lineup say.
+pub type Flaw =
+  | not_on_roster(shirt: Text)
+  | not_there(child: Size)
+  | named_twice(child: Size)
+  | too_many(named: Size, team_size: Size)
+  | outside_play
+
+pub data FlawedNote { note: Size, flaw: Flaw }
+
+pub data Timeline { spans: List<Span>, flawed: List<FlawedNote> }
+
+data Sighting { child: Size, mark: Mark }
+
+fn sightings(children: [Size], mark: Mark) -> List<Sighting> {
+  children.map(child => Sighting { child, mark })
+}
+
+type Builder {
+  game: read Match,
+  timeline: Timeline = Timeline { spans: [], flawed: [] },
+  note: Size = 0,
+  now: Seconds = 0,
+  is_in_play: Bool = false,
+  // From a break until the next evidence, nothing is known about the lineup.
+  is_lineup_open: Bool = true,
+}
+
+fn Builder.is_there(self, child: Size) -> Bool { not @game.roster[child].is_absent }
+
+// The team fields as many as it may, or else everyone who's there.
+fn Builder.team_size(self) -> Size {
+  min(@game.allowed_size, @game.roster.count(child => not child.is_absent))
+}
+
+fn Builder.add_span(edit self, seconds: Seconds, noted_entries: Size, seen: [Sighting]) {
+  team_size = @team_size()
+  marks = List.filled_by(@game.roster.size, child => {
+    if not @is_there(child) { return Mark.absent }
+    seen.first_where(sighting => sighting.child == child)?.mark else Mark.unseen
+  })
+
+  free_entries = if @is_lineup_open { team_size } else { noted_entries }
+  @timeline.spans.push(Span { note: @note, start: @now, seconds, team_size, free_entries, marks })
+  if seconds > 0 or not seen.is_empty() { @is_lineup_open = false }
+}
+
+fn Builder.advance_to(edit self, time: Seconds) {
+  if @now < time and @game.periods.any(period => period.start <= @now and time <= period.end) {
+    @add_span(time - @now, 0, [])
+  }
+
+  @now = time
+}
+
+fn Builder.flag(edit self, take flaw: Flaw) {
+  @timeline.flawed.push_unique(FlawedNote { note: @note, flaw })
+}
+
+// Returns the children who wear these shirts. A number that can't be right is flagged, and from
+// then on it could have been anyone's.
+fn Builder.identify(edit self, shirts: [Shirt]) -> List<Size> {
+  var children = List<Size>()
+  for shirt in shirts {
+    :written(number) = shirt else continue
+    match @game.wearer(number) {
+      none => @flag(:not_on_roster(number))
+      some(child) if not @is_there(child) => @flag(:not_there(child))
+      some(child) if children.has(child) => @flag(:named_twice(child))
+      some(child) => children.push(child)
+    }
+  }
+
+  children
+}
+
+fn Builder.add_sighting(edit self, shirts: [Shirt], mark: Mark) {
+  if mark == :on_field and shirts.size > @team_size() {
+    @flag(:too_many(shirts.size, @team_size()))
+  }
+
+  @add_span(0, 0, sightings(@identify(shirts), mark))
+}
+
+fn Builder.add_sub(edit self, off_shirts: [Shirt], on_shirts: [Shirt]) {
+  named_off = @identify(off_shirts)
+  named_on = @identify(on_shirts)
+  for child in named_off.filter(child => named_on.has(child)) { @flag(:named_twice(child)) }
+
+  off = named_off.filter(child => not named_on.has(child))
+  on = named_on.filter(child => not named_off.has(child))
+  @add_span(0, 0, sightings(off, :on_field) + sightings(on, :on_bench))
+  @add_span(
+    0,
+    max(off_shirts.size, on_shirts.size),
+    sightings(off, :on_bench) + sightings(on, :on_field),
+  )
+}
+
+// Whether the volunteer followed the lineup through the break that begins with the current note.
+// Otherwise the coach may have changed anything.
+fn Builder.is_break_watched(self) -> Bool {
+  later = @game.notes[@note + 1..]
+  kickoff = later.first_where(note => note.event is :start) else return false
+  later.any(note => note.event is :sub(_, _) and note.time <= kickoff.time)
+    or @game.notes.any(note => note.event is :same and @now <= note.time <= kickoff.time)
+}
+
+fn Builder.is_over(self) -> Bool { not @game.notes[@note..].any(note => note.event is :end) }
+
+fn Builder.add_note(edit self, note: Note) {
+  match note.event {
+    :start => @is_in_play = true
+    :end => {
+      @is_in_play = false
+      @is_lineup_open = not @is_break_watched()
+    }
+    :same => if not @game.is_at_break(note.time) {
+      fail note.line.invalid("'same' belongs in a break between periods")
+    }
+    :incident(_) if not @is_in_play => @flag(:outside_play)
+    // In a break these are about the lineup for the next kickoff, so there has to be one.
+    :lineup(_) | :bench(_) | :sub(_, _) if @is_over() => @flag(:outside_play)
+    :lineup(shirts) | :incident(shirts) => @add_sighting(shirts, :on_field)
+    :bench(shirts) => @add_sighting(shirts, :on_bench)
+    :sub(off, on) => @add_sub(off, on)
+    :gap | :resume | :players(_) | :arrives(_) | :leaves(_) => {
+      fail note.line.invalid("this kind of note isn't supported yet")
+    }
+  }
+}
+
+pub fn build(game: Match) -> Timeline {
+  var builder = Builder { game }
+  for at, note in game.notes {
+    builder.advance_to(note.time)
+    builder.note = at
+    builder.add_note(note)
+  }
+
+  builder.timeline
+}

@@ -1,0 +1,78 @@
+import ./bounds
+import ./sketch { small_match }
+
+// Each child's least and greatest minutes, and then the fewest mistakes if there are any.
+fn minutes(body: Str) -> Text {
+  spans = build(small_match(body)).spans
+  ranges = List.filled_by(4, child => {
+    time = bounds.playing_time(spans, child)
+    if time.least == time.greatest {
+      "{time.least / 60}"
+    } else {
+      "{time.least / 60}-{time.greatest / 60}"
+    }
+  })
+
+  mistakes = bounds.fewest_mistakes(spans)
+  ranges.join(" ") + if mistakes > 0 { ", {mistakes} wrong" } else { "" }
+}
+
+// The same, for one period of 20 minutes that children 1 and 2 start.
+fn one_period(body: Str) -> Text { minutes("0 start; 0 lineup 1 2; {body}; 20 end") }
+
+fn flaws(body: Str) -> List<Flaw> { build(small_match(body)).flawed.map(flawed => flawed.flaw) }
+
+test "complete notes give exact minutes" {
+  expect one_period("5 sub off 1 on 3; 8 goal 3; 15 sub off 2 3 on 1 4") == "10 15 10 5"
+  expect one_period("5 goal 1; 5 sub off 1 on 3; 5 goal 3") == "5 20 15 0"
+}
+
+test "sightings fill in what a note left out" {
+  expect one_period("5 sub off 1") == "5 20 0-15 0-15"
+  expect one_period("5 sub off 1 on ?; 9 goal 4") == "5 20 0 15"
+  expect one_period("5 sub on 3; 9 save 1") == "20 5 15 0"
+  expect minutes("0 start; 4 goal 1; 9 bench 2 3; 20 end") == "20 0 0 20"
+}
+
+test "one surprising sighting may be a missed substitution or a wrong number" {
+  expect one_period("5 goal 3") == "0-20 0-20 0-20 0, 1 wrong"
+  expect one_period("2 seen 1 2; 5 goal 3") == "2-20 2-20 0-18 0, 1 wrong"
+  expect one_period("2 seen 1 2; 5 goal 3; 6 goal 3; 8 save 1; 9 save 1")
+    == "20 2-5 15-18 0, 1 wrong"
+}
+
+test "a number that can't be right could have been anyone's" {
+  expect one_period("5 sub off 1 on 33") == "5 20 0-15 0-15"
+  expect one_period("absent Di; 5 sub off 1 on 4; 6 goal 4") == "5 20 15 0"
+  expect one_period("5 sub off 1 on 1; 6 goal 3") == "5-20 5-20 15 0"
+  expect flaws("absent Di; 0 start; 1 goal 33; 2 goal 4; 3 sub off 1 on 1; 4 lineup 2 2 ?; 9 end")
+    == [:not_on_roster("33"), :not_there(3), :named_twice(0), :too_many(3, 2), :named_twice(1)]
+}
+
+test "a borrowed shirt names the child who's wearing it" {
+  expect one_period("absent Ava; player 1 Di") == "0 20 0 20"
+}
+
+test "a team that's short of children plays them all" {
+  expect minutes("absent Ava; absent Bo; absent Cy; 0 start; 20 end") == "0 0 0 20"
+}
+
+test "a break isn't play, whether or not the stopwatch runs" {
+  expect one_period("30 start; 30 lineup 1 3; 50 end") == "40 20 20 0"
+  expect minutes("0 start; 0 lineup 1 2; 20 end; 20 lineup 1 3; 20 start; 40 end") == "40 20 20 0"
+  expect minutes("1 lineup 1 2; 5 start; 25 end") == "20 20 0 0"
+}
+
+test "the lineup carries over a break only if the volunteer followed it" {
+  expect one_period("30 start; 50 end") == "20-40 20-40 0-20 0-20"
+  expect one_period("25 same; 30 start; 50 end") == "40 40 0 0"
+  expect one_period("25 sub off 1 on 3; 30 start; 50 end") == "20 40 20 0"
+  expect one_period("30 start; 30 sub off 1 on 3; 50 end") == "20 40 20 0"
+  expect one_period("5 same") fails notes.Invalid { line_number: 11, .. }
+}
+
+test "an incident outside play, or a change after the match, is flagged and left out" {
+  body = "0 start; 0 lineup 1 2; 20 end; 25 goal 3; 25 same; 30 start; 50 end; 51 sub off 1 on 4"
+  expect minutes(body) == "40 40 0 0"
+  expect flaws(body) == [:outside_play, :outside_play]
+}
