@@ -80,3 +80,23 @@ pub fn Match.wearer(self, shirt: Str) -> Size? {
 pub fn Match.is_at_break(self, time: Seconds) -> Bool {
   any at in 1..@periods.size { @periods[at - 1].end <= time <= @periods[at].start }
 }
+
+// The child's `arrives` and `leaves` notes.
+pub fn Match.comings_and_goings(self, child: Size) -> List<Note> {
+  @notes.filter(note => {
+    note.event is :arrives(name) | :leaves(name) and find_child(@roster, name) == child
+  })
+}
+
+pub fn Match.is_there_at_first(self, child: Size) -> Bool {
+  is_late = @comings_and_goings(child).first() is some(note) and note.event is :arrives(_)
+  not (@roster[child].is_absent or is_late)
+}
+
+pub fn Match.arrives_at(self, child: Size, time: Seconds) -> Bool {
+  @comings_and_goings(child).any(note => note.time == time and note.event is :arrives(_))
+}
+
+pub fn Match.leaves_at(self, child: Size, time: Seconds) -> Bool {
+  @comings_and_goings(child).any(note => note.time == time and note.event is :leaves(_))
+}

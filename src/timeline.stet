@@ -27,29 +27,29 @@ fn sightings(children: [Size], mark: Mark) -> List<Sighting> {
 
 type Builder {
   game: read Match,
+  is_there: List<Bool>,
+  places: Size,  // how many the team is fielding, if it has enough children
   timeline: Timeline = Timeline { spans: [], flawed: [] },
   note: Size = 0,
   now: Seconds = 0,
   is_in_play: Bool = false,
+  is_in_gap: Bool = false,
   // From a break until the next evidence, nothing is known about the lineup.
   is_lineup_open: Bool = true,
 }
 
-fn Builder.is_there(self, child: Size) -> Bool { not @game.roster[child].is_absent }
-
-// The team fields as many as it may, or else everyone who's there.
-fn Builder.team_size(self) -> Size {
-  min(@game.allowed_size, @game.roster.count(child => not child.is_absent))
-}
+// The team fills all of its places, or else plays everyone who's there.
+fn Builder.team_size(self) -> Size { min(@places, @is_there.count(is_there => is_there)) }
 
 fn Builder.add_span(edit self, seconds: Seconds, noted_entries: Size, seen: [Sighting]) {
   team_size = @team_size()
   marks = List.filled_by(@game.roster.size, child => {
-    if not @is_there(child) { return Mark.absent }
+    if not @is_there[child] { return Mark.absent }
     seen.first_where(sighting => sighting.child == child)?.mark else Mark.unseen
   })
 
-  free_entries = if @is_lineup_open { team_size } else { noted_entries }
+  growth = max(team_size - (@timeline.spans.last()?.team_size else 0), 0)
+  free_entries = if @is_lineup_open or @is_in_gap { team_size } else { noted_entries + growth }
   @timeline.spans.push(Span { note: @note, start: @now, seconds, team_size, free_entries, marks })
   if seconds > 0 or not seen.is_empty() { @is_lineup_open = false }
 }
@@ -74,7 +74,7 @@ fn Builder.identify(edit self, shirts: [Shirt]) -> List<Size> {
     :written(number) = shirt else continue
     match @game.wearer(number) {
       none => @flag(:not_on_roster(number))
-      some(child) if not @is_there(child) => @flag(:not_there(child))
+      some(child) if not @is_there[child] => @flag(:not_there(child))
       some(child) if children.has(child) => @flag(:named_twice(child))
       some(child) => children.push(child)
     }
@@ -98,12 +98,33 @@ fn Builder.add_sub(edit self, off_shirts: [Shirt], on_shirts: [Shirt]) {
 
   off = named_off.filter(child => not named_on.has(child))
   on = named_on.filter(child => not named_off.has(child))
-  @add_span(0, 0, sightings(off, :on_field) + sightings(on, :on_bench))
-  @add_span(
-    0,
-    max(off_shirts.size, on_shirts.size),
-    sightings(off, :on_bench) + sightings(on, :on_field),
-  )
+
+  // A child who comes straight on as they arrive, or goes straight home, is never on the bench.
+  from_bench = on.filter(child => not @game.arrives_at(child, @now))
+  to_bench = off.filter(child => not @game.leaves_at(child, @now))
+  entries = max(off_shirts.size, on_shirts.size)
+  @add_span(0, 0, sightings(off, :on_field) + sightings(from_bench, :on_bench))
+  @add_span(0, entries, sightings(on, :on_field) + sightings(to_bench, :on_bench))
+}
+
+fn Builder.set_attendance(edit self, note: Note, name: Str, is_there: Bool) {
+  child = matches.child_named(@game.roster, name, note.line)
+  if @game.roster[child].is_absent { fail note.line.invalid("{name} is absent from this match") }
+  if @is_there[child] == is_there {
+    fail note.line.invalid("{name} has already {if is_there { "arrived" } else { "left" }}")
+  }
+
+  @is_there[child] = is_there
+  @add_span(0, 0, [])
+}
+
+fn Builder.set_places(edit self, note: Note, places: Size) {
+  if places > @game.allowed_size {
+    fail note.line.invalid("only {@game.allowed_size} players are allowed")
+  }
+
+  @places = places
+  @add_span(0, 0, [])
 }
 
 // Whether the volunteer followed the lineup through the break that begins with the current note.
@@ -133,14 +154,21 @@ fn Builder.add_note(edit self, note: Note) {
     :lineup(shirts) | :incident(shirts) => @add_sighting(shirts, :on_field)
     :bench(shirts) => @add_sighting(shirts, :on_bench)
     :sub(off, on) => @add_sub(off, on)
-    :gap | :resume | :players(_) | :arrives(_) | :leaves(_) => {
-      fail note.line.invalid("this kind of note isn't supported yet")
+    :gap => @is_in_gap = true
+    :resume => {
+      if not @is_in_gap { fail note.line.invalid("there's no 'gap' before this") }
+      @add_span(0, 0, [])  // The lineup can change up to the last instant of the gap.
+      @is_in_gap = false
     }
+    :players(places) => @set_places(note, places)
+    :arrives(name) => @set_attendance(note, name, true)
+    :leaves(name) => @set_attendance(note, name, false)
   }
 }
 
 pub fn build(game: Match) -> Timeline {
-  var builder = Builder { game }
+  is_there = List.filled_by(game.roster.size, child => game.is_there_at_first(child))
+  var builder = Builder { game, is_there, places: game.allowed_size }
   for at, note in game.notes {
     builder.advance_to(note.time)
     builder.note = at

@@ -76,3 +76,46 @@ test "an incident outside play, or a change after the match, is flagged and left
   expect minutes(body) == "40 40 0 0"
   expect flaws(body) == [:outside_play, :outside_play]
 }
+
+test "a child can't play before arriving or after leaving" {
+  expect one_period("5 sub off 1; 10 arrives Di") == "5 20 15 0"
+  expect one_period("5 sub off 1; 10 leaves Di") == "5 20 15 0"
+  expect one_period("5 leaves Ava; 5 sub off 1 on 3; 9 arrives Ava; 10 sub off 2 on 1")
+    == "15 10 15 0"
+  expect flaws("0 start; 5 goal 4; 10 arrives Di; 10 goal 4; 20 end") == [:not_there(3)]
+}
+
+test "a team with no bench shrinks and grows as children leave and arrive" {
+  expect one_period("absent Cy; absent Di; 5 leaves Ava") == "5 20 0 0"
+  expect one_period("absent Cy; absent Di; 5 sub off 1; 5 leaves Ava") == "5 20 0 0"
+  expect minutes("absent Cy; absent Di; 0 start; 5 sub on 2; 5 arrives Bo; 20 end") == "20 15 0 0"
+}
+
+test "a child who leaves from the field has to be replaced" {
+  expect one_period("4 seen 1 2; 5 leaves Ava") == "4-5 20 0-16 0-16, 1 wrong"
+}
+
+test "a team can play short, as after a red card" {
+  expect one_period("5 card 1; 5 leaves Ava; 5 players 1") == "5 20 0 0"
+  expect one_period("5 players 1; 5 bench 2; 15 players 2; 16 goal 3") == "20 5 5 0"
+}
+
+test "anything can change during a gap" {
+  expect one_period("5 gap; 10 resume; 10 lineup 1 2") == "15-20 15-20 0-5 0-5"
+  expect one_period("5 gap; 10 resume; 12 goal 3") == "5-20 5-20 10-15 0-15"
+  expect one_period("15 gap") == "15-20 15-20 0-5 0-5"
+}
+
+fn refusal(body: Str) -> Text {
+  _ = one_period(body) catch e { return e.message }
+  "accepted"
+}
+
+test refusal {
+  "5 arrives Eve"              => "nobody on the roster is called 'Eve'"
+  "absent Di; 5 arrives Di"    => "Di is absent from this match"
+  "5 arrives Di; 6 arrives Di" => "Di has already arrived"
+  "5 leaves Di; 6 leaves Di"   => "Di has already left"
+  "5 players 3"                => "only 2 players are allowed"
+  "5 resume"                   => "there's no 'gap' before this"
+}
