@@ -16,6 +16,10 @@ test "a match's report" with scenarios {
         Otters, 2026-09-12
         20:00 of play, 2 a side. Each child is promised 50% of the play they were there for.
 
+        Lineups
+          Period 1   0:00  to  15:00  1 2
+                    15:00  to  20:00  3 and 1 of (1 2)
+
         Minutes
           #  Child  Least  Greatest  Promised  Verdict
           1  Ava    15:00     20:00     10:00  met

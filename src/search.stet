@@ -25,6 +25,8 @@ pub fn placement_cost(span: Span, bias: Bias, child: Size, is_on: Bool) -> Int {
 // account fills the same number of places, so it changes no comparison.
 const place_surcharge = 2 * mistake_cost
 
+const unlimited = 1 << 30
+
 data Edge { from: Size, to: Size, capacity: Size, cost: Int }
 
 // Numbers the nodes. Boundary `at` is just before span `at`, and there's one after the last span.
@@ -61,14 +63,13 @@ fn playing_edges(layout: Layout, spans: [Span], bias: Bias) -> List<Edge> {
 fn changing_edges(layout: Layout, at: Size, free_entries: Size, growth: Int) -> List<Edge> {
   off = layout.going_off(at)
   on = layout.coming_on(at)
-  ample = layout.child_count + 1
   var edges: List<Edge> = [
     Edge { from: off, to: on, capacity: free_entries, cost: 0 },
-    Edge { from: off, to: on, capacity: ample, cost: mistake_cost },
+    Edge { from: off, to: on, capacity: unlimited, cost: mistake_cost },
   ]
   for child in 0..layout.child_count {
-    edges.push(Edge { from: layout.track(at, child), to: off, capacity: ample, cost: 0 })
-    edges.push(Edge { from: on, to: layout.track(at, child), capacity: ample, cost: 0 })
+    edges.push(Edge { from: layout.track(at, child), to: off, capacity: unlimited, cost: 0 })
+    edges.push(Edge { from: on, to: layout.track(at, child), capacity: unlimited, cost: 0 })
   }
 
   if growth > 0 {
@@ -115,3 +116,44 @@ pub fn Solution.account(self) -> List<Lineup> {
     List.filled_by(@layout.child_count, child => @flows[@layout.playing_edge(at, child)] == 1)
   })
 }
+
+// The ways in which the flow could still be changed by one unit, each with what that would cost.
+fn Solution.residual_edges(self) -> List<Edge> {
+  var residual = List<Edge>()
+  for at, edge in @edges {
+    if @flows[at] < edge.capacity { residual.push(edge) }
+    if @flows[at] > 0 {
+      residual.push(Edge { from: edge.to, to: edge.from, capacity: @flows[at], cost: -edge.cost })
+    }
+  }
+
+  residual
+}
+
+// A number for each node, which no residual edge raises by more than it costs.
+fn Solution.potentials(self) -> List<Int> {
+  residual = @residual_edges()
+  nodes = List.filled_by(@layout.node_count(), node => Int(node))
+  paths = network_of(@layout, residual)
+      .bellman_ford(nodes, residual.map(edge => i32(edge.cost))) catch _ {
+    panic("a cheapest flow has no cycle that would make it cheaper")
+  }
+
+  nodes.map(node => paths.cost(node) else panic("every node is a start"))
+}
+
+// For each span and child, whether an equally cheap account puts the child in the other place.
+// That's so when the child's edge is on a residual cycle that costs nothing.
+pub fn Solution.alternatives(self) -> List<List<Bool>> {
+  potentials = @potentials()
+  tight = @residual_edges().filter(edge => edge.is_tight(potentials))
+  component = network_of(@layout, tight).graph.strongly_connected_components().labels
+  List.filled_by(@layout.span_count, at => {
+    List.filled_by(@layout.child_count, child => {
+      edge = @edges[@layout.playing_edge(at, child)]
+      edge.capacity > 0 and edge.is_tight(potentials) and component[edge.from] == component[edge.to]
+    })
+  })
+}
+
+fn Edge.is_tight(self, potentials: [Int]) -> Bool { potentials[@from] + @cost == potentials[@to] }
