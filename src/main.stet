@@ -50,7 +50,9 @@ fn read_matches(files: [cli.File]) -> List<Source> {
 
 fn review_all(sources: [Source]) -> List<Review> {
   cores.map(sources, source => {
-    review.of(source.game) catch invalid { fail refusal_at(source.file_name, invalid) }
+    review.of(source.file_name, source.game) catch invalid {
+      fail refusal_at(source.file_name, invalid)
+    }
   })
 }
 

@@ -27,8 +27,26 @@ test "a match's report" with scenarios {
           3  Cy      5:00      5:00     10:00  SHORT by at least 5:00
           4  Di         -         -         -  absent
 
+        These minutes assume that no substitution was missed without a trace.
+
         """,
     }
+  })
+}
+
+test "a match's report quotes its contradictions" with scenarios {
+  with_tool(() => {
+    write_file("a.txt", small_file("0 start; 0 lineup 1 2; 5 seen 3 33 // blurry; 20 end"))
+    expect run_command("matches a.txt").stdout.cut_text("Contradictions\n").1 == """
+        a.txt:11: 5 seen 3 33
+          Nobody wears #33, so this could have been anyone.
+          This needs #3 Cy on the field, but the earlier notes point to the bench.
+            See line 10: 0 lineup 1 2
+
+      It takes 1 missed substitution or wrong number to reconcile the notes.
+      These minutes allow for every way of doing that, and assume that there were no more.
+
+      """
   })
 }
 

@@ -73,6 +73,44 @@ fn minutes(reviewed: Review) -> Text {
   "Minutes\n" + layout.columns(rows, [:right, :left, :right, :right, :right])
 }
 
+// Quotes each contradictory line, with why it's wrong and the lines that it disagrees with.
+pub fn contradiction_list(reviewed: Review) -> Text {
+  var text = "", quoted = 0
+  for contradiction in reviewed.contradictions {
+    line = contradiction.line
+    if line.number != quoted {
+      text += layout.line("  {reviewed.file_name}:{line.number}: {line.text}")
+    }
+
+    quoted = line.number
+    text += layout.line("    {contradiction.reason}")
+    for earlier in contradiction.earlier {
+      text += layout.line("      See line {earlier.number}: {earlier.text}")
+    }
+  }
+
+  text
+}
+
+fn assumption(mistakes: Int) -> Text {
+  if mistakes == 0 {
+    return "These minutes assume that no substitution was missed without a trace.\n"
+  }
+
+  count = mistakes.with_noun(
+    "missed substitution or wrong number",
+    "missed substitutions or wrong numbers",
+  )
+  "It takes {count} to reconcile the notes.\n"
+    + "These minutes allow for every way of doing that, and assume that there were no more.\n"
+}
+
 pub fn render(reviewed: Review) -> Text {
-  [heading(reviewed), lineup_table(reviewed), minutes(reviewed)].join("\n")
+  var parts: List<Text> = [heading(reviewed), lineup_table(reviewed), minutes(reviewed)]
+  if not reviewed.contradictions.is_empty() {
+    parts.push("Contradictions\n" + contradiction_list(reviewed))
+  }
+
+  parts.push(assumption(reviewed.mistakes))
+  parts.join("\n")
 }

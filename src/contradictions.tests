@@ -1,0 +1,52 @@
+import ./sketch { small_match }
+
+// The first note in `body` is line 10.
+fn found(body: Str) -> List<Text> {
+  game = small_match("0 start; {body}; 20 end")
+  find(game, timeline.build(game)).map(each_one => {
+    "{each_one.line.number}: {each_one.reason} {each_one.earlier.map(line => line.number)}"
+  })
+}
+
+test "notes that agree have no contradictions, however little they say" {
+  expect found("0 lineup 1 2; 3 sub off 1; 5 goal 3; 6 gap; 7 resume; 8 goal 1").is_empty()
+  expect found("5 goal ?").is_empty()
+}
+
+test "a missed substitution is shown once, beside the note that it disagrees with" {
+  expect found("0 lineup 1 2; 2 save 2; 5 goal 3; 6 goal 3")
+    == ["12: This needs #3 Cy on the field, but the earlier notes point to the bench. [10]"]
+  expect found("0 lineup 1 2; 2 sub off 1 on 3; 5 sub off 1 on 4")
+    == ["12: This needs #1 Ava on the field, but the earlier notes point to the bench. [11]"]
+  expect found("0 lineup 1 2; 2 sub off 1 on 2")
+    == ["11: This needs #2 Bo on the bench, but the earlier notes point to the field. [10]"]
+}
+
+test "a later mistake is shown too" {
+  expect found("0 lineup 1 2; 5 goal 3; 6 goal 3; 9 goal 4").map(text => text.first_bytes(3))
+    == ["11:", "13:"]
+}
+
+test "sightings can overfill the team between them" {
+  expect found("1 goal 1; 2 goal 2; 3 goal 3")
+    == ["12: This needs #3 Cy on the field, but the earlier notes point to the bench. [10, 11]"]
+  expect found("1 goal 1; 2 seen 2 3")
+    == ["11: These children can't all be where this note puts them. [10]"]
+}
+
+test "attendance can contradict the lineup" {
+  expect found("0 lineup 1 2; 5 leaves Ava")
+    == ["11: #1 Ava leaves from the field, but no substitution is noted. [10]"]
+  expect found("absent Cy; absent Di; 5 bench 1")
+    == ["12: #1 Ava can't be on the bench when there are no spare players. []"]
+}
+
+test "a note can be wrong by itself" {
+  expect found("absent Di; 1 goal 44; 2 goal 4; 3 lineup 1 1; 4 lineup 1 2 ?; 21 goal 1") == [
+    "11: Nobody wears #44, so this could have been anyone. []",
+    "12: #4 Di wasn't there, so this could have been anyone. []",
+    "13: #1 Ava is named twice. []",
+    "14: This puts 3 on the field, in a team of 2. []",
+    "15: This isn't during play, so it's left out. []",
+  ]
+}
