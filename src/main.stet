@@ -8,11 +8,13 @@ import ./match_report
 import ./matches { Match }
 import ./notes
 import ./review { Review }
+import ./season_report
 import ./team_file
 
 // Works out from a volunteer's notes whether every child got their promised share of play.
 type Command =
   | matches(files: Files, MatchOptions)  // report on each match
+  | season(files: Files, SeasonOptions)  // list the children who keep falling short
 
 type Files = List<cli.File> where it.size > 0
 
@@ -20,7 +22,14 @@ data MatchOptions {
   date: time.Date?,  // report only on this day's matches
 }
 
+type Times = Int where it >= 1
+
+data SeasonOptions {
+  times: Times = 2,  // list a child who fell short in at least N matches
+}
+
 Command is cli.Cli
+SeasonOptions is cli.Cli { times as "--times N" }
 MatchOptions is cli.Cli { date as "--date YYYY-MM-DD" }
 
 // Why no report can be made.
@@ -30,6 +39,19 @@ data Source { file_name: Text, game: Match }
 
 fn refusal_at(file_name: Str, invalid: notes.Invalid) -> Refusal {
   Refusal { message: "{file_name}:{invalid.line_number}: {invalid.message}" }
+}
+
+// A match that was given twice would turn one shortfall into two.
+fn refuse_repeats(sources: [Source]) {
+  var places = Map<(Text, Text), Text>()
+  for source in sources {
+    game = source.game
+    if places.get(game.key()) is some(place) {
+      fail refusal_at(source.file_name, game.heading.invalid("this match is already at {place}"))
+    }
+
+    places[game.key()] = "{source.file_name}:{game.heading.number}"
+  }
 }
 
 // Returns the matches in order of date.
@@ -45,6 +67,7 @@ fn read_matches(files: [cli.File]) -> List<Source> {
     for game in take games { sources.push(Source { file_name: file.text(), game }) }
   }
 
+  refuse_repeats(sources)
   sources.sorted_by(source => source.game.date)
 }
 
@@ -69,6 +92,7 @@ fn report_matches(files: [cli.File], options: MatchOptions) -> Text {
 fn run(command: Command) -> Text {
   match command {
     :matches(files, options) => report_matches(files, options)
+    :season(files, options) => season_report.render(review_all(read_matches(files)), options.times)
   }
 }
 

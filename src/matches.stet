@@ -12,6 +12,7 @@ pub data Child { shirt: Text, name: Text, is_absent: Bool = false, line: Line }
 pub data Period { start: Seconds, end: Seconds }
 
 pub data Match {
+  heading: Line,
   team: Text,
   date: time.Date,
   title: Text,  // whatever follows the date, such as "v Herons"
@@ -25,6 +26,9 @@ pub data Match {
 pub fn Match.label(self) -> Text {
   if @title.is_empty() { "{@date}" } else { "{@date} {@title}" }
 }
+
+// Two matches with the same key are the same match.
+pub fn Match.key(self) -> (Text, Text) { (unicode.name_key(@team), unicode.name_key(@label())) }
 
 pub fn find_child(roster: [Child], name: Str) -> Size? {
   key = unicode.name_key(name)

@@ -102,7 +102,17 @@ fn parse_match(take setup: Setup, heading: Line, lines: [Line]) -> Match {
   }
 
   title = words[2..].join(" ")
-  Match { team, date, title, allowed_size, promise, roster: own.roster, notes: ordered, periods }
+  Match {
+    heading,
+    team,
+    date,
+    title,
+    allowed_size,
+    promise,
+    roster: own.roster,
+    notes: ordered,
+    periods,
+  }
 }
 
 fn meaningful_lines(text: Str) -> List<Line> {

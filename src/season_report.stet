@@ -1,0 +1,63 @@
+// The report on a season.
+import ./layout
+import ./match_report
+import ./review { Review }
+import ./season { Record }
+import ./stopwatch
+
+fn matches_text(count: Int) -> Text { count.with_noun("match", "matches") }
+
+fn shortfalls(record: Record) -> Text {
+  var text = layout.line(
+    "  {record.name} ({record.team}): "
+      + "short in {record.count(:short)} of {matches_text(record.appearances.size)}"
+  )
+  for appearance in record.appearances {
+    standing = appearance.standing
+    if standing.verdict != :short { continue }
+    caution = if appearance.has_contradictions { " (has contradictions)" } else { "" }
+    text += layout.line(
+      "    {appearance.match_label}: at most {stopwatch.format(standing.time.greatest)} "
+        + "of the {stopwatch.format(standing.promised)} promised{caution}"
+    )
+  }
+
+  text
+}
+
+fn watch_list(records: [Record], times: Int) -> Text {
+  listed = season.falling_short(records, times)
+  entries = if listed.is_empty() { "  Nobody\n" } else { listed.map(shortfalls).join("") }
+  "Short in at least {matches_text(times)}\n{entries}"
+}
+
+fn totals(records: [Record]) -> Text {
+  var rows: List<List<Text>> = [
+    ["Team", "Child", "Met", "Unclear", "Short", "Least", "Greatest", "Promised"],
+  ]
+  for record in records {
+    standings = record.appearances.map(appearance => appearance.standing)
+    rows.push([
+      record.team,
+      record.name,
+      "{record.count(:met)}",
+      "{record.count(:unclear)}",
+      "{record.count(:short)}",
+      stopwatch.format(standings.sum(standing => standing.time.least)),
+      stopwatch.format(standings.sum(standing => standing.time.greatest)),
+      stopwatch.format(standings.sum(standing => standing.promised)),
+    ])
+  }
+
+  "Season totals\n"
+    + layout.columns(rows, [:left, :left, :right, :right, :right, :right, :right, :right])
+}
+
+pub fn render(reviews: [Review], times: Int) -> Text {
+  records = season.records(reviews)
+  var parts: List<Text> = [watch_list(records, times), totals(records)]
+  contradictions = reviews.map(match_report.contradiction_list).join("")
+  if not contradictions.is_empty() { parts.push("Contradictions\n{contradictions}") }
+  parts.push("These minutes assume the fewest mistakes that reconcile each match's notes.\n")
+  parts.join("\n")
+}
