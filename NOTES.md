@@ -2,7 +2,7 @@
 
 ## Open questions about the spec
 
-1. **What does "possible" mean, if substitutions can be missed?** If any number can be missed without a trace, then any child may have played nearly all of the match or nearly none of it, and no shortfall could ever be declared. So the bounds cover every account of the match that needs the *fewest* mistakes in the notes. A missed substitution and a mistyped shirt number each count as one mistake. A mistake that leaves no trace can therefore put the truth outside the bounds. A volunteer who looked away can say so, and then any change may have happened. Is that the standard of evidence that the league wants?
+1. **What does "possible" mean, if substitutions can be missed?** If any number can be missed without a trace, then any child may have played nearly all of the match or nearly none of it, and no shortfall could ever be declared. So the bounds cover every account of the match that needs the *fewest* mistakes in the notes. A missed substitution and a mistyped shirt number each count as one mistake, and a substitution that's written backwards counts as two. A mistake that leaves no trace can therefore put the truth outside the bounds. A volunteer who looked away can say so, and then any change may have happened. Is that the standard of evidence that the league wants?
 2. **What is the promise?** It's a percentage that the notes give. A child who comes late or leaves early is promised that share of the play that they were there for.
 3. **What is "keep falling short"?** It's a declared shortfall in two or more matches, in a row or not. The organizer can choose another number.
 

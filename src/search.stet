@@ -134,6 +134,8 @@ fn Solution.residual_edges(self) -> List<Edge> {
 fn Solution.potentials(self) -> List<Int> {
   residual = @residual_edges()
   nodes = List.filled_by(@layout.node_count(), node => Int(node))
+
+  // allow(slow-guard): the search itself visits every node.
   paths = network_of(@layout, residual)
       .bellman_ford(nodes, residual.map(edge => i32(edge.cost))) catch _ {
     panic("a cheapest flow has no cycle that would make it cheaper")

@@ -132,8 +132,11 @@ fn Builder.set_places(edit self, note: Note, places: Size) {
 fn Builder.is_break_watched(self) -> Bool {
   later = @game.notes[@note + 1..]
   kickoff = later.first_where(note => note.event is :start) else return false
-  later.any(note => note.event is :sub(_, _) and note.time <= kickoff.time)
-    or @game.notes.any(note => note.event is :same and @now <= note.time <= kickoff.time)
+  in_break = later.filter(note => note.time <= kickoff.time)
+  has_sub = in_break.any(note => note.event is :sub(_, _))
+  has_lineup = in_break.any(note => note.event is :lineup(_))
+  has_same = @game.notes.any(note => note.event is :same and @now <= note.time <= kickoff.time)
+  has_same or (has_sub and not has_lineup)
 }
 
 fn Builder.is_over(self) -> Bool { not @game.notes[@note..].any(note => note.event is :end) }

@@ -49,6 +49,12 @@ test "a number that can't be right could have been anyone's" {
     == [:not_on_roster("33"), :not_there(3), :named_twice(0), :too_many(3, 2), :named_twice(1)]
 }
 
+test "a substitution that's written backwards counts as two mistakes" {
+  (before, after) = ("5 seen 1 2; 5 seen 1 2", "5 seen 2 3; 5 seen 2 3; 20 seen 2 3")
+  expect one_period("{before}; 5 sub off 3 on 1; {after}") == "5 20 15 0, 2 wrong"
+  expect one_period("{before}; 5 sub on 1; {after}") == "5 20 15 0, 2 wrong"
+}
+
 test "a borrowed shirt names the child who's wearing it" {
   expect one_period("absent Ava; player 1 Di") == "0 20 0 20"
 }
@@ -69,6 +75,11 @@ test "the lineup carries over a break only if the volunteer followed it" {
   expect one_period("25 sub off 1 on 3; 30 start; 50 end") == "20 40 20 0"
   expect one_period("30 start; 30 sub off 1 on 3; 50 end") == "20 40 20 0"
   expect one_period("5 same") fails notes.Invalid { line_number: 11, .. }
+}
+
+test "a new lineup at a break needs no substitutions to explain it, even if some are noted" {
+  expect one_period("30 start; 30 lineup 3 4; 30 sub off 3 on 1; 50 end") == "40 20 0 20"
+  expect one_period("25 sub off 1 on 3; 30 start; 30 lineup 3 4; 50 end") == "20 20 20 20"
 }
 
 test "an incident outside play, or a change after the match, is flagged and left out" {
