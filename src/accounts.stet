@@ -40,26 +40,84 @@ pub table is_mistyped(mark: Mark, is_on: Bool) -> Bool {
   _         | _     => false
 }
 
-// Counts the mistyped shirt numbers and the missed substitutions.
+// Nobody is on the field before the first span.
+pub spec fn plays(account: [Lineup], at: Int, child: Int) -> Bool {
+  0 <= at < account.size and 0 <= child < account[at].size and account[at][child]
+}
+
+// How many of the first `children` are marked in the wrong place during span `at`.
+pub spec fn wrong_numbers(span: Span, account: [Lineup], at: Int, children: Int) -> Int {
+  if not (0 < children <= span.marks.size) { return 0 }
+  child = children - 1
+  wrong_mark: Mark = if plays(account, at, child) { :on_bench } else { :on_field }
+  wrong_numbers(span, account, at, child) + Int(span.marks[child] == wrong_mark)
+}
+
+// How many of the first `children` come on as span `at` begins.
+pub spec fn entries(account: [Lineup], at: Int, children: Int) -> Int {
+  if children <= 0 { return 0 }
+  child = children - 1
+  entries(account, at, child) + Int(plays(account, at, child) and not plays(account, at - 1, child))
+}
+
+// The wrong numbers and the missed substitutions in the first `count` spans.
+pub spec fn mistakes_in(spans: [Span], account: [Lineup], count: Int) -> Int {
+  if not (0 < count <= spans.size) { return 0 }
+  at = count - 1
+  span = spans[at]
+  missed = max(entries(account, at, span.marks.size) - span.free_entries, 0)
+  mistakes_in(spans, account, at) + wrong_numbers(span, account, at, span.marks.size) + missed
+}
+
+// The time that a child plays in the first `count` spans.
+pub spec fn seconds_in(spans: [Span], account: [Lineup], child: Int, count: Int) -> Int {
+  claim if 0 <= count <= spans.size { 0 <= result <= spans[..count].sum(span => Int(span.seconds)) }
+
+  if not (0 < count <= spans.size) { return 0 }
+  at = count - 1
+  seconds_in(spans, account, child, at)
+    + if plays(account, at, child) { Int(spans[at].seconds) } else { 0 }
+}
+
+// A best account is an allowed one, such that no other needs fewer mistakes.
+pub spec fn is_best(spans: [Span], account: [Lineup]) -> Bool {
+  is_allowed(spans, account) and every other: List<Lineup> {
+    if is_allowed(spans, other) {
+      mistakes_in(spans, account, spans.size) <= mistakes_in(spans, other, spans.size)
+    }
+  }
+}
+
 pub fn count_mistakes(spans: [Span], account: [Lineup]) -> Int {
+  claim result == mistakes_in(spans, account, spans.size)
+
   var mistakes = 0
   for at, span in spans {
-    var entries = 0
+    invariant mistakes == mistakes_in(spans, account, at)
+
+    var mistyped = 0, came_on = 0
     for child, mark in span.marks {
+      invariant mistyped == wrong_numbers(span, account, at, child)
+      invariant came_on == entries(account, at, child)
+
       is_on = account[at][child]
-      if is_mistyped(mark, is_on) { mistakes += 1 }
-      if is_on and not (at > 0 and account[at - 1][child]) { entries += 1 }
+      if is_mistyped(mark, is_on) { mistyped += 1 }
+      if is_on and not (at > 0 and account[at - 1][child]) { came_on += 1 }
     }
 
-    mistakes += max(entries - span.free_entries, 0)
+    mistakes += mistyped + max(came_on - span.free_entries, 0)
   }
 
   mistakes
 }
 
 pub fn seconds_played(spans: [Span], account: [Lineup], child: Size) -> Int {
+  claim result == seconds_in(spans, account, child, spans.size)
+
   var total = 0
   for at, span in spans {
+    invariant total == seconds_in(spans, account, child, at)
+
     if account[at][child] { total += span.seconds }
   }
 

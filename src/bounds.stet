@@ -1,17 +1,61 @@
 // Bounds each child's playing time over the best accounts of a match, which are those that need the
 // fewest mistakes in the notes.
-import ./accounts { Span, count_mistakes, seconds_played }
-import ./search { Bias, no_bias }
+import ./accounts {
+  Lineup, Span, count_mistakes, is_allowed, is_best, mistakes_in, seconds_in, seconds_played,
+}
+import ./certificate { Bias, cost_of, no_bias }
+import ./search
 
 pub data Bounds { least: Int, greatest: Int }
 
+fn cheapest_account(spans: [Span], bias: Bias) -> List<Lineup> {
+  claim is_allowed(spans, result)
+  claim every other: List<Lineup> {
+    if is_allowed(spans, other) {
+      cost_of(spans, bias, result, spans.size) <= cost_of(spans, bias, other, spans.size)
+    }
+  }
+
+  solution = search.solve(spans, bias)
+  account = solution.account()
+  if not certificate.is_cheapest(spans, bias, account, solution.prices()) {
+    panic("the search's account isn't the cheapest")
+  }
+
+  account
+}
+
 pub fn fewest_mistakes(spans: [Span]) -> Int {
-  count_mistakes(spans, search.solve(spans, no_bias).account())
+  claim any account: List<Lineup> {
+    is_best(spans, account) and result == mistakes_in(spans, account, spans.size)
+  }
+
+  count_mistakes(spans, cheapest_account(spans, no_bias))
 }
 
 pub fn playing_time(spans: [Span], child: Size) -> Bounds {
-  shortest = search.solve(spans, Bias { child, per_second: 1 }).account()
-  longest = search.solve(spans, Bias { child, per_second: -1 }).account()
+  require spans.sum(span => Int(span.seconds)) <= accounts.seconds_per_day
+
+  // The bounds cover every best account, and each is reached by one.
+  claim every account: List<Lineup> {
+    if is_best(spans, account) {
+      result.least <= seconds_in(spans, account, child, spans.size) <= result.greatest
+    }
+  }
+
+  claim any account: List<Lineup> {
+    is_best(spans, account) and result.least == seconds_in(spans, account, child, spans.size)
+  }
+
+  claim any account: List<Lineup> {
+    is_best(spans, account) and result.greatest == seconds_in(spans, account, child, spans.size)
+  }
+
+  shortest = cheapest_account(spans, Bias { child, per_second: 1 })
+  longest = cheapest_account(spans, Bias { child, per_second: -1 })
+
+  // Nobody can play for long enough to outweigh a mistake, so both of these are best accounts.
+  prove is_best(spans, shortest) and is_best(spans, longest)
   Bounds {
     least: seconds_played(spans, shortest, child),
     greatest: seconds_played(spans, longest, child),

@@ -1,5 +1,6 @@
 // Works out who was certainly on the field, and who may have been, over all the best accounts.
 import ./accounts { Seconds, Span }
+import ./certificate
 import ./matches { Period }
 import ./search
 
@@ -38,7 +39,7 @@ fn Stretch.continues(self, earlier: Stretch) -> Bool {
 }
 
 pub fn stretches(spans: [Span], periods: [Period]) -> List<Stretch> {
-  solution = search.solve(spans, search.no_bias)
+  solution = search.solve(spans, certificate.no_bias)
   account = solution.account()
   alternatives = solution.alternatives()
   var found = List<Stretch>()

@@ -4,22 +4,8 @@
 // whichever child holds it, and between two spans it can switch tracks, through a pair of nodes
 // that stand for going off and coming on. Each mistake that this implies has a cost.
 import graph
-import ./accounts { Lineup, Span, is_mistyped, seconds_per_day }
-
-// This is more than anyone can play, so no amount of playing time is worth another mistake.
-pub const mistake_cost = seconds_per_day + 1
-
-// Breaks ties between best accounts, by charging `per_second` for the time that `child` plays.
-pub data Bias { child: Size, per_second: Int } where -1 <= per_second <= 1
-
-pub const no_bias = Bias { child: 0, per_second: 0 }
-
-// What it costs for a child to be on or off the field during a span.
-pub fn placement_cost(span: Span, bias: Bias, child: Size, is_on: Bool) -> Int {
-  for_mistake = if is_mistyped(span.marks[child], is_on) { mistake_cost } else { 0 }
-  for_time = if is_on and child == bias.child { bias.per_second * span.seconds } else { 0 }
-  for_mistake + for_time
-}
+import ./accounts { Lineup, Span }
+import ./certificate { Bias, Prices, mistake_cost, placement_cost }
 
 // The flow library takes no negative costs, so this is added for each place in each span. Every
 // account fills the same number of places, so it changes no comparison.
@@ -159,3 +145,19 @@ pub fn Solution.alternatives(self) -> List<List<Bool>> {
 }
 
 fn Edge.is_tight(self, potentials: [Int]) -> Bool { potentials[@from] + @cost == potentials[@to] }
+
+// The prices that show this flow's account to be the cheapest.
+pub fn Solution.prices(self) -> List<Prices> {
+  potentials = @potentials()
+  List.filled_by(@layout.span_count, at => {
+    base = potentials[@layout.going_off(at)]
+    Prices {
+      place: potentials[@layout.going_off(at + 1)] - base - place_surcharge,
+      change: potentials[@layout.coming_on(at)] - base,
+      entry: List.filled_by(
+        @layout.child_count,
+        child => potentials[@layout.track(at, child)] - base,
+      ),
+    }
+  })
+}
