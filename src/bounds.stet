@@ -8,7 +8,8 @@ import ./search
 
 pub data Bounds { least: Int, greatest: Int }
 
-fn cheapest_account(spans: [Span], bias: Bias) -> List<Lineup> {
+// The search's answer, which is only used once its certificate has been checked.
+pub fn checked_account(spans: [Span], bias: Bias, solution: search.Solution) -> List<Lineup> {
   claim is_allowed(spans, result)
   claim every other: List<Lineup> {
     if is_allowed(spans, other) {
@@ -16,13 +17,16 @@ fn cheapest_account(spans: [Span], bias: Bias) -> List<Lineup> {
     }
   }
 
-  solution = search.solve(spans, bias)
   account = solution.account()
   if not certificate.is_cheapest(spans, bias, account, solution.prices()) {
     panic("the search's account isn't the cheapest")
   }
 
   account
+}
+
+fn cheapest_account(spans: [Span], bias: Bias) -> List<Lineup> {
+  checked_account(spans, bias, search.solve(spans, bias))
 }
 
 pub fn fewest_mistakes(spans: [Span]) -> Int {

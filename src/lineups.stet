@@ -1,5 +1,6 @@
 // Works out who was certainly on the field, and who may have been, over all the best accounts.
 import ./accounts { Seconds, Span }
+import ./bounds
 import ./certificate
 import ./matches { Period }
 import ./search
@@ -14,23 +15,36 @@ pub data Stretch {
   possible: List<Size>,  // those who are on in some, and not in others
 }
 
-fn children_where(count: Size, passes: fn(Size) -> Bool) -> List<Size> {
-  var children = List<Size>()
-  for child in 0..count {
-    if passes(child) { children.push(child) }
-  }
-
-  children
+// The stretch has the team of the span that it begins with, and names no child who's absent then.
+pub spec fn fits(stretch: Stretch, span: Span) -> Bool {
+  stretch.start == span.start
+    and stretch.certain.size <= stretch.team_size
+    and stretch.team_size == span.team_size
+    and every child in stretch.certain + stretch.possible {
+      child < span.marks.size and span.marks[child] != :absent
+    }
 }
 
 fn stretch_of(span: Span, periods: [Period], lineup: [Bool], has_alternative: [Bool]) -> Stretch {
+  proved require accounts.is_allowed_lineup(span, lineup)
+  claim fits(result, span)
+
+  var certain = List<Size>(), possible = List<Size>()
+  for child, mark in span.marks {
+    invariant certain.size <= lineup[..child].count(is_on => is_on)
+    invariant every named in certain + possible { named < child and span.marks[named] != :absent }
+
+    if mark == :absent { continue }
+    if has_alternative[child] { possible.push(child) } else if lineup[child] { certain.push(child) }
+  }
+
   Stretch {
     period: periods.count(period => period.start <= span.start),
     start: span.start,
     end: span.start + span.seconds,
     team_size: span.team_size,
-    certain: children_where(lineup.size, child => lineup[child] and not has_alternative[child]),
-    possible: children_where(lineup.size, child => has_alternative[child]),
+    certain,
+    possible,
   }
 }
 
@@ -39,11 +53,19 @@ fn Stretch.continues(self, earlier: Stretch) -> Bool {
 }
 
 pub fn stretches(spans: [Span], periods: [Period]) -> List<Stretch> {
+  claim every stretch in result {
+    any span in spans { fits(stretch, span) }
+  }
+
   solution = search.solve(spans, certificate.no_bias)
-  account = solution.account()
+  account = bounds.checked_account(spans, certificate.no_bias, solution)
   alternatives = solution.alternatives()
   var found = List<Stretch>()
   for at, span in spans {
+    invariant every stretch in found {
+      any other in spans { fits(stretch, other) }
+    }
+
     if span.seconds == 0 { continue }
     stretch = stretch_of(span, periods, account[at], alternatives[at])
     if found.last() is some(earlier) and stretch.continues(earlier) {

@@ -1,5 +1,5 @@
 // Judges each child's playing time against the league's promise.
-import ./accounts { Span }
+import ./accounts { Lineup, Span, is_best, seconds_in }
 import ./bounds { Bounds }
 import ./matches { Percent }
 
@@ -12,6 +12,12 @@ pub data Standing { time: Bounds, available: Int, promised: Int, verdict: Verdic
 fn promised_seconds(available: Int, promise: Percent) -> Int { (available * promise).ceil_div(100) }
 
 fn judge(time: Bounds, available: Int, promise: Percent) -> Verdict {
+  claim (result == :absent) == (available == 0)
+  claim if available > 0 {
+    (result == :short) == (100 * time.greatest < promise * available)
+      and (result == :met) == (100 * min(time.least, time.greatest) >= promise * available)
+  }
+
   promised = promised_seconds(available, promise)
   if available == 0 {
     :absent
@@ -24,7 +30,22 @@ fn judge(time: Bounds, available: Int, promise: Percent) -> Verdict {
   }
 }
 
+spec fn is_away(span: Span, child: Int) -> Bool {
+  0 <= child < span.marks.size and span.marks[child] == :absent
+}
+
 pub fn standing(spans: [Span], child: Size, promise: Percent) -> Standing {
+  claim result.available
+    == spans.filter(span => not is_away(span, child)).sum(span => Int(span.seconds))
+
+  // No best account keeps the promise to a child who's declared short, or breaks one that's "met".
+  claim every account: List<Lineup> {
+    if is_best(spans, account) {
+      is_kept = 100 * seconds_in(spans, account, child, spans.size) >= promise * result.available
+      not (result.verdict == :short and is_kept) and not (result.verdict == :met and not is_kept)
+    }
+  }
+
   time = bounds.playing_time(spans, child)
   available = spans.sum(span => if span.marks[child] == :absent { 0 } else { Int(span.seconds) })
   Standing {

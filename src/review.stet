@@ -16,6 +16,16 @@ pub data Review {
 }
 
 pub fn of(file_name: Str, take game: Match) -> Review {
+  // No lineup in the report is too large, or names a child who's absent from the match.
+  claim if succeeds {
+    every stretch in result.stretches {
+      stretch.certain.size <= stretch.team_size <= result.game.allowed_size
+        and every child in stretch.certain + stretch.possible {
+          not result.game.roster[child].is_absent
+        }
+    }
+  }
+
   laid_out = timeline.build(game)
   spans = laid_out.spans
   standings =

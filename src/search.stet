@@ -130,8 +130,8 @@ fn Solution.potentials(self) -> List<Int> {
   nodes.map(node => paths.cost(node) else panic("every node is a start"))
 }
 
-// For each span and child, whether an equally cheap account puts the child in the other place.
-// That's so when the child's edge is on a residual cycle that costs nothing.
+// For each span and child, whether an equally cheap account puts a child who's there in the other
+// place. That's so when the child's edge is on a residual cycle that costs nothing.
 pub fn Solution.alternatives(self) -> List<List<Bool>> {
   potentials = @potentials()
   tight = @residual_edges().filter(edge => edge.is_tight(potentials))
@@ -139,7 +139,7 @@ pub fn Solution.alternatives(self) -> List<List<Bool>> {
   List.filled_by(@layout.span_count, at => {
     List.filled_by(@layout.child_count, child => {
       edge = @edges[@layout.playing_edge(at, child)]
-      edge.capacity > 0 and edge.is_tight(potentials) and component[edge.from] == component[edge.to]
+      edge.is_tight(potentials) and component[edge.from] == component[edge.to]
     })
   })
 }

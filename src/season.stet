@@ -35,7 +35,16 @@ pub fn records(reviews: [Review]) -> List<Record> {
   by_child.entry_list().sorted_by(entry => entry.key).map(entry => entry.value)
 }
 
+spec fn shortfalls_in(record: Record) -> Int {
+  record.appearances.count(appearance => appearance.standing.verdict == :short)
+}
+
 // The children with at least `times` shortfalls, with the most first.
 pub fn falling_short(all: [Record], times: Int) -> List<Record> {
+  claim every record in result { all.has(record) and shortfalls_in(record) >= times }
+  claim every record in all {
+    if shortfalls_in(record) >= times { result.has(record) }
+  }
+
   all.filter(record => record.count(:short) >= times).sorted_by(record => -record.count(:short))
 }

@@ -19,6 +19,20 @@ pub data FlawedNote { note: Size, flaw: Flaw }
 
 pub data Timeline { spans: List<Span>, flawed: List<FlawedNote> }
 
+pub spec fn is_during_play(game: Match, start: Int, seconds: Int) -> Bool {
+  any period in game.periods { period.start <= start and start + seconds <= period.end }
+}
+
+// The team is no larger than allowed, absent children can't be picked, and only play takes time.
+pub spec fn is_legal(game: Match, span: Span) -> Bool {
+  span.team_size <= game.allowed_size
+    and span.marks.size == game.roster.size
+    and (span.seconds == 0 or is_during_play(game, span.start, span.seconds))
+    and every child in 0..span.marks.size {
+      if game.roster[child].is_absent { span.marks[child] == :absent }
+    }
+}
+
 data Sighting { child: Size, mark: Mark }
 
 fn sightings(children: [Size], mark: Mark) -> List<Sighting> {
@@ -37,11 +51,19 @@ type Builder {
   // From a break until the next evidence, nothing is known about the lineup.
   is_lineup_open: Bool = true,
 }
+  claim @places <= @game.allowed_size and @is_there.size == @game.roster.size
+  claim every child in 0..@is_there.size {
+    not (@is_there[child] and @game.roster[child].is_absent)
+  }
+  claim every span in @timeline.spans { is_legal(@game, span) }
+  claim every method { identical(@game, old @game) }
 
 // The team fills all of its places, or else plays everyone who's there.
 fn Builder.team_size(self) -> Size { min(@places, @is_there.count(is_there => is_there)) }
 
 fn Builder.add_span(edit self, seconds: Seconds, noted_entries: Size, seen: [Sighting]) {
+  proved require seconds == 0 or is_during_play(@game, @now, seconds)
+
   team_size = @team_size()
   marks = List.filled_by(@game.roster.size, child => {
     if not @is_there[child] { return Mark.absent }
@@ -170,6 +192,10 @@ fn Builder.add_note(edit self, note: Note) {
 }
 
 pub fn build(game: Match) -> Timeline {
+  claim if succeeds {
+    every span in result.spans { is_legal(game, span) }
+  }
+
   is_there = List.filled_by(game.roster.size, child => game.is_there_at_first(child))
   var builder = Builder { game, is_there, places: game.allowed_size }
   for at, note in game.notes {
