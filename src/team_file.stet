@@ -13,6 +13,8 @@ data Setup {
   roster: List<Child> = [],
 }
 
+fn keyword(line: Line) -> Text { notes.words_of(line)[0].lower_ascii() }
+
 fn parse_promise(line: Line, words: [Text]) -> Percent {
   if words.join("").strip_suffix("%")?.parse_digits(10) is some(number) {
     if Percent.of(number) is some(percent) { return percent }
@@ -47,7 +49,7 @@ fn Setup.add_player(edit self, take child: Child, match_line: Line?) {
 fn Setup.apply(edit self, line: Line, match_line: Line?) {
   words = notes.words_of(line)
   rest = words[1..]
-  match words[0].lower_ascii() {
+  match keyword(line) {
     "team" if @team is none => @team = notes.parse_name(line, rest)
     "team" => fail line.invalid("a file is for one team")
     "size" => @allowed_size = notes.parse_team_size(line, rest)
@@ -82,7 +84,17 @@ fn parse_match(take setup: Setup, heading: Line, lines: [Line]) -> Match {
     else fail heading.invalid("a match looks like 'match 2026-09-12 v Herons'")
   var own = setup, written = List<Note>()
   for line in lines {
-    if line.text[0].is_digit() { written.push(notes.parse(line)) } else { own.apply(line, heading) }
+    if line.text[0].is_digit() {
+      written.push(notes.parse(line))
+      continue
+    }
+
+    // Such a line is likely to be meant for the next match, and would change this one's verdicts.
+    if not written.is_empty() and keyword(line) is "player" | "size" | "promise" {
+      fail line.invalid("put this just below its 'match' line, or above the first match for all")
+    }
+
+    own.apply(line, heading)
   }
 
   team = own.team else fail heading.invalid("this match needs a line such as 'team Otters'")
@@ -127,7 +139,7 @@ fn meaningful_lines(text: Str) -> List<Line> {
 
 // The position of the first match's heading, or else the number of lines.
 fn next_heading(lines: [Line]) -> Size {
-  lines.find_where(line => notes.words_of(line)[0].lower_ascii() == "match") else lines.size
+  lines.find_where(line => keyword(line) == "match") else lines.size
 }
 
 pub fn parse(text: Str) -> List<Match> {

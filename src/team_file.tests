@@ -60,6 +60,11 @@ test "the roster has to tell the children apart" {
   expect refusal(with_match("absent Eve")) == "7: nobody on the roster is called 'Eve'"
 }
 
+test "a new player who's written between two matches isn't added to the earlier one" {
+  expect refusal(with_match("0 start; 9 end; player 3 Cy; match 2026-09-19; 0 start; 9 end"))
+    == "9: put this just below its 'match' line, or above the first match for all"
+}
+
 test refusal {
   "player Ava Chen"                              => "1: a player looks like 'player 7 Ava Chen'"
   "promise 101%"                                 => "1: expected a share of the match from 0% to 100%, such as 'promise 50%'"

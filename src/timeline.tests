@@ -56,7 +56,7 @@ test "a substitution that's written backwards counts as two mistakes" {
 }
 
 test "a borrowed shirt names the child who's wearing it" {
-  expect one_period("absent Ava; player 1 Di") == "0 20 0 20"
+  expect minutes("absent Ava; player 1 Di; 0 start; 0 lineup 1 2; 20 end") == "0 20 0 20"
 }
 
 test "a team that's short of children plays them all" {
