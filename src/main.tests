@@ -130,3 +130,50 @@ test "a match can't count twice" with scenarios {
     expect run_command("season a.txt b.txt") == refused("b.txt:8: this match is already at a.txt:8")
   })
 }
+
+const example: [u8] = embed "../examples/otters.txt"
+
+test "the README's example" with scenarios {
+  with_tool(() => {
+    write_file("otters.txt", example)
+    report = run_command("matches otters.txt --date 2026-09-12").stdout
+    expect report.contains("31:00  to  33:20  1 3 4 and 2 of (5 6 7)\n")
+    expect report.contains("5  Elena Ruiz  16:00     30:00     20:00  unclear\n")
+    expect report.contains("7  Gus Novak   21:40     24:00     20:00  met\n")
+    expect run_command("season otters.txt").stdout
+      .starts_with("Short in at least 2 matches\n  Hana Sato (Otters): short in 2 of 2 matches\n")
+  })
+}
+
+// Notes of every kind, in any order and whether or not they make sense.
+table Scribble | text: Str {
+  full_lineup  | "lineup 1 2"
+  long_lineup  | "lineup 2 3 4"
+  goal         | "goal 3"
+  bench        | "bench 1 4"
+  sub          | "sub off 1 on 3"
+  double_sub   | "sub off 2 3 on 1 4"
+  half_sub     | "sub off 4"
+  ava_leaves   | "leaves Ava"
+  ava_arrives  | "arrives Ava"
+  bo_leaves    | "leaves Bo"
+  cy_arrives   | "arrives Cy"
+  di_leaves    | "leaves Di"
+  short_team   | "players 1"
+  full_team    | "players 2"
+  gap          | "gap"
+  resume       | "resume"
+  same         | "same"
+}
+
+type Minute = Int where 0 <= it <= 9
+type Scribbles = List<(Minute, Scribble)> where it.size <= 12
+
+test "any notes are either refused or reported, with the breaks left out" (scribbles: Scribbles) {
+  body = scribbles.map(((minute, scribble)) => "{minute} {scribble.text}").join("; ")
+  game = sketch.small_match("1 start; 4 end; 6 start; 8 end; {body}")
+  reviewed = review.of("a.txt", game) catch _ { return }
+  expect match_report.render(reviewed).contains("Contradictions") or reviewed.mistakes == 0
+  expect reviewed.stretches.sum(stretch => stretch.end - stretch.start) == 5 * 60
+  expect reviewed.standings.all(standing => standing.time.greatest <= standing.available <= 5 * 60)
+}
