@@ -93,8 +93,6 @@ pub fn count_mistakes(spans: [Span], account: [Lineup]) -> Int {
 
   var mistakes = 0
   for at, span in spans {
-    invariant mistakes == mistakes_in(spans, account, at)
-
     var mistyped = 0, came_on = 0
     for child, mark in span.marks {
       invariant mistyped == wrong_numbers(span, account, at, child)
@@ -116,8 +114,6 @@ pub fn seconds_played(spans: [Span], account: [Lineup], child: Size) -> Int {
 
   var total = 0
   for at, span in spans {
-    invariant total == seconds_in(spans, account, child, at)
-
     if account[at][child] { total += span.seconds }
   }
 

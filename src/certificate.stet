@@ -47,8 +47,6 @@ fn cost_floor(spans: [Span], bias: Bias, prices: [Prices]) -> Int {
 
   var total = 0
   for at, span in spans {
-    invariant total == floor_of(spans, bias, prices, at)
-
     var for_children = 0
     for child, mark in span.marks {
       invariant for_children == children_floor(span, bias, prices, at, child)

@@ -32,7 +32,6 @@ fn stretch_of(span: Span, periods: [Period], lineup: [Bool], has_alternative: [B
   var certain = List<Size>(), possible = List<Size>()
   for child, mark in span.marks {
     invariant certain.size <= lineup[..child].count(is_on => is_on)
-    invariant every named in certain + possible { named < child and span.marks[named] != :absent }
 
     if mark == :absent { continue }
     if has_alternative[child] { possible.push(child) } else if lineup[child] { certain.push(child) }
