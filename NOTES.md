@@ -15,3 +15,20 @@
 5. Nobody is declared short unless even their greatest possible time is below the promise.
 6. Notes that contradict each other are shown, and never quietly settled one way.
 7. A child is on the season list only for declared shortfalls, and no match counts twice.
+
+## Other rules
+
+- The team fills all its places whenever enough children are there, and otherwise plays everyone. A `players` note lasts through breaks, and a `gap` lasts until its `resume` or the end of the match.
+- Times and attendance are taken as written. Attendance goes by name, so that a mistyped number can't make the wrong child absent.
+- Notes are sorted by time, and ties stay as written, except that a child is there for every note at the time when they arrive or leave.
+- A number that nobody wears, that belongs to a child who isn't there, or that's on both sides of a substitution is shown as a contradiction and then read as `?`. It adds nothing to the count of mistakes.
+- One sighting of a child who should be on the bench may be a wrong number, so it raises their greatest time and not their least.
+- A clash is shown at the first note that reveals it, and not again at later notes that confirm it.
+- A lineup or a substitution in a break is for the next kickoff. An incident outside play, or a lineup note or substitution after the last whistle, is shown as a contradiction and left out.
+- A child who leaves from the field while there's a spare player needs a substitution, or that counts as a missed one.
+- A match with contradictions still gets verdicts. The season list marks the shortfalls that come from one.
+- A promised time is rounded up to a whole second. A child who was there for none of the play is absent, and that match doesn't count for them.
+- Across matches, a child is known by team and name, whatever their case or shirt. Two children on a team need different names.
+- A match is known by its team, its date and the words after the date. Giving one twice is refused.
+- A line that can't be read, whistles that don't pair up, attendance that's impossible, or two children in one shirt stops the run with the file and line, and no report.
+- A file is UTF-8, and the stopwatch goes up to 1440:00.
