@@ -2,7 +2,7 @@
 
 ## Open questions about the spec
 
-1. **What does "possible" mean, if substitutions can be missed?** If any number can be missed without a trace, then any child may have played nearly all of the match or nearly none of it, and no shortfall could ever be declared. So the bounds cover every account of the match that needs the *fewest* mistakes in the notes. A missed substitution and a mistyped shirt number each count as one mistake, and a substitution that's written backwards counts as two. A mistake that leaves no trace can therefore put the truth outside the bounds. A volunteer who looked away can say so, and then any change may have happened. Is that the standard of evidence that the league wants?
+1. **What does "possible" mean, if substitutions can be missed?** If any number can be missed without a trace, then any child may have played nearly all of the match or nearly none of it, and no shortfall could ever be declared. So the bounds cover every account of the match that needs the *fewest* mistakes in the notes. A missed substitution and a mistyped shirt number each count as one mistake, and a substitution that's written backwards counts as two. A mistake that leaves no trace can therefore put the truth outside the bounds. So can two mistakes that look like one: a child who's seen once, between two lineups that leave them out, is taken for a wrong number and not for two missed substitutions, and can be declared short with 0:00. A volunteer who looked away can say so, and then any change may have happened. Is that the standard of evidence that the league wants?
 2. **What is the promise?** It's a percentage that the notes give. A child who comes late or leaves early is promised that share of the play that they were there for.
 3. **What is "keep falling short"?** It's a declared shortfall in two or more matches, in a row or not. The organizer can choose another number.
 
@@ -22,7 +22,7 @@
 - Times and attendance are taken as written. Attendance goes by name, so that a mistyped number can't make the wrong child absent.
 - Notes are sorted by time, and ties stay as written, except that a child is there for every note at the time when they arrive or leave.
 - A number that nobody wears, that belongs to a child who isn't there, or that's on both sides of a substitution is shown as a contradiction and then read as `?`. It adds nothing to the count of mistakes.
-- One sighting of a child who should be on the bench may be a wrong number, so it raises their greatest time and not their least.
+- One sighting of a child who should be on the bench may be a wrong number, so it never raises their least time or lowers their greatest. It can raise their greatest only if missed substitutions explain it with as few mistakes as a wrong number does. Otherwise it changes no minutes, and is only shown as a contradiction.
 - A clash is shown at the first note that reveals it, and not again at later notes that confirm it.
 - A lineup or a substitution in a break is for the next kickoff. An incident outside play, or a lineup note or substitution after the last whistle, is shown as a contradiction and left out.
 - A child who leaves from the field while there's a spare player needs a substitution, or that counts as a missed one.

@@ -32,6 +32,8 @@ An *account* of a match says who was on the field at each moment. A *best accoun
 
 **A mistake that leaves no trace can't be allowed for.** If a child goes on and comes off again with no note of it, the report won't know. So write `gap` when you look away, and note a lineup now and then.
 
+**One sighting doesn't always earn a child any time.** In a team of two, take `0 lineup 1 2`, `5 goal 3` and `19 lineup 1 2`. Either the 3 is one wrong number, or two substitutions were missed. The wrong number is fewer mistakes, so #3's greatest time is 0:00, and the goal is shown as a contradiction. Without the second lineup, one missed substitution would explain the goal as well, and #3's greatest time would rise. So read a match's contradictions before you act on its shortfalls.
+
 ## Writing the notes
 
 A file is for one team, and [examples/otters.txt](examples/otters.txt) is a whole one. `//` begins a comment.

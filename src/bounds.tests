@@ -32,3 +32,22 @@ test "the bounds match a search of every account" (seed: u64) {
     expect bounds.least == times.min() and bounds.greatest == times.max()
   }
 }
+
+test "one sighting of a child who should be on the bench can only widen the bounds" (seed: u64) {
+  spans = exhaustive.random_spans(seed)
+  best = exhaustive.best_candidates(spans)
+  for at, span in spans {
+    for child, mark in span.marks {
+      may_be_on = best.any(candidate => exhaustive.is_on(candidate.lineups[at], child))
+      if mark != :unseen or may_be_on { continue }
+
+      var sighted = copy spans
+      sighted[at].marks[child] = :on_field
+      expect fewest_mistakes(sighted) == fewest_mistakes(spans) + 1
+      for anyone in 0..exhaustive.child_count {
+        (before, after) = (playing_time(spans, anyone), playing_time(sighted, anyone))
+        expect after.least <= before.least and before.greatest <= after.greatest
+      }
+    }
+  }
+}

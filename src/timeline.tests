@@ -41,6 +41,13 @@ test "one surprising sighting may be a missed substitution or a wrong number" {
     == "20 2-5 15-18 0, 1 wrong"
 }
 
+test "one sighting earns no time if that would take more mistakes than a wrong number" {
+  expect one_period("5 goal 3; 19 lineup 1 2") == "20 20 0 0, 1 wrong"
+
+  // Two wrong numbers are no fewer mistakes than two missed substitutions.
+  expect one_period("5 goal 3; 6 goal 3; 19 lineup 1 2") == "0-20 0-20 0-20 0, 2 wrong"
+}
+
 test "a number that can't be right could have been anyone's" {
   expect one_period("5 sub off 1 on 33") == "5 20 0-15 0-15"
   expect one_period("absent Di; 5 sub off 1 on 4; 6 goal 4") == "5 20 15 0"
