@@ -1,5 +1,7 @@
 // These tests run the real main on a simulated machine.
 import server/scenarios { CommandResult, run_command, write_file }
+import ./drawn { clock }
+import ./referee { Ruling }
 import ./sketch { small_file }
 
 fn with_tool(scene: fn()) { scenarios.run(main, autostart: false, scene) }
@@ -142,6 +144,54 @@ test "the README's example" with scenarios {
     expect report.contains("7  Gus Novak   21:40     24:00     20:00  met\n")
     expect run_command("season otters.txt").stdout
       .starts_with("Short in at least 2 matches\n  Hana Sato (Otters): short in 2 of 2 matches\n")
+  })
+}
+
+test "the promise is the file's, or else the match's own" with scenarios {
+  with_tool(() => {
+    played = "0 start; 0 lineup 1 2; 15 sub off 1 on 3; 20 end"
+    text = small_file("{played}; match 2026-09-19; promise 80%; {played}")
+    write_file("a.txt", text.replace("50%", "25%"))
+    report = run_command("matches a.txt").stdout
+    expect report.contains("Cy      5:00      5:00      5:00  met\n")
+    expect report.contains("Ava    15:00     15:00     16:00  SHORT by at least 1:00\n")
+  })
+}
+
+// The row that a child should have in the table of minutes.
+fn expected_row(ruling: Ruling, promise: Int, child: Int) -> Text {
+  (least, greatest) = (ruling.least[child], ruling.greatest[child])
+  if ruling.available[child] == 0 { return "{child} {drawn.names[child]} - - - absent" }
+  var promised = 0
+  while 100 * promised < promise * ruling.available[child] { promised += 1 }
+  verdict = if greatest < promised {
+    "SHORT by at least {clock(promised - greatest)}"
+  } else if least < promised {
+    "unclear"
+  } else {
+    "met"
+  }
+
+  "{child} {drawn.names[child]} {clock(least)} {clock(greatest)} {clock(promised)} {verdict}"
+}
+
+// The lines below a heading of a report, with single spaces between their words.
+fn section(report: Str, heading: Str) -> List<Text> {
+  below = report.cut_text("{heading}\n").1 else ""
+  below.cut_text("\n\n").0.lines().map(line => line.words().list().join(" "))
+}
+
+test "the printed minutes and verdicts are those of a plain model" (seed: u64) with scenarios {
+  sheet = drawn.sheet(seed)
+  ruling = referee.ruling(sheet)
+  with_tool(() => {
+    write_file("a.txt", sheet.text())
+    report = run_command("matches a.txt").stdout
+    expect section(report, "Minutes")[1..]
+      == List.filled_by(drawn.names.size, child => expected_row(ruling, sheet.promise, child))
+    expect report.contains(
+      if ruling.mistakes == 0 { "no substitution was missed" } else { "takes {ruling.mistakes} " }
+    )
   })
 }
 

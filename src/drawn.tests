@@ -1,0 +1,153 @@
+// Draws small matches with every kind of note. The numbers are random, so the notes often disagree,
+// but no line is ever one that the program may refuse.
+import random
+
+pub const names: List<Text> = ["Ava", "Bo", "Cy", "Di", "Eve"]
+
+// Child n wears #n. These two stand for a number that nobody wears, and for a ?.
+pub const unworn = 9
+pub const unknown = -1
+
+pub type Happening =
+  | start
+  | end
+  | same
+  | gap
+  | resume
+  | players(Int)
+  | arrives(child: Int)
+  | leaves(child: Int)
+  | lineup(List<Int>)
+  | goal(List<Int>)
+  | bench(List<Int>)
+  | sub(off: List<Int>, on: List<Int>)
+
+pub data Entry { line: Int, time: Int, happening: Happening }
+
+pub data Sheet {
+  size: Int,
+  promise: Int,
+  absent: List<Int>,
+  there_at_first: List<Int>,
+  entries: List<Entry> = [],  // in order of time
+}
+
+// The entries are written after these, and after a line for each absent child.
+const heading_lines = 4 + names.size
+
+// Notes are taken at whole ticks, so that many tie. A tick isn't a round number of seconds.
+const seconds_per_tick = 97
+const last_tick = 9
+
+type Volunteer { rng: random.Rng, sheet: Sheet, time: Int = 0, is_in_gap: Bool = false }
+
+fn Volunteer.write(edit self, take happening: Happening) {
+  line = heading_lines + @sheet.absent.size + @sheet.entries.size + 1
+  @sheet.entries.push(Entry { line, time: @time, happening })
+}
+
+fn Volunteer.shirts(edit self, count: Int) -> List<Int> {
+  var shirts = List.filled_by(names.size, child => child)
+  @rng.shuffle(edit shirts)
+  shirts.truncate(count)
+  for at in 0..count {
+    if @rng.below(6) == 0 {
+      shirts[at] = [unknown, unknown, unworn, shirts[0]][@rng.below(4)]
+    }
+  }
+
+  shirts
+}
+
+fn Volunteer.write_any(edit self) {
+  count = 1 + @rng.below(@sheet.size + 1)
+  happening: Happening = match @rng.below(16) {
+    0..=2 => :lineup(@shirts(@sheet.size))
+    3 => :lineup(@shirts(count))
+    4..=7 => :goal(@shirts(1))
+    8 => :goal(@shirts(2))
+    9 => :bench(@shirts(count))
+    10..=12 => :sub(@shirts(1), @shirts(1))
+    13 => :sub(@shirts(count - 1), @shirts(if count == 1 { 1 } else { @rng.below(3) }))
+    14 => :players(1 + @rng.below(@sheet.size))
+    else => :gap
+  }
+
+  if happening is :gap { @is_in_gap = true }
+  @write(happening)
+}
+
+fn Volunteer.write_some(edit self) {
+  if @is_in_gap and @rng.below(2) == 0 {
+    @write(:resume)
+    @is_in_gap = false
+  }
+
+  for _ in 0..@rng.below(3) { @write_any() }
+}
+
+pub fn sheet(seed: u64) -> Sheet {
+  var rng = random.new(seed)
+  everyone = List.filled_by(names.size, child => child)
+  absent = everyone.filter(_ => rng.below(8) == 0)
+  coming = everyone.filter(child => not absent.has(child))
+  late = coming.filter(_ => rng.below(5) == 0)
+  arrivals = everyone.map(_ => rng.below(last_tick + 1))
+  var there = coming.filter(child => not late.has(child)), gone = List<Int>()
+  (size, promise) = (2 + rng.below(2), rng.below(101))
+  (kickoffs, ends) = ([rng.below(2), 4 + rng.below(3)], [4, 8])
+  var volunteer = Volunteer { rng, sheet: Sheet { size, promise, absent, there_at_first: there } }
+  for tick in 0..=last_tick {
+    volunteer.time = tick * seconds_per_tick
+    returning = gone.filter(_ => volunteer.rng.below(3) == 0)
+    for child in late.filter(child => arrivals[child] == tick) + returning {
+      volunteer.write(:arrives(child))
+      there.push(child)
+    }
+
+    volunteer.write_some()
+    if ends.has(tick) { volunteer.write(:end) }
+    if ends[0] <= tick <= kickoffs[1] and volunteer.rng.below(5) == 0 { volunteer.write(:same) }
+    if kickoffs.has(tick) { volunteer.write(:start) }
+    if ends.has(tick) or kickoffs.has(tick) { volunteer.write_some() }
+
+    leaving = there.filter(_ => volunteer.rng.below(25) == 0)
+    for child in leaving { volunteer.write(:leaves(child)) }
+    there.retain(child => not leaving.has(child))
+    gone = gone.filter(child => not returning.has(child)) + leaving
+  }
+
+  volunteer.sheet
+}
+
+pub fn clock(seconds: Int) -> Text { "{seconds / 60}:{seconds % 60 / 10}{seconds % 10}" }
+
+fn listed(word: Str, shirts: [Int]) -> Text {
+  numbers = shirts.map(shirt => if shirt == unknown { " ?" } else { " {shirt}" }).join("")
+  if shirts.is_empty() { "" } else { " {word}{numbers}" }
+}
+
+pub fn Entry.text(self) -> Text {
+  clock(@time) + match @happening {
+    :start => " start"
+    :end => " end"
+    :same => " same"
+    :gap => " gap"
+    :resume => " resume"
+    :players(count) => " players {count}"
+    :arrives(child) => " arrives {names[child]}"
+    :leaves(child) => " leaves {names[child]}"
+    :lineup(shirts) => listed("lineup", shirts)
+    :goal(shirts) => listed("goal", shirts)
+    :bench(shirts) => listed("bench", shirts)
+    :sub(off, on) => " sub{listed("off", off)}{listed("on", on)}"
+  }
+}
+
+pub fn Sheet.text(self) -> Text {
+  var text = "team Otters\nsize {@size}\npromise {@promise}%\n"
+  for child, name in names { text += "player {child} {name}\n" }
+  text += "match 2026-09-12\n"
+  for child in @absent { text += "absent {names[child]}\n" }
+  text + @entries.map(entry => "{entry.text()}\n").join("")
+}

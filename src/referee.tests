@@ -1,0 +1,151 @@
+// A slow model of the rules in README.md and NOTES.md. It goes through a drawn match note by note,
+// and keeps the best way to reach every lineup. It shares no code with the program.
+import ./drawn { Entry, Sheet, names }
+
+// The fewest mistakes that end in this lineup, and each child's least and greatest time with them.
+data Way { on: List<Int>, mistakes: Int, least: List<Int>, greatest: List<Int> }
+
+type Referee {
+  sheet: read Sheet,
+  there: List<Int>,
+  places: Int,
+  ways: List<Way>,
+  available: List<Int>,
+  is_in_play: Bool = false,
+  is_in_gap: Bool = false,
+  is_lineup_unknown: Bool = true,
+}
+
+fn choices(children: [Int], count: Int) -> List<List<Int>> {
+  if count == 0 { return [[]] }
+  if children.is_empty() { return [] }
+  choices(children[1..], count - 1).map(rest => [children[0]] + rest)
+    + choices(children[1..], count)
+}
+
+fn best_of(ways: [Way]) -> Way {
+  fewest = ways.map(way => way.mistakes).min()
+  tied = ways.filter(way => way.mistakes == fewest)
+  var best = copy tied[0]
+  for way in tied {
+    for child in 0..names.size {
+      best.least[child] = min(best.least[child], way.least[child])
+      best.greatest[child] = max(best.greatest[child], way.greatest[child])
+    }
+  }
+
+  best
+}
+
+// Any lineup may come next, but each entry beyond those noted is a missed substitution.
+fn Referee.change(edit self, noted: Int) {
+  @ways = choices(@there, min(@places, @there.size)).map(on => {
+    best_of(@ways.map(way => {
+      unexplained = on.count(child => not way.on.has(child)) - noted - max(on.size - way.on.size, 0)
+      missed = if @is_lineup_unknown or @is_in_gap { 0 } else { max(unexplained, 0) }
+      Way { ..way, on, mistakes: way.mistakes + missed }
+    }))
+  })
+}
+
+fn Referee.play(edit self, seconds: Int) {
+  @change(0)
+  @is_lineup_unknown = false
+  for child in @there { @available[child] += seconds }
+  for edit way in @ways {
+    for child in way.on {
+      way.least[child] += seconds
+      way.greatest[child] += seconds
+    }
+  }
+}
+
+fn Referee.see(edit self, on: [Int], benched: [Int]) {
+  if on.size + benched.size > 0 { @is_lineup_unknown = false }
+  for edit way in @ways {
+    way.mistakes += on.count(child => not way.on.has(child))
+      + benched.count(child => way.on.has(child))
+  }
+}
+
+// The children that these numbers can be taken to name.
+fn Referee.named(self, shirts: [Int]) -> List<Int> { @there.filter(child => shirts.has(child)) }
+
+fn Referee.substitute(edit self, time: Int, off_shirts: [Int], on_shirts: [Int]) {
+  off = @named(off_shirts).filter(child => not on_shirts.has(child))
+  on = @named(on_shirts).filter(child => not off_shirts.has(child))
+  now = @sheet.entries.filter(entry => entry.time == time).map(entry => entry.happening)
+  @see(off, on.filter(child => not now.has(:arrives(child))))
+  @change(max(off_shirts.size, on_shirts.size))
+  @see(on, off.filter(child => not now.has(:leaves(child))))
+}
+
+fn is_break_watched(sheet: Sheet, end: Entry) -> Bool {
+  later = sheet.entries.filter(entry => entry.line > end.line)
+  kickoff = later.first_where(entry => entry.happening is :start) else return false
+  in_break = later.filter(entry => entry.time <= kickoff.time).map(entry => entry.happening)
+  sheet.entries.any(entry => entry.happening is :same and end.time <= entry.time <= kickoff.time)
+    or (in_break.any(what => what is :sub(_, _)) and not in_break.any(what => what is :lineup(_)))
+}
+
+fn Referee.is_left_out(self, entry: Entry) -> Bool {
+  match entry.happening {
+    :goal(_) => not @is_in_play
+    :lineup(_) | :bench(_) | :sub(_, _) => {
+      not @sheet.entries.any(later => later.line > entry.line and later.happening is :end)
+    }
+    else => false
+  }
+}
+
+fn Referee.follow(edit self, entry: Entry) {
+  @change(0)
+  if @is_left_out(entry) { return }
+  match entry.happening {
+    :start => @is_in_play = true
+    :end => {
+      @is_in_play = false
+      @is_lineup_unknown = not is_break_watched(@sheet, entry)
+    }
+    :same => {}
+    :gap => @is_in_gap = true
+    :resume => @is_in_gap = false
+    :players(count) => @places = count
+    :arrives(child) => @there.push(child)
+    :leaves(child) => @there.retain(other => other != child)
+    :lineup(shirts) | :goal(shirts) => @see(@named(shirts), [])
+    :bench(shirts) => @see([], @named(shirts))
+    :sub(off, on) => @substitute(entry.time, off, on)
+  }
+
+  @change(0)
+}
+
+// Each list has a time in seconds for each child.
+pub data Ruling { mistakes: Int, least: List<Int>, greatest: List<Int>, available: List<Int> }
+
+pub fn ruling(sheet: Sheet) -> Ruling {
+  zeros = List.filled(names.size, 0)
+  var referee = Referee {
+    sheet,
+    there: sheet.there_at_first,
+    places: sheet.size,
+    ways: [Way { on: [], mistakes: 0, least: zeros, greatest: zeros }],
+    available: zeros,
+  }
+
+  var now = 0
+  for entry in sheet.entries {
+    if referee.is_in_play and entry.time > now { referee.play(entry.time - now) }
+    now = entry.time
+    referee.follow(entry)
+  }
+
+  best = best_of(referee.ways)
+  Ruling {
+    mistakes: best.mistakes,
+    least: best.least,
+    greatest: best.greatest,
+    available: referee.available,
+  }
+}
