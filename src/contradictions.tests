@@ -1,4 +1,7 @@
+import ./drawn { names }
+import ./referee
 import ./sketch { small_match }
+import ./team_file
 
 // The first note in `body` is line 10.
 fn found(body: Str) -> List<Text> {
@@ -49,4 +52,31 @@ test "a note can be wrong by itself" {
     "14: This puts 3 on the field, in a team of 2. []",
     "15: This isn't during play, so it's left out. []",
   ]
+}
+
+fn found_in(sheet: drawn.Sheet) -> List<Contradiction> {
+  game = team_file.parse(sheet.text())[0]
+  find(game, timeline.build(game))
+}
+
+// The child that a clash says is in the wrong place, if it names one.
+fn misplaced_in(clash: Contradiction) -> Int? {
+  if clash.reason.contains("leaves from the field") { return none }
+  names.find_where(name => clash.reason.contains(name))
+}
+
+test "every contradiction that a plain model finds is shown, and no other" (seed: u64) {
+  sheet = drawn.sheet(seed)
+  shown = found_in(sheet)
+  for at, objection in referee.objections(sheet) {
+    here = shown.filter(each_one => each_one.line.number == sheet.entries[at].line)
+    for flaw in objection.flaws {
+      expect here.count(each_one => each_one.reason.contains(flaw)) == 1
+    }
+
+    clashes =
+      here.filter(each_one => not objection.flaws.any(flaw => each_one.reason.contains(flaw)))
+    expect objection.is_clash == not clashes.is_empty()
+    expect clashes.filter_map(misplaced_in).sorted() == objection.misplaced
+  }
 }

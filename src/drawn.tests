@@ -3,6 +3,7 @@
 import random
 
 pub const names: List<Text> = ["Ava", "Bo", "Cy", "Di", "Eve"]
+pub const everyone: List<Int> = [0, 1, 2, 3, 4]
 
 // Child n wears #n. These two stand for a number that nobody wears, and for a ?.
 pub const unworn = 9
@@ -23,6 +24,14 @@ pub type Happening =
   | sub(off: List<Int>, on: List<Int>)
 
 pub data Entry { line: Int, time: Int, happening: Happening }
+
+pub fn Entry.shirts(self) -> List<Int> {
+  match @happening {
+    :lineup(shirts) | :goal(shirts) | :bench(shirts) => shirts
+    :sub(off, on) => off + on
+    else => []
+  }
+}
 
 pub data Sheet {
   size: Int,
@@ -47,7 +56,7 @@ fn Volunteer.write(edit self, take happening: Happening) {
 }
 
 fn Volunteer.shirts(edit self, count: Int) -> List<Int> {
-  var shirts = List.filled_by(names.size, child => child)
+  var shirts = copy everyone
   @rng.shuffle(edit shirts)
   shirts.truncate(count)
   for at in 0..count {
@@ -88,7 +97,6 @@ fn Volunteer.write_some(edit self) {
 
 pub fn sheet(seed: u64) -> Sheet {
   var rng = random.new(seed)
-  everyone = List.filled_by(names.size, child => child)
   absent = everyone.filter(_ => rng.below(8) == 0)
   coming = everyone.filter(child => not absent.has(child))
   late = coming.filter(_ => rng.below(5) == 0)

@@ -195,6 +195,28 @@ test "the printed minutes and verdicts are those of a plain model" (seed: u64) w
   })
 }
 
+// The numbers of the lines of a.txt that a report quotes as contradictions.
+fn contradictory_lines(report: Str) -> List<Int> {
+  section(report, "Contradictions")
+    .filter_map(line => line.strip_prefix("a.txt:")?.cut(':').0.to_int())
+}
+
+test "both reports quote every line that a plain model objects to" (seed: u64) with scenarios {
+  sheet = drawn.sheet(seed)
+  var expected = List<Int>()
+  for at, objection in referee.objections(sheet) {
+    if objection.is_clash or not objection.flaws.is_empty() {
+      expected.push(sheet.entries[at].line)
+    }
+  }
+
+  with_tool(() => {
+    write_file("a.txt", sheet.text())
+    expect contradictory_lines(run_command("matches a.txt").stdout) == expected
+    expect contradictory_lines(run_command("season a.txt").stdout) == expected
+  })
+}
+
 // Notes of every kind, in any order and whether or not they make sense.
 table Scribble | text: Str {
   full_lineup  | "lineup 1 2"

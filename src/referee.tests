@@ -1,6 +1,6 @@
 // A slow model of the rules in README.md and NOTES.md. It goes through a drawn match note by note,
 // and keeps the best way to reach every lineup. It shares no code with the program.
-import ./drawn { Entry, Sheet, names }
+import ./drawn { Entry, Sheet, everyone, names }
 
 // The fewest mistakes that end in this lineup, and each child's least and greatest time with them.
 data Way { on: List<Int>, mistakes: Int, least: List<Int>, greatest: List<Int> }
@@ -11,6 +11,8 @@ type Referee {
   places: Int,
   ways: List<Way>,
   available: List<Int>,
+  now: Int = 0,
+  heeded: List<Int> = [],  // the children whose numbers count in the current note
   is_in_play: Bool = false,
   is_in_gap: Bool = false,
   is_lineup_unknown: Bool = true,
@@ -63,18 +65,19 @@ fn Referee.play(edit self, seconds: Int) {
 fn Referee.see(edit self, on: [Int], benched: [Int]) {
   if on.size + benched.size > 0 { @is_lineup_unknown = false }
   for edit way in @ways {
-    way.mistakes += on.count(child => not way.on.has(child))
-      + benched.count(child => way.on.has(child))
+    way.mistakes += @heeded.count(child => {
+      if way.on.has(child) { benched.has(child) } else { on.has(child) }
+    })
   }
 }
 
 // The children that these numbers can be taken to name.
 fn Referee.named(self, shirts: [Int]) -> List<Int> { @there.filter(child => shirts.has(child)) }
 
-fn Referee.substitute(edit self, time: Int, off_shirts: [Int], on_shirts: [Int]) {
+fn Referee.substitute(edit self, off_shirts: [Int], on_shirts: [Int]) {
   off = @named(off_shirts).filter(child => not on_shirts.has(child))
   on = @named(on_shirts).filter(child => not off_shirts.has(child))
-  now = @sheet.entries.filter(entry => entry.time == time).map(entry => entry.happening)
+  now = @sheet.entries.filter(entry => entry.time == @now).map(entry => entry.happening)
   @see(off, on.filter(child => not now.has(:arrives(child))))
   @change(max(off_shirts.size, on_shirts.size))
   @see(on, off.filter(child => not now.has(:leaves(child))))
@@ -98,7 +101,10 @@ fn Referee.is_left_out(self, entry: Entry) -> Bool {
   }
 }
 
-fn Referee.follow(edit self, entry: Entry) {
+fn Referee.follow(edit self, entry: Entry, heeded: [Int]) {
+  if @is_in_play and entry.time > @now { @play(entry.time - @now) }
+  @now = entry.time
+  @heeded = copy heeded
   @change(0)
   if @is_left_out(entry) { return }
   match entry.happening {
@@ -115,31 +121,29 @@ fn Referee.follow(edit self, entry: Entry) {
     :leaves(child) => @there.retain(other => other != child)
     :lineup(shirts) | :goal(shirts) => @see(@named(shirts), [])
     :bench(shirts) => @see([], @named(shirts))
-    :sub(off, on) => @substitute(entry.time, off, on)
+    :sub(off, on) => @substitute(off, on)
   }
 
   @change(0)
 }
 
-// Each list has a time in seconds for each child.
-pub data Ruling { mistakes: Int, least: List<Int>, greatest: List<Int>, available: List<Int> }
-
-pub fn ruling(sheet: Sheet) -> Ruling {
+fn Referee.new(sheet: Sheet) -> Referee {
   zeros = List.filled(names.size, 0)
-  var referee = Referee {
+  Referee {
     sheet,
     there: sheet.there_at_first,
     places: sheet.size,
     ways: [Way { on: [], mistakes: 0, least: zeros, greatest: zeros }],
     available: zeros,
   }
+}
 
-  var now = 0
-  for entry in sheet.entries {
-    if referee.is_in_play and entry.time > now { referee.play(entry.time - now) }
-    now = entry.time
-    referee.follow(entry)
-  }
+// Each list has a time in seconds for each child.
+pub data Ruling { mistakes: Int, least: List<Int>, greatest: List<Int>, available: List<Int> }
+
+pub fn ruling(sheet: Sheet) -> Ruling {
+  var referee = Referee(sheet)
+  for entry in sheet.entries { referee.follow(entry, everyone) }
 
   best = best_of(referee.ways)
   Ruling {
@@ -148,4 +152,54 @@ pub fn ruling(sheet: Sheet) -> Ruling {
     greatest: best.greatest,
     available: referee.available,
   }
+}
+
+// How many more mistakes it takes to explain a note too, as far as it's about `children`.
+fn Referee.added_mistakes(self, entry: Entry, children: [Int]) -> Int {
+  var after = copy self
+  after.follow(entry, children)
+  best_of(after.ways).mistakes - best_of(@ways).mistakes
+}
+
+// What's wrong with a note by itself, each in words that its reason has to include.
+fn Referee.flaws(self, entry: Entry) -> List<Text> {
+  if @is_left_out(entry) { return ["isn't during play"] }
+  shirts = entry.shirts()
+  var flaws = List<Text>()
+  if shirts.has(drawn.unworn) { flaws.push("Nobody wears #{drawn.unworn}") }
+  for child in everyone.filter(child => shirts.has(child)) {
+    if not @there.has(child) {
+      flaws.push("{names[child]} wasn't there")
+    } else if shirts.count(shirt => shirt == child) > 1 {
+      flaws.push("{names[child]} is named twice")
+    }
+  }
+
+  team_size = min(@places, @there.size)
+  if entry.happening is :lineup(_) | :goal(_) and shirts.size > team_size {
+    flaws.push("puts {shirts.size} on the field, in a team of {team_size}")
+  }
+
+  flaws
+}
+
+// `misplaced` is the children whose place in the note is enough to make it clash.
+pub data Objection { flaws: List<Text>, is_clash: Bool, misplaced: List<Int> }
+
+// Returns one for each of the sheet's entries.
+pub fn objections(sheet: Sheet) -> List<Objection> {
+  var referee = Referee(sheet), found = List<Objection>()
+  for entry in sheet.entries {
+    found.push(Objection {
+      flaws: referee.flaws(entry),
+      is_clash: referee.added_mistakes(entry, everyone) > 0,
+      misplaced: everyone.filter(child => {
+        entry.shirts().has(child) and referee.added_mistakes(entry, [child]) > 0
+      }),
+    })
+
+    referee.follow(entry, everyone)
+  }
+
+  found
 }
