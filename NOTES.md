@@ -24,6 +24,7 @@
 - A number that nobody wears, that belongs to a child who isn't there, or that's on both sides of a substitution is shown as a contradiction and then read as `?`. It adds nothing to the count of mistakes.
 - One sighting of a child who should be on the bench may be a wrong number, so it never raises their least time or lowers their greatest. It can raise their greatest only if missed substitutions explain it with as few mistakes as a wrong number does. Otherwise it changes no minutes, and is only shown as a contradiction.
 - A clash is shown at the first note that reveals it, and not again at later notes that confirm it.
+- A clash quotes earlier lines whose numbers are enough to cause it, with none to spare. The whistles, the attendance and how many children each substitution changed are taken as given. If it takes no earlier number, it quotes the late arrivals that it overlooks, or nothing if the note is impossible by itself.
 - A lineup or a substitution in a break is for the next kickoff. An incident outside play, or a lineup note or substitution after the last whistle, is shown as a contradiction and left out.
 - A child who leaves from the field while there's a spare player needs a substitution, or that counts as a missed one.
 - A match with contradictions still gets verdicts. The season list marks the shortfalls that come from one.

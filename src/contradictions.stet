@@ -35,57 +35,125 @@ fn clashing_spans(spans: [Span], from: Size, to: Size, before: Int, after: Int) 
 
 fn is_sighting(mark: Mark) -> Bool { mark is :on_field | :on_bench }
 
+fn without_sightings(marks: [Mark]) -> List<Mark> {
+  marks.map(mark => if is_sighting(mark) { Mark.unseen } else { mark })
+}
+
+// Leaves out the last span's sightings of everyone but `child`.
+fn only_about(spans: [Span], child: Size) -> List<Span> {
+  at = spans.size - 1
+  var trial = copy spans
+  trial[at].marks = without_sightings(spans[at].marks)
+  trial[at].marks[child] = spans[at].marks[child]
+  trial
+}
+
 // The children whose sighting in the last span would be enough to cause its clash.
 fn misplaced_children(spans: [Span]) -> List<Size> {
-  at = spans.size - 1
-  before = bounds.fewest_mistakes(spans[..at])
-  blank = spans[at].marks.map(mark => if is_sighting(mark) { Mark.unseen } else { mark })
-  var trial = copy spans, children = List<Size>()
-  for child, mark in spans[at].marks {
-    if not is_sighting(mark) { continue }
-    trial[at].marks = blank
-    trial[at].marks[child] = mark
-    if bounds.fewest_mistakes(trial) > before { children.push(child) }
+  marks = spans[spans.size - 1].marks
+  var sighted = List<Size>()
+  for child, mark in marks {
+    if is_sighting(mark) { sighted.push(child) }
   }
 
-  children
+  if sighted.size == 1 { return sighted }
+  before = bounds.fewest_mistakes(spans[..spans.size - 1])
+  sighted.filter(child => bounds.fewest_mistakes(only_about(spans, child)) > before)
 }
 
-fn is_lineup(game: Match, span: Span) -> Bool {
-  span.seconds == 0 and game.notes[span.note].event is :lineup(_)
+// Whether a span names nobody, and has the same team to pick from as the one before it.
+fn is_blank(span: Span, previous: Span) -> Bool {
+  span.team_size == previous.team_size and span.marks == without_sightings(previous.marks)
 }
 
-// The earlier notes' sightings that bear on the last span, which are those since the lineup was
-// last written out or could last have changed completely.
-fn evidence(game: Match, spans: [Span]) -> List<Span> {
-  earlier = spans.filter(span => span.note < spans[spans.size - 1].note)
-  from = earlier.find_last_where(span => {
-    is_lineup(game, span) or (span.free_entries >= span.team_size and not is_sub(game, span))
-  }) else 0
+// Whether the last span still clashes if the numbers in the earlier notes are ignored, apart from
+// those in the `believed` ones.
+fn clashes_with(spans: [Span], believed: [Size]) -> Bool {
+  own_note = spans[spans.size - 1].note
+  var trial = List<Span>()
+  for written in spans {
+    is_believed = written.note == own_note or believed.has(written.note)
+    marks = if is_believed { written.marks } else { without_sightings(written.marks) }
+    span = Span { ..written, marks }
 
-  earlier[from..].filter(span => span.marks.any(mark => is_sighting(mark)))
-}
-
-fn is_sub(game: Match, span: Span) -> Bool {
-  span.seconds == 0 and game.notes[span.note].event is :sub(_, _)
-}
-
-fn lines_of(game: Match, spans: [Span]) -> List<Line> {
-  var lines = spans.map(span => game.notes[span.note].line)
-  lines.dedup()
-  lines
-}
-
-// The lines that keep a child from being where `mark` says. That's the last one that placed the
-// child, if it disagrees, and otherwise it takes all of the evidence together.
-fn lines_against(game: Match, spans: [Span], child: Size, mark: Mark) -> List<Line> {
-  sightings = evidence(game, spans)
-  latest = sightings.last_where(span => is_sighting(span.marks[child]) or is_lineup(game, span))
-  if latest is some(span) and span.marks[child] != mark {
-    if is_sighting(span.marks[child]) or mark == :on_field { return [game.notes[span.note].line] }
+    // These two cases keep the search small. Nothing from before a whole new lineup bears on the
+    // last span, and a run of blank spans allows the same as one with all of their free entries.
+    if span.free_entries >= span.team_size { trial.clear() }
+    if trial is [.., earlier, latest] and is_blank(latest, earlier) and is_blank(span, latest) {
+      trial[trial.size - 1].free_entries += span.free_entries
+    } else {
+      trial.push(span)
+    }
   }
 
-  lines_of(game, sightings)
+  mistakes = bounds.fewest_mistakes(trial)
+  mistakes > 0 and mistakes > bounds.fewest_mistakes(trial[..trial.size - 1])
+}
+
+// The latest of the `suspects` that are enough to cause the last span's clash.
+fn recent_enough(spans: [Span], suspects: [Size]) -> List<Size> {
+  var count = 2
+  while count < suspects.size and not clashes_with(spans, suspects.last_items(count)) { count *= 4 }
+  copy suspects.last_items(count)
+}
+
+// Drops the `suspects` that the last span's clash doesn't need, oldest first. They go in long runs
+// at first, since most have nothing to do with it.
+fn needed_among(spans: [Span], suspects: [Size]) -> List<Size> {
+  var needed = copy suspects, run = max(suspects.size, 1)
+  loop {
+    count = needed.size
+    var at = 0
+    while at < needed.size {
+      fewer = needed[..at] + needed[min(at + run, needed.size)..]
+      if clashes_with(spans, fewer) { needed = fewer } else { at += run }
+    }
+
+    if run == 1 and (needed.size == count or needed.is_empty()) { return needed }
+    run = min(run, max(needed.size, 1)).ceil_div(2)
+  }
+}
+
+// The latest arrival of each latecomer that the last span puts on the field, or else of them all.
+fn late_arrivals(spans: [Span]) -> List<Size> {
+  var arrivals = List<Size>(), of_players = List<Size>()
+  for child, mark in spans[spans.size - 1].marks {
+    if mark == :absent { continue }
+    last_away = spans.find_last_where(span => span.marks[child] == :absent) else continue
+    arrivals.push(spans[last_away + 1].note)
+    if mark == :on_field { of_players.push(spans[last_away + 1].note) }
+  }
+
+  if of_players.is_empty() { arrivals.sorted() } else { of_players.sorted() }
+}
+
+// The earlier lines that are enough to cause the last span's clash, with none to spare. The last
+// line that placed `child` is preferred, if it's enough.
+fn lines_against(game: Match, spans: [Span], child: Size?) -> List<Line> {
+  last = spans[spans.size - 1]
+  sightings = spans.filter(span => span.note < last.note and span.marks.any(is_sighting))
+  var suspects = sightings.map(span => span.note)
+  suspects.dedup()
+  latest = sightings.last_where(span => {
+    child is some(placed)
+      and (is_sighting(span.marks[placed]) or game.notes[span.note].event is :lineup(_))
+  })
+
+  if latest is some(span) and clashes_with(spans, [span.note]) {
+    suspects = [span.note]
+  } else {
+    suspects = recent_enough(spans, suspects)
+  }
+
+  var needed = needed_among(spans, suspects)
+
+  // If it takes no earlier number, then the note is impossible by itself, or else it overlooks that
+  // someone came late.
+  if needed.is_empty() and not clashes_with([Span { ..last, free_entries: last.team_size }], []) {
+    needed = late_arrivals(spans)
+  }
+
+  needed.map(note => game.notes[note].line)
 }
 
 fn explain_misplaced(game: Match, spans: [Span], child: Size) -> Contradiction {
@@ -102,7 +170,7 @@ fn explain_misplaced(game: Match, spans: [Span], child: Size) -> Contradiction {
   Contradiction {
     line,
     reason: "This needs {name} on the {here}, but the earlier notes point to the {before}.",
-    earlier: lines_against(game, spans, child, mark),
+    earlier: lines_against(game, only_about(spans, child), child),
   }
 }
 
@@ -112,16 +180,14 @@ fn explain_clash(game: Match, spans: [Span]) -> List<Contradiction> {
   if note.event is :leaves(name) {
     child = matches.find_child(game.roster, name) else panic("the timeline has checked this name")
     reason = "{who(game.roster[child])} leaves from the field, but no substitution is noted."
-    earlier = lines_against(game, spans, child, :on_bench)
+    earlier = lines_against(game, spans, child)
     return [Contradiction { line: note.line, reason, earlier }]
   }
 
   misplaced = misplaced_children(spans)
   if misplaced.is_empty() {
     reason = "These children can't all be where this note puts them."
-    return [
-      Contradiction { line: note.line, reason, earlier: lines_of(game, evidence(game, spans)) },
-    ]
+    return [Contradiction { line: note.line, reason, earlier: lines_against(game, spans, none) }]
   }
 
   misplaced.map(child => explain_misplaced(game, spans, child))

@@ -44,6 +44,25 @@ test "attendance can contradict the lineup" {
     == ["12: #1 Ava can't be on the bench when there are no spare players. []"]
 }
 
+test "a clash quotes all the lines that it takes, and no others" {
+  needs_cy = "This needs #3 Cy on the field, but the earlier notes point to the bench."
+  expect found("0 lineup 1; 1 goal 2; 2 goal 3") == ["12: {needs_cy} [10, 11]"]
+  expect found("0 goal 1; 1 lineup 2; 2 goal 3") == ["12: {needs_cy} [10, 11]"]
+  expect found("0 lineup 1 2; 2 sub off 1 on ?; 3 goal 4; 5 goal 3") == ["13: {needs_cy} [10, 12]"]
+  expect found("1 goal 1; 2 bench 4; 3 goal 1; 4 goal 2; 5 goal 3") == ["14: {needs_cy} [12, 13]"]
+  expect found("0 goal 1; 5 lineup 1 2 3") == [
+    "11: This puts 3 on the field, in a team of 2. []",
+    "11: These children can't all be where this note puts them. []",
+  ]
+}
+
+test "a clash with the attendance alone quotes the late arrivals" {
+  expect found("1 bench 1; 4 arrives Di; 5 arrives Cy; 6 goal 3").last()
+    == "13: This needs #3 Cy on the field, but the earlier notes point to the bench. [12]"
+  expect found("absent Di; 5 arrives Cy; 6 bench 1")
+    == ["12: This needs #1 Ava on the bench, but the earlier notes point to the field. [11]"]
+}
+
 test "a note can be wrong by itself" {
   expect found("absent Di; 1 goal 44; 2 goal 4; 3 lineup 1 1; 4 lineup 1 2 ?; 21 goal 1") == [
     "11: Nobody wears #44, so this could have been anyone. []",
@@ -78,5 +97,45 @@ test "every contradiction that a plain model finds is shown, and no other" (seed
       here.filter(each_one => not objection.flaws.any(flaw => each_one.reason.contains(flaw)))
     expect objection.is_clash == not clashes.is_empty()
     expect clashes.filter_map(misplaced_in).sorted() == objection.misplaced
+  }
+}
+
+test "the quoted lines are enough to cause a clash, and each is needed for it" (seed: u64) {
+  sheet = drawn.sheet(seed)
+  objections = referee.objections(sheet)
+  for shown in found_in(sheet) {
+    at = shown.line.number - sheet.entries[0].line
+    entry = sheet.entries[at]
+    quoted = sheet.entries[..at].filter(earlier => {
+      shown.earlier.has(Line { number: earlier.line, text: earlier.text() })
+    })
+
+    expect shown.line.text == entry.text() and quoted.size == shown.earlier.size
+    if objections[at].flaws.any(flaw => shown.reason.contains(flaw)) {
+      expect quoted.is_empty()
+      continue
+    }
+
+    children = drawn.everyone.filter(child => (misplaced_in(shown) else child) == child)
+    lines = quoted.map(earlier => earlier.line)
+    added = referee.mistakes_added_to(sheet, lines, entry, children)
+    expect added > 0
+    if quoted.any(earlier => earlier.happening is :arrives(_)) {
+      expect quoted.all(earlier => earlier.happening is :arrives(_))
+    } else {
+      for line in lines {
+        others = lines.filter(other => other != line)
+        expect referee.mistakes_added_to(sheet, others, entry, children) < added
+      }
+    }
+
+    // A reason that speaks of the earlier notes has to quote some.
+    expect not (quoted.is_empty() and shown.reason.contains("the earlier notes"))
+    if shown.reason.contains("on the field, but") {
+      expect quoted.all(
+        earlier => earlier.happening is not :arrives(_)
+          or earlier.happening == :arrives(children[0])
+      )
+    }
   }
 }

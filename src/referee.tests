@@ -161,6 +161,16 @@ fn Referee.added_mistakes(self, entry: Entry, children: [Int]) -> Int {
   best_of(after.ways).mistakes - best_of(@ways).mistakes
 }
 
+// The same, if the numbers in the earlier notes count only on the `believed` lines.
+pub fn mistakes_added_to(sheet: Sheet, believed: [Int], entry: Entry, children: [Int]) -> Int {
+  var referee = Referee(sheet)
+  for earlier in sheet.entries.filter(earlier => earlier.line < entry.line) {
+    referee.follow(earlier, everyone.filter(_ => believed.has(earlier.line)))
+  }
+
+  referee.added_mistakes(entry, children)
+}
+
 // What's wrong with a note by itself, each in words that its reason has to include.
 fn Referee.flaws(self, entry: Entry) -> List<Text> {
   if @is_left_out(entry) { return ["isn't during play"] }
