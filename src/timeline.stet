@@ -132,6 +132,16 @@ fn Builder.add_sub(edit self, off_shirts: [Shirt], on_shirts: [Shirt]) {
 fn Builder.set_attendance(edit self, note: Note, name: Str, is_there: Bool) {
   child = matches.child_named(@game.roster, name, note.line)
   if @game.roster[child].is_absent { fail note.line.invalid("{name} is absent from this match") }
+
+  // Sorting has turned such a pair around, so it would read as being there for that instant only.
+  is_straight_back = is_there and @game.comings_and_goings(child).any(other => {
+    other.event is :leaves(_) and other.time == note.time and other.line.number < note.line.number
+  })
+
+  if is_straight_back {
+    fail note.line.invalid("{name} left at this very time, so add the seconds or drop both notes")
+  }
+
   if @is_there[child] == is_there {
     fail note.line.invalid("{name} has already {if is_there { "arrived" } else { "left" }}")
   }

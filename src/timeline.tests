@@ -124,6 +124,13 @@ test "anything can change during a gap" {
   expect one_period("15 gap") == "15-20 15-20 0-5 0-5"
 }
 
+test "a child who leaves and comes back at the same time isn't taken for absent" {
+  expect refusal("5 leaves Cy; 5 arrives Cy")
+    == "Cy left at this very time, so add the seconds or drop both notes"
+  expect one_period("5 leaves Cy; 5:30 arrives Cy; 10 sub off 1 on 3") == "10 20 10 0"
+  expect one_period("5 arrives Cy; 5 leaves Cy") == "20 20 0 0"
+}
+
 fn refusal(body: Str) -> Text {
   _ = one_period(body) catch e { return e.message }
   "accepted"
