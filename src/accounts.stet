@@ -20,6 +20,8 @@ pub data Span {
   marks: List<Mark>,  // one for each child on the roster
 }
 
+pub spec fn Span.covers(self, second: Int) -> Bool { @start <= second < @start + @seconds }
+
 // Whether each child on the roster is on the field.
 pub type Lineup = List<Bool>
 

@@ -11,17 +11,72 @@ pub data Child { shirt: Text, name: Text, is_absent: Bool = false, line: Line }
 
 pub data Period { start: Seconds, end: Seconds }
 
-pub data Match {
-  heading: Line,
-  team: Text,
+pub spec fn Period.covers(self, second: Int) -> Bool { @start <= second < @end }
+
+// How many more `start` than `end` whistles have gone by a time.
+pub spec fn periods_under_way(written: [Note], second: Int) -> Int {
+  written.count(note => note.event is :start and note.time <= second)
+    - written.count(note => note.event is :end and note.time <= second)
+}
+
+pub spec fn is_in_time_order(written: [Note]) -> Bool {
+  every later in 0..written.size {
+    every earlier in 0..later { written[earlier].time <= written[later].time }
+  }
+}
+
+pub spec fn has_note_at(written: [Note], time: Int) -> Bool {
+  any note in written { note.time == time }
+}
+
+// The periods run from one note to another, and cover just the time that the whistles say.
+pub spec fn are_periods_of(periods: [Period], written: [Note]) -> Bool {
+  every period in periods {
+    has_note_at(written, period.start) and has_note_at(written, period.end)
+  }
+    and every second: Seconds {
+      periods.count(period => period.covers(second)) == periods_under_way(written, second)
+    }
+}
+
+pub type Match {
+  pub readonly heading: Line,
+  pub readonly team: Text,
+  pub readonly date: time.Date,
+  pub readonly title: Text,  // whatever follows the date, such as "v Herons"
+  pub readonly allowed_size: Size,
+  pub readonly promise: Percent,
+  pub readonly roster: List<Child>,
+  pub readonly notes: List<Note>,
+  pub readonly periods: List<Period>,
+}
+  claim is_in_time_order(@notes)
+  claim are_periods_of(@periods, @notes)
+
+// The notes can be in any order.
+pub fn Match.new(
+  take heading: Line,
+  take team: Text,
   date: time.Date,
-  title: Text,  // whatever follows the date, such as "v Herons"
+  take title: Text,
   allowed_size: Size,
   promise: Percent,
-  roster: List<Child>,
-  notes: List<Note>,
-  periods: List<Period>,
+  take roster: List<Child>,
+  written: [Note],
+) -> Match {
+  claim if succeeds { is_permutation(result.notes, written) }
+
+  ordered = in_time_order(written)
+  periods = periods_of(ordered)
+  if periods.is_empty() {
+    fail heading.invalid("this match needs 'start' and 'end' whistles")
+  }
+
+  Match { heading, team, date, title, allowed_size, promise, roster, notes: ordered, periods }
 }
+
+// Whether the second that begins at this time is play, going by the whistles alone.
+pub spec fn Match.is_play(self, second: Int) -> Bool { periods_under_way(@notes, second) > 0 }
 
 pub fn Match.label(self) -> Text {
   if @title.is_empty() { "{@date}" } else { "{@date} {@title}" }
@@ -47,14 +102,33 @@ table tie_rank(event: Event) -> Int {
   else        => 1
 }
 
-pub fn in_time_order(written: [Note]) -> List<Note> {
+fn in_time_order(written: [Note]) -> List<Note> {
+  claim is_in_time_order(result) and is_permutation(result, written)
+
   written.sorted_by(note => (note.time, tie_rank(note.event)))
 }
 
 // Pairs up the whistles among notes that are in order of time.
-pub fn periods_of(ordered: [Note]) -> List<Period> {
+fn periods_of(ordered: [Note]) -> List<Period> {
+  proved require is_in_time_order(ordered)
+  claim if succeeds { are_periods_of(result, ordered) }
+
   var periods = List<Period>(), kickoff: Note? = none
-  for note in ordered {
+  for at, note in ordered {
+    invariant if kickoff is some(started) {
+      any earlier in 0..at { ordered[earlier].time == started.time }
+    }
+
+    invariant every period in periods {
+      has_note_at(ordered, period.start) and has_note_at(ordered, period.end)
+    }
+
+    invariant every second: Seconds {
+      periods.count(period => period.covers(second))
+          + Int(kickoff is some(started) and started.time <= second)
+        == periods_under_way(ordered[..at], second)
+    }
+
     if note.event is :start {
       if kickoff is some(earlier) {
         fail note.line.invalid(

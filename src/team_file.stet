@@ -106,25 +106,8 @@ fn parse_match(take setup: Setup, heading: Line, lines: [Line]) -> Match {
   }
 
   check_shirts(own.roster)
-
-  ordered = matches.in_time_order(written)
-  periods = matches.periods_of(ordered)
-  if periods.is_empty() {
-    fail heading.invalid("this match needs 'start' and 'end' whistles")
-  }
-
   title = words[2..].join(" ")
-  Match {
-    heading,
-    team,
-    date,
-    title,
-    allowed_size,
-    promise,
-    roster: own.roster,
-    notes: ordered,
-    periods,
-  }
+  Match(heading, team, date, title, allowed_size, promise, own.roster, written)
 }
 
 fn meaningful_lines(text: Str) -> List<Line> {

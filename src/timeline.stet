@@ -33,6 +33,13 @@ pub spec fn is_legal(game: Match, span: Span) -> Bool {
     }
 }
 
+// Every second of play before `until` is in exactly one span, and no other second is in any.
+pub spec fn counts_play_once(game: Match, spans: [Span], until: Int) -> Bool {
+  every second: Seconds {
+    spans.count(span => span.covers(second)) == Int(second < until and game.is_play(second))
+  }
+}
+
 data Sighting { child: Size, mark: Mark }
 
 fn sightings(children: [Size], mark: Mark) -> List<Sighting> {
@@ -56,6 +63,7 @@ type Builder {
     not (@is_there[child] and @game.roster[child].is_absent)
   }
   claim every span in @timeline.spans { is_legal(@game, span) }
+  claim counts_play_once(@game, @timeline.spans, @now)
   claim every method { identical(@game, old @game) }
 
 // The team fills all of its places, or else plays everyone who's there.
@@ -63,6 +71,7 @@ fn Builder.team_size(self) -> Size { min(@places, @is_there.count(is_there => is
 
 fn Builder.add_span(edit self, seconds: Seconds, noted_entries: Size, seen: [Sighting]) {
   proved require seconds == 0 or is_during_play(@game, @now, seconds)
+  claim @now == old @now + seconds
 
   team_size = @team_size()
   marks = List.filled_by(@game.roster.size, child => {
@@ -73,10 +82,15 @@ fn Builder.add_span(edit self, seconds: Seconds, noted_entries: Size, seen: [Sig
   growth = max(team_size - (@timeline.spans.last()?.team_size else 0), 0)
   free_entries = if @is_lineup_open or @is_in_gap { team_size } else { noted_entries + growth }
   @timeline.spans.push(Span { note: @note, start: @now, seconds, team_size, free_entries, marks })
+  @now += seconds
   if seconds > 0 or not seen.is_empty() { @is_lineup_open = false }
 }
 
 fn Builder.advance_to(edit self, time: Seconds) {
+  proved require @now <= time
+    and every note in @game.notes { note.time <= @now or time <= note.time }
+  claim @now == time
+
   if @now < time and @game.periods.any(period => period.start <= @now and time <= period.end) {
     @add_span(time - @now, 0, [])
   }
@@ -174,6 +188,8 @@ fn Builder.is_break_watched(self) -> Bool {
 fn Builder.is_over(self) -> Bool { not @game.notes[@note..].any(note => note.event is :end) }
 
 fn Builder.add_note(edit self, note: Note) {
+  claim @now == old @now
+
   match note.event {
     :start => @is_in_play = true
     :end => {
@@ -206,9 +222,18 @@ pub fn build(game: Match) -> Timeline {
     every span in result.spans { is_legal(game, span) }
   }
 
+  // Each second of play counts once, and nothing else counts.
+  claim if succeeds {
+    every second: Seconds {
+      result.spans.count(span => span.covers(second)) == Int(game.is_play(second))
+    }
+  }
+
   is_there = List.filled_by(game.roster.size, child => game.is_there_at_first(child))
   var builder = Builder { game, is_there, places: game.allowed_size }
   for at, note in game.notes {
+    invariant builder.now == if at == 0 { 0 } else { game.notes[at - 1].time }
+
     builder.advance_to(note.time)
     builder.note = at
     builder.add_note(note)
