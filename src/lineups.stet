@@ -15,19 +15,31 @@ pub data Stretch {
   possible: List<Size>,  // those who are on in some, and not in others
 }
 
-// The stretch has the team of the span that it begins with, and names no child who's absent then.
+pub spec fn Stretch.covers(self, second: Int) -> Bool { @start <= second < @end }
+
+// The stretch has the span's team, and names no child who's absent then.
 pub spec fn fits(stretch: Stretch, span: Span) -> Bool {
-  stretch.start == span.start
-    and stretch.certain.size <= stretch.team_size
+  stretch.certain.size <= stretch.team_size
     and stretch.team_size == span.team_size
     and every child in stretch.certain + stretch.possible {
       child < span.marks.size and span.marks[child] != :absent
     }
 }
 
+// The stretch fits the span that it begins with, and a span at every second of it.
+pub spec fn fits_throughout(stretch: Stretch, spans: [Span]) -> Bool {
+  stretch.start < stretch.end
+    and any first in spans { first.start == stretch.start and fits(stretch, first) }
+    and every second in stretch.start..stretch.end {
+      any span in spans { span.covers(second) and fits(stretch, span) }
+    }
+}
+
 fn stretch_of(span: Span, periods: [Period], lineup: [Bool], has_alternative: [Bool]) -> Stretch {
   proved require accounts.is_allowed_lineup(span, lineup)
   claim fits(result, span)
+    and result.start == span.start
+    and result.end == span.start + span.seconds
 
   var certain = List<Size>(), possible = List<Size>()
   for child, mark in span.marks {
@@ -48,12 +60,13 @@ fn stretch_of(span: Span, periods: [Period], lineup: [Bool], has_alternative: [B
 }
 
 fn Stretch.continues(self, earlier: Stretch) -> Bool {
-  Stretch { ..self, start: earlier.start, end: earlier.end } == earlier
+  Stretch { ..self, start: earlier.start, end: @start } == earlier
 }
 
 pub fn stretches(spans: [Span], periods: [Period]) -> List<Stretch> {
-  claim every stretch in result {
-    any span in spans { fits(stretch, span) }
+  claim every stretch in result { fits_throughout(stretch, spans) }
+  claim every second: Seconds {
+    result.count(stretch => stretch.covers(second)) == spans.count(span => span.covers(second))
   }
 
   solution = search.solve(spans, certificate.no_bias)
@@ -61,8 +74,10 @@ pub fn stretches(spans: [Span], periods: [Period]) -> List<Stretch> {
   alternatives = solution.alternatives()
   var found = List<Stretch>()
   for at, span in spans {
-    invariant every stretch in found {
-      any other in spans { fits(stretch, other) }
+    invariant every stretch in found { fits_throughout(stretch, spans) }
+    invariant every second: Seconds {
+      found.count(stretch => stretch.covers(second))
+        == spans[..at].count(done => done.covers(second))
     }
 
     if span.seconds == 0 { continue }

@@ -159,6 +159,30 @@ pub fn Match.is_at_break(self, time: Seconds) -> Bool {
   any at in 1..@periods.size { @periods[at - 1].end <= time <= @periods[at].start }
 }
 
+// Whether the note says that this child arrives or leaves.
+pub spec fn Match.moves(self, note: Note, child: Int) -> Bool {
+  note.event is :arrives(name) | :leaves(name) and find_child(@roster, name) == child
+}
+
+// Whether a child is there once the first `count` notes have happened. One who's yet to be
+// mentioned is there, unless their first mention is to arrive.
+pub spec fn Match.is_there_after(self, child: Int, count: Int) -> Bool {
+  if not (0 <= child < @roster.size and 0 <= count <= @notes.size) { return false }
+  if @roster[child].is_absent { return false }
+  if count == 0 {
+    first = @notes.find_where(note => @moves(note, child)) else return true
+    return @notes[first].event is :leaves(_)
+  }
+
+  note = @notes[count - 1]
+  if @moves(note, child) { note.event is :arrives(_) } else { @is_there_after(child, count - 1) }
+}
+
+// Whether a child is there during the second that begins at this time.
+pub spec fn Match.is_there(self, child: Int, second: Int) -> Bool {
+  @is_there_after(child, @notes.count(note => note.time <= second))
+}
+
 // The child's `arrives` and `leaves` notes.
 pub fn Match.comings_and_goings(self, child: Size) -> List<Note> {
   @notes.filter(note => {
@@ -167,6 +191,8 @@ pub fn Match.comings_and_goings(self, child: Size) -> List<Note> {
 }
 
 pub fn Match.is_there_at_first(self, child: Size) -> Bool {
+  claim result == @is_there_after(child, 0)
+
   is_late = @comings_and_goings(child).first() is some(note) and note.event is :arrives(_)
   not (@roster[child].is_absent or is_late)
 }

@@ -1,4 +1,5 @@
 // Everything that's worked out about one match.
+import ./accounts { Seconds }
 import ./bounds
 import ./contradictions { Contradiction }
 import ./lineups { Stretch }
@@ -23,6 +24,24 @@ pub fn of(file_name: Str, take game: Match) -> Review {
         and every child in stretch.certain + stretch.possible {
           not result.game.roster[child].is_absent
         }
+    }
+  }
+
+  // Each second of play has exactly one lineup, and a second of a break has none.
+  claim if succeeds {
+    every second: Seconds {
+      result.stretches.count(stretch => stretch.covers(second)) == Int(result.game.is_play(second))
+    }
+  }
+
+  // No lineup names a child before they arrive, or after they leave.
+  claim if succeeds {
+    every stretch in result.stretches {
+      every second: Seconds {
+        every child in stretch.certain + stretch.possible {
+          if stretch.covers(second) { result.game.is_there(child, second) }
+        }
+      }
     }
   }
 

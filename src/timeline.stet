@@ -40,6 +40,17 @@ pub spec fn counts_play_once(game: Match, spans: [Span], until: Int) -> Bool {
   }
 }
 
+// A child is marked absent for just the seconds when they aren't there.
+pub spec fn follows_attendance(game: Match, span: Span) -> Bool {
+  every second: Seconds {
+    every child in 0..span.marks.size {
+      if span.covers(second) {
+        (span.marks[child] != :absent) == game.is_there(child, second)
+      }
+    }
+  }
+}
+
 data Sighting { child: Size, mark: Mark }
 
 fn sightings(children: [Size], mark: Mark) -> List<Sighting> {
@@ -62,16 +73,25 @@ type Builder {
   claim every child in 0..@is_there.size {
     not (@is_there[child] and @game.roster[child].is_absent)
   }
-  claim every span in @timeline.spans { is_legal(@game, span) }
+  claim every span in @timeline.spans { is_legal(@game, span) and follows_attendance(@game, span) }
   claim counts_play_once(@game, @timeline.spans, @now)
   claim every method { identical(@game, old @game) }
 
 // The team fills all of its places, or else plays everyone who's there.
 fn Builder.team_size(self) -> Size { min(@places, @is_there.count(is_there => is_there)) }
 
+spec fn Builder.is_attendance_right_until(self, time: Int) -> Bool {
+  every second: Seconds {
+    every child in 0..@is_there.size {
+      if @now <= second < time { @is_there[child] == @game.is_there(child, second) }
+    }
+  }
+}
+
 fn Builder.add_span(edit self, seconds: Seconds, noted_entries: Size, seen: [Sighting]) {
   proved require seconds == 0 or is_during_play(@game, @now, seconds)
-  claim @now == old @now + seconds
+  proved require seconds == 0 or (seen.is_empty() and @is_attendance_right_until(@now + seconds))
+  claim @now == old @now + seconds and @is_there == old @is_there
 
   team_size = @team_size()
   marks = List.filled_by(@game.roster.size, child => {
@@ -89,7 +109,8 @@ fn Builder.add_span(edit self, seconds: Seconds, noted_entries: Size, seen: [Sig
 fn Builder.advance_to(edit self, time: Seconds) {
   proved require @now <= time
     and every note in @game.notes { note.time <= @now or time <= note.time }
-  claim @now == time
+  proved require @is_attendance_right_until(time)
+  claim @now == time and @is_there == old @is_there
 
   if @now < time and @game.periods.any(period => period.start <= @now and time <= period.end) {
     @add_span(time - @now, 0, [])
@@ -189,6 +210,12 @@ fn Builder.is_over(self) -> Bool { not @game.notes[@note..].any(note => note.eve
 
 fn Builder.add_note(edit self, note: Note) {
   claim @now == old @now
+  claim if succeeds {
+    every child in 0..@is_there.size {
+      @is_there[child]
+        == if @game.moves(note, child) { note.event is :arrives(_) } else { (old @is_there)[child] }
+    }
+  }
 
   match note.event {
     :start => @is_in_play = true
@@ -217,9 +244,20 @@ fn Builder.add_note(edit self, note: Note) {
   }
 }
 
+// If a time falls between two notes, then the notes that have happened are those before it.
+proof fn notes_by(ordered: [Note], at: Int, second: Int) {
+  require 0 <= at <= ordered.size
+  require every other in 0..ordered.size { (ordered[other].time <= second) == (other < at) }
+  claim ordered.count(note => note.time <= second) == at
+
+  if ordered.size > 0 {
+    notes_by(ordered[..ordered.size - 1], min(at, ordered.size - 1), second)
+  }
+}
+
 pub fn build(game: Match) -> Timeline {
   claim if succeeds {
-    every span in result.spans { is_legal(game, span) }
+    every span in result.spans { is_legal(game, span) and follows_attendance(game, span) }
   }
 
   // Each second of play counts once, and nothing else counts.
@@ -233,6 +271,15 @@ pub fn build(game: Match) -> Timeline {
   var builder = Builder { game, is_there, places: game.allowed_size }
   for at, note in game.notes {
     invariant builder.now == if at == 0 { 0 } else { game.notes[at - 1].time }
+    invariant every child in 0..game.roster.size {
+      builder.is_there[child] == game.is_there_after(child, at)
+    }
+
+    prove every second: Seconds {
+      if builder.now <= second < note.time { game.notes.count(other => other.time <= second) == at }
+    } by {
+      if builder.now <= second < note.time { notes_by(game.notes, at, second) }
+    }
 
     builder.advance_to(note.time)
     builder.note = at
