@@ -81,6 +81,15 @@ pub spec fn seconds_in(spans: [Span], account: [Lineup], child: Int, count: Int)
     + if plays(account, at, child) { Int(spans[at].seconds) } else { 0 }
 }
 
+pub spec fn is_away(span: Span, child: Int) -> Bool {
+  0 <= child < span.marks.size and span.marks[child] == :absent
+}
+
+// The time in which a child could have played.
+pub spec fn seconds_available(spans: [Span], child: Int) -> Int {
+  spans.filter(span => not is_away(span, child)).sum(span => Int(span.seconds))
+}
+
 // A best account is an allowed one, such that no other needs fewer mistakes.
 pub spec fn is_best(spans: [Span], account: [Lineup]) -> Bool {
   is_allowed(spans, account) and every other: List<Lineup> {

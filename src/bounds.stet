@@ -8,6 +8,21 @@ import ./search
 
 pub data Bounds { least: Int, greatest: Int }
 
+// The bounds cover every best account, and each is reached by one.
+pub spec fn are_exact(time: Bounds, spans: [Span], child: Int) -> Bool {
+  every account: List<Lineup> {
+    if is_best(spans, account) {
+      time.least <= seconds_in(spans, account, child, spans.size) <= time.greatest
+    }
+  }
+    and any account: List<Lineup> {
+      is_best(spans, account) and time.least == seconds_in(spans, account, child, spans.size)
+    }
+    and any account: List<Lineup> {
+      is_best(spans, account) and time.greatest == seconds_in(spans, account, child, spans.size)
+    }
+}
+
 // The search's answer, which is only used once its certificate has been checked.
 pub fn checked_account(spans: [Span], bias: Bias, solution: search.Solution) -> List<Lineup> {
   claim is_allowed(spans, result)
@@ -39,21 +54,7 @@ pub fn fewest_mistakes(spans: [Span]) -> Int {
 
 pub fn playing_time(spans: [Span], child: Size) -> Bounds {
   require spans.sum(span => Int(span.seconds)) <= accounts.seconds_per_day
-
-  // The bounds cover every best account, and each is reached by one.
-  claim every account: List<Lineup> {
-    if is_best(spans, account) {
-      result.least <= seconds_in(spans, account, child, spans.size) <= result.greatest
-    }
-  }
-
-  claim any account: List<Lineup> {
-    is_best(spans, account) and result.least == seconds_in(spans, account, child, spans.size)
-  }
-
-  claim any account: List<Lineup> {
-    is_best(spans, account) and result.greatest == seconds_in(spans, account, child, spans.size)
-  }
+  claim are_exact(result, spans, child)
 
   shortest = cheapest_account(spans, Bias { child, per_second: 1 })
   longest = cheapest_account(spans, Bias { child, per_second: -1 })

@@ -183,6 +183,13 @@ pub spec fn Match.is_there(self, child: Int, second: Int) -> Bool {
   @is_there_after(child, @notes.count(note => note.time <= second))
 }
 
+// How many seconds of play a child is there for, before the stopwatch reads `until`.
+pub spec fn Match.seconds_there(self, child: Int, until: Int) -> Int {
+  if until <= 0 { return 0 }
+  second = until - 1
+  @seconds_there(child, second) + Int(@is_play(second) and @is_there(child, second))
+}
+
 // The child's `arrives` and `leaves` notes.
 pub fn Match.comings_and_goings(self, child: Size) -> List<Note> {
   @notes.filter(note => {

@@ -30,21 +30,34 @@ fn judge(time: Bounds, available: Int, promise: Percent) -> Verdict {
   }
 }
 
-spec fn is_away(span: Span, child: Int) -> Bool {
-  0 <= child < span.marks.size and span.marks[child] == :absent
+// The promised time is the promised share of the available time, rounded up to a whole second, and
+// the verdict compares the bounds with it.
+pub spec fn follows_promise(standing: Standing, promise: Int) -> Bool {
+  100 * (standing.promised - 1) < promise * standing.available <= 100 * standing.promised
+    and match standing.verdict {
+      :absent => standing.available == 0
+      :short => standing.available > 0 and standing.time.greatest < standing.promised
+      :unclear =>
+        standing.available > 0 and standing.time.least < standing.promised <= standing.time.greatest
+      :met => standing.available > 0 and standing.promised <= standing.time.least
+    }
+}
+
+// No best account keeps the promise to a child who's declared short, or breaks one that's "met".
+pub spec fn is_fair(standing: Standing, spans: [Span], child: Int, promise: Int) -> Bool {
+  every account: List<Lineup> {
+    if is_best(spans, account) {
+      is_kept = 100 * seconds_in(spans, account, child, spans.size) >= promise * standing.available
+      not (standing.verdict == :short and is_kept)
+        and not (standing.verdict == :met and not is_kept)
+    }
+  }
 }
 
 pub fn standing(spans: [Span], child: Size, promise: Percent) -> Standing {
-  claim result.available
-    == spans.filter(span => not is_away(span, child)).sum(span => Int(span.seconds))
-
-  // No best account keeps the promise to a child who's declared short, or breaks one that's "met".
-  claim every account: List<Lineup> {
-    if is_best(spans, account) {
-      is_kept = 100 * seconds_in(spans, account, child, spans.size) >= promise * result.available
-      not (result.verdict == :short and is_kept) and not (result.verdict == :met and not is_kept)
-    }
-  }
+  claim result.available == accounts.seconds_available(spans, child)
+  claim bounds.are_exact(result.time, spans, child)
+  claim follows_promise(result, promise) and is_fair(result, spans, child, promise)
 
   time = bounds.playing_time(spans, child)
   available = spans.sum(span => if span.marks[child] == :absent { 0 } else { Int(span.seconds) })

@@ -1,5 +1,5 @@
 // Everything that's worked out about one match.
-import ./accounts { Seconds }
+import ./accounts { Lineup, Seconds, Span, is_best, mistakes_in, seconds_per_day }
 import ./bounds
 import ./contradictions { Contradiction }
 import ./lineups { Stretch }
@@ -7,16 +7,40 @@ import ./matches { Match }
 import ./promise { Standing }
 import ./timeline
 
-pub data Review {
-  file_name: Text,
-  game: Match,
-  contradictions: List<Contradiction>,
-  mistakes: Int,
-  stretches: List<Stretch>,
-  standings: List<Standing>,  // one for each child on the roster
+// A child's times are the exact bounds, and are judged by the match's own promise, as a share of
+// the play that they were there for.
+pub spec fn is_right(standing: Standing, game: Match, spans: [Span], child: Int) -> Bool {
+  bounds.are_exact(standing.time, spans, child)
+    and standing.available == game.seconds_there(child, seconds_per_day)
+    and promise.follows_promise(standing, game.promise)
+    and promise.is_fair(standing, spans, child, game.promise)
 }
 
+pub type Review {
+  pub readonly file_name: Text,
+  pub readonly game: Match,
+  pub readonly spans: List<Span>,  // the evidence that the rest is worked out from
+  pub readonly contradictions: List<Contradiction>,
+  pub readonly mistakes: Int,
+  pub readonly stretches: List<Stretch>,
+  pub readonly standings: List<Standing>,  // one for each child on the roster
+}
+  claim @standings.size == @game.roster.size
+  claim every child, standing in @standings { is_right(standing, @game, @spans, child) }
+
 pub fn of(file_name: Str, take game: Match) -> Review {
+  // The review is of this match, and of all the evidence in its notes.
+  claim if succeeds {
+    identical(result.game, game) and result.spans == timeline.build(game).spans
+  }
+
+  claim if succeeds {
+    any account: List<Lineup> {
+      is_best(result.spans, account)
+        and result.mistakes == mistakes_in(result.spans, account, result.spans.size)
+    }
+  }
+
   // No lineup in the report is too large, or names a child who's absent from the match.
   claim if succeeds {
     every stretch in result.stretches {
@@ -52,5 +76,5 @@ pub fn of(file_name: Str, take game: Match) -> Review {
   stretches = lineups.stretches(spans, game.periods)
   found = contradictions.find(game, laid_out)
   mistakes = bounds.fewest_mistakes(spans)
-  Review { file_name, game, contradictions: found, mistakes, stretches, standings }
+  Review { file_name, game, spans, contradictions: found, mistakes, stretches, standings }
 }

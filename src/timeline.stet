@@ -3,7 +3,9 @@
 // A sighting is an instant with marks. A substitution is two instants, with the children in their
 // places before it and after it, and a free entry between them. The play between notes has no
 // marks.
-import ./accounts { Mark, Seconds, Span }
+part proofs/timeline
+
+import ./accounts { Mark, Seconds, Span, is_away, seconds_available, seconds_per_day }
 import ./matches { Child, Match }
 import ./notes { Note, Shirt }
 
@@ -244,17 +246,6 @@ fn Builder.add_note(edit self, note: Note) {
   }
 }
 
-// If a time falls between two notes, then the notes that have happened are those before it.
-proof fn notes_by(ordered: [Note], at: Int, second: Int) {
-  require 0 <= at <= ordered.size
-  require every other in 0..ordered.size { (ordered[other].time <= second) == (other < at) }
-  claim ordered.count(note => note.time <= second) == at
-
-  if ordered.size > 0 {
-    notes_by(ordered[..ordered.size - 1], min(at, ordered.size - 1), second)
-  }
-}
-
 pub fn build(game: Match) -> Timeline {
   claim if succeeds {
     every span in result.spans { is_legal(game, span) and follows_attendance(game, span) }
@@ -264,6 +255,13 @@ pub fn build(game: Match) -> Timeline {
   claim if succeeds {
     every second: Seconds {
       result.spans.count(span => span.covers(second)) == Int(game.is_play(second))
+    }
+  }
+
+  // The time that's available to a child is the play that they're there for.
+  claim if succeeds {
+    every child in 0..game.roster.size {
+      seconds_available(result.spans, child) == game.seconds_there(child, seconds_per_day)
     }
   }
 
@@ -284,6 +282,15 @@ pub fn build(game: Match) -> Timeline {
     builder.advance_to(note.time)
     builder.note = at
     builder.add_note(note)
+  }
+
+  spec spans = builder.timeline.spans
+  prove counts_play_once(game, spans, seconds_per_day)
+  prove every child in 0..game.roster.size {
+    seconds_available(spans, child) == game.seconds_there(child, seconds_per_day)
+  } by {
+    seconds_add_up(game, spans, child, seconds_per_day)
+    all_is_available_in_a_day(game, spans, child)
   }
 
   builder.timeline
