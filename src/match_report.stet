@@ -50,6 +50,28 @@ fn lineup_table(reviewed: Review) -> Text {
   "Lineups\n" + layout.columns(rows, [:left, :right, :left, :right])
 }
 
+spec fn shows_verdict(text: Str, standing: Standing) -> Bool {
+  match standing.verdict {
+    :met => text == "met"
+    :unclear => text == "unclear"
+    :short => text.strip_prefix("SHORT by at least ") is some(gap)
+      and stopwatch.shows(gap, standing.promised - standing.time.greatest)
+    :absent => text == "absent"
+  }
+}
+
+spec fn is_row_for(row: [Text], child: Child, standing: Standing) -> Bool {
+  row is [shirt, name, least, greatest, promised, verdict]
+    and shirt == child.shirt
+    and name == child.name
+    and shows_verdict(verdict, standing)
+    and if standing.verdict != :absent {
+      stopwatch.shows(least, standing.time.least)
+        and stopwatch.shows(greatest, standing.time.greatest)
+        and stopwatch.shows(promised, standing.promised)
+    }
+}
+
 fn verdict_text(standing: Standing) -> Text {
   match standing.verdict {
     :met => "met"
@@ -59,18 +81,34 @@ fn verdict_text(standing: Standing) -> Text {
   }
 }
 
-fn minutes(reviewed: Review) -> Text {
-  var rows: List<List<Text>> = [["#", "Child", "Least", "Greatest", "Promised", "Verdict"]]
-  for at, child in reviewed.game.roster {
-    standing = reviewed.standings[at]
-    times = [standing.time.least, standing.time.greatest, standing.promised].map(seconds => {
-      if standing.verdict == :absent { "-" } else { stopwatch.format(seconds) }
-    })
+fn minutes_row(child: Child, standing: Standing) -> List<Text> {
+  proved require 0 <= standing.time.least <= standing.time.greatest and 0 <= standing.promised
+  proved require standing.verdict != :short or standing.time.greatest < standing.promised
+  claim is_row_for(result, child, standing)
 
-    rows.push([child.shirt, child.name, times[0], times[1], times[2], verdict_text(standing)])
+  times = [standing.time.least, standing.time.greatest, standing.promised].map(seconds => {
+    if standing.verdict == :absent { "-" } else { stopwatch.format(seconds) }
+  })
+
+  [child.shirt, child.name, times[0], times[1], times[2], verdict_text(standing)]
+}
+
+fn minutes_rows(reviewed: Review) -> List<List<Text>> {
+  // Below the headings, each child has a row with their own times, which a Review proves right.
+  claim result.size == 1 + reviewed.game.roster.size
+  claim result[0] == ["#", "Child", "Least", "Greatest", "Promised", "Verdict"]
+  claim every at, child in reviewed.game.roster {
+    is_row_for(result[1 + at], child, reviewed.standings[at])
   }
 
-  "Minutes\n" + layout.columns(rows, [:right, :left, :right, :right, :right])
+  var rows: List<List<Text>> = [["#", "Child", "Least", "Greatest", "Promised", "Verdict"]]
+  for at, child in reviewed.game.roster { rows.push(minutes_row(child, reviewed.standings[at])) }
+
+  rows
+}
+
+fn minutes(reviewed: Review) -> Text {
+  "Minutes\n" + layout.columns(minutes_rows(reviewed), [:right, :left, :right, :right, :right])
 }
 
 // Quotes each contradictory line, with why it's wrong and the lines that it disagrees with.

@@ -11,7 +11,23 @@ pub fn parse(text: Str) -> Seconds? {
   Seconds.of(minutes * 60 + seconds)
 }
 
-pub fn format(seconds: Int) -> Text { "{seconds / 60}:{(seconds % 60).zero_pad(2)}" }
+// The text is that many seconds, written as minutes, a colon and two digits.
+pub spec fn shows(text: [u8], seconds: Int) -> Bool {
+  any colon in 0..text.size {
+    text[colon] == ':'
+      and text.size == colon + 3
+      and text[..colon].parse_digits(10) is some(minutes)
+      and text[colon + 1..].parse_digits(10) is some(rest)
+      and rest < 60
+      and 60 * minutes + rest == seconds
+  }
+}
+
+pub fn format(seconds: Int) -> Text {
+  claim if seconds >= 0 { shows(result, seconds) }
+
+  "{seconds / 60}:{(seconds % 60).zero_pad(2)}"
+}
 
 test parse {
   "0"                   => 0
