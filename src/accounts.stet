@@ -99,6 +99,13 @@ pub spec fn is_best(spans: [Span], account: [Lineup]) -> Bool {
   }
 }
 
+// That many mistakes are enough to explain the spans, and no fewer are.
+pub spec fn is_fewest(spans: [Span], mistakes: Int) -> Bool {
+  any account: List<Lineup> {
+    is_best(spans, account) and mistakes == mistakes_in(spans, account, spans.size)
+  }
+}
+
 pub fn count_mistakes(spans: [Span], account: [Lineup]) -> Int {
   claim result == mistakes_in(spans, account, spans.size)
 

@@ -45,9 +45,7 @@ fn cheapest_account(spans: [Span], bias: Bias) -> List<Lineup> {
 }
 
 pub fn fewest_mistakes(spans: [Span]) -> Int {
-  claim any account: List<Lineup> {
-    is_best(spans, account) and result == mistakes_in(spans, account, spans.size)
-  }
+  claim accounts.is_fewest(spans, result)
 
   count_mistakes(spans, cheapest_account(spans, no_bias))
 }

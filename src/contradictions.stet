@@ -2,7 +2,10 @@
 //
 // A note clashes with the earlier ones if it takes more mistakes to explain the match up to that
 // note than up to the one before. So each mistake is reported once, where it first shows.
-import ./accounts { Mark, Span }
+part proofs/contradictions
+
+import ./accounts { Lineup, Mark, Span, is_allowed, is_best, is_fewest }
+import ./accounts { entries, mistakes_in, wrong_numbers }
 import ./bounds
 import ./matches { Child, Match }
 import ./notes { Line }
@@ -10,6 +13,36 @@ import ./timeline { Flaw, Timeline }
 
 // `earlier` is the lines that this one disagrees with.
 pub data Contradiction { line: Line, reason: Text, earlier: List<Line> = [] }
+
+pub spec fn is_clash(spans: [Span], at: Int) -> Bool {
+  0 <= at < spans.size and any before: Int {
+    any after: Int {
+      is_fewest(spans[..at], before) and is_fewest(spans[..at + 1], after) and before < after
+    }
+  }
+}
+
+pub spec fn Contradiction.is_about(self, game: Match, note: Int) -> Bool {
+  0 <= note < game.notes.size and @line == game.notes[note].line
+}
+
+// Every flawed note and every clash is among them, and there are no others.
+pub spec fn are_all_found(found: [Contradiction], game: Match, laid_out: Timeline) -> Bool {
+  every flawed in laid_out.flawed {
+    any shown in found { shown.is_about(game, flawed.note) }
+  }
+    and every at, span in laid_out.spans {
+      if is_clash(laid_out.spans, at) {
+        any shown in found { shown.is_about(game, span.note) }
+      }
+    }
+    and every shown in found {
+      any flawed in laid_out.flawed { shown.is_about(game, flawed.note) }
+        or any at, span in laid_out.spans {
+          is_clash(laid_out.spans, at) and shown.is_about(game, span.note)
+        }
+    }
+}
 
 fn who(child: Child) -> Text { "#{child.shirt} {child.name}" }
 
@@ -25,7 +58,28 @@ fn flaw_reason(roster: [Child], flaw: Flaw) -> Text {
 
 // The spans in `from..to` that raise the fewest mistakes, given that number before and after them.
 fn clashing_spans(spans: [Span], from: Size, to: Size, before: Int, after: Int) -> List<Size> {
-  if before == after { return [] }
+  proved require from <= to <= spans.size
+  proved require is_fewest(spans[..from], before) and is_fewest(spans[..to], after)
+  claim every at in result { from <= at < to and is_clash(spans, at) }
+  claim every at in from..to {
+    if is_clash(spans, at) { result.has(at) }
+  }
+
+  claim result.is_empty() == (before == after)
+
+  proof mistakes_only_grow(spans, from, to, before, after)
+  prove if from == to { before == after } by {
+    if from == to { mistakes_only_grow(spans, to, from, after, before) }
+  }
+
+  if before == after {
+    prove every at in from..to { not is_clash(spans, at) } by {
+      no_clash_between(spans, from, to, before, at)
+    }
+
+    return []
+  }
+
   if to == from + 1 { return [from] }
   middle = (from + to) / 2
   between = bounds.fewest_mistakes(spans[..middle])
@@ -157,6 +211,8 @@ fn lines_against(game: Match, spans: [Span], child: Size?) -> List<Line> {
 }
 
 fn explain_misplaced(game: Match, spans: [Span], child: Size) -> Contradiction {
+  claim spans.last() is some(last) and result.is_about(game, last.note)
+
   span = spans[spans.size - 1]
   line = game.notes[span.note].line
   name = who(game.roster[child])
@@ -176,6 +232,11 @@ fn explain_misplaced(game: Match, spans: [Span], child: Size) -> Contradiction {
 
 // Explains why the last span clashes with those before it.
 fn explain_clash(game: Match, spans: [Span]) -> List<Contradiction> {
+  claim not result.is_empty()
+  claim every shown in result {
+    spans.last() is some(span) and shown.is_about(game, span.note)
+  }
+
   note = game.notes[spans[spans.size - 1].note]
   if note.event is :leaves(name) {
     child = matches.find_child(game.roster, name) else panic("the timeline has checked this name")
@@ -195,13 +256,33 @@ fn explain_clash(game: Match, spans: [Span]) -> List<Contradiction> {
 
 // Returns them in the order of their lines.
 pub fn find(game: Match, laid_out: Timeline) -> List<Contradiction> {
+  claim are_all_found(result, game, laid_out)
+
+  // Notes that can't all be right are never reconciled in silence.
+  claim if result.is_empty() { is_fewest(laid_out.spans, 0) }
+
   var found = laid_out.flawed.map(flawed => Contradiction {
     line: game.notes[flawed.note].line,
     reason: flaw_reason(game.roster, flawed.flaw),
   })
 
   spans = laid_out.spans
-  for at in clashing_spans(spans, 0, spans.size, 0, bounds.fewest_mistakes(spans)) {
+  proof nothing_needs_no_mistakes(spans[..0])
+  clashes = clashing_spans(spans, 0, spans.size, 0, bounds.fewest_mistakes(spans))
+  for done, at in clashes {
+    invariant every flawed in laid_out.flawed {
+      any shown in found { shown.is_about(game, flawed.note) }
+    }
+
+    invariant every clash in clashes[..done] {
+      any shown in found { shown.is_about(game, spans[clash].note) }
+    }
+
+    invariant every shown in found {
+      any flawed in laid_out.flawed { shown.is_about(game, flawed.note) }
+        or any clash in clashes { shown.is_about(game, spans[clash].note) }
+    }
+
     found.append(explain_clash(game, spans[..=at]))
   }
 

@@ -1,5 +1,5 @@
 // Everything that's worked out about one match.
-import ./accounts { Lineup, Seconds, Span, is_best, mistakes_in, seconds_per_day }
+import ./accounts { Seconds, Span, is_fewest, seconds_per_day }
 import ./bounds
 import ./contradictions { Contradiction }
 import ./lineups { Stretch }
@@ -34,12 +34,14 @@ pub fn of(file_name: Str, take game: Match) -> Review {
     identical(result.game, game) and result.spans == timeline.build(game).spans
   }
 
+  claim if succeeds { is_fewest(result.spans, result.mistakes) }
+
+  // Every contradiction is listed, so a review that lists none takes every note at its word.
   claim if succeeds {
-    any account: List<Lineup> {
-      is_best(result.spans, account)
-        and result.mistakes == mistakes_in(result.spans, account, result.spans.size)
-    }
+    contradictions.are_all_found(result.contradictions, game, timeline.build(game))
   }
+
+  claim if succeeds and result.contradictions.is_empty() { result.mistakes == 0 }
 
   // No lineup in the report is too large, or names a child who's absent from the match.
   claim if succeeds {
