@@ -41,10 +41,24 @@ fn refusal_at(file_name: Str, invalid: notes.Invalid) -> Refusal {
   Refusal { message: "{file_name}:{invalid.line_number}: {invalid.message}" }
 }
 
+spec fn are_different(sources: [Source]) -> Bool {
+  every one, source in sources {
+    every other, rival in sources { one == other or source.game.key() != rival.game.key() }
+  }
+}
+
 // A match that was given twice would turn one shortfall into two.
 fn refuse_repeats(sources: [Source]) {
+  claim succeeds == are_different(sources)
+
   var places = Map<(Text, Text), Text>()
-  for source in sources {
+  for at, source in sources {
+    invariant are_different(sources[..at])
+    invariant every earlier in 0..at { places.has(sources[earlier].game.key()) }
+    invariant every key, _ in places {
+      any earlier in 0..at { sources[earlier].game.key() == key }
+    }
+
     game = source.game
     if places.get(game.key()) is some(place) {
       fail refusal_at(source.file_name, game.heading.invalid("this match is already at {place}"))
@@ -56,6 +70,8 @@ fn refuse_repeats(sources: [Source]) {
 
 // Returns the matches in order of date.
 fn read_matches(files: [cli.File]) -> List<Source> {
+  claim if succeeds { are_different(result) }
+
   var sources = List<Source>()
   for file in files {
     text = io.read_text(file.path()) catch e { fail Refusal { message: e.unquoted() } }
@@ -72,6 +88,11 @@ fn read_matches(files: [cli.File]) -> List<Source> {
 }
 
 fn review_all(sources: [Source]) -> List<Review> {
+  claim if succeeds {
+    result.size == sources.size
+      and every at, source in sources { identical(result[at].game, source.game) }
+  }
+
   cores.map(sources, source => {
     review.of(source.file_name, source.game) catch invalid {
       fail refusal_at(source.file_name, invalid)

@@ -130,6 +130,7 @@ test "a match can't count twice" with scenarios {
     write_file("b.txt", small_file("0 start; 9 end").replace("Otters", "OTTERS"))
     expect run_command("season a.txt").exit_code == 0
     expect run_command("season a.txt b.txt") == refused("b.txt:8: this match is already at a.txt:8")
+    expect run_command("season b.txt b.txt") == refused("b.txt:8: this match is already at b.txt:8")
   })
 }
 
@@ -159,11 +160,10 @@ test "the promise is the file's, or else the match's own" with scenarios {
 }
 
 // The row that a child should have in the table of minutes.
-fn expected_row(ruling: Ruling, promise: Int, child: Int) -> Text {
+fn expected_row(ruling: Ruling, child: Int) -> Text {
   (least, greatest) = (ruling.least[child], ruling.greatest[child])
   if ruling.available[child] == 0 { return "{child} {drawn.names[child]} - - - absent" }
-  var promised = 0
-  while 100 * promised < promise * ruling.available[child] { promised += 1 }
+  promised = ruling.promised[child]
   verdict = if greatest < promised {
     "SHORT by at least {clock(promised - greatest)}"
   } else if least < promised {
@@ -188,10 +188,55 @@ test "the printed minutes and verdicts are those of a plain model" (seed: u64) w
     write_file("a.txt", sheet.text())
     report = run_command("matches a.txt").stdout
     expect section(report, "Minutes")[1..]
-      == List.filled_by(drawn.names.size, child => expected_row(ruling, sheet.promise, child))
+      == List.filled_by(drawn.names.size, child => expected_row(ruling, child))
     expect report.contains(
       if ruling.mistakes == 0 { "no substitution was missed" } else { "takes {ruling.mistakes} " }
     )
+  })
+}
+
+// Match `at` of a drawn season. The labels are in order of date.
+fn label_of(at: Int) -> Text { "2026-10-{10 + at}" }
+
+fn shortfall_lines(rulings: [Ruling], child: Int) -> List<Text> {
+  var lines = List<Text>()
+  for at, ruling in rulings {
+    (greatest, promised) = (ruling.greatest[child], ruling.promised[child])
+    if greatest < promised {
+      lines.push("{label_of(at)}: at most {clock(greatest)} of the {clock(promised)} promised")
+    }
+  }
+
+  lines
+}
+
+fn expected_list(rulings: [Ruling], times: Int) -> List<Text> {
+  var lines = List<Text>()
+  for count in reverse times..=rulings.size {
+    for child in drawn.everyone.filter(child => shortfall_lines(rulings, child).size == count) {
+      played = rulings.count(ruling => ruling.available[child] > 0).with_noun("match", "matches")
+      lines.push("{drawn.names[child]} (Otters): short in {count} of {played}")
+      lines.append(shortfall_lines(rulings, child))
+    }
+  }
+
+  if lines.is_empty() { ["Nobody"] } else { lines }
+}
+
+type Few = Int where 1 <= it <= 3
+
+test "the printed season list is that of a plain model" (seeds: [u64; 4], times: Few)
+    with scenarios {
+  sheets = seeds.map(drawn.sheet)
+  with_tool(() => {
+    for at, sheet in sheets {
+      write_file("{at}.txt", sheet.text().replace("2026-09-12", label_of(at)))
+    }
+
+    report = run_command("season 2.txt 0.txt 3.txt 1.txt --times {times}").stdout
+    heading = "Short in at least {times.with_noun("match", "matches")}"
+    expect section(report.replace(" (has contradictions)", ""), heading)
+      == expected_list(sheets.map(referee.ruling), times)
   })
 }
 

@@ -9,6 +9,14 @@ pub type Percent = Int where 0 <= it <= 100
 // `is_absent` means for the whole match.
 pub data Child { shirt: Text, name: Text, is_absent: Bool = false, line: Line }
 
+pub spec fn have_different_names(roster: [Child]) -> Bool {
+  every one, child in roster {
+    every other, teammate in roster {
+      one == other or unicode.name_key(child.name) != unicode.name_key(teammate.name)
+    }
+  }
+}
+
 pub data Period { start: Seconds, end: Seconds }
 
 pub spec fn Period.covers(self, second: Int) -> Bool { @start <= second < @end }
@@ -50,6 +58,7 @@ pub type Match {
   pub readonly notes: List<Note>,
   pub readonly periods: List<Period>,
 }
+  claim have_different_names(@roster)
   claim is_in_time_order(@notes)
   claim are_periods_of(@periods, @notes)
 
@@ -64,6 +73,7 @@ pub fn Match.new(
   take roster: List<Child>,
   written: [Note],
 ) -> Match {
+  proved require have_different_names(roster)
   claim if succeeds { is_permutation(result.notes, written) }
 
   ordered = in_time_order(written)

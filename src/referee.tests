@@ -139,7 +139,13 @@ fn Referee.new(sheet: Sheet) -> Referee {
 }
 
 // Each list has a time in seconds for each child.
-pub data Ruling { mistakes: Int, least: List<Int>, greatest: List<Int>, available: List<Int> }
+pub data Ruling {
+  mistakes: Int,
+  least: List<Int>,
+  greatest: List<Int>,
+  available: List<Int>,
+  promised: List<Int>,
+}
 
 pub fn ruling(sheet: Sheet) -> Ruling {
   var referee = Referee(sheet)
@@ -151,6 +157,7 @@ pub fn ruling(sheet: Sheet) -> Ruling {
     least: best.least,
     greatest: best.greatest,
     available: referee.available,
+    promised: referee.available.map(seconds => (sheet.promise * seconds + 99) / 100),
   }
 }
 

@@ -25,8 +25,7 @@ fn shortfalls(record: Record) -> Text {
   text
 }
 
-fn watch_list(records: [Record], times: Int) -> Text {
-  listed = season.falling_short(records, times)
+fn watch_list(listed: [Record], times: Int) -> Text {
   entries = if listed.is_empty() { "  Nobody\n" } else { listed.map(shortfalls).join("") }
   "Short in at least {matches_text(times)}\n{entries}"
 }
@@ -54,8 +53,10 @@ fn totals(records: [Record]) -> Text {
 }
 
 pub fn render(reviews: [Review], times: Int) -> Text {
-  records = season.records(reviews)
-  var parts: List<Text> = [watch_list(records, times), totals(records)]
+  proved require times >= 1 and season.are_different(reviews)
+
+  gathered = season.of(reviews, times)
+  var parts: List<Text> = [watch_list(gathered.falling_short, times), totals(gathered.records)]
   contradictions = reviews.map(match_report.contradiction_list).join("")
   if not contradictions.is_empty() { parts.push("Contradictions\n{contradictions}") }
   parts.push("These minutes assume the fewest mistakes that reconcile each match's notes.\n")

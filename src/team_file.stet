@@ -6,12 +6,13 @@ import ./notes { Line, Note }
 
 // The lines before the first match set this up for every match, and each can then alter its own
 // copy.
-data Setup {
+type Setup {
   team: Text? = none,
   allowed_size: Size? = none,
   promise: Percent? = none,
   roster: List<Child> = [],
 }
+  claim matches.have_different_names(@roster)
 
 fn keyword(line: Line) -> Text { notes.words_of(line)[0].lower_ascii() }
 
