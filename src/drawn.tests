@@ -45,7 +45,7 @@ pub data Sheet {
 const heading_lines = 4 + names.size
 
 // Notes are taken at whole ticks, so that many tie. A tick isn't a round number of seconds.
-const seconds_per_tick = 97
+pub const seconds_per_tick = 97
 const last_tick = 9
 
 type Volunteer { rng: random.Rng, sheet: Sheet, time: Int = 0, is_in_gap: Bool = false }

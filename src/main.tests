@@ -52,6 +52,22 @@ test "a match's report quotes its contradictions" with scenarios {
   })
 }
 
+test "a clash is printed with all the lines that it takes" with scenarios {
+  with_tool(() => {
+    write_file("a.txt", small_file("0 start; 0 lineup 1; 1 goal 2; 2 goal 3; 20 end"))
+    expect section(run_command("matches a.txt").stdout, "Contradictions")[2..]
+      == ["See line 10: 0 lineup 1", "See line 11: 1 goal 2"]
+  })
+}
+
+test "a field with nobody on it is reported as that" with scenarios {
+  with_tool(() => {
+    write_file("a.txt", small_file("absent Bo; absent Cy; absent Di; 0 start; 5 leaves Ava; 9 end"))
+    expect section(run_command("matches a.txt").stdout, "Lineups")
+      == ["Period 1 0:00 to 5:00 1", "5:00 to 9:00 nobody"]
+  })
+}
+
 test "matches come in order of date, and --date picks a day" with scenarios {
   with_tool(() => {
     write_file("a.txt", small_file("0 start; 9 end; match 2026-09-05 v Voles; 0 start; 9 end"))
@@ -143,6 +159,7 @@ test "the README's example" with scenarios {
     expect report.contains("31:00  to  33:20  1 3 4 and 2 of (5 6 7)\n")
     expect report.contains("5  Elena Ruiz  16:00     30:00     20:00  unclear\n")
     expect report.contains("7  Gus Novak   21:40     24:00     20:00  met\n")
+    expect report.contains("bench.\n      See line 23: 25:00 lineup 1 3 4 5 6\n\n")
     expect run_command("season otters.txt").stdout
       .starts_with("Short in at least 2 matches\n  Hana Sato (Otters): short in 2 of 2 matches\n")
   })
@@ -195,6 +212,47 @@ test "the printed minutes and verdicts are those of a plain model" (seed: u64) w
   })
 }
 
+fn expected_lineup(sight: referee.Sight) -> Text {
+  if sight.team_size == 0 { return "nobody" }
+  var parts = List<Text>()
+  if not sight.certain.is_empty() { parts.push(sight.certain.map(child => "{child}").join(" ")) }
+  if not sight.possible.is_empty() {
+    shirts = sight.possible.map(child => "{child}").join(" ")
+    parts.push("{sight.team_size - sight.certain.size} of ({shirts})")
+  }
+
+  parts.join(" and ")
+}
+
+// The rows that a period should have in the table of lineups.
+fn expected_lineups(sheet: drawn.Sheet, period: Int, start: Int, end: Int) -> List<Text> {
+  tick = drawn.seconds_per_tick
+  var rows = List<Text>(), from = start, label = "Period {period} "
+  for at in start / tick..end / tick {
+    (sight, to) = (referee.sight(sheet, at * tick), (at + 1) * tick)
+    if to < end and referee.sight(sheet, to) == sight { continue }
+    rows.push("{label}{clock(from)} to {clock(to)} {expected_lineup(sight)}")
+    from = to
+    label = ""
+  }
+
+  rows
+}
+
+test "the printed lineups are those of a plain model" (seed: u64) with scenarios {
+  sheet = drawn.sheet(seed)
+  whistles = sheet.entries.filter(entry => entry.happening is :start | :end)
+  [kickoff, halftime, restart, end] =
+    whistles.map(entry => entry.time) else panic("it has two halves")
+  with_tool(() => {
+    write_file("a.txt", sheet.text())
+    report = run_command("matches a.txt").stdout
+    expect report.contains("\n{clock(halftime - kickoff + end - restart)} of play, {sheet.size} a")
+    expect section(report, "Lineups")
+      == expected_lineups(sheet, 1, kickoff, halftime) + expected_lineups(sheet, 2, restart, end)
+  })
+}
+
 // Match `at` of a drawn season. The labels are in order of date.
 fn label_of(at: Int) -> Text { "2026-10-{10 + at}" }
 
@@ -203,7 +261,9 @@ fn shortfall_lines(rulings: [Ruling], child: Int) -> List<Text> {
   for at, ruling in rulings {
     (greatest, promised) = (ruling.greatest[child], ruling.promised[child])
     if greatest < promised {
-      lines.push("{label_of(at)}: at most {clock(greatest)} of the {clock(promised)} promised")
+      times = "at most {clock(greatest)} of the {clock(promised)} promised"
+      caution = if ruling.has_contradictions { " (has contradictions)" } else { "" }
+      lines.push("{label_of(at)}: {times}{caution}")
     }
   }
 
@@ -223,11 +283,23 @@ fn expected_list(rulings: [Ruling], times: Int) -> List<Text> {
   if lines.is_empty() { ["Nobody"] } else { lines }
 }
 
+fn expected_totals(rulings: [Ruling], child: Int) -> Text {
+  there = rulings.filter(ruling => ruling.available[child] > 0)
+  met = there.count(ruling => ruling.least[child] >= ruling.promised[child])
+  short = there.count(ruling => ruling.greatest[child] < ruling.promised[child])
+  times = [
+    there.sum(ruling => ruling.least[child]),
+    there.sum(ruling => ruling.greatest[child]),
+    there.sum(ruling => ruling.promised[child]),
+  ].map(clock)
+  "Otters {drawn.names[child]} {met} {there.size - met - short} {short} {times.join(" ")}"
+}
+
 type Few = Int where 1 <= it <= 3
 
-test "the printed season list is that of a plain model" (seeds: [u64; 4], times: Few)
-    with scenarios {
+test "the printed season is that of a plain model" (seeds: [u64; 4], times: Few) with scenarios {
   sheets = seeds.map(drawn.sheet)
+  rulings = sheets.map(referee.ruling)
   with_tool(() => {
     for at, sheet in sheets {
       write_file("{at}.txt", sheet.text().replace("2026-09-12", label_of(at)))
@@ -235,8 +307,9 @@ test "the printed season list is that of a plain model" (seeds: [u64; 4], times:
 
     report = run_command("season 2.txt 0.txt 3.txt 1.txt --times {times}").stdout
     heading = "Short in at least {times.with_noun("match", "matches")}"
-    expect section(report.replace(" (has contradictions)", ""), heading)
-      == expected_list(sheets.map(referee.ruling), times)
+    expect section(report, heading) == expected_list(rulings, times)
+    expect section(report, "Season totals")[1..]
+      == drawn.everyone.map(child => expected_totals(rulings, child))
   })
 }
 

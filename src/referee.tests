@@ -12,7 +12,9 @@ type Referee {
   ways: List<Way>,
   available: List<Int>,
   now: Int = 0,
-  heeded: List<Int> = [],  // the children whose numbers count in the current note
+  only_second: Int? = none,  // if it's given, no other play is counted
+  place_seconds: Int = 0,    // the time that the whole team has played between them
+  heeded: List<Int> = [],    // the children whose numbers count in the current note
   is_in_play: Bool = false,
   is_in_gap: Bool = false,
   is_lineup_unknown: Bool = true,
@@ -50,9 +52,11 @@ fn Referee.change(edit self, noted: Int) {
   })
 }
 
-fn Referee.play(edit self, seconds: Int) {
+fn Referee.play(edit self, until: Int) {
   @change(0)
   @is_lineup_unknown = false
+  seconds = if @only_second is some(second) { Int(@now <= second < until) } else { until - @now }
+  @place_seconds += seconds * min(@places, @there.size)
   for child in @there { @available[child] += seconds }
   for edit way in @ways {
     for child in way.on {
@@ -102,7 +106,7 @@ fn Referee.is_left_out(self, entry: Entry) -> Bool {
 }
 
 fn Referee.follow(edit self, entry: Entry, heeded: [Int]) {
-  if @is_in_play and entry.time > @now { @play(entry.time - @now) }
+  if @is_in_play and entry.time > @now { @play(entry.time) }
   @now = entry.time
   @heeded = copy heeded
   @change(0)
@@ -145,11 +149,15 @@ pub data Ruling {
   greatest: List<Int>,
   available: List<Int>,
   promised: List<Int>,
+  has_contradictions: Bool,
 }
 
 pub fn ruling(sheet: Sheet) -> Ruling {
-  var referee = Referee(sheet)
-  for entry in sheet.entries { referee.follow(entry, everyone) }
+  var referee = Referee(sheet), has_flaws = false
+  for entry in sheet.entries {
+    if not referee.flaws(entry).is_empty() { has_flaws = true }
+    referee.follow(entry, everyone)
+  }
 
   best = best_of(referee.ways)
   Ruling {
@@ -158,6 +166,22 @@ pub fn ruling(sheet: Sheet) -> Ruling {
     greatest: best.greatest,
     available: referee.available,
     promised: referee.available.map(seconds => (sheet.promise * seconds + 99) / 100),
+    has_contradictions: has_flaws or best.mistakes > 0,
+  }
+}
+
+pub data Sight { team_size: Int, certain: List<Int>, possible: List<Int> }
+
+// Who's on the field during one second.
+pub fn sight(sheet: Sheet, second: Int) -> Sight {
+  var referee = Referee { ..Referee(sheet), only_second: second }
+  for entry in sheet.entries { referee.follow(entry, everyone) }
+
+  best = best_of(referee.ways)
+  Sight {
+    team_size: referee.place_seconds,
+    certain: everyone.filter(child => best.least[child] == 1),
+    possible: everyone.filter(child => best.least[child] < best.greatest[child]),
   }
 }
 
