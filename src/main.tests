@@ -150,6 +150,19 @@ test "a match can't count twice" with scenarios {
   })
 }
 
+test "a match is known by its team, its date and its title in any case" with scenarios {
+  with_tool(() => {
+    text = small_file("0 start; 9 end").replace("-12", "-12 v Voles")
+    write_file("a.txt", text)
+    write_file("loud.txt", text.replace("v Voles", "V  VOLES"))
+    write_file("herons.txt", text.replace("Otters", "Herons"))
+    write_file("later.txt", text.replace("-12", "-19"))
+    expect run_command("season a.txt herons.txt later.txt").exit_code == 0
+    expect run_command("season a.txt herons.txt loud.txt")
+      == refused("loud.txt:8: this match is already at a.txt:8")
+  })
+}
+
 const example: [u8] = embed "../examples/otters.txt"
 
 test "the README's example" with scenarios {

@@ -28,6 +28,10 @@ test "a match can change the rules and the roster, for itself alone" {
     == ["1 Ava false", "2 Bo Li false"]
 }
 
+test "an absent child stays absent when they're given another shirt" {
+  expect parse(with_match("absent Ava; player 9 Ava; 0 start; 20 end"))[0].roster[0].is_absent
+}
+
 test "notes are put in order of time, with arrivals first and departures last in a tie" {
   game = parse(
     with_match(

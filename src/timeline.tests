@@ -84,6 +84,15 @@ test "the lineup carries over a break only if the volunteer followed it" {
   expect one_period("5 same") fails notes.Invalid { line_number: 11, .. }
 }
 
+test "each break is followed, or not, by itself" {
+  expect one_period("25 same; 30 start; 40 end; 45 start; 50 end") == "30-35 30-35 0-5 0-5"
+  expect one_period("30 start; 40 end; 42 same; 45 start; 50 end") == "20-35 20-35 0-15 0-15"
+}
+
+test "a substitution just after the kickoff says nothing about the break" {
+  expect one_period("30 start; 30:01 sub off 3 on 1; 50 end") == "39 20-40 0 0-20"
+}
+
 test "a new lineup at a break needs no substitutions to explain it, even if some are noted" {
   expect one_period("30 start; 30 lineup 3 4; 30 sub off 3 on 1; 50 end") == "40 20 0 20"
   expect one_period("25 sub off 1 on 3; 30 start; 30 lineup 3 4; 50 end") == "20 20 20 20"

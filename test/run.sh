@@ -24,4 +24,9 @@ code=0
 [ "$code" = 2 ]
 grep -q 'no such file or folder' err
 
+code=0
+"$PROGRAM" matches otters.txt > /dev/full 2> err || code=$?
+[ "$code" = 3 ]
+grep -q 'the report is incomplete' err
+
 "$PROGRAM" --help | grep -q usage
