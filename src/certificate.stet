@@ -49,6 +49,7 @@ fn cost_floor(spans: [Span], bias: Bias, prices: [Prices]) -> Int {
   for at, span in spans {
     var for_children = 0
     for child, mark in span.marks {
+      // This is what ties the loop to the floor that the proof is about.
       invariant for_children == children_floor(span, bias, prices, at, child)
 
       refund = if at + 1 < spans.size { prices[at + 1].entry[child] } else { 0 }

@@ -4,8 +4,7 @@
 // note than up to the one before. So each mistake is reported once, where it first shows.
 part proofs/contradictions
 
-import ./accounts { Lineup, Mark, Span, is_allowed, is_best, is_fewest }
-import ./accounts { entries, mistakes_in, wrong_numbers }
+import ./accounts { Lineup, Mark, Span, is_allowed, is_fewest, mistakes_in }
 import ./bounds
 import ./matches { Child, Match }
 import ./notes { Line }
@@ -14,6 +13,7 @@ import ./timeline { Flaw, Timeline }
 // `earlier` is the lines that this one disagrees with.
 pub data Contradiction { line: Line, reason: Text, earlier: List<Line> = [] }
 
+// It takes more mistakes to explain the spans up to this one than those before it.
 pub spec fn is_clash(spans: [Span], at: Int) -> Bool {
   0 <= at < spans.size and any before: Int {
     any after: Int {
@@ -68,10 +68,6 @@ fn clashing_spans(spans: [Span], from: Size, to: Size, before: Int, after: Int) 
   claim result.is_empty() == (before == after)
 
   proof mistakes_only_grow(spans, from, to, before, after)
-  prove if from == to { before == after } by {
-    if from == to { mistakes_only_grow(spans, to, from, after, before) }
-  }
-
   if before == after {
     prove every at in from..to { not is_clash(spans, at) } by {
       no_clash_between(spans, from, to, before, at)
@@ -276,11 +272,6 @@ pub fn find(game: Match, laid_out: Timeline) -> List<Contradiction> {
 
     invariant every clash in clashes[..done] {
       any shown in found { shown.is_about(game, spans[clash].note) }
-    }
-
-    invariant every shown in found {
-      any flawed in laid_out.flawed { shown.is_about(game, flawed.note) }
-        or any clash in clashes { shown.is_about(game, spans[clash].note) }
     }
 
     found.append(explain_clash(game, spans[..=at]))

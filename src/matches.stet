@@ -129,10 +129,6 @@ fn periods_of(ordered: [Note]) -> List<Period> {
       any earlier in 0..at { ordered[earlier].time == started.time }
     }
 
-    invariant every period in periods {
-      has_note_at(ordered, period.start) and has_note_at(ordered, period.end)
-    }
-
     invariant every second: Seconds {
       periods.count(period => period.covers(second))
           + Int(kickoff is some(started) and started.time <= second)

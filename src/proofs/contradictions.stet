@@ -4,27 +4,6 @@ part of contradictions
 proof fn nothing_needs_no_mistakes(spans: [Span]) {
   require spans.is_empty()
   claim is_fewest(spans, 0)
-
-  spec nobody: List<Lineup> = []
-  prove is_best(spans, nobody)
-}
-
-proof fn span_ignores_what_follows(
-  span: Span,
-  account: [Lineup],
-  end: Int,
-  at: Int,
-  children: Int,
-) {
-  require 0 <= at < end <= account.size
-  claim wrong_numbers(span, account[..end], at, children)
-    == wrong_numbers(span, account, at, children)
-  claim entries(account[..end], at, children) == entries(account, at, children)
-  claim wrong_numbers(span, account, at, children) >= 0
-
-  if children > 0 {
-    span_ignores_what_follows(span, account, end, at, children - 1)
-  }
 }
 
 // The start of an account has no more mistakes than the first `count` spans of it.
@@ -36,7 +15,6 @@ proof fn start_has_no_more(spans: [Span], account: [Lineup], end: Int, count: In
   if count > 0 {
     at = count - 1
     start_has_no_more(spans, account, end, at)
-    span_ignores_what_follows(spans[at], account, max(end, count), at, spans[at].marks.size)
   }
 }
 
@@ -49,11 +27,7 @@ proof fn mistakes_only_grow(spans: [Span], from: Int, to: Int, before: Int, afte
   prove every account: List<Lineup> {
     if is_allowed(spans[..to], account) { before <= mistakes_in(spans[..to], account, to) }
   } by {
-    if is_allowed(spans[..to], account) {
-      start_has_no_more(spans[..to], account, from, to)
-      prove spans[..to][..from] == spans[..from]
-      prove is_allowed(spans[..from], account[..from])
-    }
+    if is_allowed(spans[..to], account) { start_has_no_more(spans[..to], account, from, to) }
   }
 }
 

@@ -33,19 +33,13 @@ proof fn one_more_second(spans: [Span], child: Int, second: Int, is_there: Bool)
   }
 }
 
-proof fn nothing_is_available_at_first(spans: [Span], child: Int) {
-  claim available_until(spans, child, 0) == 0
-}
-
 proof fn seconds_add_up(game: Match, spans: [Span], child: Int, until: Int) {
   require 0 <= child < game.roster.size, 0 <= until <= seconds_per_day
   require every span in spans { is_legal(game, span) and follows_attendance(game, span) }
   require counts_play_once(game, spans, seconds_per_day)
   claim available_until(spans, child, until) == game.seconds_there(child, until)
 
-  if until == 0 {
-    nothing_is_available_at_first(spans, child)
-  } else {
+  if until > 0 {
     seconds_add_up(game, spans, child, until - 1)
     one_more_second(spans, child, until - 1, game.is_there(child, until - 1))
   }
