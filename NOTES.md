@@ -9,8 +9,8 @@
 ## Rules that must always hold
 
 1. No lineup has more children than the league allows.
-2. A child who isn't there is never in a lineup.
-3. Halftime never counts as play.
+2. A child who isn't there is never in a lineup, whether they're absent, late or gone.
+3. Halftime never counts as play, and each second of play counts once.
 4. A child's least and greatest minutes cover every best account of the match, and each is reached by one.
 5. Nobody is declared short unless even their greatest possible time is below the promise.
 6. Notes that contradict each other are shown, and never quietly settled one way.
