@@ -75,7 +75,7 @@ Proved:
 - No lineup has more children than the allowed size. None names a child who is absent, hasn't arrived yet or has left, at any second that it covers.
 - Each second between a `start` and its `end` is counted once and has one lineup. No other second is, so halftime never counts.
 - A child's promised time is the match's own percentage of the play that they were there for, rounded up to a second.
-- A child is declared short exactly when their greatest time is below that, and has met it exactly when their least time reaches it. So no best account keeps the promise to a child who's short, or breaks one that's met.
+- A child who was there for any play is declared short exactly when their greatest time is below that, and has met it exactly when their least time reaches it. So no best account keeps the promise to a child who's short, or breaks one that's met.
 - Each row of a match's Minutes table spells out that child's own least, greatest and promised times, and their verdict.
 - A match's list of contradictions has every note that raises the fewest mistakes needed to explain the match so far, and every note that was flagged as wrong by itself, and no other. The flagging is only tested.
 - The season list has exactly the children who were declared short in enough different matches, and its count of their shortfalls is that number of matches. Input that gives a match twice is refused. What makes two names or two matches the same is only tested.
@@ -83,7 +83,7 @@ Proved:
 Checked on every run, by a check that's proved: the least and greatest times cover every best account, and each is reached by one. The search itself isn't proved, so if its answer ever failed the check, the program would stop instead of reporting. The proofs about lineups, verdicts and contradictions rest on this check.
 
 Only tested, mostly against a plain model that goes from random notes to the printed report:
-- Reading the files, including the size and the promise, and the order of notes that have the same time.
+- Reading the files, including the size and the promise, the order of notes that have the same time, and that usable notes aren't refused.
 - Turning the notes into the evidence that an account is judged by: who was seen where, how many places the team fills, and which changes a substitution, a gap or a break allows. Simulated matches with a careless volunteer also compare the results with what really happened.
 - Which children a lineup calls certain or possible.
 - The reason that's given for a contradiction, and that the lines it quotes are enough to cause it, with none to spare.
