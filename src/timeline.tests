@@ -118,6 +118,25 @@ test "a team with no bench shrinks and grows as children leave and arrive" {
   expect minutes("absent Cy; absent Di; 0 start; 5 sub on 2; 5 arrives Bo; 20 end") == "20 15 0 0"
 }
 
+test "either of two children who arrive together may take the empty place" {
+  expect minutes("absent Bo; 0 start; 5 arrives Cy; 5 arrives Di; 20 end") == "20 0 0-15 0-15"
+  expect minutes("absent Bo; 0 start; 5 arrives Cy; 5 arrives Di; 6 goal 4; 20 end") == "20 0 0 15"
+  expect minutes(
+    "absent Bo; 0 start; 20 end; 21 same; 22 arrives Cy; 23 arrives Di; 30 start; 50 end"
+  ) == "40 0 0-20 0-20"
+}
+
+test "a child who leaves with another isn't a spare player for them" {
+  expect one_period("absent Di; 15 leaves Ava; 15 leaves Cy") == "15 20 0 0"
+  expect one_period("absent Di; 15 leaves Cy; 15 leaves Ava") == "15 20 0 0"
+}
+
+test "a child who's there by the kickoff can be picked earlier in the break" {
+  expect one_period("22 lineup 1 3; 24 arrives Cy; 30 start; 50 end") == "40 20 20 0"
+  expect one_period("21 same; 22 leaves Ava; 23 arrives Ava; 30 start; 50 end") == "40 40 0 0"
+  expect flaws("0 start; 20 goal 3; 20 end; 22 arrives Cy; 30 start; 50 end") == [:not_there(2)]
+}
+
 test "a child who leaves from the field has to be replaced" {
   expect one_period("4 seen 1 2; 5 leaves Ava") == "4-5 20 0-16 0-16, 1 wrong"
 }
