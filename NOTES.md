@@ -21,6 +21,7 @@
 - The team fills all its places whenever enough children are there, and otherwise plays everyone. A `players` note lasts through breaks, and a `gap` lasts until its `resume` or the end of the match.
 - Times and attendance are taken as written. Attendance goes by name, so that a mistyped number can't make the wrong child absent.
 - Notes are sorted by time, and ties stay as written, except that a child is there for every note at the time when they arrive or leave. So a child who leaves and comes back needs two different times, or the file is refused.
+- Children who arrive with no play between them, at one time or in one break, arrive together: any of them may take an empty place. So too for leaving: none of them is a spare player for another. A child who arrives in a break is there for all of its notes, and one who goes and comes back within it keeps their place.
 - A number that nobody wears, that belongs to a child who isn't there, or that's on both sides of a substitution is shown as a contradiction and then read as `?`. It adds nothing to the count of mistakes.
 - One sighting of a child who should be on the bench may be a wrong number, so it never raises their least time or lowers their greatest. It can raise their greatest only if missed substitutions explain it with as few mistakes as a wrong number does. Otherwise it changes no minutes, and is only shown as a contradiction.
 - A clash is shown at the first note that reveals it, and not again at later notes that confirm it.

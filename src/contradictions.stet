@@ -165,13 +165,18 @@ fn needed_among(spans: [Span], suspects: [Size]) -> List<Size> {
 }
 
 // The latest arrival of each latecomer that the last span puts on the field, or else of them all.
-fn late_arrivals(spans: [Span]) -> List<Size> {
+fn late_arrivals(game: Match, spans: [Span]) -> List<Size> {
   var arrivals = List<Size>(), of_players = List<Size>()
   for child, mark in spans[spans.size - 1].marks {
     if mark == :absent { continue }
-    last_away = spans.find_last_where(span => span.marks[child] == :absent) else continue
-    arrivals.push(spans[last_away + 1].note)
-    if mark == :on_field { of_players.push(spans[last_away + 1].note) }
+    last_away = spans.last_where(span => span.marks[child] == :absent) else continue
+    moves = game.comings_and_goings(child)
+    wait = game.notes[last_away.note..].find_where(note => {
+      note.event is :arrives(_) and moves.has(note)
+    }) else panic("a child who was away and is there has arrived")
+
+    arrivals.push(last_away.note + wait)
+    if mark == :on_field { of_players.push(last_away.note + wait) }
   }
 
   if of_players.is_empty() { arrivals.sorted() } else { of_players.sorted() }
@@ -200,7 +205,7 @@ fn lines_against(game: Match, spans: [Span], child: Size?) -> List<Line> {
   // If it takes no earlier number, then the note is impossible by itself, or else it overlooks that
   // someone came late.
   if needed.is_empty() and not clashes_with([Span { ..last, free_entries: last.team_size }], []) {
-    needed = late_arrivals(spans)
+    needed = late_arrivals(game, spans)
   }
 
   needed.map(note => game.notes[note].line)

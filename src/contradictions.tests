@@ -106,7 +106,12 @@ test "the quoted lines are enough to cause a clash, and each is needed for it" (
   for shown in found_in(sheet) {
     at = shown.line.number - sheet.entries[0].line
     entry = sheet.entries[at]
-    quoted = sheet.entries[..at].filter(earlier => {
+
+    // An arrival later in the same break counts from the break's beginning.
+    arrivals = referee.stoppage(sheet, entry)
+      .filter(other => { other.line > entry.line and other.happening is :arrives(_) })
+
+    quoted = (sheet.entries[..at] + arrivals).filter(earlier => {
       shown.earlier.has(Line { number: earlier.line, text: earlier.text() })
     })
 

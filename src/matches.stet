@@ -1,7 +1,7 @@
 // A match as it was written down: the league's rules, the roster and the notes in order of time.
 import time
 import unicode
-import ./accounts { Seconds }
+import ./accounts { Seconds, seconds_per_day }
 import ./notes { Event, Line, Note }
 
 pub type Percent = Int where 0 <= it <= 100
@@ -165,6 +165,11 @@ pub fn Match.is_at_break(self, time: Seconds) -> Bool {
   any at in 1..@periods.size { @periods[at - 1].end <= time <= @periods[at].start }
 }
 
+// When play next goes on: at this very time, at the next kickoff, or after the match not at all.
+pub fn Match.next_play(self, time: Seconds) -> Seconds {
+  max(time, @periods.first_where(period => time < period.end)?.start else seconds_per_day)
+}
+
 // Whether the note says that this child arrives or leaves.
 pub spec fn Match.moves(self, note: Note, child: Int) -> Bool {
   note.event is :arrives(name) | :leaves(name) and find_child(@roster, name) == child
@@ -210,10 +215,15 @@ pub fn Match.is_there_at_first(self, child: Size) -> Bool {
   not (@roster[child].is_absent or is_late)
 }
 
-pub fn Match.arrives_at(self, child: Size, time: Seconds) -> Bool {
-  @comings_and_goings(child).any(note => note.time == time and note.event is :arrives(_))
+// Those of the child's comings and goings that have no play between them and this time.
+fn Match.moves_around(self, child: Size, time: Seconds) -> List<Note> {
+  @comings_and_goings(child).filter(note => @next_play(note.time) == @next_play(time))
 }
 
-pub fn Match.leaves_at(self, child: Size, time: Seconds) -> Bool {
-  @comings_and_goings(child).any(note => note.time == time and note.event is :leaves(_))
+pub fn Match.arrives_around(self, child: Size, time: Seconds) -> Bool {
+  @moves_around(child, time).first() is some(note) and note.event is :arrives(_)
+}
+
+pub fn Match.leaves_around(self, child: Size, time: Seconds) -> Bool {
+  @moves_around(child, time).last() is some(note) and note.event is :leaves(_)
 }

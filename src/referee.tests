@@ -1,6 +1,6 @@
 // A slow model of the rules in README.md and NOTES.md. It goes through a drawn match note by note,
 // and keeps the best way to reach every lineup. It shares no code with the program.
-import ./drawn { Entry, Sheet, everyone, names }
+import ./drawn { Entry, Happening, Sheet, everyone, names }
 
 // The fewest mistakes that end in this lineup, and each child's least and greatest time with them.
 data Way { on: List<Int>, mistakes: Int, least: List<Int>, greatest: List<Int> }
@@ -11,6 +11,8 @@ type Referee {
   places: Int,
   ways: List<Way>,
   available: List<Int>,
+  pool: List<Int> = [],  // the children that the team is picked from at this instant
+  team_size: Int = 0,
   now: Int = 0,
   only_second: Int? = none,  // if it's given, no other play is counted
   place_seconds: Int = 0,    // the time that the whole team has played between them
@@ -43,7 +45,7 @@ fn best_of(ways: [Way]) -> Way {
 
 // Any lineup may come next, but each entry beyond those noted is a missed substitution.
 fn Referee.change(edit self, noted: Int) {
-  @ways = choices(@there, min(@places, @there.size)).map(on => {
+  @ways = choices(@pool, @team_size).map(on => {
     best_of(@ways.map(way => {
       unexplained = on.count(child => not way.on.has(child)) - noted - max(on.size - way.on.size, 0)
       missed = if @is_lineup_unknown or @is_in_gap { 0 } else { max(unexplained, 0) }
@@ -52,11 +54,48 @@ fn Referee.change(edit self, noted: Int) {
   })
 }
 
+// The entries that have no play between them and this one.
+pub fn stoppage(sheet: Sheet, entry: Entry) -> List<Entry> {
+  whistles =
+    sheet.entries.filter(other => other.happening is :start | :end).map(other => other.time)
+  sheet.entries.filter(other => {
+    (from, to) = (min(entry.time, other.time), max(entry.time, other.time))
+    whistles.chunks(2).all(period => min(to, period[1]) <= max(from, period[0]))
+  })
+}
+
+// What a child does in a stoppage, in order.
+fn moves(sheet: Sheet, entry: Entry, child: Int) -> List<Happening> {
+  stoppage(sheet, entry)
+    .map(other => other.happening)
+    .filter(what => what == :arrives(child) or what == :leaves(child))
+}
+
+fn Referee.pool_at(self, entry: Entry) -> List<Int> {
+  if @is_in_play and entry.happening is not :arrives(_) { return @there }
+  later = stoppage(@sheet, entry).filter(other => other.line > entry.line)
+  everyone.filter(
+    child => @there.has(child) or later.any(other => other.happening == :arrives(child))
+  )
+}
+
+fn Referee.muster(edit self, entry: Entry) {
+  @pool = @pool_at(entry)
+  going = @pool.count(child => {
+    entry.happening is :leaves(_) and moves(@sheet, entry, child).last() is some(:leaves(_))
+  })
+
+  @team_size = min(@places, @pool.size - going)
+  @change(0)
+}
+
 fn Referee.play(edit self, until: Int) {
+  @pool = @there
+  @team_size = min(@places, @there.size)
   @change(0)
   @is_lineup_unknown = false
   seconds = if @only_second is some(second) { Int(@now <= second < until) } else { until - @now }
-  @place_seconds += seconds * min(@places, @there.size)
+  @place_seconds += seconds * @team_size
   for child in @there { @available[child] += seconds }
   for edit way in @ways {
     for child in way.on {
@@ -76,15 +115,14 @@ fn Referee.see(edit self, on: [Int], benched: [Int]) {
 }
 
 // The children that these numbers can be taken to name.
-fn Referee.named(self, shirts: [Int]) -> List<Int> { @there.filter(child => shirts.has(child)) }
+fn Referee.named(self, shirts: [Int]) -> List<Int> { @pool.filter(child => shirts.has(child)) }
 
-fn Referee.substitute(edit self, off_shirts: [Int], on_shirts: [Int]) {
+fn Referee.substitute(edit self, entry: Entry, off_shirts: [Int], on_shirts: [Int]) {
   off = @named(off_shirts).filter(child => not on_shirts.has(child))
   on = @named(on_shirts).filter(child => not off_shirts.has(child))
-  now = @sheet.entries.filter(entry => entry.time == @now).map(entry => entry.happening)
-  @see(off, on.filter(child => not now.has(:arrives(child))))
+  @see(off, on.filter(child => moves(@sheet, entry, child).first() is not some(:arrives(_))))
   @change(max(off_shirts.size, on_shirts.size))
-  @see(on, off.filter(child => not now.has(:leaves(child))))
+  @see(on, off.filter(child => moves(@sheet, entry, child).last() is not some(:leaves(_))))
 }
 
 fn is_break_watched(sheet: Sheet, end: Entry) -> Bool {
@@ -109,8 +147,8 @@ fn Referee.follow(edit self, entry: Entry, heeded: [Int]) {
   if @is_in_play and entry.time > @now { @play(entry.time) }
   @now = entry.time
   @heeded = copy heeded
-  @change(0)
   if @is_left_out(entry) { return }
+  if entry.happening is :resume or not entry.shirts().is_empty() { @muster(entry) }
   match entry.happening {
     :start => @is_in_play = true
     :end => {
@@ -125,10 +163,10 @@ fn Referee.follow(edit self, entry: Entry, heeded: [Int]) {
     :leaves(child) => @there.retain(other => other != child)
     :lineup(shirts) | :goal(shirts) => @see(@named(shirts), [])
     :bench(shirts) => @see([], @named(shirts))
-    :sub(off, on) => @substitute(off, on)
+    :sub(off, on) => @substitute(entry, off, on)
   }
 
-  @change(0)
+  if entry.happening is :end | :players(_) | :arrives(_) | :leaves(_) { @muster(entry) }
 }
 
 fn Referee.new(sheet: Sheet) -> Referee {
@@ -206,17 +244,18 @@ pub fn mistakes_added_to(sheet: Sheet, believed: [Int], entry: Entry, children: 
 fn Referee.flaws(self, entry: Entry) -> List<Text> {
   if @is_left_out(entry) { return ["isn't during play"] }
   shirts = entry.shirts()
+  pool = @pool_at(entry)
   var flaws = List<Text>()
   if shirts.has(drawn.unworn) { flaws.push("Nobody wears #{drawn.unworn}") }
   for child in everyone.filter(child => shirts.has(child)) {
-    if not @there.has(child) {
+    if not pool.has(child) {
       flaws.push("{names[child]} wasn't there")
     } else if shirts.count(shirt => shirt == child) > 1 {
       flaws.push("{names[child]} is named twice")
     }
   }
 
-  team_size = min(@places, @there.size)
+  team_size = min(@places, pool.size)
   if entry.happening is :lineup(_) | :goal(_) and shirts.size > team_size {
     flaws.push("puts {shirts.size} on the field, in a team of {team_size}")
   }

@@ -79,8 +79,36 @@ type Builder {
   claim counts_play_once(@game, @timeline.spans, @now)
   claim every method { identical(@game, old @game) }
 
-// The team fills all of its places, or else plays everyone who's there.
-fn Builder.team_size(self) -> Size { min(@places, @is_there.count(is_there => is_there)) }
+// Whether the child arrives in a later note, but before there's any more play.
+fn Builder.is_expected(self, child: Size) -> Bool {
+  until = @game.next_play(@now)
+  for note in @game.notes[@note + 1..] {
+    if note.time > until { break }
+    if note.event is :arrives(name) and matches.find_child(@game.roster, name) == child {
+      return not @game.roster[child].is_absent
+    }
+  }
+
+  false
+}
+
+// Whether the current note can put a child on the field. Children who arrive with no play between
+// them arrive together, and in a break the team is picked from all who'll be there by the kickoff.
+fn Builder.is_on_hand(self, child: Size) -> Bool {
+  looks_ahead = not @is_in_play or @game.notes[@note].event is :arrives(_)
+  @is_there[child] or (looks_ahead and @is_expected(child))
+}
+
+// The team fills all of its places, or else plays everyone who can.
+fn Builder.team_size(self, can_play: [Bool]) -> Size { min(@places, can_play.count(can => can)) }
+
+// Children who leave with no play between them leave together, so one can't fill another's place.
+fn Builder.team_size_at_note(self) -> Size {
+  is_departure = @game.notes[@note].event is :leaves(_)
+  @team_size(List.filled_by(@is_there.size, child => {
+    @is_on_hand(child) and not (is_departure and @game.leaves_around(child, @now))
+  }))
+}
 
 spec fn Builder.is_attendance_right_until(self, time: Int) -> Bool {
   every second: Seconds {
@@ -95,9 +123,9 @@ fn Builder.add_span(edit self, seconds: Seconds, noted_entries: Size, seen: [Sig
   proved require seconds == 0 or (seen.is_empty() and @is_attendance_right_until(@now + seconds))
   claim @now == old @now + seconds and @is_there == old @is_there
 
-  team_size = @team_size()
+  team_size = if seconds > 0 { @team_size(@is_there) } else { @team_size_at_note() }
   marks = List.filled_by(@game.roster.size, child => {
-    if not @is_there[child] { return Mark.absent }
+    if not (@is_there[child] or (seconds == 0 and @is_on_hand(child))) { return Mark.absent }
     seen.first_where(sighting => sighting.child == child)?.mark else Mark.unseen
   })
 
@@ -133,7 +161,7 @@ fn Builder.identify(edit self, shirts: [Shirt]) -> List<Size> {
     :written(number) = shirt else continue
     match @game.wearer(number) {
       none => @flag(:not_on_roster(number))
-      some(child) if not @is_there[child] => @flag(:not_there(child))
+      some(child) if not @is_on_hand(child) => @flag(:not_there(child))
       some(child) if children.has(child) => @flag(:named_twice(child))
       some(child) => children.push(child)
     }
@@ -143,9 +171,8 @@ fn Builder.identify(edit self, shirts: [Shirt]) -> List<Size> {
 }
 
 fn Builder.add_sighting(edit self, shirts: [Shirt], mark: Mark) {
-  if mark == :on_field and shirts.size > @team_size() {
-    @flag(:too_many(shirts.size, @team_size()))
-  }
+  team_size = @team_size_at_note()
+  if mark == :on_field and shirts.size > team_size { @flag(:too_many(shirts.size, team_size)) }
 
   @add_span(0, 0, sightings(@identify(shirts), mark))
 }
@@ -159,8 +186,8 @@ fn Builder.add_sub(edit self, off_shirts: [Shirt], on_shirts: [Shirt]) {
   on = named_on.filter(child => not named_off.has(child))
 
   // A child who comes straight on as they arrive, or goes straight home, is never on the bench.
-  from_bench = on.filter(child => not @game.arrives_at(child, @now))
-  to_bench = off.filter(child => not @game.leaves_at(child, @now))
+  from_bench = on.filter(child => not @game.arrives_around(child, @now))
+  to_bench = off.filter(child => not @game.leaves_around(child, @now))
   entries = max(off_shirts.size, on_shirts.size)
   @add_span(0, 0, sightings(off, :on_field) + sightings(from_bench, :on_bench))
   @add_span(0, entries, sightings(on, :on_field) + sightings(to_bench, :on_bench))
@@ -224,6 +251,7 @@ fn Builder.add_note(edit self, note: Note) {
     :end => {
       @is_in_play = false
       @is_lineup_open = not @is_break_watched()
+      @add_span(0, 0, [])  // The children who arrive in the break can fill any empty places.
     }
     :same => if not @game.is_at_break(note.time) {
       fail note.line.invalid("'same' belongs in a break between periods")

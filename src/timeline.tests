@@ -116,6 +116,7 @@ test "a team with no bench shrinks and grows as children leave and arrive" {
   expect one_period("absent Cy; absent Di; 5 leaves Ava") == "5 20 0 0"
   expect one_period("absent Cy; absent Di; 5 sub off 1; 5 leaves Ava") == "5 20 0 0"
   expect minutes("absent Cy; absent Di; 0 start; 5 sub on 2; 5 arrives Bo; 20 end") == "20 15 0 0"
+  expect one_period("absent Cy; absent Di; 20 sub off 1; 22 leaves Ava") == "20 20 0 0"
 }
 
 test "either of two children who arrive together may take the empty place" {
