@@ -60,6 +60,23 @@ test "a clash is printed with all the lines that it takes" with scenarios {
   })
 }
 
+test "a substitution with no numbers still changed somebody" with scenarios {
+  with_tool(() => {
+    body = "absent Di; 0 start; 0 lineup 1 2; 2 sub off ? on ?; 19 lineup 1 2; 20 end"
+    write_file("a.txt", small_file(body))
+    report = run_command("matches a.txt").stdout
+    expect not report.contains("SHORT")
+    expect contradictory_lines(report) == [12]
+  })
+}
+
+test "a child on the bench whose number was missed is still a spare player" with scenarios {
+  with_tool(() => {
+    write_file("a.txt", small_file("absent Di; 0 start; 2 bench ?; 5 bench 3 ?; 20 end"))
+    expect contradictory_lines(run_command("matches a.txt").stdout) == [12]
+  })
+}
+
 test "a field with nobody on it is reported as that" with scenarios {
   with_tool(() => {
     write_file("a.txt", small_file("absent Bo; absent Cy; absent Di; 0 start; 5 leaves Ava; 9 end"))
