@@ -128,6 +128,23 @@ pub fn sheet(seed: u64) -> Sheet {
   volunteer.sheet
 }
 
+// The same match with no numbers in its substitutions, and with sightings that all agree on one
+// lineup. So there's often no room for a substitution to have happened.
+pub fn Sheet.steadied(self) -> Sheet {
+  regulars = @there_at_first + everyone.filter(child => not @there_at_first.has(child))
+  entries = @entries.map(entry => {
+    happening: Happening = match entry.happening {
+      :lineup(_) | :goal(_) => :lineup(copy regulars[..@size])
+      :sub(off, on) => :sub(off.map(_ => unknown), on.map(_ => unknown))
+      else => entry.happening
+    }
+
+    Entry { ..entry, happening }
+  })
+
+  Sheet { ..self, entries }
+}
+
 pub fn clock(seconds: Int) -> Text { "{seconds / 60}:{seconds % 60 / 10}{seconds % 10}" }
 
 fn listed(word: Str, shirts: [Int]) -> Text {

@@ -3,7 +3,21 @@
 import ./drawn { Entry, Happening, Sheet, everyone, names }
 
 // The fewest mistakes that end in this lineup, and each child's least and greatest time with them.
-data Way { on: List<Int>, mistakes: Int, least: List<Int>, greatest: List<Int> }
+pub data Way { on: List<Int>, mistakes: Int, least: List<Int>, greatest: List<Int> }
+
+// Something that the substitution on one line has to do, whatever other mistakes that takes.
+type Demand = brings_on(count: Int)
+
+const ruled_out = 1000  // more mistakes than any drawn match needs
+
+fn Demand.is_met(self, before: [Int], after: [Int]) -> Bool {
+  match self {
+    :brings_on(count) => after.count(child => not before.has(child)) >= count
+  }
+}
+
+// A substitution that counts more children than either side names.
+pub data UnnamedSub { entry: Entry, count: Int }
 
 type Referee {
   sheet: read Sheet,
@@ -13,6 +27,9 @@ type Referee {
   available: List<Int>,
   pool: List<Int> = [],  // the children that the team is picked from at this instant
   team_size: Int = 0,
+  team_sizes: List<(Int, Int)> = [],  // each time and size so far
+  unnamed_subs: List<UnnamedSub> = [],
+  demand: (Int, Demand)? = none,  // with the line that it's for
   now: Int = 0,
   only_second: Int? = none,  // if it's given, no other play is counted
   place_seconds: Int = 0,    // the time that the whole team has played between them
@@ -44,12 +61,14 @@ fn best_of(ways: [Way]) -> Way {
 }
 
 // Any lineup may come next, but each entry beyond those noted is a missed substitution.
-fn Referee.change(edit self, noted: Int) {
+fn Referee.change(edit self, noted: Int, demand: Demand? = none) {
+  @team_sizes.push((@now, @team_size))
   @ways = choices(@pool, @team_size).map(on => {
     best_of(@ways.map(way => {
       unexplained = on.count(child => not way.on.has(child)) - noted - max(on.size - way.on.size, 0)
       missed = if @is_lineup_unknown or @is_in_gap { 0 } else { max(unexplained, 0) }
-      Way { ..way, on, mistakes: way.mistakes + missed }
+      is_ruled_out = demand is some(demanded) and not demanded.is_met(way.on, on)
+      Way { ..way, on, mistakes: way.mistakes + missed + ruled_out * Int(is_ruled_out) }
     }))
   })
 }
@@ -93,6 +112,7 @@ fn Referee.play(edit self, until: Int) {
   @pool = @there
   @team_size = min(@places, @there.size)
   @change(0)
+  @team_sizes.push((until, @team_size))
   @is_lineup_unknown = false
   seconds = if @only_second is some(second) { Int(@now <= second < until) } else { until - @now }
   @place_seconds += seconds * @team_size
@@ -121,7 +141,9 @@ fn Referee.substitute(edit self, entry: Entry, off_shirts: [Int], on_shirts: [In
   off = @named(off_shirts).filter(child => not on_shirts.has(child))
   on = @named(on_shirts).filter(child => not off_shirts.has(child))
   @see(off, on.filter(child => moves(@sheet, entry, child).first() is not some(:arrives(_))))
-  @change(max(off_shirts.size, on_shirts.size))
+  count = max(off_shirts.size, on_shirts.size)
+  if count > max(off.size, on.size) { @unnamed_subs.push(UnnamedSub { entry, count }) }
+  @change(count, if @demand is some((line, demand)) and line == entry.line { demand } else { none })
   @see(on, off.filter(child => moves(@sheet, entry, child).last() is not some(:leaves(_))))
 }
 
@@ -179,6 +201,35 @@ fn Referee.new(sheet: Sheet) -> Referee {
     available: zeros,
   }
 }
+
+fn Referee.follow_all(edit self) {
+  for entry in copy @sheet.entries { @follow(entry, everyone) }
+}
+
+// Leaves out those that may only say who filled a new place, or gave one up.
+pub fn unnamed_subs(sheet: Sheet) -> List<UnnamedSub> {
+  var referee = Referee(sheet)
+  referee.follow_all()
+  referee.unnamed_subs.filter(sub => {
+    times = stoppage(sheet, sub.entry).map(entry => entry.time)
+    sizes = referee.team_sizes.filter(((time, _)) => times.has(time)).map(((_, size)) => size)
+    sizes.min() == sizes.max()
+  })
+}
+
+fn best_way(sheet: Sheet, demand: (Int, Demand)? = none) -> Way {
+  var referee = Referee { ..Referee(sheet), demand }
+  referee.follow_all()
+  best_of(referee.ways)
+}
+
+// The best way in which a substitution changed as many children as it says, if there's any.
+pub fn best_way_with(sheet: Sheet, sub: UnnamedSub) -> Way? {
+  best = best_way(sheet, (sub.entry.line, :brings_on(sub.count)))
+  if best.mistakes < ruled_out { best } else { none }
+}
+
+pub fn fewest_mistakes(sheet: Sheet) -> Int { best_way(sheet).mistakes }
 
 // Each list has a time in seconds for each child.
 pub data Ruling {
@@ -258,6 +309,11 @@ fn Referee.flaws(self, entry: Entry) -> List<Text> {
   team_size = min(@places, pool.size)
   if entry.happening is :lineup(_) | :goal(_) and shirts.size > team_size {
     flaws.push("puts {shirts.size} on the field, in a team of {team_size}")
+  }
+
+  spare = pool.size - team_size
+  if entry.happening is :bench(_) and shirts.has(drawn.unknown) and shirts.size > spare {
+    flaws.push("puts {shirts.size} on the bench, with {spare} to spare")
   }
 
   flaws

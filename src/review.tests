@@ -1,6 +1,8 @@
 // Plays random matches minute by minute, has a careless volunteer take notes, and compares the
 // review of those notes with what really happened.
 import random
+import ./drawn
+import ./referee
 import ./team_file
 
 const roster_size = 7
@@ -237,4 +239,22 @@ test "true notes cover the truth, in whatever order children come and go" (seed:
   reviewed = of("file", team_file.parse(text)[0])
   expect reviewed.contradictions.is_empty()
   expect_truth_is_covered(squad.minutes, reviewed)
+}
+
+test "a change of one unnamed child is allowed for, and shown if it doesn't fit" (seed: u64) {
+  sheet = each(drawn.sheet(seed), drawn.sheet(seed).steadied())
+  reviewed = of("file", team_file.parse(sheet.text())[0])
+  for sub in referee.unnamed_subs(sheet).filter(sub => sub.count == 1) {
+    way = referee.best_way_with(sheet, sub)
+    does_fit = way?.mistakes == referee.fewest_mistakes(sheet)
+    expect does_fit != reviewed.contradictions.any(shown => {
+      shown.line.number == sub.entry.line and shown.reason.contains("no room")
+    })
+
+    some(best) = way else continue
+    for child, standing in reviewed.standings {
+      expect standing.time.least <= best.least[child]
+      expect best.greatest[child] <= standing.time.greatest
+    }
+  }
 }
