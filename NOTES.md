@@ -24,6 +24,8 @@
 - Children who arrive with no play between them, at one time or in one break, arrive together: any of them may take an empty place. So too for leaving: none of them is a spare player for another. A child who arrives in a break is there for all of its notes, and one who goes and comes back within it keeps their place.
 - A number that nobody wears, that belongs to a child who isn't there, or that's on both sides of a substitution is shown as a contradiction and then read as `?`. It adds nothing to the count of mistakes.
 - One sighting of a child who should be on the bench may be a wrong number, so it never raises their least time or lowers their greatest. It can raise their greatest only if missed substitutions explain it with as few mistakes as a wrong number does. Otherwise it changes no minutes, and is only shown as a contradiction.
+- A `?` stands for a child, so a `bench` note can't count more children than there are to spare.
+- A substitution that counts more children than either side names is shown as a contradiction if too many stay on the field, or on the bench, across it in every best account. Its period is then read as a gap, and so is each that's joined to it by a break in which the lineup was followed. This isn't checked if the team changes size with no play in between. Otherwise a best account may leave out the unnamed changes.
 - A clash is shown at the first note that reveals it, and not again at later notes that confirm it.
 - A clash quotes earlier lines whose numbers are enough to cause it, with none to spare. The whistles, the attendance and how many children each substitution changed are taken as given. If it takes no earlier number, it quotes the late arrivals that it overlooks, or nothing if the note is impossible by itself.
 - A lineup or a substitution in a break is for the next kickoff. An incident outside play, or a lineup note or substitution after the last whistle, is shown as a contradiction and left out.

@@ -34,6 +34,8 @@ An *account* of a match says who was on the field at each moment. A *best accoun
 
 **One sighting doesn't always earn a child any time.** In a team of two, take `0 lineup 1 2`, `5 goal 3` and `19 lineup 1 2`. Either the 3 is one wrong number, or two substitutions were missed. The wrong number is fewer mistakes, so #3's greatest time is 0:00, and the goal is shown as a contradiction. Without the second lineup, one missed substitution would explain the goal as well, and #3's greatest time would rise. So read a match's contradictions before you act on its shortfalls.
 
+**A substitution with no numbers can leave a period unclear.** Take `0 lineup 1 2`, `2 sub off ? on ?` and `19 lineup 1 2`. Somebody came on, so something else was missed or mistyped, and there's no telling what. The substitution is shown as a contradiction, and its period is read as a `gap`, along with any that the lineup carries over to or from. To get those minutes back, correct the notes. Each substitution is checked by itself, so two such notes that only conflict together aren't noticed.
+
 ## Writing the notes
 
 A file is for one team, and [examples/otters.txt](examples/otters.txt) is a whole one. `//` begins a comment.
@@ -85,6 +87,7 @@ Checked on every run, by a check that's proved: the least and greatest times cov
 Only tested, mostly against a plain model that goes from random notes to the printed report:
 - Reading the files, including the size and the promise, the order of notes that have the same time, and that usable notes aren't refused.
 - Turning the notes into the evidence that an account is judged by: who was seen where, how many places the team fills, and which changes a substitution, a gap or a break allows. Simulated matches with a careless volunteer also compare the results with what really happened.
+- Finding the substitutions that the other notes leave no room for, and which periods then become a gap. The proved times and lineups take that gap as given, and the proved contradictions are those without it.
 - Which children a lineup calls certain or possible.
 - The reason that's given for a contradiction, and that the lines it quotes are enough to cause it, with none to spare.
 - Laying out and printing the reports, and the season report's other numbers: its totals, how many matches a child was there for, and the times beside each shortfall.

@@ -52,6 +52,10 @@ fn flaw_reason(roster: [Child], flaw: Flaw) -> Text {
     :not_there(child) => "{who(roster[child])} wasn't there, so this could have been anyone."
     :named_twice(child) => "{who(roster[child])} is named twice."
     :too_many(named, team_size) => "This puts {named} on the field, in a team of {team_size}."
+    :too_many_benched(named, spare) => "This puts {named} on the bench, with {spare} to spare."
+    :no_room(count) =>
+      "The other notes leave no room to change {count.with_noun("child", "children")} here, "
+        + "so this part of the match is read as a gap."
     :outside_play => "This isn't during play, so it's left out."
   }
 }

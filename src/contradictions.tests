@@ -1,5 +1,6 @@
 import ./drawn { names }
 import ./referee
+import ./review
 import ./sketch { small_match }
 import ./team_file
 
@@ -74,8 +75,7 @@ test "a note can be wrong by itself" {
 }
 
 fn found_in(sheet: drawn.Sheet) -> List<Contradiction> {
-  game = team_file.parse(sheet.text())[0]
-  find(game, timeline.build(game))
+  review.of("file", team_file.parse(sheet.text())[0]).contradictions
 }
 
 // The child that a clash says is in the wrong place, if it names one.
@@ -85,7 +85,7 @@ fn misplaced_in(clash: Contradiction) -> Int? {
 }
 
 test "every contradiction that a plain model finds is shown, and no other" (seed: u64) {
-  sheet = drawn.sheet(seed)
+  sheet = each(drawn.sheet(seed), drawn.sheet(seed).steadied())
   shown = found_in(sheet)
   for at, objection in referee.objections(sheet) {
     here = shown.filter(each_one => each_one.line.number == sheet.entries[at].line)

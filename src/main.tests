@@ -229,7 +229,7 @@ fn section(report: Str, heading: Str) -> List<Text> {
 }
 
 test "the printed minutes and verdicts are those of a plain model" (seed: u64) with scenarios {
-  sheet = drawn.sheet(seed)
+  sheet = each(drawn.sheet(seed), drawn.sheet(seed).steadied())
   ruling = referee.ruling(sheet)
   with_tool(() => {
     write_file("a.txt", sheet.text())

@@ -6,18 +6,20 @@ import ./drawn { Entry, Happening, Sheet, everyone, names }
 pub data Way { on: List<Int>, mistakes: Int, least: List<Int>, greatest: List<Int> }
 
 // Something that the substitution on one line has to do, whatever other mistakes that takes.
-type Demand = brings_on(count: Int)
+type Demand = brings_on(count: Int) | benches(child: Int) | fields(child: Int)
 
 const ruled_out = 1000  // more mistakes than any drawn match needs
 
 fn Demand.is_met(self, before: [Int], after: [Int]) -> Bool {
   match self {
     :brings_on(count) => after.count(child => not before.has(child)) >= count
+    :benches(child) => not (before.has(child) and after.has(child))
+    :fields(child) => before.has(child) or after.has(child)
   }
 }
 
 // A substitution that counts more children than either side names.
-pub data UnnamedSub { entry: Entry, count: Int }
+pub data UnnamedSub { entry: Entry, count: Int, spell: Int, team_size: Int, pool: List<Int> }
 
 type Referee {
   sheet: read Sheet,
@@ -30,6 +32,8 @@ type Referee {
   team_sizes: List<(Int, Int)> = [],  // each time and size so far
   unnamed_subs: List<UnnamedSub> = [],
   demand: (Int, Demand)? = none,  // with the line that it's for
+  spell: Int = 0,                 // how many times the lineup has been lost at a break
+  doubted_spells: List<Int> = [],
   now: Int = 0,
   only_second: Int? = none,  // if it's given, no other play is counted
   place_seconds: Int = 0,    // the time that the whole team has played between them
@@ -66,7 +70,8 @@ fn Referee.change(edit self, noted: Int, demand: Demand? = none) {
   @ways = choices(@pool, @team_size).map(on => {
     best_of(@ways.map(way => {
       unexplained = on.count(child => not way.on.has(child)) - noted - max(on.size - way.on.size, 0)
-      missed = if @is_lineup_unknown or @is_in_gap { 0 } else { max(unexplained, 0) }
+      is_unwatched = @is_lineup_unknown or @is_in_gap or @doubted_spells.has(@spell)
+      missed = if is_unwatched { 0 } else { max(unexplained, 0) }
       is_ruled_out = demand is some(demanded) and not demanded.is_met(way.on, on)
       Way { ..way, on, mistakes: way.mistakes + missed + ruled_out * Int(is_ruled_out) }
     }))
@@ -142,7 +147,16 @@ fn Referee.substitute(edit self, entry: Entry, off_shirts: [Int], on_shirts: [In
   on = @named(on_shirts).filter(child => not off_shirts.has(child))
   @see(off, on.filter(child => moves(@sheet, entry, child).first() is not some(:arrives(_))))
   count = max(off_shirts.size, on_shirts.size)
-  if count > max(off.size, on.size) { @unnamed_subs.push(UnnamedSub { entry, count }) }
+  if count > max(off.size, on.size) {
+    @unnamed_subs.push(UnnamedSub {
+      entry,
+      count,
+      spell: @spell,
+      team_size: @team_size,
+      pool: @pool,
+    })
+  }
+
   @change(count, if @demand is some((line, demand)) and line == entry.line { demand } else { none })
   @see(on, off.filter(child => moves(@sheet, entry, child).last() is not some(:leaves(_))))
 }
@@ -176,6 +190,7 @@ fn Referee.follow(edit self, entry: Entry, heeded: [Int]) {
     :end => {
       @is_in_play = false
       @is_lineup_unknown = not is_break_watched(@sheet, entry)
+      @spell += Int(@is_lineup_unknown)
     }
     :same => {}
     :gap => @is_in_gap = true
@@ -231,6 +246,20 @@ pub fn best_way_with(sheet: Sheet, sub: UnnamedSub) -> Way? {
 
 pub fn fewest_mistakes(sheet: Sheet) -> Int { best_way(sheet).mistakes }
 
+// The substitutions across which too many children stay where they are in every best way.
+fn without_room(sheet: Sheet) -> List<UnnamedSub> {
+  unnamed_subs(sheet).filter(sub => {
+    (line, fewest) = (sub.entry.line, fewest_mistakes(sheet))
+    stay_on = sub.pool.count(child => best_way(sheet, (line, :benches(child))).mistakes > fewest)
+    stay_off = sub.pool.count(child => best_way(sheet, (line, :fields(child))).mistakes > fewest)
+    stay_on + sub.count > sub.team_size or stay_off + sub.count > sub.pool.size - sub.team_size
+  })
+}
+
+fn Referee.doubting(sheet: Sheet) -> Referee {
+  Referee { ..Referee(sheet), doubted_spells: without_room(sheet).map(sub => sub.spell) }
+}
+
 // Each list has a time in seconds for each child.
 pub data Ruling {
   mistakes: Int,
@@ -242,7 +271,7 @@ pub data Ruling {
 }
 
 pub fn ruling(sheet: Sheet) -> Ruling {
-  var referee = Referee(sheet), has_flaws = false
+  var referee = Referee.doubting(sheet), has_flaws = not referee.doubted_spells.is_empty()
   for entry in sheet.entries {
     if not referee.flaws(entry).is_empty() { has_flaws = true }
     referee.follow(entry, everyone)
@@ -263,8 +292,8 @@ pub data Sight { team_size: Int, certain: List<Int>, possible: List<Int> }
 
 // Who's on the field during one second.
 pub fn sight(sheet: Sheet, second: Int) -> Sight {
-  var referee = Referee { ..Referee(sheet), only_second: second }
-  for entry in sheet.entries { referee.follow(entry, everyone) }
+  var referee = Referee { ..Referee.doubting(sheet), only_second: second }
+  referee.follow_all()
 
   best = best_of(referee.ways)
   Sight {
@@ -325,9 +354,11 @@ pub data Objection { flaws: List<Text>, is_clash: Bool, misplaced: List<Int> }
 // Returns one for each of the sheet's entries.
 pub fn objections(sheet: Sheet) -> List<Objection> {
   var referee = Referee(sheet), found = List<Objection>()
+  doubted = without_room(sheet)
   for entry in sheet.entries {
     found.push(Objection {
-      flaws: referee.flaws(entry),
+      flaws: referee.flaws(entry)
+        + doubted.filter(sub => sub.entry == entry).map(sub => "no room to change {sub.count} "),
       is_clash: referee.added_mistakes(entry, everyone) > 0,
       misplaced: everyone.filter(child => {
         entry.shirts().has(child) and referee.added_mistakes(entry, [child]) > 0

@@ -6,6 +6,7 @@ import ./lineups { Stretch }
 import ./matches { Match }
 import ./promise { Standing }
 import ./timeline
+import ./unnamed_subs
 
 // A child's times are the exact bounds, and are judged by the match's own promise, as a share of
 // the play that they were there for.
@@ -31,14 +32,17 @@ pub type Review {
 pub fn of(file_name: Str, take game: Match) -> Review {
   // The review is of this match, and of all the evidence in its notes.
   claim if succeeds {
-    identical(result.game, game) and result.spans == timeline.build(game).spans
+    doubted = unnamed_subs.without_room(timeline.build(game))
+    identical(result.game, game) and result.spans == timeline.build(game, doubted).spans
   }
 
   claim if succeeds { is_fewest(result.spans, result.mistakes) }
 
   // Every contradiction is listed, so a review that lists none takes every note at its word.
   claim if succeeds {
-    contradictions.are_all_found(result.contradictions, game, timeline.build(game))
+    laid_out = timeline.build(game)
+    as_noted = unnamed_subs.flagged(laid_out, unnamed_subs.without_room(laid_out))
+    contradictions.are_all_found(result.contradictions, game, as_noted)
   }
 
   claim if succeeds and result.contradictions.is_empty() { result.mistakes == 0 }
@@ -72,11 +76,18 @@ pub fn of(file_name: Str, take game: Match) -> Review {
   }
 
   laid_out = timeline.build(game)
-  spans = laid_out.spans
+
+  // A substitution that there's no room for shows that some mistake has gone unnoticed, and the
+  // bounds have to allow for that. The clashes are still those of the notes as they stand.
+  doubted = unnamed_subs.without_room(laid_out)
+  spans = timeline.build(game, doubted).spans
   standings =
     List.filled_by(game.roster.size, child => promise.standing(spans, child, game.promise))
   stretches = lineups.stretches(spans, game.periods)
-  found = contradictions.find(game, laid_out)
+  as_noted = unnamed_subs.flagged(laid_out, doubted)
+  found = contradictions.find(game, as_noted)
+  prove if found.is_empty() { as_noted.flawed.is_empty() }
+  prove if found.is_empty() { doubted.is_empty() and spans == laid_out.spans }
   mistakes = bounds.fewest_mistakes(spans)
   Review { file_name, game, spans, contradictions: found, mistakes, stretches, standings }
 }

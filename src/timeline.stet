@@ -9,17 +9,27 @@ import ./accounts { Mark, Seconds, Span, is_away, seconds_available, seconds_per
 import ./matches { Child, Match }
 import ./notes { Note, Shirt }
 
-// What's wrong with a note, whatever the other notes about the lineup say.
+// What's wrong with a note, other than a clash.
 pub type Flaw =
   | not_on_roster(shirt: Text)
   | not_there(child: Size)
   | named_twice(child: Size)
   | too_many(named: Size, team_size: Size)
+  | too_many_benched(named: Size, spare: Int)
+  | no_room(count: Size)  // for a substitution of this many
   | outside_play
 
 pub data FlawedNote { note: Size, flaw: Flaw }
 
-pub data Timeline { spans: List<Span>, flawed: List<FlawedNote> }
+// A substitution that counts more children than either of its sides names. `span` is the instant
+// just after it. A spell is the periods that one lineup is followed through.
+pub data UnnamedSub { note: Size, span: Size, spell: Int, count: Size }
+
+pub data Timeline {
+  spans: List<Span> = [],
+  flawed: List<FlawedNote> = [],
+  unnamed_subs: List<UnnamedSub> = [],
+}
 
 pub spec fn is_during_play(game: Match, start: Int, seconds: Int) -> Bool {
   any period in game.periods { period.start <= start and start + seconds <= period.end }
@@ -63,7 +73,9 @@ type Builder {
   game: read Match,
   is_there: List<Bool>,
   places: Size,  // how many the team is fielding, if it has enough children
-  timeline: Timeline = Timeline { spans: [], flawed: [] },
+  doubted_spells: List<Int>,
+  timeline: Timeline = Timeline {},
+  spell: Int = 0,
   note: Size = 0,
   now: Seconds = 0,
   is_in_play: Bool = false,
@@ -130,7 +142,8 @@ fn Builder.add_span(edit self, seconds: Seconds, noted_entries: Size, seen: [Sig
   })
 
   growth = max(team_size - (@timeline.spans.last()?.team_size else 0), 0)
-  free_entries = if @is_lineup_open or @is_in_gap { team_size } else { noted_entries + growth }
+  is_unwatched = @is_lineup_open or @is_in_gap or @doubted_spells.has(@spell)
+  free_entries = if is_unwatched { team_size } else { noted_entries + growth }
   @timeline.spans.push(Span { note: @note, start: @now, seconds, team_size, free_entries, marks })
   @now += seconds
   if seconds > 0 or not seen.is_empty() { @is_lineup_open = false }
@@ -174,6 +187,13 @@ fn Builder.add_sighting(edit self, shirts: [Shirt], mark: Mark) {
   team_size = @team_size_at_note()
   if mark == :on_field and shirts.size > team_size { @flag(:too_many(shirts.size, team_size)) }
 
+  // If they're all named, then too many on the bench are a clash.
+  if mark == :on_bench and shirts.has(:unknown) {
+    spare = List.filled_by(@is_there.size, child => @is_on_hand(child)).count(is_here => is_here)
+      - team_size
+    if shirts.size > spare { @flag(:too_many_benched(shirts.size, spare)) }
+  }
+
   @add_span(0, 0, sightings(@identify(shirts), mark))
 }
 
@@ -190,6 +210,11 @@ fn Builder.add_sub(edit self, off_shirts: [Shirt], on_shirts: [Shirt]) {
   to_bench = off.filter(child => not @game.leaves_around(child, @now))
   entries = max(off_shirts.size, on_shirts.size)
   @add_span(0, 0, sightings(off, :on_field) + sightings(from_bench, :on_bench))
+  if entries > max(off.size, on.size) {
+    span = @timeline.spans.size
+    @timeline.unnamed_subs.push(UnnamedSub { note: @note, span, spell: @spell, count: entries })
+  }
+
   @add_span(0, entries, sightings(on, :on_field) + sightings(to_bench, :on_bench))
 }
 
@@ -251,6 +276,7 @@ fn Builder.add_note(edit self, note: Note) {
     :end => {
       @is_in_play = false
       @is_lineup_open = not @is_break_watched()
+      if @is_lineup_open { @spell += 1 }
       @add_span(0, 0, [])  // The children who arrive in the break can fill any empty places.
     }
     :same => if not @game.is_at_break(note.time) {
@@ -274,7 +300,8 @@ fn Builder.add_note(edit self, note: Note) {
   }
 }
 
-pub fn build(game: Match) -> Timeline {
+// Each spell that has a `doubted` substitution is read as one long gap.
+pub fn build(game: Match, doubted: [UnnamedSub] = []) -> Timeline {
   claim if succeeds {
     every span in result.spans { is_legal(game, span) and follows_attendance(game, span) }
   }
@@ -294,7 +321,8 @@ pub fn build(game: Match) -> Timeline {
   }
 
   is_there = List.filled_by(game.roster.size, child => game.is_there_at_first(child))
-  var builder = Builder { game, is_there, places: game.allowed_size }
+  doubted_spells = doubted.map(sub => sub.spell)
+  var builder = Builder { game, is_there, places: game.allowed_size, doubted_spells }
   for at, note in game.notes {
     invariant builder.now == if at == 0 { 0 } else { game.notes[at - 1].time }
     invariant every child in 0..game.roster.size {

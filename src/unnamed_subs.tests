@@ -1,0 +1,29 @@
+import ./review
+import ./sketch { small_match }
+
+// The lines that there's no room for. The first note in `body` is line 11.
+fn doubted(body: Str) -> List<Int> {
+  game = small_match("0 start; 0 lineup 1 2; {body}; 20 end")
+  without_room(timeline.build(game)).map(sub => game.notes[sub.note].line.number)
+}
+
+test "a substitution has to have room for all the children that it counts" {
+  expect doubted("5 sub off ? on ?; 9 lineup 1 3").is_empty()
+  expect doubted("5 sub on ?; 9 lineup 1 2") == [11]
+  expect doubted("5 sub off 1 ? on 3 ?; 9 goal 4").is_empty()
+  expect doubted("5 sub off 1 ? on 3 ?; 9 goal 2") == [11]
+  expect doubted("5 sub off ? on ?; absent Cy; absent Di") == [11]
+}
+
+test "a substitution may only say that the team grew or shrank" {
+  expect doubted("5 players 1; 5 sub off ?; 6 goal 1; 6 bench 2").is_empty()
+  expect doubted("5 sub off ?; 5 leaves Ava; absent Cy; absent Di").is_empty()
+}
+
+test "only the periods that the lineup is followed through become a gap" {
+  first = "0 start; 0 lineup 1 2; 5 sub off ? on ?; 9 lineup 1 2; 10 end"
+  for (in_break, greatest) in [("lineup 1 2", 10 * 60), ("same", 20 * 60)] {
+    reviewed = review.of("file", small_match("{first}; 12 {in_break}; 15 start; 25 end"))
+    expect reviewed.standings[2].time.greatest == greatest
+  }
+}
