@@ -64,6 +64,11 @@ test "the roster has to tell the children apart" {
   expect refusal(with_match("absent Eve")) == "7: nobody on the roster is called 'Eve'"
 }
 
+test "a rule can't be given twice for the same matches" {
+  expect refusal("{header}promise 25%") == "6: 'promise' is already given on line 3"
+  expect refusal(with_match("size 3; absent Ava; SIZE 1")) == "9: 'size' is already given on line 7"
+}
+
 test "a new player who's written between two matches isn't added to the earlier one" {
   expect refusal(with_match("0 start; 9 end; player 3 Cy; match 2026-09-19; 0 start; 9 end"))
     == "9: put this just below its 'match' line, or above the first match for all"
