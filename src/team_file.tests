@@ -86,3 +86,38 @@ test refusal {
   "team A\nsize 7\nmatch 2026-02-01"             => "3: this match needs a line such as 'promise 50%'"
   "team A\nsize 7\npromise 5%\nmatch 2026-02-01" => "4: this match needs a line for each player"
 }
+
+table SetupLine | text: Str {
+  small_size    | "size 1"
+  large_size    | "size 3"
+  low_promise   | "promise 25%"
+  high_promise  | "promise 75%"
+  other_team    | "team Voles"
+  guest         | "player 8 Cy"
+  other_shirt   | "player 9 Cy"
+}
+
+type SetupLines = List<SetupLine> where it.size <= 3
+
+// The rules and the roster of a file's only match, unless it's refused.
+fn setup_of(text: Str) -> Text? {
+  game = parse(text)[0] catch _ { return none }
+  roster = game.roster.map(child => "{child.shirt} {child.name}").sorted()
+  "{game.team} {game.allowed_size} {game.promise} {roster}"
+}
+
+test "the order of a setup's lines never settles anything" (lines: SetupLines, is_for_all: Bool) {
+  setups = [lines, lines.reversed()].map(ordered => {
+    text = ordered.map(line => "{line.text}\n").join("")
+    played = with_match("0 start; 9 end")
+    setup_of(
+      if is_for_all {
+        played.replace("match", "{text}match")
+      } else {
+        with_match("{text}0 start; 9 end")
+      }
+    )
+  })
+
+  expect setups[0] == setups[1]
+}
