@@ -34,5 +34,5 @@
 - A promised time is rounded up to a whole second. A child who was there for none of the play is absent, and that match doesn't count for them.
 - Across matches, a child is known by team and name, whatever their case or shirt. Two children on a team need different names.
 - A match is known by its team, its date and the words after the date. Giving one twice is refused.
-- A line that can't be read, whistles that don't pair up, attendance that's impossible, or two children in one shirt stops the run with the file and line, and no report.
+- A line that can't be read, whistles that don't pair up, attendance that's impossible, two children in one shirt, or a `size` or `promise` that's given twice for the same matches stops the run with the file and line, and no report.
 - A file is UTF-8, and the stopwatch goes up to 1440:00.

@@ -67,6 +67,15 @@ fn Setup.apply(edit self, line: Line, match_line: Line?) {
   }
 }
 
+// A match can replace one of the file's rules, but two for the same matches can't both be meant.
+fn refuse_repeated_rules(lines: [Line]) {
+  for rule in ["size", "promise"] {
+    if lines.filter(line => keyword(line) == rule) is [first, again, ..] {
+      fail again.invalid("'{rule}' is already given on line {first.number}")
+    }
+  }
+}
+
 // An absent child's shirt can be lent to another.
 fn check_shirts(roster: [Child]) {
   var wearers = Map<Text, Text>()
@@ -98,6 +107,7 @@ fn parse_match(take setup: Setup, heading: Line, lines: [Line]) -> Match {
     own.apply(line, heading)
   }
 
+  refuse_repeated_rules(lines)
   team = own.team else fail heading.invalid("this match needs a line such as 'team Otters'")
   allowed_size =
     own.allowed_size else fail heading.invalid("this match needs a line such as 'size 7'")
@@ -130,6 +140,7 @@ pub fn parse(text: Str) -> List<Match> {
   lines = meaningful_lines(text)
   var setup = Setup {}, found = List<Match>(), at = next_heading(lines)
   for line in lines[..at] { setup.apply(line, none) }
+  refuse_repeated_rules(lines[..at])
 
   while at < lines.size {
     rest = lines[at + 1..]
