@@ -76,6 +76,7 @@ The proofs begin with a match whose lines have been read, and end with the lineu
 Proved:
 - No lineup has more children than the allowed size. None names a child who is absent, hasn't arrived yet or has left, at any second that it covers.
 - Each second between a `start` and its `end` is counted once and has one lineup. No other second is, so halftime never counts.
+- No child's greatest time is more than the play that they were there for.
 - A child's promised time is the match's own percentage of the play that they were there for, rounded up to a second.
 - A child who was there for any play is declared short exactly when their greatest time is below that, and has met it exactly when their least time reaches it. So no best account keeps the promise to a child who's short, or breaks one that's met.
 - Each row of a match's Minutes table spells out that child's own least, greatest and promised times, and their verdict.

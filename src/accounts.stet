@@ -90,6 +90,13 @@ pub spec fn seconds_available(spans: [Span], child: Int) -> Int {
   spans.filter(span => not is_away(span, child)).sum(span => Int(span.seconds))
 }
 
+pub proof fn plays_only_when_there(spans: [Span], account: [Lineup], child: Int, count: Int) {
+  require is_allowed(spans, account), 0 <= count <= spans.size
+  claim seconds_in(spans, account, child, count) <= seconds_available(spans[..count], child)
+
+  if count > 0 { plays_only_when_there(spans, account, child, count - 1) }
+}
+
 // A best account is an allowed one, such that no other needs fewer mistakes.
 pub spec fn is_best(spans: [Span], account: [Lineup]) -> Bool {
   is_allowed(spans, account) and every other: List<Lineup> {

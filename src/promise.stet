@@ -57,9 +57,20 @@ pub spec fn is_fair(standing: Standing, spans: [Span], child: Int, promise: Int)
 pub fn standing(spans: [Span], child: Size, promise: Percent) -> Standing {
   claim result.available == accounts.seconds_available(spans, child)
   claim bounds.are_exact(result.time, spans, child)
+  claim result.time.greatest <= result.available
   claim follows_promise(result, promise) and is_fair(result, spans, child, promise)
 
   time = bounds.playing_time(spans, child)
+  prove every account: List<Lineup> {
+    if is_best(spans, account) {
+      seconds_in(spans, account, child, spans.size) <= accounts.seconds_available(spans, child)
+    }
+  } by {
+    if is_best(spans, account) {
+      accounts.plays_only_when_there(spans, account, child, spans.size)
+    }
+  }
+
   available = spans.sum(span => if span.marks[child] == :absent { 0 } else { Int(span.seconds) })
   Standing {
     time,

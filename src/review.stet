@@ -29,6 +29,12 @@ pub type Review {
   claim @standings.size == @game.roster.size
   claim every child, standing in @standings { is_right(standing, @game, @spans, child) }
 
+  // Whatever counts as an allowed account, nobody is credited with more play than they were there
+  // for.
+  claim every child, standing in @standings {
+    standing.time.greatest <= @game.seconds_there(child, seconds_per_day)
+  }
+
 pub fn of(file_name: Str, take game: Match) -> Review {
   // The review is of this match, and of all the evidence in its notes.
   claim if succeeds {
