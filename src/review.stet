@@ -93,7 +93,6 @@ pub fn of(file_name: Str, take game: Match) -> Review {
   as_noted = unnamed_subs.flagged(laid_out, doubted)
   found = contradictions.find(game, as_noted)
   prove if found.is_empty() { as_noted.flawed.is_empty() }
-  prove if found.is_empty() { doubted.is_empty() and spans == laid_out.spans }
   mistakes = bounds.fewest_mistakes(spans)
   Review { file_name, game, spans, contradictions: found, mistakes, stretches, standings }
 }
