@@ -119,6 +119,13 @@ test "a team with no bench shrinks and grows as children leave and arrive" {
   expect one_period("absent Cy; absent Di; 20 sub off 1; 22 leaves Ava") == "20 20 0 0"
 }
 
+test "with a full team, a child who arrives or leaves is on the bench like any other" {
+  expect one_period("5 arrives Cy; 5 sub off 1 on 3; 5 sub off 2 on 3").ends_with("1 wrong")
+  expect one_period("22 arrives Cy; 24 lineup 1 3; 30 start; 30 sub off 1 on 3; 50 end")
+    .ends_with("1 wrong")
+  expect one_period("5 sub off 1 on 3; 5 sub off 1 on 4; 5 leaves Ava").ends_with("1 wrong")
+}
+
 test "either of two children who arrive together may take the empty place" {
   expect minutes("absent Bo; 0 start; 5 arrives Cy; 5 arrives Di; 20 end") == "20 0 0-15 0-15"
   expect minutes("absent Bo; 0 start; 5 arrives Cy; 5 arrives Di; 6 goal 4; 20 end") == "20 0 0 15"
