@@ -29,6 +29,7 @@ type Referee {
   available: List<Int>,
   pool: List<Int> = [],  // the children that the team is picked from at this instant
   team_size: Int = 0,
+  size_in_play: Int = 0,              // the team's size during the latest play
   team_sizes: List<(Int, Int)> = [],  // each time and size so far
   unnamed_subs: List<UnnamedSub> = [],
   demand: (Int, Demand)? = none,  // with the line that it's for
@@ -116,6 +117,7 @@ fn Referee.muster(edit self, entry: Entry) {
 fn Referee.play(edit self, until: Int) {
   @pool = @there
   @team_size = min(@places, @there.size)
+  @size_in_play = @team_size
   @change(0)
   @team_sizes.push((until, @team_size))
   @is_lineup_unknown = false
@@ -145,7 +147,11 @@ fn Referee.named(self, shirts: [Int]) -> List<Int> { @pool.filter(child => shirt
 fn Referee.substitute(edit self, entry: Entry, off_shirts: [Int], on_shirts: [Int]) {
   off = @named(off_shirts).filter(child => not on_shirts.has(child))
   on = @named(on_shirts).filter(child => not off_shirts.has(child))
-  @see(off, on.filter(child => moves(@sheet, entry, child).first() is not some(:arrives(_))))
+  coming = @pool.filter(child => moves(@sheet, entry, child).first() is some(:arrives(_)))
+  going = @pool.filter(child => moves(@sheet, entry, child).last() is some(:leaves(_)))
+
+  // Only a new place, or one that nobody is left to fill, lets a child skip the bench.
+  @see(off, on.filter(child => not (coming.has(child) and @team_size > @size_in_play)))
   count = max(off_shirts.size, on_shirts.size)
   if count > max(off.size, on.size) {
     @unnamed_subs.push(UnnamedSub {
@@ -158,7 +164,7 @@ fn Referee.substitute(edit self, entry: Entry, off_shirts: [Int], on_shirts: [In
   }
 
   @change(count, if @demand is some((line, demand)) and line == entry.line { demand } else { none })
-  @see(on, off.filter(child => moves(@sheet, entry, child).last() is not some(:leaves(_))))
+  @see(on, off.filter(child => not (going.has(child) and @pool.size - going.size < @team_size)))
 }
 
 fn is_break_watched(sheet: Sheet, end: Entry) -> Bool {
