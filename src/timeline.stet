@@ -114,12 +114,21 @@ fn Builder.is_on_hand(self, child: Size) -> Bool {
 // The team fills all of its places, or else plays everyone who can.
 fn Builder.team_size(self, can_play: [Bool]) -> Size { min(@places, can_play.count(can => can)) }
 
+fn Builder.on_hand(self) -> List<Bool> {
+  List.filled_by(@is_there.size, child => @is_on_hand(child))
+}
+
+// The children who'll be there when play goes on.
+fn Builder.staying(self) -> List<Bool> {
+  List.filled_by(
+    @is_there.size,
+    child => @is_on_hand(child) and not @game.leaves_around(child, @now),
+  )
+}
+
 // Children who leave with no play between them leave together, so one can't fill another's place.
 fn Builder.team_size_at_note(self) -> Size {
-  is_departure = @game.notes[@note].event is :leaves(_)
-  @team_size(List.filled_by(@is_there.size, child => {
-    @is_on_hand(child) and not (is_departure and @game.leaves_around(child, @now))
-  }))
+  @team_size(if @game.notes[@note].event is :leaves(_) { @staying() } else { @on_hand() })
 }
 
 spec fn Builder.is_attendance_right_until(self, time: Int) -> Bool {
@@ -189,8 +198,7 @@ fn Builder.add_sighting(edit self, shirts: [Shirt], mark: Mark) {
 
   // If they're all named, then too many on the bench are a clash.
   if mark == :on_bench and shirts.has(:unknown) {
-    spare = List.filled_by(@is_there.size, child => @is_on_hand(child)).count(is_here => is_here)
-      - team_size
+    spare = @on_hand().count(is_here => is_here) - team_size
     if shirts.size > spare { @flag(:too_many_benched(shirts.size, spare)) }
   }
 
@@ -205,9 +213,14 @@ fn Builder.add_sub(edit self, off_shirts: [Shirt], on_shirts: [Shirt]) {
   off = named_off.filter(child => not named_on.has(child))
   on = named_on.filter(child => not named_off.has(child))
 
-  // A child who comes straight on as they arrive, or goes straight home, is never on the bench.
-  from_bench = on.filter(child => not @game.arrives_around(child, @now))
-  to_bench = off.filter(child => not @game.leaves_around(child, @now))
+  // A child who arrives to fill an empty place, or leaves one empty, is never on the bench.
+  team_size = @team_size_at_note()
+  has_grown = team_size > (@timeline.spans.last_where(span => span.seconds > 0)?.team_size else 0)
+  from_bench = on.filter(child => not (has_grown and @game.arrives_around(child, @now)))
+  to_bench = off.filter(child => {
+    not (@game.leaves_around(child, @now) and @team_size(@staying()) < team_size)
+  })
+
   entries = max(off_shirts.size, on_shirts.size)
   @add_span(0, 0, sightings(off, :on_field) + sightings(from_bench, :on_bench))
   if entries > max(off.size, on.size) {
