@@ -2,9 +2,12 @@
 
 ## Open questions about the spec
 
-1. **What does "possible" mean, if substitutions can be missed?** If any number can be missed without a trace, then any child may have played nearly all of the match or nearly none of it, and no shortfall could ever be declared. So the bounds cover every account of the match that needs the *fewest* mistakes in the notes. A missed substitution and a mistyped shirt number each count as one mistake, and a substitution that's written backwards counts as two. A mistake that leaves no trace can therefore put the truth outside the bounds. So can two mistakes that look like one: a child who's seen once, between two lineups that leave them out, is taken for a wrong number and not for two missed substitutions, and can be declared short with 0:00. A volunteer who looked away can say so, and then any change may have happened. Is that the standard of evidence that the league wants?
+1. **What does "possible" mean, if substitutions can be missed?** If any number can be missed without a trace, then any child may have played nearly all of the match or nearly none of it, and no shortfall could ever be declared. So the bounds cover every account of the match that needs the *fewest* mistakes in the notes. A missed substitution and a mistyped shirt number each count as one mistake, and a substitution that's written backwards counts as two. A mistake that leaves no trace can therefore put the truth outside the bounds. So can two mistakes that look like one: a child who's seen once, between two lineups that leave them out, is taken for a wrong number and not for two missed substitutions, and can be declared short with 0:00. A volunteer who looked away can say so, and then any change may have happened. In 400 simulated 7-a-side matches, with 10% of substitutions missed and 3% of numbers mistyped, about 5% of the declared shortfalls were false when lineups were noted only at kickoffs, and under 1% when they were noted every 8 minutes. Is that the standard of evidence that the league wants? The alternative is to declare no shortfall in a match with contradictions. That would have prevented three quarters or more of the false ones, but also the true ones in those matches.
 2. **What is the promise?** It's a percentage that the notes give. A child who comes late or leaves early is promised that share of the play that they were there for.
 3. **What is "keep falling short"?** It's a declared shortfall in two or more matches, in a row or not. The organizer can choose another number.
+4. **Can a team play short without saying so?** It's taken to fill its places unless there's a `players` note. So after `5 sub off 1` with one spare, that child is credited with the rest of the match, even if nobody went on. With no spare, #1 keeps the minutes and the note is shown as a contradiction. The alternative is to let the place stay empty, which would lower many least times.
+5. **What should a substitution with no numbers cost, if the other notes leave no room for it?** Its period is read as a gap, so that it can't cause a false shortfall. That can leave true shortfalls in the match unclear. The alternative is to show the note and leave it out, which would keep them, and could declare the child who came on short. Two such notes that only conflict together aren't noticed, and the bounds then take one of them not to have happened.
+6. **Which match is an `absent` line for, if it's between two?** It's for the one above, even after the last whistle. If it was meant for the next, the child is excused from the wrong match and declared short in the other. The alternative is to refuse it there, as for `player`, `size` and `promise`.
 
 ## Rules that must always hold
 
@@ -29,6 +32,7 @@
 - A clash is shown at the first note that reveals it, and not again at later notes that confirm it.
 - A clash quotes earlier lines whose numbers are enough to cause it, with none to spare. The whistles, the attendance and how many children each substitution changed are taken as given. If it takes no earlier number, it quotes the late arrivals that it overlooks, or nothing if the note is impossible by itself.
 - A lineup or a substitution in a break is for the next kickoff. An incident outside play, or a lineup note or substitution after the last whistle, is shown as a contradiction and left out.
+- If a break has both substitutions and a `lineup`, but no `same`, the earlier lineup doesn't carry over.
 - A child who leaves from the field while there's a spare player needs a substitution, or that counts as a missed one.
 - A match with contradictions still gets verdicts. The season list marks the shortfalls that come from one.
 - A promised time is rounded up to a whole second. A child who was there for none of the play is absent, and that match doesn't count for them.

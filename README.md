@@ -6,7 +6,7 @@
     out/playtime matches examples/otters.txt --date 2026-09-12
     out/playtime season examples/otters.txt
 
-Both commands take any number of files. `matches` reports on every match unless it's given a date. `season` lists the children who were short in at least two matches, or in `--times N`. The exit code is 0 for any report, 2 if the input can't be used, and 3 if the report couldn't be written.
+Both commands take any number of files. `matches` reports on every match unless it's given a date. `season` lists the children who were short in at least two matches, or in `--times N`. The exit code is 0 for any report, 2 if the input can't be used, and 3 if the report couldn't be written. A closed pipe, as with `| head`, ends it quietly by SIGPIPE.
 
 Here is part of the first report. The volunteer missed the substitution that brought #7 on:
 
@@ -66,6 +66,8 @@ Each note begins with a time, as `12` or `12:30`, in minutes and seconds on one 
 | `players 4` | The team plays with this many from now on, as after a red card. |
 | `gap`, `resume` | Nobody was watching in between, so anything may have changed. |
 | `same` | In a break: the lineup carries over. |
+
+The team is taken to fill its places, so `sub off 4` means that somebody came on. If nobody did, note the smaller team with `players`, and then who went off with `bench`.
 
 After a break the lineup is unknown, unless the break has a `lineup`, a `same`, or the substitutions that were made.
 
