@@ -113,6 +113,16 @@ test "input that can't be used is refused, with no report" with scenarios {
   })
 }
 
+test "an absence between two matches is refused, and not given to the first" with scenarios {
+  with_tool(() => {
+    played = "0 start; 0 lineup 1 2; 20 end"
+    write_file("a.txt", small_file("{played}; ; absent Cy; match 2026-09-19; {played}"))
+    expect run_command(each("season a.txt", "matches a.txt --date 2026-09-19")) == refused(
+      "a.txt:13: put this just below the 'match' line of the match that the child missed"
+    )
+  })
+}
+
 test "a name can't send control characters to the terminal" with scenarios {
   with_tool(() => {
     write_file(
