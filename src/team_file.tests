@@ -95,6 +95,8 @@ table SetupLine | text: Str {
   other_team    | "team Voles"
   guest         | "player 8 Cy"
   other_shirt   | "player 9 Cy"
+  absence       | "absent Ava"
+  loud_absence  | "ABSENT bo li"
 }
 
 type SetupLines = List<SetupLine> where it.size <= 3
@@ -120,4 +122,17 @@ test "the order of a setup's lines never settles anything" (lines: SetupLines, i
   })
 
   expect setups[0] == setups[1]
+}
+
+test "no line that's written between two matches changes the first" (lines: SetupLines) {
+  played = with_match("0 start; 9 end; ")
+  between = lines.map(line => "{line.text}\n").join("")
+  games = parse("{played}{between}match 2026-09-19\n0 start\n9 end") catch e {
+    expect 9 <= e.line_number < 9 + lines.size  // Only one of those lines can be refused.
+    return
+  }
+
+  (first, alone) = (games[0], parse(played)[0])
+  expect (first.team, first.allowed_size, first.promise, first.roster)
+    == (alone.team, alone.allowed_size, alone.promise, alone.roster)
 }
