@@ -7,7 +7,6 @@
 3. **What is "keep falling short"?** It's a declared shortfall in two or more matches, in a row or not. The organizer can choose another number.
 4. **Can a team play short without saying so?** It's taken to fill its places unless there's a `players` note. So after `5 sub off 1` with one spare, that child is credited with the rest of the match, even if nobody went on. With no spare, #1 keeps the minutes and the note is shown as a contradiction. The alternative is to let the place stay empty, which would lower many least times.
 5. **What should a substitution with no numbers cost, if the other notes leave no room for it?** Its period is read as a gap, so that it can't cause a false shortfall. That can leave true shortfalls in the match unclear. The alternative is to show the note and leave it out, which would keep them, and could declare the child who came on short. Two such notes that only conflict together aren't noticed, and the bounds then take one of them not to have happened.
-6. **Which match is an `absent` line for, if it's between two?** It's for the one above, even after the last whistle. If it was meant for the next, the child is excused from the wrong match and declared short in the other. The alternative is to refuse it there, as for `player`, `size` and `promise`.
 
 ## Rules that must always hold
 

@@ -51,7 +51,7 @@ A file is for one team, and [examples/otters.txt](examples/otters.txt) is a whol
     0:00 start
     20:00 end
 
-A `size`, `promise` or `player` line just below a `match` line is for that match alone, as for a guest or a borrowed shirt.
+A `size`, `promise` or `player` line just below a `match` line is for that match alone, as for a guest or a borrowed shirt. An `absent` line goes there too. Any of these is refused if it follows a timed note of its match, since it may be meant for the next.
 
 Each note begins with a time, as `12` or `12:30`, in minutes and seconds on one stopwatch. It can run or stop during a break, but it can't go back. Write `?` for a number that you didn't catch.
 

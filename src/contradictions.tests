@@ -4,9 +4,9 @@ import ./review
 import ./sketch { small_match }
 import ./team_file
 
-// The first note in `body` is line 10.
-fn found(body: Str) -> List<Text> {
-  game = small_match("0 start; {body}; 20 end")
+// The first note in `body` is line 10, or one line later for each child who's absent.
+fn found(body: Str, absent: Str = "") -> List<Text> {
+  game = small_match("0 start; {body}; 20 end", absent)
   find(game, timeline.build(game)).map(each_one => {
     "{each_one.line.number}: {each_one.reason} {each_one.earlier.map(line => line.number)}"
   })
@@ -41,7 +41,7 @@ test "sightings can overfill the team between them" {
 test "attendance can contradict the lineup" {
   expect found("0 lineup 1 2; 5 leaves Ava")
     == ["11: #1 Ava leaves from the field, but no substitution is noted. [10]"]
-  expect found("absent Cy; absent Di; 5 bench 1")
+  expect found("5 bench 1", absent: "Cy Di")
     == ["12: #1 Ava can't be on the bench when there are no spare players. []"]
 }
 
@@ -60,12 +60,12 @@ test "a clash quotes all the lines that it takes, and no others" {
 test "a clash with the attendance alone quotes the late arrivals" {
   expect found("1 bench 1; 4 arrives Di; 5 arrives Cy; 6 goal 3").last()
     == "13: This needs #3 Cy on the field, but the earlier notes point to the bench. [12]"
-  expect found("absent Di; 5 arrives Cy; 6 bench 1")
+  expect found("5 arrives Cy; 6 bench 1", absent: "Di")
     == ["12: This needs #1 Ava on the bench, but the earlier notes point to the field. [11]"]
 }
 
 test "a note can be wrong by itself" {
-  expect found("absent Di; 1 goal 44; 2 goal 4; 3 lineup 1 1; 4 lineup 1 2 ?; 21 goal 1") == [
+  expect found("1 goal 44; 2 goal 4; 3 lineup 1 1; 4 lineup 1 2 ?; 21 goal 1", absent: "Di") == [
     "11: Nobody wears #44, so this could have been anyone. []",
     "12: #4 Di wasn't there, so this could have been anyone. []",
     "13: #1 Ava is named twice. []",

@@ -29,4 +29,8 @@ pub fn small_file(body: Str) -> Text {
   ).replace("; ", "\n")
 }
 
-pub fn small_match(body: Str) -> Match { team_file.parse(small_file(body))[0] }
+// Each name in `absent` gets a line above the body.
+pub fn small_match(body: Str, absent: Str = "") -> Match {
+  absences = absent.words().map(name => "absent {name}; ").join("")
+  team_file.parse(small_file(absences + body))[0]
+}

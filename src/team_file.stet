@@ -88,6 +88,13 @@ fn check_shirts(roster: [Child]) {
   }
 }
 
+// Where a line that sets up a match belongs.
+table proper_place(word: Str) -> Str? {
+  "player" or "size" or "promise" => "just below its 'match' line, or above the first match for all"
+  "absent"                        => "just below the 'match' line of the match that the child missed"
+  else                            => none
+}
+
 fn parse_match(take setup: Setup, heading: Line, lines: [Line]) -> Match {
   words = notes.words_of(heading)
   date = time.Date.read(words.get(1) else "")
@@ -100,8 +107,8 @@ fn parse_match(take setup: Setup, heading: Line, lines: [Line]) -> Match {
     }
 
     // Such a line is likely to be meant for the next match, and would change this one's verdicts.
-    if not written.is_empty() and keyword(line) is "player" | "size" | "promise" {
-      fail line.invalid("put this just below its 'match' line, or above the first match for all")
+    if not written.is_empty() and proper_place(keyword(line)) is some(place) {
+      fail line.invalid("put this {place}")
     }
 
     own.apply(line, heading)

@@ -2,8 +2,8 @@ import ./bounds
 import ./sketch { small_match }
 
 // Each child's least and greatest minutes, and then the fewest mistakes if there are any.
-fn minutes(body: Str) -> Text {
-  spans = build(small_match(body)).spans
+fn minutes(body: Str, absent: Str = "") -> Text {
+  spans = build(small_match(body, absent)).spans
   ranges = List.filled_by(4, child => {
     time = bounds.playing_time(spans, child)
     if time.least == time.greatest {
@@ -18,7 +18,9 @@ fn minutes(body: Str) -> Text {
 }
 
 // The same, for one period of 20 minutes that children 1 and 2 start.
-fn one_period(body: Str) -> Text { minutes("0 start; 0 lineup 1 2; {body}; 20 end") }
+fn one_period(body: Str, absent: Str = "") -> Text {
+  minutes("0 start; 0 lineup 1 2; {body}; 20 end", absent)
+}
 
 fn flaws(body: Str) -> List<Flaw> { build(small_match(body)).flawed.map(flawed => flawed.flaw) }
 
@@ -50,7 +52,7 @@ test "one sighting earns no time if that would take more mistakes than a wrong n
 
 test "a number that can't be right could have been anyone's" {
   expect one_period("5 sub off 1 on 33") == "5 20 0-15 0-15"
-  expect one_period("absent Di; 5 sub off 1 on 4; 6 goal 4") == "5 20 15 0"
+  expect one_period("5 sub off 1 on 4; 6 goal 4", absent: "Di") == "5 20 15 0"
   expect one_period("5 sub off 1 on 1; 6 goal 3") == "5-20 5-20 15 0"
   expect flaws("absent Di; 0 start; 1 goal 33; 2 goal 4; 3 sub off 1 on 1; 4 lineup 2 2 ?; 9 end")
     == [:not_on_roster("33"), :not_there(3), :named_twice(0), :too_many(3, 2), :named_twice(1)]
@@ -113,10 +115,10 @@ test "a child can't play before arriving or after leaving" {
 }
 
 test "a team with no bench shrinks and grows as children leave and arrive" {
-  expect one_period("absent Cy; absent Di; 5 leaves Ava") == "5 20 0 0"
-  expect one_period("absent Cy; absent Di; 5 sub off 1; 5 leaves Ava") == "5 20 0 0"
+  expect one_period("5 leaves Ava", absent: "Cy Di") == "5 20 0 0"
+  expect one_period("5 sub off 1; 5 leaves Ava", absent: "Cy Di") == "5 20 0 0"
   expect minutes("absent Cy; absent Di; 0 start; 5 sub on 2; 5 arrives Bo; 20 end") == "20 15 0 0"
-  expect one_period("absent Cy; absent Di; 20 sub off 1; 22 leaves Ava") == "20 20 0 0"
+  expect one_period("20 sub off 1; 22 leaves Ava", absent: "Cy Di") == "20 20 0 0"
 }
 
 test "with a full team, a child who arrives or leaves is on the bench like any other" {
@@ -135,8 +137,8 @@ test "either of two children who arrive together may take the empty place" {
 }
 
 test "a child who leaves with another isn't a spare player for them" {
-  expect one_period("absent Di; 15 leaves Ava; 15 leaves Cy") == "15 20 0 0"
-  expect one_period("absent Di; 15 leaves Cy; 15 leaves Ava") == "15 20 0 0"
+  expect one_period("15 leaves Ava; 15 leaves Cy", absent: "Di") == "15 20 0 0"
+  expect one_period("15 leaves Cy; 15 leaves Ava", absent: "Di") == "15 20 0 0"
 }
 
 test "a child who's there by the kickoff can be picked earlier in the break" {
@@ -167,14 +169,17 @@ test "a child who leaves and comes back at the same time isn't taken for absent"
   expect one_period("5 arrives Cy; 5 leaves Cy") == "20 20 0 0"
 }
 
-fn refusal(body: Str) -> Text {
-  _ = one_period(body) catch e { return e.message }
+fn refusal(body: Str, absent: Str = "") -> Text {
+  _ = one_period(body, absent) catch e { return e.message }
   "accepted"
+}
+
+test "an absent child can't arrive" {
+  expect refusal("5 arrives Di", absent: "Di") == "Di is absent from this match"
 }
 
 test refusal {
   "5 arrives Eve"              => "nobody on the roster is called 'Eve'"
-  "absent Di; 5 arrives Di"    => "Di is absent from this match"
   "5 arrives Di; 6 arrives Di" => "Di has already arrived"
   "5 leaves Di; 6 leaves Di"   => "Di has already left"
   "5 players 3"                => "only 2 players are allowed"

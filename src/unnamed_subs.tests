@@ -1,9 +1,10 @@
 import ./review
 import ./sketch { small_match }
 
-// The lines that there's no room for. The first note in `body` is line 11.
-fn doubted(body: Str) -> List<Int> {
-  game = small_match("0 start; 0 lineup 1 2; {body}; 20 end")
+// The lines that there's no room for. The first note in `body` is line 11, or one line later for
+// each child who's absent.
+fn doubted(body: Str, absent: Str = "") -> List<Int> {
+  game = small_match("0 start; 0 lineup 1 2; {body}; 20 end", absent)
   without_room(timeline.build(game)).map(sub => game.notes[sub.note].line.number)
 }
 
@@ -12,12 +13,12 @@ test "a substitution has to have room for all the children that it counts" {
   expect doubted("5 sub on ?; 9 lineup 1 2") == [11]
   expect doubted("5 sub off 1 ? on 3 ?; 9 goal 4").is_empty()
   expect doubted("5 sub off 1 ? on 3 ?; 9 goal 2") == [11]
-  expect doubted("5 sub off ? on ?; absent Cy; absent Di") == [11]
+  expect doubted("5 sub off ? on ?", absent: "Cy Di") == [13]
 }
 
 test "a substitution may only say that the team grew or shrank" {
   expect doubted("5 players 1; 5 sub off ?; 6 goal 1; 6 bench 2").is_empty()
-  expect doubted("5 sub off ?; 5 leaves Ava; absent Cy; absent Di").is_empty()
+  expect doubted("5 sub off ?; 5 leaves Ava", absent: "Cy Di").is_empty()
 }
 
 test "only the periods that the lineup is followed through become a gap" {
