@@ -60,6 +60,49 @@ test "a clash is printed with all the lines that it takes" with scenarios {
   })
 }
 
+test "a child who scores between two lineups that leave him out isn't short" with scenarios {
+  with_tool(() => {
+    write_file("a.txt", small_file("0 start; 0 lineup 1 2; 5 goal 3; 19 lineup 1 2; 20 end"))
+    expect run_command("matches a.txt") == CommandResult {
+      stdout: """
+        Otters, 2026-09-12
+        20:00 of play, 2 a side. Each child is promised 50% of the play they were there for.
+
+        Lineups
+          Period 1  0:00  to  20:00  1 2
+
+        Minutes
+          #  Child  Least  Greatest  Promised  Verdict
+          1  Ava    20:00     20:00     10:00  met
+          2  Bo     20:00     20:00     10:00  met
+          3  Cy      0:00      0:00     10:00  doubtful: up to 20:00 if more was missed
+          4  Di      0:00      0:00     10:00  SHORT by at least 10:00
+
+        Contradictions
+          a.txt:11: 5 goal 3
+            This needs #3 Cy on the field, but the earlier notes point to the bench.
+              See line 10: 0 lineup 1 2
+
+        It takes 1 missed substitution or wrong number to reconcile the notes.
+        These minutes allow for every way of doing that, and assume that there were no more.
+
+        """,
+    }
+  })
+}
+
+test "a child who may have come on with another isn't short" with scenarios {
+  with_tool(() => {
+    write_file("a.txt", small_file("0 start; 0 lineup 1 2; 12 goal 3; 20 end"))
+    expect section(run_command("matches a.txt").stdout, "Minutes")[1..] == [
+      "1 Ava 0:00 20:00 10:00 unclear",
+      "2 Bo 0:00 20:00 10:00 unclear",
+      "3 Cy 0:00 20:00 10:00 unclear",
+      "4 Di 0:00 0:00 10:00 doubtful: up to 20:00 if more was missed",
+    ]
+  })
+}
+
 test "a substitution with no numbers still changed somebody" with scenarios {
   with_tool(() => {
     body = "absent Di; 0 start; 0 lineup 1 2; 2 sub off ? on ?; 19 lineup 1 2; 20 end"
