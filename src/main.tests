@@ -264,8 +264,10 @@ fn expected_row(ruling: Ruling, child: Int) -> Text {
   (least, greatest) = (ruling.least[child], ruling.greatest[child])
   if ruling.available[child] == 0 { return "{child} {drawn.names[child]} - - - absent" }
   promised = ruling.promised[child]
-  verdict = if greatest < promised {
+  verdict = if ruling.is_short(child) {
     "SHORT by at least {clock(promised - greatest)}"
+  } else if ruling.is_doubtful(child) {
+    "doubtful: up to {clock(ruling.second_greatest[child])} if more was missed"
   } else if least < promised {
     "unclear"
   } else {
@@ -343,7 +345,7 @@ fn shortfall_lines(rulings: [Ruling], child: Int) -> List<Text> {
   var lines = List<Text>()
   for at, ruling in rulings {
     (greatest, promised) = (ruling.greatest[child], ruling.promised[child])
-    if greatest < promised {
+    if ruling.is_short(child) {
       times = "at most {clock(greatest)} of the {clock(promised)} promised"
       caution = if ruling.has_contradictions { " (has contradictions)" } else { "" }
       lines.push("{label_of(at)}: {times}{caution}")
@@ -369,13 +371,15 @@ fn expected_list(rulings: [Ruling], times: Int) -> List<Text> {
 fn expected_totals(rulings: [Ruling], child: Int) -> Text {
   there = rulings.filter(ruling => ruling.available[child] > 0)
   met = there.count(ruling => ruling.least[child] >= ruling.promised[child])
-  short = there.count(ruling => ruling.greatest[child] < ruling.promised[child])
+  doubtful = there.count(ruling => ruling.is_doubtful(child))
+  short = there.count(ruling => ruling.is_short(child))
+  unclear = there.size - met - doubtful - short
   times = [
     there.sum(ruling => ruling.least[child]),
     there.sum(ruling => ruling.greatest[child]),
     there.sum(ruling => ruling.promised[child]),
   ].map(clock)
-  "Otters {drawn.names[child]} {met} {there.size - met - short} {short} {times.join(" ")}"
+  "Otters {drawn.names[child]} {met} {unclear} {doubtful} {short} {times.join(" ")}"
 }
 
 type Few = Int where 1 <= it <= 3

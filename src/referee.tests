@@ -42,6 +42,7 @@ type Referee {
   is_in_play: Bool = false,
   is_in_gap: Bool = false,
   is_lineup_unknown: Bool = true,
+  is_break_followed: Bool = false,
 }
 
 fn choices(children: [Int], count: Int) -> List<List<Int>> {
@@ -195,7 +196,8 @@ fn Referee.follow(edit self, entry: Entry, heeded: [Int]) {
     :start => @is_in_play = true
     :end => {
       @is_in_play = false
-      @is_lineup_unknown = not is_break_watched(@sheet, entry)
+      @is_break_followed = is_break_watched(@sheet, entry)
+      @is_lineup_unknown = not @is_break_followed
       @spell += Int(@is_lineup_unknown)
     }
     :same => {}
@@ -266,14 +268,87 @@ fn Referee.doubting(sheet: Sheet) -> Referee {
   Referee { ..Referee(sheet), doubted_spells: without_room(sheet).map(sub => sub.spell) }
 }
 
+// What the second reading goes by, for one entry.
+data Landmark { is_unknown_before: Bool, is_full_lineup: Bool }
+
+fn landmarks(sheet: Sheet) -> List<Landmark> {
+  var referee = Referee.doubting(sheet), found = List<Landmark>()
+  for entry in sheet.entries {
+    is_unknown_before = referee.is_in_gap
+      or referee.doubted_spells.has(referee.spell)
+      or not (referee.is_in_play or referee.is_break_followed)
+    referee.follow(entry, everyone)
+    is_full_lineup = entry.happening is :lineup(shirts) | :goal(shirts)
+      and not referee.is_left_out(entry)
+      and referee.named(shirts).size >= referee.team_size
+    found.push(Landmark { is_unknown_before, is_full_lineup })
+  }
+
+  found
+}
+
+fn is_in_doubt_for_all(marks: [Landmark], clash: Size) -> Bool {
+  if marks[clash].is_full_lineup { return false }
+  for later in marks[clash + 1..] {
+    if later.is_unknown_before { return true }
+    if later.is_full_lineup { return false }
+  }
+
+  true
+}
+
+// The positions of the entries that a child's second reading has a gap just before.
+fn second_gaps(marks: [Landmark], objected: [Objection], child: Int) -> Set<Int> {
+  var gaps = Set<Int>()
+  for clash, objection in objected {
+    if not objection.is_clash { continue }
+    if not (is_in_doubt_for_all(marks, clash) or objection.needed_on.has(child)) { continue }
+    for at in reverse 1..=clash {
+      gaps.add(at)
+      if marks[at].is_unknown_before or marks[at - 1].is_full_lineup { break }
+    }
+  }
+
+  gaps
+}
+
+// Each child's greatest time, if the volunteer had written their second reading's gaps.
+fn second_greatest(sheet: Sheet) -> List<Int> {
+  (marks, objected, fresh) = (landmarks(sheet), objections(sheet), Referee.doubting(sheet))
+  everyone.map(child => {
+    gaps = second_gaps(marks, objected, child)
+    var referee = copy fresh
+    for at, entry in sheet.entries {
+      if gaps.has(at) and not referee.is_in_gap {
+        previous = sheet.entries[at - 1]
+        referee.follow(Entry { ..previous, happening: :gap }, everyone)
+        referee.follow(Entry { ..previous, time: entry.time, happening: :resume }, everyone)
+      }
+
+      referee.follow(entry, everyone)
+    }
+
+    best_of(referee.ways).greatest[child]
+  })
+}
+
 // Each list has a time in seconds for each child.
 pub data Ruling {
   mistakes: Int,
   least: List<Int>,
   greatest: List<Int>,
+  second_greatest: List<Int>,
   available: List<Int>,
   promised: List<Int>,
   has_contradictions: Bool,
+}
+
+pub fn Ruling.is_short(self, child: Int) -> Bool {
+  max(@greatest[child], @second_greatest[child]) < @promised[child]
+}
+
+pub fn Ruling.is_doubtful(self, child: Int) -> Bool {
+  @greatest[child] < @promised[child] <= @second_greatest[child]
 }
 
 pub fn ruling(sheet: Sheet) -> Ruling {
@@ -288,6 +363,7 @@ pub fn ruling(sheet: Sheet) -> Ruling {
     mistakes: best.mistakes,
     least: best.least,
     greatest: best.greatest,
+    second_greatest: second_greatest(sheet),
     available: referee.available,
     promised: referee.available.map(seconds => (sheet.promise * seconds + 99) / 100),
     has_contradictions: has_flaws or best.mistakes > 0,
@@ -354,20 +430,26 @@ fn Referee.flaws(self, entry: Entry) -> List<Text> {
   flaws
 }
 
-// `misplaced` is the children whose place in the note is enough to make it clash.
-pub data Objection { flaws: List<Text>, is_clash: Bool, misplaced: List<Int> }
+// `misplaced` is the children whose place in the note is enough to make it clash, and `needed_on` is
+// those of them whom the earlier notes have on the bench.
+pub data Objection { flaws: List<Text>, is_clash: Bool, misplaced: List<Int>, needed_on: List<Int> }
 
 // Returns one for each of the sheet's entries.
 pub fn objections(sheet: Sheet) -> List<Objection> {
   var referee = Referee(sheet), found = List<Objection>()
   doubted = without_room(sheet)
   for entry in sheet.entries {
+    misplaced = everyone.filter(child => {
+      entry.shirts().has(child) and referee.added_mistakes(entry, [child]) > 0
+    })
+
     found.push(Objection {
       flaws: referee.flaws(entry)
         + doubted.filter(sub => sub.entry == entry).map(sub => "no room to change {sub.count} "),
       is_clash: referee.added_mistakes(entry, everyone) > 0,
-      misplaced: everyone.filter(child => {
-        entry.shirts().has(child) and referee.added_mistakes(entry, [child]) > 0
+      misplaced,
+      needed_on: misplaced.filter(child => {
+        referee.added_mistakes(Entry { ..entry, happening: :lineup([child]) }, [child]) > 0
       }),
     })
 
