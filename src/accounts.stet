@@ -18,6 +18,9 @@ pub data Span {
   // How many children can come on as the span begins without that being a missed substitution.
   free_entries: Size,
   marks: List<Mark>,  // one for each child on the roster
+  // It's in a gap, before the first kickoff, after the last whistle or in a break that the lineup
+  // isn't followed through.
+  is_lineup_unknown: Bool = false,
 }
 
 pub spec fn Span.covers(self, second: Int) -> Bool { @start <= second < @start + @seconds }

@@ -10,8 +10,15 @@ import ./matches { Child, Match }
 import ./notes { Line }
 import ./timeline { Flaw, Timeline }
 
-// `earlier` is the lines that this one disagrees with.
-pub data Contradiction { line: Line, reason: Text, earlier: List<Line> = [] }
+// `needs_on_field` is the child whom the reason says that the note needs there, if any.
+pub data Clash { note: Size, needs_on_field: Size? = none }
+
+pub data Contradiction {
+  line: Line,
+  reason: Text,
+  earlier: List<Line> = [],  // the lines that this one disagrees with
+  clash: Clash? = none,      // none if the reason is a flaw
+}
 
 // It takes more mistakes to explain the spans up to this one than those before it.
 pub spec fn is_clash(spans: [Span], at: Int) -> Bool {
@@ -224,7 +231,7 @@ fn explain_misplaced(game: Match, spans: [Span], child: Size) -> Contradiction {
   mark = span.marks[child]
   if span.marks.count(other => other != :absent) == span.team_size {
     reason = "{name} can't be on the bench when there are no spare players."
-    return Contradiction { line, reason }
+    return Contradiction { line, reason, clash: Clash { note: span.note } }
   }
 
   (here, before) = if mark == :on_field { ("field", "bench") } else { ("bench", "field") }
@@ -232,6 +239,7 @@ fn explain_misplaced(game: Match, spans: [Span], child: Size) -> Contradiction {
     line,
     reason: "This needs {name} on the {here}, but the earlier notes point to the {before}.",
     earlier: lines_against(game, only_about(spans, child), child),
+    clash: Clash { note: span.note, needs_on_field: if mark == :on_field { child } else { none } },
   }
 }
 
@@ -242,18 +250,20 @@ fn explain_clash(game: Match, spans: [Span]) -> List<Contradiction> {
     spans.last() is some(span) and shown.is_about(game, span.note)
   }
 
-  note = game.notes[spans[spans.size - 1].note]
+  clash = Clash { note: spans[spans.size - 1].note }
+  note = game.notes[clash.note]
   if note.event is :leaves(name) {
     child = matches.find_child(game.roster, name) else panic("the timeline has checked this name")
     reason = "{who(game.roster[child])} leaves from the field, but no substitution is noted."
     earlier = lines_against(game, spans, child)
-    return [Contradiction { line: note.line, reason, earlier }]
+    return [Contradiction { line: note.line, reason, earlier, clash }]
   }
 
   misplaced = misplaced_children(spans)
   if misplaced.is_empty() {
     reason = "These children can't all be where this note puts them."
-    return [Contradiction { line: note.line, reason, earlier: lines_against(game, spans, none) }]
+    earlier = lines_against(game, spans, none)
+    return [Contradiction { line: note.line, reason, earlier, clash }]
   }
 
   misplaced.map(child => explain_misplaced(game, spans, child))

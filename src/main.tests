@@ -189,11 +189,11 @@ test "a season's report" with scenarios {
             2026-09-19: at most 0:00 of the 10:00 promised (has contradictions)
 
         Season totals
-          Team    Child  Met  Unclear  Short  Least  Greatest  Promised
-          Otters  Ava      2        0      0  35:00     35:00     20:00
-          Otters  Bo       1        0      1  20:00     20:00     20:00
-          Otters  Cy       1        0      1  25:00     25:00     20:00
-          Otters  Di       0        0      2   0:00      0:00     20:00
+          Team    Child  Met  Unclear  Doubtful  Short  Least  Greatest  Promised
+          Otters  Ava      2        0         0      0  35:00     35:00     20:00
+          Otters  Bo       1        0         0      1  20:00     20:00     20:00
+          Otters  Cy       1        0         0      1  25:00     25:00     20:00
+          Otters  Di       0        0         0      2   0:00      0:00     20:00
 
         Contradictions
           b.txt:11: 9 goal 7

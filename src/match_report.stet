@@ -54,6 +54,9 @@ spec fn shows_verdict(text: Str, standing: Standing) -> Bool {
   match standing.verdict {
     :met => text == "met"
     :unclear => text == "unclear"
+    :doubtful(up_to) => text.strip_prefix("doubtful: up to ") is some(rest)
+      and rest.strip_suffix(" if more was missed") is some(time)
+      and stopwatch.shows(time, up_to)
     :short => text.strip_prefix("SHORT by at least ") is some(gap)
       and stopwatch.shows(gap, standing.promised - standing.time.greatest)
     :absent => text == "absent"
@@ -76,6 +79,7 @@ fn verdict_text(standing: Standing) -> Text {
   match standing.verdict {
     :met => "met"
     :unclear => "unclear"
+    :doubtful(up_to) => "doubtful: up to {stopwatch.format(up_to)} if more was missed"
     :short => "SHORT by at least {stopwatch.format(standing.promised - standing.time.greatest)}"
     :absent => "absent"
   }
@@ -84,6 +88,7 @@ fn verdict_text(standing: Standing) -> Text {
 fn minutes_row(child: Child, standing: Standing) -> List<Text> {
   proved require 0 <= standing.time.least <= standing.time.greatest and 0 <= standing.promised
   proved require standing.verdict != :short or standing.time.greatest < standing.promised
+  proved require if standing.verdict is :doubtful(up_to) { 0 <= up_to }
   claim is_row_for(result, child, standing)
 
   times = [standing.time.least, standing.time.greatest, standing.promised].map(seconds => {

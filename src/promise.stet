@@ -3,7 +3,9 @@ import ./accounts { Lineup, Span, is_best, seconds_in }
 import ./bounds { Bounds }
 import ./matches { Percent }
 
-pub type Verdict = met | unclear | short | absent
+// A child is doubtful if only their second reading lets them reach the promise. `up_to` is their
+// greatest time in that reading.
+pub type Verdict = met | unclear | doubtful(up_to: Int) | short | absent
 
 // `available` is the play that the child was there for. All times are in seconds.
 pub data Standing { time: Bounds, available: Int, promised: Int, verdict: Verdict }
@@ -11,6 +13,7 @@ pub data Standing { time: Bounds, available: Int, promised: Int, verdict: Verdic
 // Rounding up changes no verdict, since playing times are whole seconds.
 fn promised_seconds(available: Int, promise: Percent) -> Int { (available * promise).ceil_div(100) }
 
+// The verdict by the first reading alone.
 fn judge(time: Bounds, available: Int, promise: Percent) -> Verdict {
   claim (result == :absent) == (available == 0)
   claim if available > 0 {
@@ -37,6 +40,8 @@ pub spec fn follows_promise(standing: Standing, promise: Int) -> Bool {
     and match standing.verdict {
       :absent => standing.available == 0
       :short => standing.available > 0 and standing.time.greatest < standing.promised
+      :doubtful(up_to) =>
+        standing.available > 0 and standing.time.greatest < standing.promised <= up_to
       :unclear =>
         standing.available > 0 and standing.time.least < standing.promised <= standing.time.greatest
       :met => standing.available > 0 and standing.promised <= standing.time.least
@@ -54,7 +59,8 @@ pub spec fn is_fair(standing: Standing, spans: [Span], child: Int, promise: Int)
   }
 }
 
-pub fn standing(spans: [Span], child: Size, promise: Percent) -> Standing {
+// `second` is the child's second reading of the `spans`.
+pub fn standing(spans: [Span], second: [Span], child: Size, promise: Percent) -> Standing {
   claim result.available == accounts.seconds_available(spans, child)
   claim bounds.are_exact(result.time, spans, child)
   claim result.time.greatest <= result.available
@@ -72,12 +78,14 @@ pub fn standing(spans: [Span], child: Size, promise: Percent) -> Standing {
   }
 
   available = spans.sum(span => if span.marks[child] == :absent { 0 } else { Int(span.seconds) })
-  Standing {
-    time,
-    available,
-    promised: promised_seconds(available, promise),
-    verdict: judge(time, available, promise),
+  promised = promised_seconds(available, promise)
+  var verdict = judge(time, available, promise)
+  if verdict == :short and second != spans {
+    up_to = bounds.playing_time(second, child).greatest
+    if up_to >= promised { verdict = :doubtful(up_to) }
   }
+
+  Standing { time, available, promised, verdict }
 }
 
 test judge {

@@ -430,8 +430,8 @@ fn Referee.flaws(self, entry: Entry) -> List<Text> {
   flaws
 }
 
-// `misplaced` is the children whose place in the note is enough to make it clash, and `needed_on` is
-// those of them whom the earlier notes have on the bench.
+// `misplaced` is the children whose place in the note is enough to make it clash, and `needed_on`
+// is those of them whom the earlier notes have on the bench.
 pub data Objection { flaws: List<Text>, is_clash: Bool, misplaced: List<Int>, needed_on: List<Int> }
 
 // Returns one for each of the sheet's entries.

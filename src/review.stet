@@ -5,6 +5,7 @@ import ./contradictions { Contradiction }
 import ./lineups { Stretch }
 import ./matches { Match }
 import ./promise { Standing }
+import ./second_reading
 import ./timeline
 import ./unnamed_subs
 
@@ -87,12 +88,14 @@ pub fn of(file_name: Str, take game: Match) -> Review {
   // bounds have to allow for that. The clashes are still those of the notes as they stand.
   doubted = unnamed_subs.without_room(laid_out)
   spans = timeline.build(game, doubted).spans
-  standings =
-    List.filled_by(game.roster.size, child => promise.standing(spans, child, game.promise))
   stretches = lineups.stretches(spans, game.periods)
   as_noted = unnamed_subs.flagged(laid_out, doubted)
   found = contradictions.find(game, as_noted)
   prove if found.is_empty() { as_noted.flawed.is_empty() }
+  standings = List.filled_by(game.roster.size, child => {
+    promise.standing(spans, second_reading.of(game, spans, found, child), child, game.promise)
+  })
+
   mistakes = bounds.fewest_mistakes(spans)
   Review { file_name, game, spans, contradictions: found, mistakes, stretches, standings }
 }

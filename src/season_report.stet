@@ -32,7 +32,7 @@ fn watch_list(listed: [Record], times: Int) -> Text {
 
 fn totals(records: [Record]) -> Text {
   var rows: List<List<Text>> = [
-    ["Team", "Child", "Met", "Unclear", "Short", "Least", "Greatest", "Promised"],
+    ["Team", "Child", "Met", "Unclear", "Doubtful", "Short", "Least", "Greatest", "Promised"],
   ]
   for record in records {
     standings = record.appearances.map(appearance => appearance.standing)
@@ -41,6 +41,7 @@ fn totals(records: [Record]) -> Text {
       record.name,
       "{record.count(:met)}",
       "{record.count(:unclear)}",
+      "{standings.count(standing => standing.verdict is :doubtful(_))}",
       "{record.count(:short)}",
       stopwatch.format(standings.sum(standing => standing.time.least)),
       stopwatch.format(standings.sum(standing => standing.time.greatest)),
@@ -49,7 +50,7 @@ fn totals(records: [Record]) -> Text {
   }
 
   "Season totals\n"
-    + layout.columns(rows, [:left, :left, :right, :right, :right, :right, :right, :right])
+    + layout.columns(rows, [:left, :left, :right, :right, :right, :right, :right, :right, :right])
 }
 
 pub fn render(reviews: [Review], times: Int) -> Text {

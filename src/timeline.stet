@@ -80,6 +80,7 @@ type Builder {
   now: Seconds = 0,
   is_in_play: Bool = false,
   is_in_gap: Bool = false,
+  is_break_followed: Bool = false,  // the latest one
   // From a break until the next evidence, nothing is known about the lineup.
   is_lineup_open: Bool = true,
 }
@@ -151,9 +152,17 @@ fn Builder.add_span(edit self, seconds: Seconds, noted_entries: Size, seen: [Sig
   })
 
   growth = max(team_size - (@timeline.spans.last()?.team_size else 0), 0)
-  is_unwatched = @is_lineup_open or @is_in_gap or @doubted_spells.has(@spell)
-  free_entries = if is_unwatched { team_size } else { noted_entries + growth }
-  @timeline.spans.push(Span { note: @note, start: @now, seconds, team_size, free_entries, marks })
+  is_unwatched = @is_in_gap or @doubted_spells.has(@spell)
+  @timeline.spans.push(Span {
+    note: @note,
+    start: @now,
+    seconds,
+    team_size,
+    free_entries: if @is_lineup_open or is_unwatched { team_size } else { noted_entries + growth },
+    marks,
+    is_lineup_unknown: is_unwatched or not (@is_in_play or @is_break_followed),
+  })
+
   @now += seconds
   if seconds > 0 or not seen.is_empty() { @is_lineup_open = false }
 }
@@ -288,7 +297,8 @@ fn Builder.add_note(edit self, note: Note) {
     :start => @is_in_play = true
     :end => {
       @is_in_play = false
-      @is_lineup_open = not @is_break_watched()
+      @is_break_followed = @is_break_watched()
+      @is_lineup_open = not @is_break_followed
       if @is_lineup_open { @spell += 1 }
       @add_span(0, 0, [])  // The children who arrive in the break can fill any empty places.
     }
