@@ -210,6 +210,30 @@ test "a season's report" with scenarios {
   })
 }
 
+test "a doubtful match is attended, but is no shortfall" with scenarios {
+  with_tool(() => {
+    kickoff = "0 start; 0 lineup 1 2"
+    body = "{kickoff}; 5 goal 3; 19 lineup 1 2; 20 end; "
+      + "match 2026-09-19; {kickoff}; 12 goal 3; 20 end; "
+      + "match 2026-09-26; {kickoff}; 12 goal 77; 20 end"
+    write_file("a.txt", small_file(body))
+    expect run_command("season a.txt").stdout.cut_text("\nContradictions").0 == """
+      Short in at least 2 matches
+        Di (Otters): short in 2 of 3 matches
+          2026-09-12: at most 0:00 of the 10:00 promised (has contradictions)
+          2026-09-26: at most 0:00 of the 10:00 promised (has contradictions)
+
+      Season totals
+        Team    Child  Met  Unclear  Doubtful  Short  Least  Greatest  Promised
+        Otters  Ava      2        1         0      0  40:00     60:00     30:00
+        Otters  Bo       2        1         0      0  40:00     60:00     30:00
+        Otters  Cy       0        1         1      1   0:00     20:00     30:00
+        Otters  Di       0        0         1      2   0:00      0:00     30:00
+
+      """
+  })
+}
+
 test "a match can't count twice" with scenarios {
   with_tool(() => {
     write_file("a.txt", small_file("0 start; 9 end; match 2026-09-12 v Voles; 0 start; 9 end"))
