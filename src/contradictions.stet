@@ -273,6 +273,10 @@ fn explain_clash(game: Match, spans: [Span]) -> List<Contradiction> {
 pub fn find(game: Match, laid_out: Timeline) -> List<Contradiction> {
   claim are_all_found(result, game, laid_out)
 
+  // If there's no clash, nothing is marked as one.
+  claim result.all(shown => shown.clash is none)
+    or any at in 0..laid_out.spans.size { is_clash(laid_out.spans, at) }
+
   // Notes that can't all be right are never reconciled in silence.
   claim if result.is_empty() { is_fewest(laid_out.spans, 0) }
 

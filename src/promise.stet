@@ -59,12 +59,31 @@ pub spec fn is_fair(standing: Standing, spans: [Span], child: Int, promise: Int)
   }
 }
 
+// No best account of the second reading keeps the promise to a child who's declared short, and a
+// doubtful child's time is their greatest in it.
+pub spec fn follows_second_reading(standing: Standing, second: [Span], child: Int) -> Bool {
+  every account: List<Lineup> {
+    if is_best(second, account) {
+      played = seconds_in(second, account, child, second.size)
+      not (standing.verdict == :short and played >= standing.promised)
+        and not (standing.verdict is :doubtful(up_to) and played > up_to)
+    }
+  }
+    and if standing.verdict is :doubtful(up_to) {
+      any account: List<Lineup> {
+        is_best(second, account) and up_to == seconds_in(second, account, child, second.size)
+      }
+    }
+}
+
 // `second` is the child's second reading of the `spans`.
 pub fn standing(spans: [Span], second: [Span], child: Size, promise: Percent) -> Standing {
   claim result.available == accounts.seconds_available(spans, child)
   claim bounds.are_exact(result.time, spans, child)
   claim result.time.greatest <= result.available
   claim follows_promise(result, promise) and is_fair(result, spans, child, promise)
+  claim follows_second_reading(result, second, child)
+  claim if second == spans { result.verdict is not :doubtful(_) }
 
   time = bounds.playing_time(spans, child)
   prove every account: List<Lineup> {

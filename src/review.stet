@@ -54,6 +54,22 @@ pub fn of(file_name: Str, take game: Match) -> Review {
 
   claim if succeeds and result.contradictions.is_empty() { result.mistakes == 0 }
 
+  // Nobody is declared short if their second reading can keep the promise to them.
+  claim if succeeds {
+    every child, standing in result.standings {
+      second = second_reading.of(game, result.spans, result.contradictions, child)
+      promise.follows_second_reading(standing, second, child)
+    }
+  }
+
+  // If no note clashes, every verdict is that of the first reading.
+  claim if succeeds {
+    spans = timeline.build(game).spans
+    if every at in 0..spans.size { not contradictions.is_clash(spans, at) } {
+      every standing in result.standings { standing.verdict is not :doubtful(_) }
+    }
+  }
+
   // No lineup in the report is too large, or names a child who's absent from the match.
   claim if succeeds {
     every stretch in result.stretches {

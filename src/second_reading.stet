@@ -27,8 +27,18 @@ fn gap_start(game: Match, spans: [Span], at: Size) -> Size {
   max(unknown, full + 1)
 }
 
+// Every note still counts, and the first reading's gaps stay.
+pub spec fn adds_only_gaps(second: [Span], spans: [Span]) -> Bool {
+  second.size == spans.size and every at, span in spans {
+    second[at] == span or second[at] == Span { ..span, free_entries: span.team_size }
+  }
+}
+
 // Returns the first reading's `spans` with the child's gaps added.
 pub fn of(game: Match, spans: [Span], found: [Contradiction], child: Size) -> List<Span> {
+  claim adds_only_gaps(result, spans)
+  claim if found.all(shown => shown.clash is none) { result == spans }
+
   var second = copy spans
   for shown in found {
     clash = shown.clash else continue
