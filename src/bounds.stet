@@ -53,12 +53,14 @@ pub fn fewest_mistakes(spans: [Span]) -> Int {
 pub fn playing_time(spans: [Span], child: Size) -> Bounds {
   require spans.sum(span => Int(span.seconds)) <= accounts.seconds_per_day
   claim are_exact(result, spans, child)
+  claim result.greatest <= accounts.seconds_available(spans, child)
 
   shortest = cheapest_account(spans, Bias { child, per_second: 1 })
   longest = cheapest_account(spans, Bias { child, per_second: -1 })
 
   // Nobody can play for long enough to outweigh a mistake, so both of these are best accounts.
   prove is_best(spans, shortest) and is_best(spans, longest)
+  proof accounts.plays_only_when_there(spans, longest, child, spans.size)
   Bounds {
     least: seconds_played(spans, shortest, child),
     greatest: seconds_played(spans, longest, child),

@@ -83,19 +83,10 @@ pub fn standing(spans: [Span], second: [Span], child: Size, promise: Percent) ->
   claim result.time.greatest <= result.available
   claim follows_promise(result, promise) and is_fair(result, spans, child, promise)
   claim follows_second_reading(result, second, child)
+  claim if result.verdict is :doubtful(up_to) { up_to <= accounts.seconds_available(second, child) }
   claim if second == spans { result.verdict is not :doubtful(_) }
 
   time = bounds.playing_time(spans, child)
-  prove every account: List<Lineup> {
-    if is_best(spans, account) {
-      seconds_in(spans, account, child, spans.size) <= accounts.seconds_available(spans, child)
-    }
-  } by {
-    if is_best(spans, account) {
-      accounts.plays_only_when_there(spans, account, child, spans.size)
-    }
-  }
-
   available = spans.sum(span => if span.marks[child] == :absent { 0 } else { Int(span.seconds) })
   promised = promised_seconds(available, promise)
   var verdict = judge(time, available, promise)

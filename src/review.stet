@@ -62,6 +62,15 @@ pub fn of(file_name: Str, take game: Match) -> Review {
     }
   }
 
+  // A second reading credits nobody with more play than they were there for.
+  claim if succeeds {
+    every child, standing in result.standings {
+      if standing.verdict is :doubtful(up_to) {
+        up_to <= game.seconds_there(child, seconds_per_day)
+      }
+    }
+  }
+
   // If no note clashes, every verdict is that of the first reading.
   claim if succeeds {
     spans = timeline.build(game).spans

@@ -3,7 +3,7 @@
 //
 // A clash shows that something went wrong, and the first reading takes that to be as little as
 // possible. But a missed change may have moved several children, or have been undone by another.
-import ./accounts { Span }
+import ./accounts { Span, seconds_available }
 import ./contradictions { Contradiction }
 import ./matches { Match }
 
@@ -37,6 +37,7 @@ pub spec fn adds_only_gaps(second: [Span], spans: [Span]) -> Bool {
 // Returns the first reading's `spans` with the child's gaps added.
 pub fn of(game: Match, spans: [Span], found: [Contradiction], child: Size) -> List<Span> {
   claim adds_only_gaps(result, spans)
+  claim seconds_available(result, child) == seconds_available(spans, child)
   claim if found.all(shown => shown.clash is none) { result == spans }
 
   var second = copy spans
