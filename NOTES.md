@@ -2,11 +2,7 @@
 
 ## Open questions about the spec
 
-1. **What does "possible" mean, if substitutions can be missed?** If any number can be missed without a trace, then any child may have played nearly all of the match or nearly none of it, and no shortfall could ever be declared. So the bounds cover every account of the match that needs the *fewest* mistakes in the notes. A missed substitution and a mistyped shirt number each count as one mistake, and a substitution that's written backwards counts as two. A mistake that leaves no trace can therefore put the truth outside the bounds. So can two mistakes that look like one: a child who's seen once, between two lineups that leave them out, is taken for a wrong number and not for two missed substitutions, and can be declared short with 0:00. A volunteer who looked away can say so, and then any change may have happened. In 400 simulated 7-a-side matches, with 10% of substitutions missed and 3% of numbers mistyped, about 5% of the declared shortfalls were false when lineups were noted only at kickoffs, and under 1% when they were noted every 8 minutes. Is that the standard of evidence that the league wants? The alternative is to declare no shortfall in a match with contradictions. That would have prevented three quarters or more of the false ones, but also the true ones in those matches.
-2. **What is the promise?** It's a percentage that the notes give. A child who comes late or leaves early is promised that share of the play that they were there for.
-3. **What is "keep falling short"?** It's a declared shortfall in two or more matches, in a row or not. The organizer can choose another number.
-4. **Can a team play short without saying so?** It's taken to fill its places unless there's a `players` note. So after `5 sub off 1` with one spare, that child is credited with the rest of the match, even if nobody went on. With no spare, #1 keeps the minutes and the note is shown as a contradiction. The alternative is to let the place stay empty, which would lower many least times.
-5. **What should a substitution with no numbers cost, if the other notes leave no room for it?** Its period is read as a gap, so that it can't cause a false shortfall. That can leave true shortfalls in the match unclear. The alternative is to show the note and leave it out, which would keep them, and could declare the child who came on short. Two such notes that only conflict together aren't noticed, and the bounds then take one of them not to have happened.
+None.
 
 ## Rules that must always hold
 
@@ -14,26 +10,35 @@
 2. A child who isn't there is never in a lineup, whether they're absent, late or gone.
 3. Halftime never counts as play, and each second of play counts once.
 4. A child's least and greatest minutes cover every best account of the match, and each is reached by one.
-5. Nobody is declared short unless even their greatest possible time is below the promise.
+5. Nobody is declared short unless their greatest time is below the promise in both readings.
 6. Notes that contradict each other are shown, and never quietly settled one way.
-7. A child is on the season list only for declared shortfalls, and no match counts twice.
+7. A child is on the season list only for declared shortfalls, and no match counts twice. A doubtful match never counts toward it.
+8. A match with no clash keeps all the verdicts of its first reading.
 
 ## Other rules
 
+- A missed substitution and a mistyped shirt number each count as one mistake, and a substitution that's written backwards counts as two.
+- The promise is a percentage that the notes give. A child who comes late or leaves early is promised that share of the play that they were there for.
+- A child keeps falling short if they're declared short in two or more matches, in a row or not. The organizer can choose another number.
+- A team can't play short without a `players` note. So after `5 sub off 1` with one spare, that child is credited with the rest of the match, even if nobody went on. With no spare, #1 keeps the minutes and the note is shown as a contradiction.
 - The team fills all its places whenever enough children are there, and otherwise plays everyone. A `players` note lasts through breaks, and a `gap` lasts until its `resume` or the end of the match.
 - Times and attendance are taken as written. Attendance goes by name, so that a mistyped number can't make the wrong child absent.
 - Notes are sorted by time, and ties stay as written, except that a child is there for every note at the time when they arrive or leave. So a child who leaves and comes back needs two different times, or the file is refused.
 - Children who arrive with no play between them, at one time or in one break, arrive together: any of them may take an empty place. So too for leaving: none of them is a spare player for another. A child who arrives in a break is there for all of its notes, and one who goes and comes back within it keeps their place.
 - A number that nobody wears, that belongs to a child who isn't there, or that's on both sides of a substitution is shown as a contradiction and then read as `?`. It adds nothing to the count of mistakes.
-- One sighting of a child who should be on the bench may be a wrong number, so it never raises their least time or lowers their greatest. It can raise their greatest only if missed substitutions explain it with as few mistakes as a wrong number does. Otherwise it changes no minutes, and is only shown as a contradiction.
+- One sighting of a child who should be on the bench may be a wrong number, so it never raises their least time or lowers their greatest. It can raise their greatest only if missed substitutions explain it with as few mistakes as a wrong number does. Otherwise it changes no minutes, but it's shown as a contradiction and can make them doubtful.
 - A `?` stands for a child, so a `bench` note can't count more children than there are to spare.
-- A substitution that counts more children than either side names is shown as a contradiction if too many stay on the field, or on the bench, across it in every best account. Its period is then read as a gap, and so is each that's joined to it by a break in which the lineup was followed. This isn't checked if the team changes size with no play in between. Otherwise a best account may leave out the unnamed changes.
+- A substitution that counts more children than either side names is shown as a contradiction if too many stay on the field, or on the bench, across it in every best account. Its period is then read as a gap, and so is each that's joined to it by a break in which the lineup was followed. This isn't checked if the team changes size with no play in between. Otherwise a best account may leave out the unnamed changes. The gap can leave true shortfalls unclear. Two such notes that only conflict together aren't noticed, and the bounds then take one of them not to have happened.
 - A clash is shown at the first note that reveals it, and not again at later notes that confirm it.
 - A clash quotes earlier lines whose numbers are enough to cause it, with none to spare. The whistles, the attendance and how many children each substitution changed are taken as given. If it takes no earlier number, it quotes the late arrivals that it overlooks, or nothing if the note is impossible by itself.
+- For a full lineup, the team's places are those that it's filling at that note, so there are fewer after a `players` note or with too few children. A note that names enough children is a full lineup even if it has more numbers besides.
+- A clash at a time when the lineup is unknown, such as before the first `start`, is in doubt for every child unless it's a full lineup itself.
+- A second reading's gap can take no time, and anything may still have changed in it.
 - A lineup or a substitution in a break is for the next kickoff. An incident outside play, or a lineup note or substitution after the last whistle, is shown as a contradiction and left out.
 - If a break has both substitutions and a `lineup`, but no `same`, the earlier lineup doesn't carry over.
 - A child who leaves from the field while there's a spare player needs a substitution, or that counts as a missed one.
 - A match with contradictions still gets verdicts. The season list marks the shortfalls that come from one.
+- The season's total times are those of the first reading, even for a doubtful match.
 - A promised time is rounded up to a whole second. A child who was there for none of the play is absent, and that match doesn't count for them.
 - Across matches, a child is known by team and name, whatever their case or shirt. Two children on a team need different names.
 - A match is known by its team, its date and the words after the date. Giving one twice is refused.

@@ -28,13 +28,30 @@ Here is part of the first report. The volunteer missed the substitution that bro
 
 ## What "possible" means
 
-An *account* of a match says who was on the field at each moment. A *best account* is one that needs the fewest mistakes in the notes, counting missed substitutions and wrong shirt numbers. Least and greatest are taken over all the best accounts. A child is **short** if even their greatest time is below the promise, has **met** it if even their least time reaches it, and is otherwise **unclear**.
+An *account* of a match says who was on the field at each moment. A *best account* is one that needs the fewest mistakes in the notes, counting missed substitutions and wrong shirt numbers. Least and greatest are taken over all the best accounts. A child has **met** the promise if even their least time reaches it, and is **unclear** if only their greatest time does. If even that is below the promise, the notes get a second reading, and the child is either **short** or **doubtful**.
 
-**A mistake that leaves no trace can't be allowed for.** If a child goes on and comes off again with no note of it, the report won't know. So write `gap` when you look away, and note a lineup now and then.
-
-**One sighting doesn't always earn a child any time.** In a team of two, take `0 lineup 1 2`, `5 goal 3` and `19 lineup 1 2`. Either the 3 is one wrong number, or two substitutions were missed. The wrong number is fewer mistakes, so #3's greatest time is 0:00, and the goal is shown as a contradiction. Without the second lineup, one missed substitution would explain the goal as well, and #3's greatest time would rise. So read a match's contradictions before you act on its shortfalls.
+**A mistake that leaves no trace can still cause a false shortfall.** If a child goes on and comes off again with no note of it, the report won't know. So write `gap` when you look away, and note a lineup now and then.
 
 **A substitution with no numbers can leave a period unclear.** Take `0 lineup 1 2`, `2 sub off ? on ?` and `19 lineup 1 2`. Somebody came on, so something else was missed or mistyped, and there's no telling what. The substitution is shown as a contradiction, and its period is read as a `gap`, along with any that the lineup carries over to or from. To get those minutes back, correct the notes. Each substitution is checked by itself, so two such notes that only conflict together aren't noticed.
+
+## Doubtful, or short?
+
+A *clash* is a note that raises the fewest mistakes needed. Other contradictions, such as a number that nobody wears, aren't clashes. More may have gone wrong at a clash than the best accounts allow for. In a team of two:
+- Take `0 lineup 1 2`, `5 goal 3` and `19 lineup 1 2`. One wrong number is fewer mistakes than two missed substitutions, so #3's greatest time is 0:00. But if the goal was noted rightly, he may have played most of the match.
+- Take `0 lineup 1 2` and `12 goal 3`. No best account has #4 on the field. But coaches change several children at once, so she may have come on with #3.
+
+So a child's *second reading* adds a gap before each clash that's in doubt for them. They're short only if their greatest time is below the promise in that reading too. Otherwise the verdict gives that second greatest time:
+
+    #  Child  Least  Greatest  Promised  Verdict
+    3  Cy      0:00      0:00     10:00  doubtful: up to 20:00 if more was missed
+
+The rest of the report is from the first reading, including how much a child is short by. In the season report a doubtful match is a match attended, and no shortfall. The totals count it under Doubtful alone.
+
+**Noting a full lineup late in each period clears most doubt.** These are the rules:
+- A *full lineup* is a `lineup` or an incident, such as `seen`, that names a different child, who's there, for every place in the team.
+- The lineup is *unknown* before the first kickoff, in a gap (written or read as one), in a break that it isn't followed through, and after the last whistle.
+- A clash is *in doubt* for every child, unless it's a full lineup itself, or one follows it before the lineup is next unknown. It's always in doubt for a child whom the report says it needs on the field.
+- The gap begins just after the last full lineup before the clash, or where the lineup was last unknown if that's later. It ends just before the clashing note. All notes still count, and the first reading's gaps stay.
 
 ## Writing the notes
 
@@ -78,12 +95,13 @@ The proofs begin with a match whose lines have been read, and end with the lineu
 Proved:
 - No lineup has more children than the allowed size. None names a child who is absent, hasn't arrived yet or has left, at any second that it covers.
 - Each second between a `start` and its `end` is counted once and has one lineup. No other second is, so halftime never counts.
-- No child's greatest time is more than the play that they were there for.
+- No child's greatest time, nor the time in a doubtful verdict, is more than the play that they were there for.
 - A child's promised time is the match's own percentage of the play that they were there for, rounded up to a second.
-- A child who was there for any play is declared short exactly when their greatest time is below that, and has met it exactly when their least time reaches it. So no best account keeps the promise to a child who's short, or breaks one that's met.
+- A child who was there for any play is declared short exactly when their greatest time is below that in both readings. They're doubtful exactly when it's below in the first alone, and the verdict then gives the second. They've met the promise exactly when their least time reaches it. So no best account of either reading keeps the promise to a child who's short, and none of the first breaks one that's met.
+- A second reading only adds gaps, and in a match with no clash nobody is doubtful. Where the gaps go is only tested.
 - Each row of a match's Minutes table spells out that child's own least, greatest and promised times, and their verdict.
 - A match's list of contradictions has every note that raises the fewest mistakes needed to explain the match so far, and every note that was flagged as wrong by itself, and no other. The flagging is only tested.
-- The season list has exactly the children who were declared short in enough different matches, and its count of their shortfalls is that number of matches. Input that gives a match twice is refused. What makes two names or two matches the same is only tested.
+- The season list has exactly the children who were declared short in enough different matches, and its count of their shortfalls is that number of matches, so a doubtful match never counts. Input that gives a match twice is refused. What makes two names or two matches the same is only tested.
 
 Checked on every run, by a check that's proved: the least and greatest times cover every best account, and each is reached by one. The search itself isn't proved, so if its answer ever failed the check, the program would stop instead of reporting. The proofs about lineups, verdicts and contradictions rest on this check.
 
@@ -91,6 +109,7 @@ Only tested, mostly against a plain model that goes from random notes to the pri
 - Reading the files, including the size and the promise, the order of notes that have the same time, and that usable notes aren't refused.
 - Turning the notes into the evidence that an account is judged by: who was seen where, how many places the team fills, and which changes a substitution, a gap or a break allows. Simulated matches with a careless volunteer also compare the results with what really happened.
 - Finding the substitutions that the other notes leave no room for, and which periods then become a gap. The proved times and lineups take that gap as given, and the proved contradictions are those without it.
+- Which clashes are in doubt for a child, and where their second reading's gaps begin and end. Simulated matches with a missed change also compare the shortfalls with what really happened.
 - Which children a lineup calls certain or possible.
 - The reason that's given for a contradiction, and that the lines it quotes are enough to cause it, with none to spare.
 - Laying out and printing the reports, and the season report's other numbers: its totals, how many matches a child was there for, and the times beside each shortfall.
