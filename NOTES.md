@@ -14,6 +14,9 @@ None.
 6. Notes that contradict each other are shown, and never quietly settled one way.
 7. A child is on the season list only for declared shortfalls, and no match counts twice. A doubtful match never counts toward it.
 8. A match with no clash keeps all the verdicts of its first reading.
+9. No lineup or time, in either reading, goes against a confirmation. It's never taken for a mistake, and confirmations that no account can obey are refused.
+10. Each account that `ask` considers for a child keeps their promise exactly when it gives them what they need of their listed play. Their confirmed play is never listed.
+11. Notes with no confirmation get the reports that they got before there were confirmations.
 
 ## Other rules
 
@@ -30,7 +33,11 @@ None.
 - A `?` stands for a child, so a `bench` note can't count more children than there are to spare.
 - A substitution that counts more children than either side names is shown as a contradiction if too many stay on the field, or on the bench, across it in every best account. Its period is then read as a gap, and so is each that's joined to it by a break in which the lineup was followed. This isn't checked if the team changes size with no play in between. Otherwise a best account may leave out the unnamed changes. The gap can leave true shortfalls unclear. Two such notes that only conflict together aren't noticed, and the bounds then take one of them not to have happened.
 - A clash is shown at the first note that reveals it, and not again at later notes that confirm it.
-- A clash quotes earlier lines whose numbers are enough to cause it, with none to spare. The whistles, the attendance and how many children each substitution changed are taken as given. If it takes no earlier number, it quotes the late arrivals that it overlooks, or nothing if the note is impossible by itself.
+- A clash quotes earlier lines whose numbers or confirmations are enough to cause it, with none to spare. The whistles, the attendance and how many children each substitution changed are taken as given. If it takes no earlier number, it quotes the late arrivals that it overlooks, or nothing if the note is impossible by itself.
+- A confirmation counts as a note at the time when it begins, after all the other notes there. Those that begin together stay as written. One that crosses a break can be a clash again at the next kickoff, but is one line when it's quoted as a cause.
+- A confirmation holds at the notes in the middle of it, so it's refused even if the team has too few or too many places for it only at an instant, as between two `players` notes with one time.
+- If confirmations can't all be obeyed, the refusal is at the last written of those that conflict, and gives the lines of the others.
+- Confirmations can leave a substitution with no numbers no room. It's then shown and read as a gap like any other, and the confirmations still hold in that gap.
 - For a full lineup, the team's places are those that it's filling at that note, so there are fewer after a `players` note or with too few children. A note that names enough children is a full lineup even if it has more numbers besides.
 - A clash at a time when the lineup is unknown, such as before the first `start`, is in doubt for every child unless it's a full lineup itself.
 - A second reading's gap can take no time, and anything may still have changed in it.
@@ -43,4 +50,5 @@ None.
 - Across matches, a child is known by team and name, whatever their case or shirt. Two children on a team need different names.
 - A match is known by its team, its date and the words after the date. Giving one twice is refused.
 - A line that can't be read, whistles that don't pair up, attendance that's impossible, two children in one shirt, or a `size` or `promise` that's given twice for the same matches stops the run with the file and line, and no report.
+- With `--date`, the other days' matches are read but not worked out. So their attendance isn't checked, nor whether their confirmations can be obeyed.
 - A file is UTF-8, and the stopwatch goes up to 1440:00.
