@@ -9,6 +9,9 @@ pub type Seconds = Int where 0 <= it <= seconds_per_day
 // What the notes say about one child during a span. Only `absent` can't be a mistake.
 pub type Mark = unseen | on_field | on_bench | absent
 
+// Where the confirmation on one line puts a child. Unlike a sighting, it can't be a mistake.
+pub data Confirmed { line_number: Int, child: Size, is_on: Bool }
+
 // A part of a match with one lineup: either the play between two notes, or the instant of a note.
 pub data Span {
   note: Size = 0,  // the position of the note that it's for, or that it follows
@@ -21,6 +24,11 @@ pub data Span {
   // It's in a gap, before the first kickoff, after the last whistle or in a break that the lineup
   // isn't followed through.
   is_lineup_unknown: Bool = false,
+  confirmed: List<Confirmed> = [],
+}
+
+pub fn Span.confirms(self, child: Int, is_on: Bool) -> Bool {
+  @confirmed.any(place => place.child == child and place.is_on == is_on)
 }
 
 pub spec fn Span.covers(self, second: Int) -> Bool { @start <= second < @start + @seconds }
@@ -32,6 +40,7 @@ pub fn is_allowed_lineup(span: Span, lineup: [Bool]) -> Bool {
   lineup.size == span.marks.size
     and lineup.count(is_on => is_on) == span.team_size
     and every child in 0..lineup.size { not (lineup[child] and span.marks[child] == :absent) }
+    and every child in 0..lineup.size { not span.confirms(child, not lineup[child]) }
 }
 
 pub fn is_allowed(spans: [Span], account: [Lineup]) -> Bool {

@@ -1,9 +1,14 @@
-import ./sketch { lineups, span }
+import ./sketch { confirming, lineups, span }
 
 test "a lineup has exactly the team's size, and no absent child" {
   spans = [span(60, 2, 2, "...x")]
   expect is_allowed(spans, lineups("1100"))
   expect not is_allowed(spans, lineups(each("1110", "1000", "1001", "110", "", "1100 1100")))
+}
+
+test "a lineup obeys each confirmation" {
+  spans = [confirming(span(60, 1, 1, ".."), each((0, true), (1, false)))]
+  expect is_allowed(spans, lineups("10")) and not is_allowed(spans, lineups("01"))
 }
 
 test "each wrong sighting and each change that nobody noted is a mistake" {

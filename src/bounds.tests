@@ -1,5 +1,5 @@
 import ./exhaustive
-import ./sketch { span }
+import ./sketch { confirming, span }
 
 test "two sightings show a missed substitution, and a third shows who went off" {
   spans = [
@@ -22,8 +22,17 @@ test "a whole day of play isn't worth one more mistake" {
   expect playing_time(spans, 1) == Bounds { least: 0, greatest: 0 }
 }
 
+test "a confirmation is obeyed, however many mistakes and however much time that takes" {
+  confirmed = confirming(span(86_400, 1, 0, "FB"), each((0, false), (1, true)))
+  sightings = List.filled(5, span(0, 1, 0, "FB"))
+  spans = [span(0, 1, 1, "FB")] + sightings + [confirmed] + sightings
+  expect fewest_mistakes(spans) == 4
+  expect playing_time(spans, 0) == Bounds { least: 0, greatest: 0 }
+  expect playing_time(spans, 1) == Bounds { least: 86_400, greatest: 86_400 }
+}
+
 test "the bounds match a search of every account" (seed: u64) {
-  spans = exhaustive.random_spans(seed)
+  spans = each(exhaustive.random_spans(seed), exhaustive.confirmed_spans(seed))
   best = exhaustive.best_candidates(spans)
   expect fewest_mistakes(spans) == best[0].mistakes
   for child in 0..exhaustive.child_count {

@@ -58,7 +58,13 @@ fn cost_floor(spans: [Span], bias: Bias, prices: [Prices]) -> Int {
         + prices[at].entry[child]
         - refund
         - prices[at].place
-      for_children += if mark == :absent { off } else { min(off, on) }
+      for_children += if mark == :absent or span.confirms(child, false) {
+        off
+      } else if span.confirms(child, true) {
+        on
+      } else {
+        min(off, on)
+      }
     }
 
     total += for_children

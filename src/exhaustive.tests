@@ -1,7 +1,7 @@
 // A slow model of the search, which tries every account of a small match. It shares no code with
 // the program. A lineup here is a number with a bit for each child.
 import random
-import ./accounts { Mark, Span }
+import ./accounts { Confirmed, Mark, Span }
 
 pub const child_count = 4
 
@@ -19,6 +19,21 @@ pub fn random_spans(seed: u64) -> List<Span> {
   })
 }
 
+// The same spans, with confirmations that some lineup in each can obey.
+pub fn confirmed_spans(seed: u64) -> List<Span> {
+  var rng = random.new(~seed), spans = random_spans(seed)
+  for edit span in spans {
+    var there = [0, 1, 2, 3].filter(child => span.marks[child] != :absent)
+    rng.shuffle(edit there)
+    for rank, child in there {
+      if rng.below(3) > 0 { continue }
+      span.confirmed.push(Confirmed { line_number: 1, child, is_on: rank < span.team_size })
+    }
+  }
+
+  spans
+}
+
 pub fn is_on(lineup: Int, child: Int) -> Bool { ((lineup >> child) & 1) == 1 }
 
 fn children_in(lineup: Int) -> List<Int> { [0, 1, 2, 3].filter(child => is_on(lineup, child)) }
@@ -32,6 +47,7 @@ pub fn best_candidates(spans: [Span]) -> List<Candidate> {
     for lineup in 0..1 << child_count {
       on = children_in(lineup)
       if on.size != span.team_size or on.any(child => span.marks[child] == :absent) { continue }
+      if span.confirmed.any(place => on.has(place.child) != place.is_on) { continue }
       mistyped = on.count(child => span.marks[child] == :on_bench)
         + children_in(~lineup).count(child => span.marks[child] == :on_field)
       for earlier in candidates {

@@ -15,7 +15,8 @@ test "a stretch runs until something changes, or the period ends" {
 }
 
 test "the lineups match a search of every account" (seed: u64) {
-  var spans = exhaustive.random_spans(seed), periods = List<Period>()
+  var spans = each(exhaustive.random_spans(seed), exhaustive.confirmed_spans(seed))
+  var periods = List<Period>()
   for at in 0..spans.size {
     spans[at].start = at * 20_000
     periods.push(Period { start: at * 20_000, end: (at + 1) * 20_000 })

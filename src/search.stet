@@ -7,9 +7,13 @@ import graph
 import ./accounts { Lineup, Span }
 import ./certificate { Bias, Prices, mistake_cost, placement_cost }
 
+// What it costs to go against a confirmation. Swapping two children for one span takes at most two
+// wrong numbers, two missed substitutions and some time, so it's always cheaper to obey.
+const disobedience_cost = 5 * mistake_cost
+
 // The flow library takes no negative costs, so this is added for each place in each span. Every
 // account fills the same number of places, so it changes no comparison.
-const place_surcharge = 2 * mistake_cost
+const place_surcharge = 2 * mistake_cost + disobedience_cost
 
 const unlimited = 1 << 30
 
@@ -28,11 +32,16 @@ fn Layout.node_count(self) -> Size { @sink() + 1 }
 // The edges for playing come first, span by span.
 fn Layout.playing_edge(self, at: Size, child: Size) -> Size { at * @child_count + child }
 
+fn cost_of_placing(span: Span, bias: Bias, child: Size, is_on: Bool) -> Int {
+  placement_cost(span, bias, child, is_on)
+    + if span.confirms(child, not is_on) { disobedience_cost } else { 0 }
+}
+
 fn playing_edges(layout: Layout, spans: [Span], bias: Bias) -> List<Edge> {
   var edges = List<Edge>()
   for at, span in spans {
     for child, mark in span.marks {
-      cost = placement_cost(span, bias, child, true) - placement_cost(span, bias, child, false)
+      cost = cost_of_placing(span, bias, child, true) - cost_of_placing(span, bias, child, false)
       edges.push(Edge {
         from: layout.track(at, child),
         to: layout.track(at + 1, child),
@@ -76,7 +85,7 @@ fn network_of(layout: Layout, edges: [Edge]) -> graph.Network {
 
 pub type Solution { layout: Layout, edges: List<Edge>, flows: List<u32> }
 
-// Every span has to have the same roster, with enough children present to fill its team.
+// Every span has to have the same roster, and some lineup that's allowed.
 pub fn solve(spans: [Span], bias: Bias) -> Solution {
   layout = Layout { span_count: spans.size, child_count: spans.first()?.marks.size else 0 }
   var edges = playing_edges(layout, spans, bias), team_size = 0

@@ -1,5 +1,5 @@
 // Short ways for tests to write spans, lineups and matches.
-import ./accounts { Lineup, Mark, Seconds, Span }
+import ./accounts { Confirmed, Lineup, Mark, Seconds, Span }
 import ./matches { Match }
 import ./team_file
 
@@ -13,6 +13,11 @@ table mark_of(symbol: u8) -> Mark {
 // In `marks`, F is seen on the field, B is seen on the bench, x is absent and a dot is unseen.
 pub fn span(seconds: Seconds, team_size: Size, free_entries: Size, marks: Str) -> Span {
   Span { seconds, team_size, free_entries, marks: marks.bytes.map(mark_of) }
+}
+
+// The place is a child, and whether they're on the field.
+pub fn confirming(plain: Span, place: (Size, Bool)) -> Span {
+  Span { ..plain, confirmed: [Confirmed { line_number: 1, child: place.0, is_on: place.1 }] }
 }
 
 // Reads lineups such as "110 101", where 1 is on the field.

@@ -20,7 +20,14 @@ spec fn children_floor(span: Span, bias: Bias, prices: [Prices], at: Int, childr
     + entry_price(prices, at, child)
     - entry_price(prices, at + 1, child)
     - prices[at].place
-  children_floor(span, bias, prices, at, child) + if mark == :absent { off } else { min(off, on) }
+  children_floor(span, bias, prices, at, child)
+    + if mark == :absent or span.confirms(child, false) {
+      off
+    } else if span.confirms(child, true) {
+      on
+    } else {
+      min(off, on)
+    }
 }
 
 spec fn floor_of(spans: [Span], bias: Bias, prices: [Prices], count: Int) -> Int {
@@ -56,6 +63,7 @@ proof fn children_floor_holds(
   require every child in 0..children {
     0 <= entry_price(prices, at, child) <= prices[at].change
       and not (plays(account, at, child) and span.marks[child] == :absent)
+      and not span.confirms(child, not plays(account, at, child))
   }
 
   claim children_floor(span, bias, prices, at, children)
