@@ -21,6 +21,11 @@ pub data Period { start: Seconds, end: Seconds }
 
 pub spec fn Period.covers(self, second: Int) -> Bool { @start <= second < @end }
 
+// The child was on the field, or on the bench, for all of the play between these times.
+pub data Confirmation { line: Line, child: Size, is_on: Bool, from: Seconds, to: Seconds }
+
+pub fn Confirmation.covers(self, second: Int) -> Bool { @from <= second < @to }
+
 // How many more `start` than `end` whistles have gone by a time.
 pub spec fn periods_under_way(written: [Note], second: Int) -> Int {
   written.count(note => note.event is :start and note.time <= second)
@@ -57,6 +62,7 @@ pub type Match {
   pub readonly roster: List<Child>,
   pub readonly notes: List<Note>,
   pub readonly periods: List<Period>,
+  pub readonly confirmations: List<Confirmation>,  // in the order written
 }
   claim have_different_names(@roster)
   claim is_in_time_order(@notes)
@@ -74,15 +80,62 @@ pub fn Match.new(
   written: [Note],
 ) -> Match {
   proved require have_different_names(roster)
-  claim if succeeds { is_permutation(result.notes, written) }
+  claim if succeeds {
+    is_permutation(result.notes, written + turning_points(written))
+  }
 
-  ordered = in_time_order(written)
+  ordered = in_time_order(written + turning_points(written))
   periods = periods_of(ordered)
   if periods.is_empty() {
     fail heading.invalid("this match needs 'start' and 'end' whistles")
   }
 
-  Match { heading, team, date, title, allowed_size, promise, roster, notes: ordered, periods }
+  confirmations = confirmations_in(written, roster, periods)
+  Match {
+    heading,
+    team,
+    date,
+    title,
+    allowed_size,
+    promise,
+    roster,
+    notes: ordered,
+    periods,
+    confirmations,
+  }
+}
+
+// A confirmation begins again at each kickoff that it crosses, and has a note where it ends.
+fn turning_points(written: [Note]) -> List<Note> {
+  claim every point in result { point.event is :confirmation(_, _, _) | :confirmation_ends }
+
+  var points = List<Note>()
+  for note in written {
+    :confirmation(_, _, until) = note.event else continue
+    points.push(Note { ..note, time: until, event: :confirmation_ends })
+    for other in written {
+      if other.event is :start and note.time < other.time < until {
+        points.push(Note { ..note, time: other.time })
+      }
+    }
+  }
+
+  points
+}
+
+fn confirmations_in(written: [Note], roster: [Child], periods: [Period]) -> List<Confirmation> {
+  var found = List<Confirmation>()
+  for note in written {
+    :confirmation(name, is_on, to) = note.event else continue
+    child = child_named(roster, name, note.line)
+    if not periods.any(period => max(note.time, period.start) < min(to, period.end)) {
+      fail note.line.invalid("this covers no play")
+    }
+
+    found.push(Confirmation { line: note.line, child, is_on, from: note.time, to })
+  }
+
+  found
 }
 
 // Whether the second that begins at this time is play, going by the whistles alone.
@@ -105,17 +158,18 @@ pub fn child_named(roster: [Child], name: Str, line: Line) -> Size {
 }
 
 // Notes with the same time stay as they were written, except that a child is there for all of the
-// notes at the time when they arrive or leave.
+// notes at the time when they arrive or leave, and a confirmation begins after them all.
 table tie_rank(event: Event) -> Int {
-  :arrives(_) => 0
-  :leaves(_)  => 2
-  else        => 1
+  :arrives(_)            => 0
+  :leaves(_)             => 2
+  :confirmation(_, _, _) => 3
+  else                   => 1
 }
 
 fn in_time_order(written: [Note]) -> List<Note> {
   claim is_in_time_order(result) and is_permutation(result, written)
 
-  written.sorted_by(note => (note.time, tie_rank(note.event)))
+  written.sorted_by(note => (note.time, tie_rank(note.event), note.line.number))
 }
 
 // Pairs up the whistles among notes that are in order of time.

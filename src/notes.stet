@@ -27,6 +27,8 @@ pub type Event =
   | incident(List<Shirt>)
   | bench(List<Shirt>)
   | sub(off: List<Shirt>, on: List<Shirt>)
+  | confirmation(name: Text, is_on: Bool, until: Seconds)
+  | confirmation_ends  // nobody writes this, but a match adds it
 
 pub data Note { line: Line, time: Seconds, event: Event }
 
@@ -87,6 +89,19 @@ pub fn parse_team_size(line: Line, words: [Text]) -> Size {
   fail line.invalid("expected a number of players, such as 7")
 }
 
+fn parse_time(line: Line, word: Str) -> Seconds {
+  stopwatch.parse(word) else fail line.invalid("'{word}' isn't a time from 0:00 to 1440:00")
+}
+
+const confirmation_usage = "a confirmation looks like '12 to 20 played Ava Chen', or has 'sat'"
+
+// Reads "20 played Ava Chen" or "20 sat Ava Chen".
+fn parse_confirmation(line: Line, words: [Text]) -> Event {
+  place = words.get(1)?.lower_ascii() else ""
+  if place is not "played" | "sat" { fail line.invalid(confirmation_usage) }
+  :confirmation(parse_name(line, words[2..]), place == "played", parse_time(line, words[0]))
+}
+
 fn parse_event(line: Line, keyword: Str, rest: [Text]) -> Event {
   if keyword is "start" | "end" | "same" | "gap" | "resume" and not rest.is_empty() {
     fail line.invalid("expected nothing after '{keyword}'")
@@ -104,6 +119,8 @@ fn parse_event(line: Line, keyword: Str, rest: [Text]) -> Event {
     "lineup" => :lineup(parse_shirts(line, rest))
     "bench" => :bench(parse_shirts(line, rest))
     "sub" => parse_sub(line, rest)
+    "to" => parse_confirmation(line, rest)
+    "played" | "sat" => fail line.invalid(confirmation_usage)
     _ if incidents.has(keyword) => :incident(parse_shirts(line, rest))
     else => fail line.invalid("'{keyword}' isn't a kind of note")
   }
@@ -112,7 +129,6 @@ fn parse_event(line: Line, keyword: Str, rest: [Text]) -> Event {
 pub fn parse(line: Line) -> Note {
   words = words_of(line)
   if words.size < 2 { fail line.invalid("a note looks like '12:30 goal 7'") }
-  time = stopwatch.parse(words[0])
-    else fail line.invalid("'{words[0]}' isn't a time from 0:00 to 1440:00")
+  time = parse_time(line, words[0])
   Note { line, time, event: parse_event(line, words[1].lower_ascii(), words[2..]) }
 }

@@ -10,17 +10,19 @@ fn refusal(text: Str) -> Text {
 }
 
 test event_of {
-  "0 start"                => :start
-  "25:00  END"             => :end
-  "3 players 6"            => :players(6)
-  "3 arrives Ava   Chen"   => :arrives("Ava Chen")
-  "0 lineup 1, #2,03 ?"    => :lineup(shirts("1 2 3 ?"))
-  "3 goal 1O"              => :incident(shirts("1O"))
-  "3 bench 4"              => :bench(shirts("4"))
-  "3 sub off 7 8 on 9 ?"   => :sub(shirts("7 8"), shirts("9 ?"))
-  "3 sub on 9 off 7"       => :sub(shirts("7"), shirts("9"))
-  "3 sub On 9"             => :sub([], shirts("9"))
-  "3 sub off 1 on 2 off 3" => :sub(shirts("1 3"), shirts("2"))
+  "0 start"                   => :start
+  "25:00  END"                => :end
+  "3 players 6"               => :players(6)
+  "3 arrives Ava   Chen"      => :arrives("Ava Chen")
+  "0 lineup 1, #2,03 ?"       => :lineup(shirts("1 2 3 ?"))
+  "3 goal 1O"                 => :incident(shirts("1O"))
+  "3 bench 4"                 => :bench(shirts("4"))
+  "3 sub off 7 8 on 9 ?"      => :sub(shirts("7 8"), shirts("9 ?"))
+  "3 sub on 9 off 7"          => :sub(shirts("7"), shirts("9"))
+  "3 sub On 9"                => :sub([], shirts("9"))
+  "3 sub off 1 on 2 off 3"    => :sub(shirts("1 3"), shirts("2"))
+  "3 to 4:30 played Ava Chen" => :confirmation("Ava Chen", true, 270)
+  "3 TO 4 Sat Bo"             => :confirmation("Bo", false, 240)
 }
 
 test refusal {
@@ -35,4 +37,11 @@ test refusal {
   "3 players 0"      => "expected a number of players, such as 7"
   "3 leaves"         => "expected a name"
   "3 gap 10"         => "expected nothing after 'gap'"
+  "3 to 4 played"    => "expected a name"
+  "3 to end sat Bo"  => "'end' isn't a time from 0:00 to 1440:00"
+}
+
+test "a confirmation has two times and a place" {
+  expect refusal(each("3 to", "3 to 4", "3 to 4 goal 7", "3 to played Bo", "3 sat Bo"))
+    == "a confirmation looks like '12 to 20 played Ava Chen', or has 'sat'"
 }

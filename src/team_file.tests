@@ -74,6 +74,11 @@ test "a new player who's written between two matches isn't added to the earlier 
     == "9: put this just below its 'match' line, or above the first match for all"
 }
 
+test "a confirmation is a timed note, so an absence can't follow it" {
+  expect refusal(with_match("1 to 2 sat Ava; absent Bo Li; 0 start; 9 end"))
+    .starts_with("8: put this")
+}
+
 test refusal {
   "player Ava Chen"                              => "1: a player looks like 'player 7 Ava Chen'"
   "promise 101%"                                 => "1: expected a share of the match from 0% to 100%, such as 'promise 50%'"

@@ -2,11 +2,13 @@
 //
 // A sighting is an instant with marks. A substitution is two instants, with the children in their
 // places before it and after it, and a free entry between them. The play between notes has no
-// marks.
+// marks. A confirmation begins with a sighting in each period, and is repeated in every span that
+// it covers.
 part proofs/timeline
 
-import ./accounts { Mark, Seconds, Span, is_away, seconds_available, seconds_per_day }
-import ./matches { Child, Match }
+import ./accounts { Confirmed, Mark, Seconds, Span, is_away, seconds_available, seconds_per_day }
+import ./confirmations
+import ./matches { Child, Confirmation, Match }
 import ./notes { Note, Shirt }
 
 // What's wrong with a note, other than a clash.
@@ -140,6 +142,25 @@ spec fn Builder.is_attendance_right_until(self, time: Int) -> Bool {
   }
 }
 
+// Whether a confirmation that covers the coming second already holds at the current note. In each
+// period it begins just after the other notes at its first time, and ends just before the whistle.
+fn Builder.has_begun(self, confirmation: Confirmation) -> Bool {
+  note = @game.notes[@note]
+  (note.event is :confirmation(_, _, _) and confirmation.line.number <= note.line.number)
+    or @game.periods.any(period => max(confirmation.from, period.start) < @now < period.end)
+}
+
+// The confirmed places in a span that begins now.
+fn Builder.confirmed(self, seconds: Seconds) -> List<Confirmed> {
+  @game.confirmations
+    .filter(given => given.covers(@now) and (seconds > 0 or @has_begun(given)))
+    .map(given => Confirmed {
+      line_number: given.line.number,
+      child: given.child,
+      is_on: given.is_on,
+    })
+}
+
 fn Builder.add_span(edit self, seconds: Seconds, noted_entries: Size, seen: [Sighting]) {
   proved require seconds == 0 or is_during_play(@game, @now, seconds)
   proved require seconds == 0 or (seen.is_empty() and @is_attendance_right_until(@now + seconds))
@@ -161,6 +182,7 @@ fn Builder.add_span(edit self, seconds: Seconds, noted_entries: Size, seen: [Sig
     free_entries: if @is_lineup_open or is_unwatched { team_size } else { noted_entries + growth },
     marks,
     is_lineup_unknown: is_unwatched or not (@is_in_play or @is_break_followed),
+    confirmed: @confirmed(seconds),
   })
 
   @now += seconds
@@ -320,6 +342,11 @@ fn Builder.add_note(edit self, note: Note) {
     :players(places) => @set_places(note, places)
     :arrives(name) => @set_attendance(note, name, true)
     :leaves(name) => @set_attendance(note, name, false)
+    :confirmation(name, is_on, _) => if @is_in_play {
+      child = matches.child_named(@game.roster, name, note.line)
+      @add_span(0, 0, sightings([child], if is_on { :on_field } else { :on_bench }))
+    }
+    :confirmation_ends => {}  // The play is divided here, which is all that it takes.
   }
 }
 
@@ -363,6 +390,7 @@ pub fn build(game: Match, doubted: [UnnamedSub] = []) -> Timeline {
     builder.add_note(note)
   }
 
+  confirmations.check(game.roster, builder.timeline.spans)
   spec spans = builder.timeline.spans
   prove counts_play_once(game, spans, seconds_per_day)
   prove every child in 0..game.roster.size {

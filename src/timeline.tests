@@ -162,6 +162,36 @@ test "anything can change during a gap" {
   expect one_period("15 gap") == "15-20 15-20 0-5 0-5"
 }
 
+test "a confirmation settles play that nobody watched, and can change others' minutes" {
+  expect one_period("5 gap; 5 to 20 played Ava; 5 to 20 played Cy") == "20 5 15 0"
+  expect one_period("5 gap; 5 to 20 sat Ava; 5 to 20 sat Cy") == "5 20 0 15"
+  expect one_period("5 gap; 8 to 12 played Cy") == "5-20 5-20 4-15 0-15"
+  expect one_period("5 sub off 1; 18 to 19 played Di") == "5 20 0 15"
+}
+
+test "a confirmation is never taken for a mistake" {
+  expect one_period("5 to 6 played Cy; 19 lineup 1 2") == "0-20 0-20 1-20 0, 2 wrong"
+  expect one_period("0 to 20 sat Cy; 5 goal 3; 6 goal 3; 7 goal 3") == "20 20 0 0, 3 wrong"
+}
+
+test "a confirmation covers none of the notes at its first time or its second" {
+  body = "5 to 15 played Cy; 5 bench 3; 5 sub off 1 on 3; 15 sub off 3 on 1; 15 bench 3"
+  expect one_period(body) == "10 20 10 0"
+  expect one_period("5 to 15 sat Ava; 5 sub off 1 on 3; 15 sub off 3 on 1; 15 goal 1")
+    == "10 20 10 0"
+  expect one_period("5 to 15:01 sat Ava; 5 sub off 1 on 3; 15 sub off 3 on 1").ends_with("wrong")
+}
+
+test "a confirmation that crosses a break covers none of it" {
+  swaps = "20 sub off 1 on 3; 20 sub off 3 on 1"
+  expect one_period("0 to 50 played Ava; {swaps}; 25 same; 30 start; 50 end") == "40 40 0 0"
+  expect one_period("0 to 50 played Ava; {swaps.replace("20", "25")}; 30 start; 50 end")
+    == "40 40 0 0"
+  expect minutes("0 start; 0 lineup 1 2; 20 end; {swaps}; 20 start; 40 end; 0 to 40 played Ava")
+    == "40 40 0 0"
+  expect one_period("30 start; 50 end; {each("15", "25")} to 31 sat Cy") == "20-40 20-40 0 0-20"
+}
+
 test "a child who leaves and comes back at the same time isn't taken for absent" {
   expect refusal("5 leaves Cy; 5 arrives Cy")
     == "Cy left at this very time, so add the seconds or drop both notes"
