@@ -124,18 +124,22 @@ fn misplaced_children(spans: [Span]) -> List<Size> {
 
 // Whether a span names nobody, and has the same team to pick from as the one before it.
 fn is_blank(span: Span, previous: Span) -> Bool {
-  span.team_size == previous.team_size and span.marks == without_sightings(previous.marks)
+  span.team_size == previous.team_size
+    and span.marks == without_sightings(previous.marks)
+    and span.confirmed == previous.confirmed
 }
 
-// Whether the last span still clashes if the numbers in the earlier notes are ignored, apart from
-// those in the `believed` ones.
-fn clashes_with(spans: [Span], believed: [Size]) -> Bool {
+// Whether the last span still clashes if the earlier numbers and confirmations are ignored, apart
+// from those in the `believed` notes.
+fn clashes_with(game: Match, spans: [Span], believed: [Size]) -> Bool {
   own_note = spans[spans.size - 1].note
+  lines = (believed + [own_note]).map(note => game.notes[note].line.number)
   var trial = List<Span>()
   for written in spans {
     is_believed = written.note == own_note or believed.has(written.note)
     marks = if is_believed { written.marks } else { without_sightings(written.marks) }
-    span = Span { ..written, marks }
+    confirmed = written.confirmed.filter(place => lines.has(place.line_number))
+    span = Span { ..written, marks, confirmed }
 
     // These two cases keep the search small. Nothing from before a whole new lineup bears on the
     // last span, and a run of blank spans allows the same as one with all of their free entries.
@@ -152,22 +156,25 @@ fn clashes_with(spans: [Span], believed: [Size]) -> Bool {
 }
 
 // The latest of the `suspects` that are enough to cause the last span's clash.
-fn recent_enough(spans: [Span], suspects: [Size]) -> List<Size> {
+fn recent_enough(game: Match, spans: [Span], suspects: [Size]) -> List<Size> {
   var count = 2
-  while count < suspects.size and not clashes_with(spans, suspects.last_items(count)) { count *= 4 }
+  while count < suspects.size and not clashes_with(game, spans, suspects.last_items(count)) {
+    count *= 4
+  }
+
   copy suspects.last_items(count)
 }
 
 // Drops the `suspects` that the last span's clash doesn't need, oldest first. They go in long runs
 // at first, since most have nothing to do with it.
-fn needed_among(spans: [Span], suspects: [Size]) -> List<Size> {
+fn needed_among(game: Match, spans: [Span], suspects: [Size]) -> List<Size> {
   var needed = copy suspects, run = max(suspects.size, 1)
   loop {
     count = needed.size
     var at = 0
     while at < needed.size {
       fewer = needed[..at] + needed[min(at + run, needed.size)..]
-      if clashes_with(spans, fewer) { needed = fewer } else { at += run }
+      if clashes_with(game, spans, fewer) { needed = fewer } else { at += run }
     }
 
     if run == 1 and (needed.size == count or needed.is_empty()) { return needed }
@@ -205,17 +212,18 @@ fn lines_against(game: Match, spans: [Span], child: Size?) -> List<Line> {
       and (is_sighting(span.marks[placed]) or game.notes[span.note].event is :lineup(_))
   })
 
-  if latest is some(span) and clashes_with(spans, [span.note]) {
+  if latest is some(span) and clashes_with(game, spans, [span.note]) {
     suspects = [span.note]
   } else {
-    suspects = recent_enough(spans, suspects)
+    suspects = recent_enough(game, spans, suspects)
   }
 
-  var needed = needed_among(spans, suspects)
+  var needed = needed_among(game, spans, suspects)
 
   // If it takes no earlier number, then the note is impossible by itself, or else it overlooks that
   // someone came late.
-  if needed.is_empty() and not clashes_with([Span { ..last, free_entries: last.team_size }], []) {
+  if needed.is_empty()
+      and not clashes_with(game, [Span { ..last, free_entries: last.team_size }], []) {
     needed = late_arrivals(game, spans)
   }
 

@@ -64,6 +64,33 @@ test "a clash with the attendance alone quotes the late arrivals" {
     == ["12: This needs #1 Ava on the bench, but the earlier notes point to the field. [11]"]
 }
 
+test "a confirmation can be a clash where it begins" {
+  expect found("5 to 20 played Cy; 0 lineup 1 2")
+    == ["10: This needs #3 Cy on the field, but the earlier notes point to the bench. [11]"]
+  expect found("0 to 5 played Ava; 5 to 9 sat Ava; 6 to 9 sat Ava")
+    == ["11: This needs #1 Ava on the bench, but the earlier notes point to the field. [10]"]
+  expect found("5 arrives Cy; 5 to 9 played Cy")
+    == ["11: This needs #3 Cy on the field, but the earlier notes point to the bench. [10]"]
+}
+
+test "a confirmation is quoted if a clash takes it, and not otherwise" {
+  needs_cy = "This needs #3 Cy on the field, but the earlier notes point to the bench."
+  expect found("0 to 20 sat Cy; 2 gap; 5 goal 3") == ["12: {needs_cy} [10]"]
+  expect found("0 to 5 sat Cy; 2 gap; 5 goal 3").is_empty()
+  expect found("0 to 9 played Ava; 1 to 9 played Bo; 2 gap; 5 goal 3")
+    == ["13: {needs_cy} [10, 11]"]
+  expect found("0 to 9 sat Di; 1 lineup 1 2; 5 goal 3") == ["12: {needs_cy} [11]"]
+  expect found("0 to 5 played Ava; 5 leaves Ava")
+    == ["11: #1 Ava leaves from the field, but no substitution is noted. [10]"]
+}
+
+test "a confirmation that crosses a break can clash in each period, and is quoted once" {
+  needs_cy = "This needs #3 Cy on the field, but the earlier notes point to the bench."
+  expect found("0 lineup 1 2; 10 end; 12 lineup 1 2; 15 start; 5 to 20 played Cy")
+    == ["14: {needs_cy} [10]", "14: {needs_cy} [12]"]
+  expect found("0 to 20 sat Cy; 10 end; 12 same; 15 start; 16 goal 3") == ["14: {needs_cy} [10]"]
+}
+
 test "a note can be wrong by itself" {
   expect found("1 goal 44; 2 goal 4; 3 lineup 1 1; 4 lineup 1 2 ?; 21 goal 1", absent: "Di") == [
     "11: Nobody wears #44, so this could have been anyone. []",

@@ -77,3 +77,20 @@ test "a clash is always in doubt for a child whom it needs on the field" {
     == "met met doubtful(12) short"
   expect one_period("12 bench 1; 13 lineup 1 2") == "met met short short"
 }
+
+test "a second reading's gaps obey the confirmations" {
+  expect one_period("12 goal 3; 0 to 10 sat Di") == "unclear unclear unclear doubtful(10)"
+  expect one_period("12 goal 3; 0 to 11 sat Di") == "unclear unclear unclear short"
+  expect one_period("12 goal 3; 0 to 11 played Ava; 0 to 11 played Bo") == "met met short short"
+}
+
+test "a confirmation that clashes is in doubt like any other note" {
+  expect one_period("5 to 20 played Cy") == "unclear unclear met doubtful(20)"
+  expect one_period("5 to 20 played Cy; 19 lineup 1 3") == "met short met short"
+}
+
+test "a confirmation is never a full lineup" {
+  alone = "1 players 1; 1 bench 2; 12 bench 1"
+  expect one_period("{alone}; 19 goal 3").ends_with("short")
+  expect one_period("{alone}; 19 to 20 played Cy").ends_with("doubtful(12)")
+}

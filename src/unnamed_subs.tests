@@ -28,3 +28,9 @@ test "only the periods that the lineup is followed through become a gap" {
     expect reviewed.standings[2].time.greatest == greatest
   }
 }
+
+test "confirmations can leave a substitution no room" {
+  expect doubted("5 sub off ? on ?; 0 to 9 played Ava").is_empty()
+  expect doubted("5 sub off ? on ?; 0 to 9 played Ava; 0 to 9 played Bo") == [11]
+  expect doubted("5 sub off ? on ?; 0 to 9 sat Cy; 0 to 9 sat Di") == [11]
+}
