@@ -2,6 +2,7 @@
 import ./layout
 import ./lineups { Stretch }
 import ./matches { Child }
+import ./notes { Line }
 import ./promise { Standing }
 import ./review { Review }
 import ./stopwatch
@@ -116,15 +117,16 @@ fn minutes(reviewed: Review) -> Text {
   "Minutes\n" + layout.columns(minutes_rows(reviewed), [:right, :left, :right, :right, :right])
 }
 
+fn quotation(reviewed: Review, line: Line) -> Text {
+  layout.line("  {reviewed.file_name}:{line.number}: {line.text}")
+}
+
 // Quotes each contradictory line, with why it's wrong and the lines that it disagrees with.
 pub fn contradiction_list(reviewed: Review) -> Text {
   var text = "", quoted = 0
   for contradiction in reviewed.contradictions {
     line = contradiction.line
-    if line.number != quoted {
-      text += layout.line("  {reviewed.file_name}:{line.number}: {line.text}")
-    }
-
+    if line.number != quoted { text += quotation(reviewed, line) }
     quoted = line.number
     text += layout.line("    {contradiction.reason}")
     for earlier in contradiction.earlier {
@@ -150,6 +152,8 @@ fn assumption(mistakes: Int) -> Text {
 
 pub fn render(reviewed: Review) -> Text {
   var parts: List<Text> = [heading(reviewed), lineup_table(reviewed), minutes(reviewed)]
+  confirmed = reviewed.game.confirmations.map(given => quotation(reviewed, given.line))
+  if not confirmed.is_empty() { parts.push("Confirmed\n" + confirmed.join("")) }
   if not reviewed.contradictions.is_empty() {
     parts.push("Contradictions\n" + contradiction_list(reviewed))
   }
