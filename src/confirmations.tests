@@ -1,4 +1,8 @@
+import random
+import ./coach
+import ./referee
 import ./sketch { small_match }
+import ./team_file
 import ./timeline
 
 // The match has two halves, from 0 to 10 and from 15 to 25. The first line of `body` is line 13.
@@ -47,4 +51,19 @@ test "a confirmation holds at the notes in the middle of it, but not in a break"
   both = "0 to 25 played Ava; 0 to 25 played Bo"
   expect refusal("{both}; 5 players 1; 5 players 2").starts_with("14: at 5:00, 2 children")
   expect refusal("{both}; 10 players 1; 15 players 2") == "accepted"
+}
+
+test "they're refused just when a plain model can't obey them, by the lines at fault" (seed: u64) {
+  var rng = random.new(seed)
+  sheet = coach.with_any_answer(coach.sheet(seed), edit rng)
+  _ = timeline.build(team_file.parse(sheet.text())[0]) catch e {
+    others = e.message.split_text("line ")
+      .list()[1..]
+      .filter_map(rest => rest.trim_chars(ascii_set(", )")).to_int())
+    expect not referee.can_obey_lines(sheet, others + [e.line_number])
+    expect others.all(line => line < e.line_number)
+    return
+  }
+
+  expect referee.can_obey(sheet)
 }

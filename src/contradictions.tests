@@ -1,3 +1,4 @@
+import ./coach
 import ./drawn { names }
 import ./referee
 import ./review
@@ -112,7 +113,12 @@ fn misplaced_in(clash: Contradiction) -> Int? {
 }
 
 test "every contradiction that a plain model finds is shown, and no other" (seed: u64) {
-  sheet = each(drawn.sheet(seed), drawn.sheet(seed).steadied())
+  sheet = each(
+    drawn.sheet(seed),
+    drawn.sheet(seed).steadied(),
+    coach.sheet(seed),
+    coach.steadied_sheet(seed),
+  )
   shown = found_in(sheet)
   for at, objection in referee.objections(sheet) {
     here = shown.filter(each_one => each_one.line.number == sheet.entries[at].line)
@@ -128,7 +134,7 @@ test "every contradiction that a plain model finds is shown, and no other" (seed
 }
 
 test "the quoted lines are enough to cause a clash, and each is needed for it" (seed: u64) {
-  sheet = drawn.sheet(seed)
+  sheet = each(drawn.sheet(seed), coach.sheet(seed))
   objections = referee.objections(sheet)
   for shown in found_in(sheet) {
     at = shown.line.number - sheet.entries[0].line

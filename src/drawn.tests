@@ -22,6 +22,7 @@ pub type Happening =
   | goal(List<Int>)
   | bench(List<Int>)
   | sub(off: List<Int>, on: List<Int>)
+  | confirmed(child: Int, is_on: Bool, until: Int)  // within one period
 
 pub data Entry { line: Int, time: Int, happening: Happening }
 
@@ -29,6 +30,7 @@ pub fn Entry.shirts(self) -> List<Int> {
   match @happening {
     :lineup(shirts) | :goal(shirts) | :bench(shirts) => shirts
     :sub(off, on) => off + on
+    :confirmed(child, _, _) => [child]
     else => []
   }
 }
@@ -145,6 +147,14 @@ pub fn Sheet.steadied(self) -> Sheet {
   Sheet { ..self, entries }
 }
 
+// Adds an entry after all the others at its time.
+pub fn Sheet.with_last_at(self, time: Int, take happening: Happening) -> Sheet {
+  var entries = copy @entries
+  entries.insert(entries.count(entry => entry.time <= time), Entry { line: 0, time, happening })
+  for at in 0..entries.size { entries[at].line = @entries[0].line + at }
+  Sheet { ..self, entries }
+}
+
 pub fn clock(seconds: Int) -> Text { "{seconds / 60}:{seconds % 60 / 10}{seconds % 10}" }
 
 fn listed(word: Str, shirts: [Int]) -> Text {
@@ -166,6 +176,8 @@ pub fn Entry.text(self) -> Text {
     :goal(shirts) => listed("goal", shirts)
     :bench(shirts) => listed("bench", shirts)
     :sub(off, on) => " sub{listed("off", off)}{listed("on", on)}"
+    :confirmed(child, is_on, until) =>
+      " to {clock(until)} {if is_on { "played" } else { "sat" }} {names[child]}"
   }
 }
 

@@ -1,5 +1,6 @@
 // These tests run the real main on a simulated machine.
 import server/scenarios { CommandResult, run_command, write_file }
+import ./coach
 import ./drawn { clock }
 import ./referee { Ruling }
 import ./sketch { small_file }
@@ -470,7 +471,12 @@ fn section(report: Str, heading: Str) -> List<Text> {
 }
 
 test "the printed minutes and verdicts are those of a plain model" (seed: u64) with scenarios {
-  sheet = each(drawn.sheet(seed), drawn.sheet(seed).steadied())
+  sheet = each(
+    drawn.sheet(seed),
+    drawn.sheet(seed).steadied(),
+    coach.sheet(seed),
+    coach.steadied_sheet(seed),
+  )
   ruling = referee.ruling(sheet)
   with_tool(() => {
     write_file("a.txt", sheet.text())
@@ -511,7 +517,7 @@ fn expected_lineups(sheet: drawn.Sheet, period: Int, start: Int, end: Int) -> Li
 }
 
 test "the printed lineups are those of a plain model" (seed: u64) with scenarios {
-  sheet = drawn.sheet(seed)
+  sheet = each(drawn.sheet(seed), coach.sheet(seed))
   whistles = sheet.entries.filter(entry => entry.happening is :start | :end)
   [kickoff, halftime, restart, end] =
     whistles.map(entry => entry.time) else panic("it has two halves")
@@ -593,7 +599,7 @@ fn contradictory_lines(report: Str) -> List<Int> {
 }
 
 test "both reports quote every line that a plain model objects to" (seed: u64) with scenarios {
-  sheet = drawn.sheet(seed)
+  sheet = each(drawn.sheet(seed), coach.sheet(seed))
   var expected = List<Int>()
   for at, objection in referee.objections(sheet) {
     if objection.is_clash or not objection.flaws.is_empty() {

@@ -21,6 +21,8 @@ fn Demand.is_met(self, before: [Int], after: [Int]) -> Bool {
 // A substitution that counts more children than either side names.
 pub data UnnamedSub { entry: Entry, count: Int, spell: Int, team_size: Int, pool: List<Int> }
 
+data Confirmed { child: Int, is_on: Bool, until: Int }
+
 type Referee {
   sheet: read Sheet,
   there: List<Int>,
@@ -35,6 +37,7 @@ type Referee {
   demand: (Int, Demand)? = none,  // with the line that it's for
   spell: Int = 0,                 // how many times the lineup has been lost at a break
   doubted_spells: List<Int> = [],
+  confirmed: List<Confirmed> = [],  // those that have begun, and not ended
   now: Int = 0,
   only_second: Int? = none,  // if it's given, no other play is counted
   place_seconds: Int = 0,    // the time that the whole team has played between them
@@ -70,11 +73,15 @@ fn best_of(ways: [Way]) -> Way {
 fn Referee.change(edit self, noted: Int, demand: Demand? = none) {
   @team_sizes.push((@now, @team_size))
   @ways = choices(@pool, @team_size).map(on => {
+    disobeys = @confirmed.any(place => {
+      not @pool.has(place.child) or on.has(place.child) != place.is_on
+    })
+
     best_of(@ways.map(way => {
       unexplained = on.count(child => not way.on.has(child)) - noted - max(on.size - way.on.size, 0)
       is_unwatched = @is_lineup_unknown or @is_in_gap or @doubted_spells.has(@spell)
       missed = if is_unwatched { 0 } else { max(unexplained, 0) }
-      is_ruled_out = demand is some(demanded) and not demanded.is_met(way.on, on)
+      is_ruled_out = disobeys or (demand is some(demanded) and not demanded.is_met(way.on, on))
       Way { ..way, on, mistakes: way.mistakes + missed + ruled_out * Int(is_ruled_out) }
     }))
   })
@@ -187,7 +194,13 @@ fn Referee.is_left_out(self, entry: Entry) -> Bool {
 }
 
 fn Referee.follow(edit self, entry: Entry, heeded: [Int]) {
-  if @is_in_play and entry.time > @now { @play(entry.time) }
+  while @is_in_play and entry.time > @now {
+    until = min(entry.time, @confirmed.map(place => place.until).min() else entry.time)
+    @play(until)
+    @now = until
+    @confirmed.retain(place => place.until > until)
+  }
+
   @now = entry.time
   @heeded = copy heeded
   if @is_left_out(entry) { return }
@@ -209,6 +222,10 @@ fn Referee.follow(edit self, entry: Entry, heeded: [Int]) {
     :lineup(shirts) | :goal(shirts) => @see(@named(shirts), [])
     :bench(shirts) => @see([], @named(shirts))
     :sub(off, on) => @substitute(entry, off, on)
+    :confirmed(child, is_on, until) => if heeded.has(child) {
+      @confirmed.push(Confirmed { child, is_on, until })
+      @muster(entry)
+    }
   }
 
   if entry.happening is :end | :players(_) | :arrives(_) | :leaves(_) { @muster(entry) }
@@ -253,6 +270,18 @@ pub fn best_way_with(sheet: Sheet, sub: UnnamedSub) -> Way? {
 }
 
 pub fn fewest_mistakes(sheet: Sheet) -> Int { best_way(sheet).mistakes }
+
+// Whether any way obeys the confirmations on these lines.
+pub fn can_obey_lines(sheet: Sheet, lines: [Int]) -> Bool {
+  var referee = Referee(sheet)
+  for entry in sheet.entries {
+    referee.follow(entry, everyone.filter(_ => lines.has(entry.line)))
+  }
+
+  best_of(referee.ways).mistakes < ruled_out
+}
+
+pub fn can_obey(sheet: Sheet) -> Bool { fewest_mistakes(sheet) < ruled_out }
 
 // The substitutions across which too many children stay where they are in every best way.
 fn without_room(sheet: Sheet) -> List<UnnamedSub> {
