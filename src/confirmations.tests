@@ -1,6 +1,8 @@
 import random
 import ./coach
+import ./drawn
 import ./referee
+import ./review
 import ./sketch { small_match }
 import ./team_file
 import ./timeline
@@ -66,4 +68,25 @@ test "they're refused just when a plain model can't obey them, by the lines at f
   }
 
   expect referee.can_obey(sheet)
+}
+
+// All that's worked out for a match, apart from the contradictions' lines, unless it's refused.
+fn outcome(text: Str) -> Text? {
+  reviewed = review.of("file", team_file.parse(text)[0]) catch _ { return none }
+  reasons = reviewed.contradictions.map(shown => shown.reason).sorted()
+  "{reviewed.stretches} {reviewed.standings} {reviewed.mistakes} {reasons}"
+}
+
+test "one that crosses a break is read as one for each period" (seed: u64) {
+  var rng = random.new(seed)
+  sheet = each(drawn.sheet(seed), coach.sheet(seed))
+  whistles = sheet.entries.filter(entry => entry.happening is :start | :end)
+  [kickoff, halftime, restart, end] =
+    whistles.map(entry => entry.time) else panic("it has two halves")
+  (from, to) = (rng.below(halftime), restart + 1 + rng.below(end - restart + 100))
+  place = "{each("played", "sat")} {drawn.names[rng.below(drawn.names.size)]}"
+  lines = [(from, to), (max(from, kickoff), halftime), (restart, min(to, end))].map(
+    ((first, second)) => "{drawn.clock(first)} to {drawn.clock(second)} {place}\n"
+  )
+  expect outcome(sheet.text() + lines[0]) == outcome(sheet.text() + lines[1] + lines[2])
 }

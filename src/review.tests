@@ -156,6 +156,39 @@ test "however bad the notes are, lineups are legal and the trouble is shown" (se
   }
 }
 
+// The coach truly confirms some runs of minutes, which may overlap and may cross the break. Returns
+// each child and minute that they cover.
+fn Pitch.confirm_some(edit self) -> List<(Int, Minute)> {
+  var covered = List<(Int, Minute)>()
+  for _ in 0..8 {
+    (child, first) = (@rng.below(roster_size), @rng.below(@minutes.size))
+    longest = @minutes[first..].first_items(1 + @rng.below(@minutes.size))
+    is_on = longest[0].on.has(child)
+    count = longest.find_where(
+      minute => not (if is_on { minute.on } else { minute.bench }).has(child)
+    ) else longest.size
+    if count == 0 { continue }
+    covered.append(longest[..count].map(minute => (child, minute)))
+    (from, to) = (longest[0].start / 60, longest[count - 1].start / 60 + 1)
+    @write(from, "to {to} {if is_on { "played" } else { "sat" }} Child {child}")
+  }
+
+  covered
+}
+
+test "true confirmations hold however bad the notes are, and add no mistake" (seed: u64) {
+  set_time_limit(120s)
+  var pitch = play(seed, each(0, 4, 30))
+  covered = pitch.confirm_some()
+  reviewed = pitch.review()
+  expect reviewed.mistakes <= pitch.mistakes
+  if reviewed.mistakes == pitch.mistakes { expect_truth_is_covered(pitch.minutes, reviewed) }
+  for (child, minute) in covered {
+    stretch = reviewed.stretch_at(minute)
+    expect stretch.certain.has(child) == minute.on.has(child) and not stretch.possible.has(child)
+  }
+}
+
 // A half in which the volunteer misses a change of any number of children, and then sees one of
 // them score. If the coach changes them back, that's missed too, and a late lineup hides it.
 data MissedChange { text: Text, scorer: Int, minutes_played: List<Int> }
