@@ -7,6 +7,7 @@ import time
 import ./match_report
 import ./matches { Match }
 import ./notes
+import ./question_report
 import ./review { Review }
 import ./season_report
 import ./team_file
@@ -15,6 +16,7 @@ import ./team_file
 type Command =
   | matches(files: Files, MatchOptions)  // report on each match
   | season(files: Files, SeasonOptions)  // list the children who keep falling short
+  | ask(files: Files, MatchOptions)      // say what to ask the coach
 
 type Files = List<cli.File> where it.size > 0
 
@@ -100,20 +102,21 @@ fn review_all(sources: [Source]) -> List<Review> {
   })
 }
 
-fn report_matches(files: [cli.File], options: MatchOptions) -> Text {
+fn review_chosen(files: [cli.File], options: MatchOptions) -> List<Review> {
   var sources = read_matches(files)
   if options.date is some(date) {
     sources.retain(source => source.game.date == date)
     if sources.is_empty() { fail Refusal { message: "there's no match on {date}" } }
   }
 
-  review_all(sources).map(match_report.render).join("\n\n")
+  review_all(sources)
 }
 
 fn run(command: Command) -> Text {
   match command {
-    :matches(files, options) => report_matches(files, options)
+    :matches(files, options) => review_chosen(files, options).map(match_report.render).join("\n\n")
     :season(files, options) => season_report.render(review_all(read_matches(files)), options.times)
+    :ask(files, options) => question_report.render(review_chosen(files, options))
   }
 }
 

@@ -1,16 +1,19 @@
 // The report on one match.
 import ./layout
 import ./lineups { Stretch }
-import ./matches { Child }
+import ./matches { Child, Match }
 import ./notes { Line }
 import ./promise { Standing }
 import ./review { Review }
 import ./stopwatch
 
+// The report's first line.
+pub fn title(game: Match) -> Text { layout.line("{game.team}, {game.label()}") }
+
 fn heading(reviewed: Review) -> Text {
   game = reviewed.game
   play = game.periods.sum(period => Int(period.end) - period.start)
-  layout.line("{game.team}, {game.label()}") + layout.line(
+  title(game) + layout.line(
     "{stopwatch.format(play)} of play, {game.allowed_size} a side. "
       + "Each child is promised {game.promise}% of the play they were there for."
   )
