@@ -601,6 +601,48 @@ test "the printed lineups are those of a plain model" (seed: u64) with scenarios
   })
 }
 
+fn expected_question(sheet: drawn.Sheet, ruling: Ruling, child: Int) -> Text {
+  tick = drawn.seconds_per_tick
+  presences = referee.presences(sheet, child, ruling.is_doubtful(child))
+  verdict = if ruling.is_doubtful(child) { "doubtful" } else { "unclear" }
+  needed = ruling.promised[child] - tick * presences.count(presence => presence == :always)
+  var text =
+    "  #{child} {drawn.names[child]} is {verdict}, and needs {clock(needed)} of this play:\n"
+  var from = 0
+  for at, presence in presences {
+    to = (at + 1) * tick
+    is_whistle = sheet.entries.any(entry => entry.time == to and entry.happening is :end)
+    if presence == :sometimes {
+      if presences.get(at + 1) == presence and not is_whistle { continue }
+      text += "    {clock(from)} to {clock(to)}\n"
+    }
+
+    from = to
+  }
+
+  text
+}
+
+test "the printed questions are those of a plain model" (seed: u64) with scenarios {
+  sheet = each(drawn.sheet(seed), coach.sheet(seed), coach.steadied_sheet(seed))
+  ruling = referee.ruling(sheet)
+  doubtful = drawn.everyone.filter(child => ruling.is_doubtful(child))
+  unclear = drawn.everyone.filter(
+    child => ruling.least[child] < ruling.promised[child] <= ruling.greatest[child]
+  )
+  questions = (doubtful + unclear).map(child => expected_question(sheet, ruling, child)).join("")
+  with_tool(() => {
+    write_file("a.txt", sheet.text())
+    expect run_command("ask a.txt") == CommandResult {
+      stdout: if questions.is_empty() {
+        "Nothing to ask.\n"
+      } else {
+        "Otters, 2026-09-12\n{questions}"
+      },
+    }
+  })
+}
+
 // Match `at` of a drawn season. The labels are in order of date.
 fn label_of(at: Int) -> Text { "2026-10-{10 + at}" }
 

@@ -341,23 +341,46 @@ fn second_gaps(marks: [Landmark], objected: [Objection], child: Int) -> Set<Int>
   gaps
 }
 
-// Each child's greatest time, if the volunteer had written their second reading's gaps.
-fn second_greatest(sheet: Sheet) -> List<Int> {
-  (marks, objected, fresh) = (landmarks(sheet), objections(sheet), Referee.doubting(sheet))
-  everyone.map(child => {
-    gaps = second_gaps(marks, objected, child)
-    var referee = copy fresh
-    for at, entry in sheet.entries {
-      if gaps.has(at) and not referee.is_in_gap {
-        previous = sheet.entries[at - 1]
-        referee.follow(Entry { ..previous, happening: :gap }, everyone)
-        referee.follow(Entry { ..previous, time: entry.time, happening: :resume }, everyone)
-      }
-
-      referee.follow(entry, everyone)
+// The best way, if the volunteer had written a gap just before each of these entries.
+fn best_way_with_gaps(fresh: Referee, gaps: Set<Int>) -> Way {
+  var referee = copy fresh
+  for at, entry in fresh.sheet.entries {
+    if gaps.has(at) and not referee.is_in_gap {
+      previous = fresh.sheet.entries[at - 1]
+      referee.follow(Entry { ..previous, happening: :gap }, everyone)
+      referee.follow(Entry { ..previous, time: entry.time, happening: :resume }, everyone)
     }
 
-    best_of(referee.ways).greatest[child]
+    referee.follow(entry, everyone)
+  }
+
+  best_of(referee.ways)
+}
+
+// Each child's greatest time in their second reading.
+fn second_greatest(sheet: Sheet) -> List<Int> {
+  (marks, objected, fresh) = (landmarks(sheet), objections(sheet), Referee.doubting(sheet))
+  everyone.map(
+    child => best_way_with_gaps(fresh, second_gaps(marks, objected, child)).greatest[child]
+  )
+}
+
+// Whether all, some or none of the accounts that are considered for a child have them on the field.
+pub type Presence = always | sometimes | not_at_all
+
+// Returns one for the first second of each tick, up to the last entry.
+pub fn presences(sheet: Sheet, child: Int, is_doubtful: Bool) -> List<Presence> {
+  var readings: List<Set<Int>> = [Set<Int>()]
+  if is_doubtful {
+    readings.push(second_gaps(landmarks(sheet), objections(sheet), child))
+  }
+
+  fresh = Referee.doubting(sheet)
+  List.filled_by(sheet.entries[sheet.entries.size - 1].time / drawn.seconds_per_tick, tick => {
+    watching = Referee { ..fresh, only_second: tick * drawn.seconds_per_tick }
+    ways = readings.map(gaps => best_way_with_gaps(watching, gaps))
+    if ways.all(way => way.least[child] == 1) { return Presence.always }
+    if ways.any(way => way.greatest[child] == 1) { Presence.sometimes } else { Presence.not_at_all }
   })
 }
 

@@ -2,6 +2,7 @@
 // review of those notes with what really happened.
 import random
 import ./drawn
+import ./questions
 import ./referee
 import ./team_file
 
@@ -187,6 +188,28 @@ test "true confirmations hold however bad the notes are, and add no mistake" (se
     stretch = reviewed.stretch_at(minute)
     expect stretch.certain.has(child) == minute.on.has(child) and not stretch.possible.has(child)
   }
+}
+
+// The coach truly answers for each minute of the open play.
+fn Pitch.answer(edit self, question: questions.Question) {
+  for minute in copy @minutes {
+    if not question.open.any(open => open.start <= minute.start < open.end) { continue }
+    place = if minute.on.has(question.child) { "played" } else { "sat" }
+    @write(minute.start / 60, "to {minute.start / 60 + 1} {place} Child {question.child}")
+  }
+}
+
+test "if the notes are only incomplete, true answers settle a child's verdict" (seed: u64) {
+  set_time_limit(120s)
+  var pitch = play(seed, 0)
+  question = questions.of(pitch.review()).first() else return
+  pitch.answer(question)
+  standing = pitch.review().standings[question.child]
+  played = pitch.minutes.filter(minute => minute.on.has(question.child))
+  listed = played.count(minute => question.open.any(open => open.start <= minute.start < open.end))
+  expect standing.time.least == 60 * played.size and standing.time.greatest == 60 * played.size
+  expect standing.verdict
+    == if 60 * listed >= question.needed { promise.Verdict.met } else { :short }
 }
 
 // A half in which the volunteer misses a change of any number of children, and then sees one of
