@@ -2,7 +2,7 @@
 import ./accounts { Seconds, Span }
 import ./bounds
 import ./certificate
-import ./matches { Period }
+import ./matches { Match, Period }
 import ./search
 
 // A time during which the same things are known about the lineup.
@@ -17,12 +17,37 @@ pub data Stretch {
 
 pub spec fn Stretch.covers(self, second: Int) -> Bool { @start <= second < @end }
 
-// The stretch has the span's team, and names no child who's absent then.
+// The stretch leaves no doubt that the child is on the field, or that they aren't.
+pub spec fn Stretch.places(self, child: Size, is_on: Bool) -> Bool {
+  @certain.has(child) == is_on and not @possible.has(child)
+}
+
+// No stretch goes against a confirmation.
+pub spec fn obey_confirmations(found: [Stretch], game: Match) -> Bool {
+  every stretch in found {
+    every second: Seconds {
+      every child in 0..game.roster.size {
+        every is_on: Bool {
+          if stretch.covers(second) and game.confirms(child, is_on, second) {
+            stretch.places(child, is_on)
+          }
+        }
+      }
+    }
+  }
+}
+
+// The stretch has the span's team and confirmed places, and names no child who's absent then.
 pub spec fn fits(stretch: Stretch, span: Span) -> Bool {
   stretch.certain.size <= stretch.team_size
     and stretch.team_size == span.team_size
     and every child in stretch.certain + stretch.possible {
       child < span.marks.size and span.marks[child] != :absent
+    }
+    and every child in 0..span.marks.size {
+      every is_on: Bool {
+        if span.confirms(child, is_on) { stretch.places(child, is_on) }
+      }
     }
 }
 
@@ -46,7 +71,8 @@ fn stretch_of(span: Span, periods: [Period], lineup: [Bool], has_alternative: [B
     invariant certain.size <= lineup[..child].count(is_on => is_on)
 
     if mark == :absent { continue }
-    if has_alternative[child] { possible.push(child) } else if lineup[child] { certain.push(child) }
+    is_possible = has_alternative[child] and not span.confirms(child, lineup[child])
+    if is_possible { possible.push(child) } else if lineup[child] { certain.push(child) }
   }
 
   Stretch {

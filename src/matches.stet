@@ -67,6 +67,9 @@ pub type Match {
   claim have_different_names(@roster)
   claim is_in_time_order(@notes)
   claim are_periods_of(@periods, @notes)
+  claim every given in @confirmations {
+    has_note_at(@notes, given.from) and has_note_at(@notes, given.to)
+  }
 
 // The notes can be in any order.
 pub fn Match.new(
@@ -109,6 +112,10 @@ pub fn Match.new(
 fn turning_points(written: [Note]) -> List<Note> {
   claim every point in result { point.event is :confirmation(_, _, _) | :confirmation_ends }
 
+  claim every note in written {
+    if note.event is :confirmation(_, _, until) { has_note_at(result, until) }
+  }
+
   var points = List<Note>()
   for note in written {
     :confirmation(_, _, until) = note.event else continue
@@ -124,6 +131,14 @@ fn turning_points(written: [Note]) -> List<Note> {
 }
 
 fn confirmations_in(written: [Note], roster: [Child], periods: [Period]) -> List<Confirmation> {
+  claim if succeeds {
+    every given in result {
+      any note in written {
+        note.time == given.from and note.event is :confirmation(_, _, to) and to == given.to
+      }
+    }
+  }
+
   var found = List<Confirmation>()
   for note in written {
     :confirmation(name, is_on, to) = note.event else continue
@@ -140,6 +155,13 @@ fn confirmations_in(written: [Note], roster: [Child], periods: [Period]) -> List
 
 // Whether the second that begins at this time is play, going by the whistles alone.
 pub spec fn Match.is_play(self, second: Int) -> Bool { periods_under_way(@notes, second) > 0 }
+
+// Whether a confirmation puts the child there for the second that begins at this time.
+pub spec fn Match.confirms(self, child: Int, is_on: Bool, second: Int) -> Bool {
+  any given in @confirmations {
+    given.child == child and given.is_on == is_on and given.covers(second)
+  }
+}
 
 pub fn Match.label(self) -> Text {
   if @title.is_empty() { "{@date}" } else { "{@date} {@title}" }

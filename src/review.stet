@@ -1,5 +1,7 @@
 // Everything that's worked out about one match.
-import ./accounts { Seconds, Span, is_fewest, seconds_per_day }
+part proofs/review
+
+import ./accounts { Lineup, Seconds, Span, is_allowed, is_fewest, plays, seconds_per_day }
 import ./bounds
 import ./contradictions { Contradiction }
 import ./lineups { Stretch }
@@ -16,6 +18,21 @@ pub spec fn is_right(standing: Standing, game: Match, spans: [Span], child: Int)
     and standing.available == game.seconds_there(child, seconds_per_day)
     and promise.follows_promise(standing, game.promise)
     and promise.is_fair(standing, spans, child, game.promise)
+}
+
+// Every account that a reading allows has each child where the confirmations put them.
+pub spec fn obeys_confirmations(reading: [Span], game: Match) -> Bool {
+  every account: List<Lineup> {
+    every at, span in reading {
+      every second: Seconds {
+        every child in 0..game.roster.size {
+          if is_allowed(reading, account) and span.covers(second) {
+            not game.confirms(child, not plays(account, at, child), second)
+          }
+        }
+      }
+    }
+  }
 }
 
 pub type Review {
@@ -35,6 +52,9 @@ pub type Review {
   claim every child, standing in @standings {
     standing.time.greatest <= @game.seconds_there(child, seconds_per_day)
   }
+
+  // No lineup goes against a confirmation, and nor does any account that a time comes from.
+  claim lineups.obey_confirmations(@stretches, @game) and obeys_confirmations(@spans, @game)
 
 pub fn of(file_name: Str, take game: Match) -> Review {
   // The review is of this match, and of all the evidence in its notes.
@@ -68,6 +88,13 @@ pub fn of(file_name: Str, take game: Match) -> Review {
       if standing.verdict is :doubtful(up_to) {
         up_to <= game.seconds_there(child, seconds_per_day)
       }
+    }
+  }
+
+  // The gaps of a second reading can't undo a confirmation.
+  claim if succeeds {
+    every child in 0..game.roster.size {
+      obeys_confirmations(second_reading.of(game, result.spans, result.contradictions, child), game)
     }
   }
 
@@ -120,6 +147,14 @@ pub fn of(file_name: Str, take game: Match) -> Review {
   standings = List.filled_by(game.roster.size, child => {
     promise.standing(spans, second_reading.of(game, spans, found, child), child, game.promise)
   })
+
+  proof lineups_obey(stretches, spans, game)
+  proof reading_obeys(spans, spans, game)
+  prove every child in 0..game.roster.size {
+    obeys_confirmations(second_reading.of(game, spans, found, child), game)
+  } by {
+    reading_obeys(second_reading.of(game, spans, found, child), spans, game)
+  }
 
   mistakes = bounds.fewest_mistakes(spans)
   Review { file_name, game, spans, contradictions: found, mistakes, stretches, standings }

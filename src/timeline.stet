@@ -65,6 +65,19 @@ pub spec fn follows_attendance(game: Match, span: Span) -> Bool {
   }
 }
 
+// A child's place is confirmed for just the seconds that a confirmation covers.
+pub spec fn follows_confirmations(game: Match, span: Span) -> Bool {
+  every second: Seconds {
+    every child in 0..game.roster.size {
+      every is_on: Bool {
+        if span.covers(second) {
+          span.confirms(child, is_on) == game.confirms(child, is_on, second)
+        }
+      }
+    }
+  }
+}
+
 data Sighting { child: Size, mark: Mark }
 
 fn sightings(children: [Size], mark: Mark) -> List<Sighting> {
@@ -91,6 +104,7 @@ type Builder {
     not (@is_there[child] and @game.roster[child].is_absent)
   }
   claim every span in @timeline.spans { is_legal(@game, span) and follows_attendance(@game, span) }
+  claim every span in @timeline.spans { follows_confirmations(@game, span) }
   claim counts_play_once(@game, @timeline.spans, @now)
   claim every method { identical(@game, old @game) }
 
@@ -164,6 +178,10 @@ fn Builder.confirmed(self, seconds: Seconds) -> List<Confirmed> {
 fn Builder.add_span(edit self, seconds: Seconds, noted_entries: Size, seen: [Sighting]) {
   proved require seconds == 0 or is_during_play(@game, @now, seconds)
   proved require seconds == 0 or (seen.is_empty() and @is_attendance_right_until(@now + seconds))
+  proved require every given in @game.confirmations {
+    not (@now < given.from < @now + seconds or @now < given.to < @now + seconds)
+  }
+
   claim @now == old @now + seconds and @is_there == old @is_there
 
   team_size = if seconds > 0 { @team_size(@is_there) } else { @team_size_at_note() }
@@ -354,6 +372,10 @@ fn Builder.add_note(edit self, note: Note) {
 pub fn build(game: Match, doubted: [UnnamedSub] = []) -> Timeline {
   claim if succeeds {
     every span in result.spans { is_legal(game, span) and follows_attendance(game, span) }
+  }
+
+  claim if succeeds {
+    every span in result.spans { follows_confirmations(game, span) }
   }
 
   // Each second of play counts once, and nothing else counts.
