@@ -53,6 +53,8 @@ pub type Review {
     standing.time.greatest <= @game.seconds_there(child, seconds_per_day)
   }
 
+  claim has_confirmations(@spans, @game)
+
   // No lineup goes against a confirmation, and nor does any account that a time comes from.
   claim lineups.obey_confirmations(@stretches, @game) and obeys_confirmations(@spans, @game)
 

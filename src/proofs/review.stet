@@ -1,7 +1,7 @@
 // Why the lineups and both readings obey the confirmations, given that each span has them.
 part of review
 
-spec fn has_confirmations(spans: [Span], game: Match) -> Bool {
+pub spec fn has_confirmations(spans: [Span], game: Match) -> Bool {
   every span in spans {
     span.marks.size == game.roster.size and timeline.follows_confirmations(game, span)
   }
@@ -12,7 +12,7 @@ proof fn reading_obeys(reading: [Span], spans: [Span], game: Match) {
   claim obeys_confirmations(reading, game)
 }
 
-proof fn lineups_obey(stretches: [Stretch], spans: [Span], game: Match) {
+pub proof fn lineups_obey(stretches: [Stretch], spans: [Span], game: Match) {
   require has_confirmations(spans, game)
   require every stretch in stretches { lineups.fits_throughout(stretch, spans) }
   claim lineups.obey_confirmations(stretches, game)
