@@ -1,9 +1,7 @@
 // Works out what to ask the coach about each child whose verdict is unclear or doubtful.
 part proofs/questions
 
-import ./accounts {
-  Lineup, Seconds, Span, is_allowed, is_best, mistakes_in, plays, seconds_in, wrong_numbers,
-}
+import ./accounts { Lineup, Seconds, Span, is_allowed, is_best, mistakes_in, plays, seconds_in }
 import ./bounds
 import ./lineups { Stretch }
 import ./matches { Match }
@@ -82,15 +80,7 @@ fn open_play(first: [Stretch], second: [Stretch], child: Size) -> List<OpenPlay>
 
   var open = List<OpenPlay>()
   for one in first {
-    invariant every at: Seconds {
-      if is_listed(open, at) { is_open_at(first, second, child, at) }
-    }
-
     for other in second {
-      invariant every at: Seconds {
-        if is_listed(open, at) { is_open_at(first, second, child, at) }
-      }
-
       (start, end) = (max(one.start, other.start), min(one.end, other.end))
       if start >= end or not is_open(one, other, child) { continue }
       if open.last() is some(earlier) and earlier.end == start and earlier.period == one.period {

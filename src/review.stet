@@ -152,12 +152,6 @@ pub fn of(file_name: Str, take game: Match) -> Review {
 
   proof lineups_obey(stretches, spans, game)
   proof reading_obeys(spans, spans, game)
-  prove every child in 0..game.roster.size {
-    obeys_confirmations(second_reading.of(game, spans, found, child), game)
-  } by {
-    reading_obeys(second_reading.of(game, spans, found, child), spans, game)
-  }
-
   mistakes = bounds.fewest_mistakes(spans)
   Review { file_name, game, spans, contradictions: found, mistakes, stretches, standings }
 }

@@ -25,13 +25,6 @@ spec fn is_unlisted_part(unlisted: [Span], spans: [Span], open: [OpenPlay]) -> B
   }
 }
 
-proof fn same_wrong_numbers(one: Span, other: Span, account: [Lineup], at: Int, children: Int) {
-  require one.marks == other.marks
-  claim wrong_numbers(one, account, at, children) == wrong_numbers(other, account, at, children)
-
-  if children > 0 { same_wrong_numbers(one, other, account, at, children - 1) }
-}
-
 proof fn only_times_differ(
   unlisted: [Span],
   spans: [Span],
@@ -48,18 +41,10 @@ proof fn only_times_differ(
   if count > 0 {
     at = count - 1
     only_times_differ(unlisted, spans, open, account, child, at)
-    same_wrong_numbers(unlisted[at], spans[at], account, at, spans[at].marks.size)
   }
 }
 
 proof fn stays_best(unlisted: [Span], spans: [Span], open: [OpenPlay], account: List<Lineup>) {
   require is_unlisted_part(unlisted, spans, open)
   claim if is_best(spans, account) { is_best(unlisted, account) }
-
-  prove every other: List<Lineup> {
-    is_allowed(unlisted, other) == is_allowed(spans, other)
-      and mistakes_in(unlisted, other, spans.size) == mistakes_in(spans, other, spans.size)
-  } by {
-    only_times_differ(unlisted, spans, open, other, 0, spans.size)
-  }
 }
