@@ -2,6 +2,7 @@
 import server/scenarios { CommandResult, run_command, write_file }
 import ./coach
 import ./drawn { clock }
+import ./questions
 import ./referee { Ruling }
 import ./sketch { small_file }
 
@@ -758,4 +759,46 @@ test "any notes are either refused or reported, with the breaks left out" (scrib
   expect match_report.render(reviewed).contains("Contradictions") or reviewed.mistakes == 0
   expect reviewed.stretches.sum(stretch => stretch.end - stretch.start) == 5 * 60
   expect reviewed.standings.all(standing => standing.time.greatest <= standing.available <= 5 * 60)
+}
+
+table Answer | text: Str {
+  ava_played | "played Ava"
+  ava_sat    | "sat Ava"
+  cy_played  | "played Cy"
+  di_sat     | "sat Di"
+}
+
+type Answers = List<(Minute, Minute, Answer)> where 1 <= it.size <= 3
+
+test "any confirmations are either refused or obeyed, and never asked about" (
+  scribbles: Scribbles,
+  answers: Answers,
+) {
+  // One period takes no time, and so does the break after it.
+  whistles = "1 start; 3 end; 4 start; 4 end; 4 start; 6 end; 7 start; 9 end"
+  lines = scribbles.map(((minute, scribble)) => "{minute} {scribble.text}") + answers.map(
+    ((one, other, answer)) => "{min(one, other)} to {max(one, other) + 1} {answer.text}"
+  )
+  reviewed = review.of("a.txt", sketch.small_match("{whistles}; {lines.join("; ")}")) catch _ {
+    return
+  }
+
+  expect match_report.render(reviewed).contains("Contradictions") or reviewed.mistakes == 0
+  asked = questions.of(reviewed)
+  for given in reviewed.game.confirmations {
+    covered = reviewed.game.periods.sum(
+      period => max(min(Int(period.end), given.to) - max(period.start, given.from), 0)
+    )
+    standing = reviewed.standings[given.child]
+    most = if standing.verdict is :doubtful(up_to) { up_to } else { standing.time.greatest }
+    expect if given.is_on {
+      standing.time.least >= covered
+    } else {
+      most <= standing.available - covered
+    }
+
+    for question in asked.filter(question => question.child == given.child) {
+      expect question.open.all(open => open.end <= given.from or given.to <= open.start)
+    }
+  }
 }

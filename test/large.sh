@@ -39,3 +39,13 @@ write_season 0
 [ "$(grep -c '^It takes 2 missed substitutions' matches)" = 100 ]
 [ "$(grep -c 'Child 18 .* doubtful: up to 80:00 if more was missed' matches)" = 100 ]
 [ "$(grep -c SHORT matches)" = 0 ]
+
+# So the coach is asked about Child 18 in every match. Once the answer is that they sat throughout,
+# those shortfalls are declared again.
+"$PROGRAM" ask team*.txt > questions
+[ "$(grep -c 'Child 18 is doubtful, and needs 20:00 of this play' questions)" = 100 ]
+for file in team*.txt; do
+  awk '{ print } /^100 end/ { print "0 to 100 sat Child 18" }' "$file" > "answered-$file"
+done
+"$PROGRAM" season answered-*.txt > season
+[ "$(grep -c 'Child 18 (Team [0-9]*): short in 10 of 10 matches' season)" = 10 ]
