@@ -1,12 +1,13 @@
 # Did Everyone Get to Play
 
-`playtime` rebuilds youth soccer lineups from a volunteer's incomplete notes. It gives each child's least and greatest possible minutes, shows the notes that contradict each other, and lists the children who keep falling short of the league's promise.
+`playtime` rebuilds youth soccer lineups from a volunteer's incomplete notes. It gives each child's least and greatest possible minutes, shows the notes that contradict each other, and lists the children who keep falling short of the league's promise. Where the notes can't settle a verdict, it says what to ask the coach, and takes the answers.
 
     stet release -o out/playtime
     out/playtime matches examples/otters.txt --date 2026-09-12
     out/playtime season examples/otters.txt
+    out/playtime ask examples/otters.txt
 
-Both commands take any number of files. `matches` reports on every match unless it's given a date. `season` lists the children who were short in at least two matches, or in `--times N`. The exit code is 0 for any report, 2 if the input can't be used, and 3 if the report couldn't be written. A closed pipe, as with `| head`, ends it quietly by SIGPIPE.
+Each command takes any number of files. `matches` and `ask` cover every match unless they're given a date. `season` lists the children who were short in at least two matches, or in `--times N`. The exit code is 0 for any report, 2 if the input can't be used, and 3 if the report couldn't be written. A closed pipe, as with `| head`, ends it quietly by SIGPIPE.
 
 Here is part of the first report. The volunteer missed the substitution that brought #7 on:
 
@@ -28,7 +29,7 @@ Here is part of the first report. The volunteer missed the substitution that bro
 
 ## What "possible" means
 
-An *account* of a match says who was on the field at each moment. A *best account* is one that needs the fewest mistakes in the notes, counting missed substitutions and wrong shirt numbers. Least and greatest are taken over all the best accounts. A child has **met** the promise if even their least time reaches it, and is **unclear** if only their greatest time does. If even that is below the promise, the notes get a second reading, and the child is either **short** or **doubtful**.
+An *account* of a match says who was on the field at each moment. A *best account* is one that needs the fewest mistakes in the notes, counting missed substitutions and wrong shirt numbers, among those that obey every [confirmation](#asking-the-coach). Least and greatest are taken over all the best accounts. A child has **met** the promise if even their least time reaches it, and is **unclear** if only their greatest time does. If even that is below the promise, the notes get a second reading, and the child is either **short** or **doubtful**.
 
 **A mistake that leaves no trace can still cause a false shortfall.** If a child goes on and comes off again with no note of it, the report won't know. So write `gap` when you look away, and note a lineup now and then.
 
@@ -52,6 +53,40 @@ The rest of the report is from the first reading, including how much a child is 
 - The lineup is *unknown* before the first kickoff, in a gap (written or read as one), in a break that it isn't followed through, and after the last whistle.
 - A clash is *in doubt* for every child, unless it's a full lineup itself, or one follows it before the lineup is next unknown. It's always in doubt for a child whom the report says it needs on the field.
 - The gap begins just after the last full lineup before the clash, or where the lineup was last unknown if that's later. It ends just before the clashing note. All notes still count, and the first reading's gaps stay.
+
+## Asking the coach
+
+A coach or a video can settle an unclear or doubtful verdict. First, find out what to ask:
+
+    $ out/playtime ask examples/otters.txt
+    Otters, 2026-09-12 v Herons
+      #5 Elena Ruiz is unclear, and needs 4:00 of this play:
+        31:00 to 45:00
+      #6 Finn Walsh is unclear, and needs 4:00 of this play:
+        31:00 to 45:00
+
+That's each child's *open play*, where some best accounts have them on the field and some don't. What they *need* of it is their promised time, less the play in which all of those accounts have them on. For a doubtful child, the best accounts of both readings count.
+
+The coach says that Elena stayed on. So copy her stretch to begin a *confirmation*, anywhere among that match's timed notes, and end it with `played` or `sat` and her name:
+
+    31:00 to 45:00 played Elena Ruiz
+
+Then report again. The answer settles Finn's verdict too, and `ask` now prints `Nothing to ask.`
+
+    $ out/playtime matches examples/otters.txt --date 2026-09-12
+    Minutes
+      #  Child       Least  Greatest  Promised  Verdict
+      5  Elena Ruiz  30:00     30:00     20:00  met
+      6  Finn Walsh  16:00     18:20     20:00  SHORT by at least 1:40
+
+    Confirmed
+      examples/otters.txt:30: 31:00 to 45:00 played Elena Ruiz
+
+- **Answers can raise new questions.** One that disagrees with the notes shows that more was missed, and can make another child unclear or doubtful. So ask again after each round.
+- **Any stretch can be confirmed,** whether or not it was asked about, as when a coach disputes a shortfall.
+- **Confirmations are taken on trust.** One is never taken for a mistake, however many notes are against it, so a wrong one gives wrong verdicts. It can be shown as a clash where it begins, or be quoted as the cause of one. It's never a full lineup.
+
+A confirmation holds from just after all the notes at its first time until just before all those at its second. It covers only play, so one that crosses a break is read as one for each period. Confirmations may overlap if they agree. One is refused, with its file and line, if its name is unknown, it covers no play, or the child isn't there for all of that play. So are confirmations that no account could obey: a child both played and sat, more played than the team has places, or too few are left to fill them.
 
 ## Writing the notes
 
@@ -83,6 +118,7 @@ Each note begins with a time, as `12` or `12:30`, in minutes and seconds on one 
 | `players 4` | The team plays with this many from now on, as after a red card. |
 | `gap`, `resume` | Nobody was watching in between, so anything may have changed. |
 | `same` | In a break: the lineup carries over. |
+| `to 45 played Elena Ruiz`, `to 20 sat Ben Okafor` | A confirmation: the child was on the field, or on the bench, until that time. |
 
 The team is taken to fill its places, so `sub off 4` means that somebody came on. If nobody did, note the smaller team with `players`, and then who went off with `bench`.
 
@@ -90,7 +126,7 @@ After a break the lineup is unknown, unless the break has a `lineup`, a `same`, 
 
 ## What's proved, and what's tested
 
-The proofs begin with a match whose lines have been read, and end with the lineups, rows and lists that a report is made from. They cover the runs that finish, and assume that comparing two names does too.
+The proofs begin with a match whose lines have been read, and end with the lineups, rows, lists and questions that a report is made from. They cover the runs that finish, and assume that comparing two names does too.
 
 Proved:
 - No lineup has more children than the allowed size. None names a child who is absent, hasn't arrived yet or has left, at any second that it covers.
@@ -99,17 +135,23 @@ Proved:
 - A child's promised time is the match's own percentage of the play that they were there for, rounded up to a second.
 - A child who was there for any play is declared short exactly when their greatest time is below that in both readings. They're doubtful exactly when it's below in the first alone, and the verdict then gives the second. They've met the promise exactly when their least time reaches it. So no best account of either reading keeps the promise to a child who's short, and none of the first breaks one that's met.
 - A second reading only adds gaps, and in a match with no clash nobody is doubtful. Where the gaps go is only tested.
+- No lineup goes against a confirmation: for each second of play that it covers, the child is certainly on the field, or certainly not. Every account that either reading allows obeys it too, so no time comes from one that doesn't.
+- There's a question for just the children who are unclear or doubtful, and it lists none of their confirmed play.
 - Each row of a match's Minutes table spells out that child's own least, greatest and promised times, and their verdict.
 - A match's list of contradictions has every note that raises the fewest mistakes needed to explain the match so far, and every note that was flagged as wrong by itself, and no other. The flagging is only tested.
 - The season list has exactly the children who were declared short in enough different matches, and its count of their shortfalls is that number of matches, so a doubtful match never counts. Input that gives a match twice is refused. What makes two names or two matches the same is only tested.
 
 Checked on every run, by a check that's proved: the least and greatest times cover every best account, and each is reached by one. The search itself isn't proved, so if its answer ever failed the check, the program would stop instead of reporting. The proofs about lineups, verdicts and contradictions rest on this check.
 
+Also checked on every run, by a check that's proved: each account that's considered for a child keeps their promise exactly when it gives them what they need of their listed play.
+
 Only tested, mostly against a plain model that goes from random notes to the printed report:
-- Reading the files, including the size and the promise, the order of notes that have the same time, and that usable notes aren't refused.
+- Reading the files, including the size, the promise and the confirmations, the order of notes that have the same time, and that usable notes aren't refused.
 - Turning the notes into the evidence that an account is judged by: who was seen where, how many places the team fills, and which changes a substitution, a gap or a break allows. Simulated matches with a careless volunteer also compare the results with what really happened.
 - Finding the substitutions that the other notes leave no room for, and which periods then become a gap. The proved times and lineups take that gap as given, and the proved contradictions are those without it.
 - Which clashes are in doubt for a child, and where their second reading's gaps begin and end. Simulated matches with a missed change also compare the shortfalls with what really happened.
-- Which children a lineup calls certain or possible.
+- Which children a lineup calls certain or possible, other than the confirmed ones.
+- Which confirmations are refused, and that one holds at the notes in the middle of it but not at those at its ends or in a break. Simulated matches with true confirmations also compare the results with what really happened.
+- That all of a question's listed play is really open, and how it's joined and ordered.
 - The reason that's given for a contradiction, and that the lines it quotes are enough to cause it, with none to spare.
 - Laying out and printing the reports, and the season report's other numbers: its totals, how many matches a child was there for, and the times beside each shortfall.

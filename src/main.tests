@@ -507,6 +507,27 @@ test "the README's example" with scenarios {
   })
 }
 
+test "the README's round of asking, confirming and reporting" with scenarios {
+  with_tool(() => {
+    write_file("otters.txt", example)
+    expect run_command("ask otters.txt").stdout == """
+      Otters, 2026-09-12 v Herons
+        #5 Elena Ruiz is unclear, and needs 4:00 of this play:
+          31:00 to 45:00
+        #6 Finn Walsh is unclear, and needs 4:00 of this play:
+          31:00 to 45:00
+
+      """
+    answer = "31:00 to 45:00 played Elena Ruiz\n"
+    write_file("otters.txt", example.replace("\nmatch 2026-09-19", "{answer}\nmatch 2026-09-19"))
+    report = run_command("matches otters.txt --date 2026-09-12").stdout
+    expect report.contains("5  Elena Ruiz  30:00     30:00     20:00  met\n")
+    expect report.contains("6  Finn Walsh  16:00     18:20     20:00  SHORT by at least 1:40\n")
+    expect report.contains("\nConfirmed\n  otters.txt:30: {answer}\n")
+    expect run_command("ask otters.txt").stdout == "Nothing to ask.\n"
+  })
+}
+
 test "the promise is the file's, or else the match's own" with scenarios {
   with_tool(() => {
     played = "0 start; 0 lineup 1 2; 15 sub off 1 on 3; 20 end"
