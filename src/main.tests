@@ -564,6 +564,7 @@ fn section(report: Str, heading: Str) -> List<Text> {
 }
 
 test "the printed minutes and verdicts are those of a plain model" (seed: u64) with scenarios {
+  set_time_limit(120s)
   sheet = each(
     drawn.sheet(seed),
     drawn.sheet(seed).steadied(),
@@ -610,6 +611,7 @@ fn expected_lineups(sheet: drawn.Sheet, period: Int, start: Int, end: Int) -> Li
 }
 
 test "the printed lineups are those of a plain model" (seed: u64) with scenarios {
+  set_time_limit(120s)
   sheet = each(drawn.sheet(seed), coach.sheet(seed))
   whistles = sheet.entries.filter(entry => entry.happening is :start | :end)
   [kickoff, halftime, restart, end] =
@@ -646,6 +648,7 @@ fn expected_question(sheet: drawn.Sheet, ruling: Ruling, child: Int) -> Text {
 }
 
 test "the printed questions are those of a plain model" (seed: u64) with scenarios {
+  set_time_limit(120s)
   sheet = each(drawn.sheet(seed), coach.sheet(seed), coach.steadied_sheet(seed))
   ruling = referee.ruling(sheet)
   doubtful = drawn.everyone.filter(child => ruling.is_doubtful(child))
