@@ -2,7 +2,8 @@
 
 ## Open questions about the spec
 
-None.
+- Is `SHORT by at least 0 min` the wording that the league wants? It's what `--whole-minutes` prints for a shortfall of under a minute, since `1 min` would be false and the ticket asks for whole minutes.
+- Which way does the league's form want times rounded? The ticket doesn't say, and its examples fit the nearest minute too. That would break rule 4, so they're rounded as in rule 13. An exact 9:30 is then a least of 9 and a greatest of 10.
 
 ## Rules that must always hold
 
@@ -17,6 +18,8 @@ None.
 9. No lineup or time, in either reading, goes against a confirmation. It's never taken for a mistake, and confirmations that no account can obey are refused.
 10. Each account that `ask` considers for a child keeps their promise exactly when it gives them what they need of their listed play. Their confirmed play is never listed.
 11. Notes with no confirmation get the reports that they got before there were confirmations.
+12. `--whole-minutes` never changes a verdict, or who is on the season list. Those go by the exact times.
+13. A time in whole minutes is less than a minute from the exact one, and never says more than is known. A least time and a shortfall are rounded down, and a greatest time, an `at most` and an `up to` are rounded up. So the printed bounds still cover every best account, though it's the exact ones that are reached.
 
 ## Other rules
 
@@ -46,7 +49,8 @@ None.
 - A child who leaves from the field while there's a spare player needs a substitution, or that counts as a missed one.
 - A match with contradictions still gets verdicts. The season list marks the shortfalls that come from one.
 - The season's total times are those of the first reading, even for a doubtful match.
-- A promised time is rounded up to a whole second. A child who was there for none of the play is absent, and that match doesn't count for them.
+- With `--whole-minutes`, a shortfall and a season total are worked out from the exact times, and then rounded once.
+- A promised time is rounded up to a whole second, and with `--whole-minutes` up to a whole minute, so a short child's greatest time is never printed above it. A child who was there for none of the play is absent, and that match doesn't count for them.
 - Across matches, a child is known by team and name, whatever their case or shirt. Two children on a team need different names.
 - A match is known by its team, its date and the words after the date. Giving one twice is refused.
 - A line that can't be read, whistles that don't pair up, attendance that's impossible, two children in one shirt, or a `size` or `promise` that's given twice for the same matches stops the run with the file and line, and no report.
