@@ -11,16 +11,22 @@ import ./question_report
 import ./review { Review }
 import ./season_report
 import ./team_file
+import ./units { Unit }
 
 // Works out from a volunteer's notes whether every child got their promised share of play.
 type Command =
   | matches(files: Files, MatchOptions)  // report on each match
   | season(files: Files, SeasonOptions)  // list the children who keep falling short
-  | ask(files: Files, MatchOptions)      // say what to ask the coach
+  | ask(files: Files, AskOptions)        // say what to ask the coach
 
 type Files = List<cli.File> where it.size > 0
 
 data MatchOptions {
+  date: time.Date?,     // report only on this day's matches
+  whole_minutes: Bool,  // round playing time to whole minutes: least down, greatest up
+}
+
+data AskOptions {
   date: time.Date?,  // report only on this day's matches
 }
 
@@ -33,6 +39,7 @@ data SeasonOptions {
 Command is cli.Cli
 SeasonOptions is cli.Cli { times as "--times N" }
 MatchOptions is cli.Cli { date as "--date YYYY-MM-DD" }
+AskOptions is cli.Cli { date as "--date YYYY-MM-DD" }
 
 // Why no report can be made.
 data Refusal { message: Text }
@@ -102,9 +109,9 @@ fn review_all(sources: [Source]) -> List<Review> {
   })
 }
 
-fn review_chosen(files: [cli.File], options: MatchOptions) -> List<Review> {
+fn review_chosen(files: [cli.File], chosen: time.Date?) -> List<Review> {
   var sources = read_matches(files)
-  if options.date is some(date) {
+  if chosen is some(date) {
     sources.retain(source => source.game.date == date)
     if sources.is_empty() { fail Refusal { message: "there's no match on {date}" } }
   }
@@ -112,11 +119,19 @@ fn review_chosen(files: [cli.File], options: MatchOptions) -> List<Review> {
   review_all(sources)
 }
 
+fn unit_for(whole_minutes: Bool) -> Unit {
+  if whole_minutes { :whole_minutes } else { :seconds }
+}
+
 fn run(command: Command) -> Text {
   match command {
-    :matches(files, options) => review_chosen(files, options).map(match_report.render).join("\n\n")
+    :matches(files, options) => {
+      reviews = review_chosen(files, options.date)
+      unit = unit_for(options.whole_minutes)
+      reviews.map(reviewed => match_report.render(reviewed, unit)).join("\n\n")
+    }
     :season(files, options) => season_report.render(review_all(read_matches(files)), options.times)
-    :ask(files, options) => question_report.render(review_chosen(files, options))
+    :ask(files, options) => question_report.render(review_chosen(files, options.date))
   }
 }
 

@@ -492,6 +492,183 @@ test "there's nothing to ask once the answers settle every verdict" with scenari
   })
 }
 
+// A file for Ava Chen, Ben Okafor and Cy Diaz, who play two at a time. A semicolon in `body` starts
+// a new line.
+fn named_file(promise: Int, body: Str) -> Text {
+  (
+    "team Otters; size 2; promise {promise}%; "
+      + "player 1 Ava Chen; player 2 Ben Okafor; player 3 Cy Diaz; {body}\n"
+  ).replace("; ", "\n")
+}
+
+test "whole minutes are bare numbers, and an absent child keeps their dashes" with scenarios {
+  with_tool(() => {
+    body = "player 4 Di Rao; match 2026-09-12 v Herons; absent Di Rao; 0 start; 0 lineup 1 2; "
+      + "20 end; 25 start; 25 lineup 1 2; 29 sub off 2 on 3; 45 end"
+    write_file("a.txt", named_file(50, body))
+    expect run_command("matches a.txt --whole-minutes") == CommandResult {
+      stdout: """
+        Otters, 2026-09-12 v Herons
+        40:00 of play, 2 a side. Each child is promised 50% of the play they were there for.
+
+        Lineups
+          Period 1   0:00  to  20:00  1 2
+          Period 2  25:00  to  29:00  1 2
+                    29:00  to  45:00  1 3
+
+        Minutes
+          #  Child       Least  Greatest  Promised  Verdict
+          1  Ava Chen       40        40        20  met
+          2  Ben Okafor     24        24        20  met
+          3  Cy Diaz        16        16        20  SHORT by at least 4 min
+          4  Di Rao          -         -         -  absent
+
+        These minutes assume that no substitution was missed without a trace.
+
+        """,
+    }
+  })
+}
+
+test "times are rounded only with --whole-minutes, which ask refuses" with scenarios {
+  with_tool(() => {
+    body = "player 4 Di Rao; match 2026-09-12 v Herons; 0 start; 0 lineup 1 2; 10:10 gap; "
+      + "12:50 resume; 12:50 lineup 1 3; 20 end"
+    write_file("a.txt", named_file(60, body))
+    expect run_command("matches a.txt --whole-minutes") == CommandResult {
+      stdout: """
+        Otters, 2026-09-12 v Herons
+        20:00 of play, 2 a side. Each child is promised 60% of the play they were there for.
+
+        Lineups
+          Period 1   0:00  to  10:10  1 2
+                    10:10  to  12:50  2 of (1 2 3 4)
+                    12:50  to  20:00  1 3
+
+        Minutes
+          #  Child       Least  Greatest  Promised  Verdict
+          1  Ava Chen       17        20        12  met
+          2  Ben Okafor     10        13        12  unclear
+          3  Cy Diaz         7        10        12  SHORT by at least 2 min
+          4  Di Rao          0         3        12  SHORT by at least 9 min
+
+        These minutes assume that no substitution was missed without a trace.
+
+        """,
+    }
+
+    expect run_command("matches a.txt") == CommandResult {
+      stdout: """
+        Otters, 2026-09-12 v Herons
+        20:00 of play, 2 a side. Each child is promised 60% of the play they were there for.
+
+        Lineups
+          Period 1   0:00  to  10:10  1 2
+                    10:10  to  12:50  2 of (1 2 3 4)
+                    12:50  to  20:00  1 3
+
+        Minutes
+          #  Child       Least  Greatest  Promised  Verdict
+          1  Ava Chen    17:20     20:00     12:00  met
+          2  Ben Okafor  10:10     12:50     12:00  unclear
+          3  Cy Diaz      7:10      9:50     12:00  SHORT by at least 2:10
+          4  Di Rao       0:00      2:40     12:00  SHORT by at least 9:20
+
+        These minutes assume that no substitution was missed without a trace.
+
+        """,
+    }
+
+    unknown = run_command("ask a.txt --unknown")
+    expect run_command("ask a.txt --whole-minutes") == CommandResult {
+      exit_code: 2,
+      stderr: unknown.stderr.replace("--unknown", "--whole-minutes"),
+    }
+  })
+}
+
+test "with whole minutes, confirmations and contradictions keep their seconds" with scenarios {
+  with_tool(() => {
+    body = "match 2026-09-12 v Herons; 0 start; 0 lineup 1 2; 5:15 goal 3; "
+      + "19:10 to 19:40 played Ava Chen; 19 lineup 1 2; 20 end; "
+      + "match 2026-09-19 v Badgers; 0 start; 0 lineup 1 3; 20 end"
+    write_file("a.txt", named_file(50, body))
+    expect run_command("matches --whole-minutes a.txt --date 2026-09-12") == CommandResult {
+      stdout: """
+        Otters, 2026-09-12 v Herons
+        20:00 of play, 2 a side. Each child is promised 50% of the play they were there for.
+
+        Lineups
+          Period 1  0:00  to  20:00  1 2
+
+        Minutes
+          #  Child       Least  Greatest  Promised  Verdict
+          1  Ava Chen       20        20        10  met
+          2  Ben Okafor     20        20        10  met
+          3  Cy Diaz         0         0        10  doubtful: up to 20 min if more was missed
+
+        Confirmed
+          a.txt:11: 19:10 to 19:40 played Ava Chen
+
+        Contradictions
+          a.txt:10: 5:15 goal 3
+            This needs #3 Cy Diaz on the field, but the earlier notes point to the bench.
+              See line 9: 0 lineup 1 2
+
+        It takes 1 missed substitution or wrong number to reconcile the notes.
+        These minutes allow for every way of doing that, and assume that there were no more.
+
+        """,
+    }
+  })
+}
+
+test "a late child's promise is given in whole minutes" with scenarios {
+  with_tool(() => {
+    body = "match 2026-09-12 v Herons; 0 start; 0 lineup 1 2; 4:20 arrives Cy Diaz; "
+      + "10 sub off 2 on 3; 20 end"
+    write_file("a.txt", named_file(50, body))
+    expect run_command("matches a.txt --whole-minutes") == CommandResult {
+      stdout: """
+        Otters, 2026-09-12 v Herons
+        20:00 of play, 2 a side. Each child is promised 50% of the play they were there for.
+
+        Lineups
+          Period 1   0:00  to  10:00  1 2
+                    10:00  to  20:00  1 3
+
+        Minutes
+          #  Child       Least  Greatest  Promised  Verdict
+          1  Ava Chen       20        20        10  met
+          2  Ben Okafor     10        10        10  met
+          3  Cy Diaz        10        10         8  met
+
+        These minutes assume that no substitution was missed without a trace.
+
+        """,
+    }
+  })
+}
+
+test "whole minutes say no more than is known, even where the nearest minute would" with scenarios {
+  with_tool(() => {
+    body = "0 start; 0 lineup 1 2; 5 goal 3; 10:50 sub off 2 on 4; 19 lineup 1 4; 20:10 end"
+    write_file("a.txt", small_file(body))
+    expect section(run_command("matches a.txt").stdout, "Minutes")[1..] == [
+      "1 Ava 20:10 20:10 10:05 met",
+      "2 Bo 10:50 10:50 10:05 met",
+      "3 Cy 0:00 0:00 10:05 doubtful: up to 20:10 if more was missed",
+      "4 Di 9:20 9:20 10:05 SHORT by at least 0:45",
+    ]
+    expect section(run_command("matches a.txt --whole-minutes").stdout, "Minutes")[1..] == [
+      "1 Ava 20 21 11 met",
+      "2 Bo 10 11 11 met",
+      "3 Cy 0 0 11 doubtful: up to 21 min if more was missed",
+      "4 Di 9 10 11 SHORT by at least 0 min",
+    ]
+  })
+}
+
 const example: [u8] = embed "../examples/otters.txt"
 
 test "the README's example" with scenarios {
@@ -780,7 +957,8 @@ test "any notes are either refused or reported, with the breaks left out" (scrib
   body = scribbles.map(((minute, scribble)) => "{minute} {scribble.text}").join("; ")
   game = sketch.small_match("1 start; 4 end; 6 start; 8 end; {body}")
   reviewed = review.of("a.txt", game) catch _ { return }
-  expect match_report.render(reviewed).contains("Contradictions") or reviewed.mistakes == 0
+  expect match_report.render(reviewed, :seconds).contains("Contradictions")
+    or reviewed.mistakes == 0
   expect reviewed.stretches.sum(stretch => stretch.end - stretch.start) == 5 * 60
   expect reviewed.standings.all(standing => standing.time.greatest <= standing.available <= 5 * 60)
 }
@@ -807,7 +985,8 @@ test "any confirmations are either refused or obeyed, and never asked about" (
     return
   }
 
-  expect match_report.render(reviewed).contains("Contradictions") or reviewed.mistakes == 0
+  expect match_report.render(reviewed, :seconds).contains("Contradictions")
+    or reviewed.mistakes == 0
   asked = questions.of(reviewed)
   for given in reviewed.game.confirmations {
     covered = reviewed.game.periods.sum(

@@ -6,6 +6,7 @@ import ./notes { Line }
 import ./promise { Standing }
 import ./review { Review }
 import ./stopwatch
+import ./units { Unit }
 
 // The report's first line.
 pub fn title(game: Match) -> Text { layout.line("{game.team}, {game.label()}") }
@@ -54,70 +55,78 @@ fn lineup_table(reviewed: Review) -> Text {
   "Lineups\n" + layout.columns(rows, [:left, :right, :left, :right])
 }
 
-spec fn shows_verdict(text: Str, standing: Standing) -> Bool {
+spec fn shows_verdict(text: Str, standing: Standing, unit: Unit) -> Bool {
   match standing.verdict {
     :met => text == "met"
     :unclear => text == "unclear"
     :doubtful(up_to) => text.strip_prefix("doubtful: up to ") is some(rest)
       and rest.strip_suffix(" if more was missed") is some(time)
-      and stopwatch.shows(time, up_to)
+      and units.shows_phrase(time, up_to, unit, :up)
     :short => text.strip_prefix("SHORT by at least ") is some(gap)
-      and stopwatch.shows(gap, standing.promised - standing.time.greatest)
+      and units.shows_phrase(gap, standing.promised - standing.time.greatest, unit, :down)
     :absent => text == "absent"
   }
 }
 
-spec fn is_row_for(row: [Text], child: Child, standing: Standing) -> Bool {
+spec fn is_row_for(row: [Text], child: Child, standing: Standing, unit: Unit) -> Bool {
   row is [shirt, name, least, greatest, promised, verdict]
     and shirt == child.shirt
     and name == child.name
-    and shows_verdict(verdict, standing)
+    and shows_verdict(verdict, standing, unit)
     and if standing.verdict != :absent {
-      stopwatch.shows(least, standing.time.least)
-        and stopwatch.shows(greatest, standing.time.greatest)
-        and stopwatch.shows(promised, standing.promised)
+      units.shows(least, standing.time.least, unit, :down)
+        and units.shows(greatest, standing.time.greatest, unit, :up)
+        and units.shows(promised, standing.promised, unit, :up)
     }
 }
 
-fn verdict_text(standing: Standing) -> Text {
+fn verdict_text(standing: Standing, unit: Unit) -> Text {
   match standing.verdict {
     :met => "met"
     :unclear => "unclear"
-    :doubtful(up_to) => "doubtful: up to {stopwatch.format(up_to)} if more was missed"
-    :short => "SHORT by at least {stopwatch.format(standing.promised - standing.time.greatest)}"
+    :doubtful(up_to) => "doubtful: up to {unit.phrase(up_to, :up)} if more was missed"
+    :short => "SHORT by at least {unit.phrase(standing.promised - standing.time.greatest, :down)}"
     :absent => "absent"
   }
 }
 
-fn minutes_row(child: Child, standing: Standing) -> List<Text> {
+fn minutes_row(child: Child, standing: Standing, unit: Unit) -> List<Text> {
   proved require 0 <= standing.time.least <= standing.time.greatest and 0 <= standing.promised
   proved require standing.verdict != :short or standing.time.greatest < standing.promised
   proved require if standing.verdict is :doubtful(up_to) { 0 <= up_to }
-  claim is_row_for(result, child, standing)
+  claim is_row_for(result, child, standing, unit)
 
-  times = [standing.time.least, standing.time.greatest, standing.promised].map(seconds => {
-    if standing.verdict == :absent { "-" } else { stopwatch.format(seconds) }
-  })
-
-  [child.shirt, child.name, times[0], times[1], times[2], verdict_text(standing)]
+  verdict = verdict_text(standing, unit)
+  if standing.verdict == :absent { return [child.shirt, child.name, "-", "-", "-", verdict] }
+  [
+    child.shirt,
+    child.name,
+    unit.figure(standing.time.least, :down),
+    unit.figure(standing.time.greatest, :up),
+    unit.figure(standing.promised, :up),
+    verdict,
+  ]
 }
 
-fn minutes_rows(reviewed: Review) -> List<List<Text>> {
+fn minutes_rows(reviewed: Review, unit: Unit) -> List<List<Text>> {
   // Below the headings, each child has a row with their own times, which a Review proves right.
   claim result.size == 1 + reviewed.game.roster.size
   claim result[0] == ["#", "Child", "Least", "Greatest", "Promised", "Verdict"]
   claim every at, child in reviewed.game.roster {
-    is_row_for(result[1 + at], child, reviewed.standings[at])
+    is_row_for(result[1 + at], child, reviewed.standings[at], unit)
   }
 
   var rows: List<List<Text>> = [["#", "Child", "Least", "Greatest", "Promised", "Verdict"]]
-  for at, child in reviewed.game.roster { rows.push(minutes_row(child, reviewed.standings[at])) }
+  for at, child in reviewed.game.roster {
+    rows.push(minutes_row(child, reviewed.standings[at], unit))
+  }
 
   rows
 }
 
-fn minutes(reviewed: Review) -> Text {
-  "Minutes\n" + layout.columns(minutes_rows(reviewed), [:right, :left, :right, :right, :right])
+fn minutes(reviewed: Review, unit: Unit) -> Text {
+  rows = minutes_rows(reviewed, unit)
+  "Minutes\n" + layout.columns(rows, [:right, :left, :right, :right, :right])
 }
 
 fn quotation(reviewed: Review, line: Line) -> Text {
@@ -153,8 +162,8 @@ fn assumption(mistakes: Int) -> Text {
     + "These minutes allow for every way of doing that, and assume that there were no more.\n"
 }
 
-pub fn render(reviewed: Review) -> Text {
-  var parts: List<Text> = [heading(reviewed), lineup_table(reviewed), minutes(reviewed)]
+pub fn render(reviewed: Review, unit: Unit) -> Text {
+  var parts: List<Text> = [heading(reviewed), lineup_table(reviewed), minutes(reviewed, unit)]
   confirmed = reviewed.game.confirmations.map(given => quotation(reviewed, given.line))
   if not confirmed.is_empty() { parts.push("Confirmed\n" + confirmed.join("")) }
   if not reviewed.contradictions.is_empty() {
