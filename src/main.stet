@@ -14,6 +14,7 @@ import ./team_file
 import ./units { Unit }
 
 // Works out from a volunteer's notes whether every child got their promised share of play.
+// With --whole-minutes, matches and season give playing time in whole minutes.
 type Command =
   | matches(files: Files, MatchOptions)  // report on each match
   | season(files: Files, SeasonOptions)  // list the children who keep falling short
@@ -33,7 +34,8 @@ data AskOptions {
 type Times = Int where it >= 1
 
 data SeasonOptions {
-  times: Times = 2,  // list a child who fell short in at least N matches
+  times: Times = 2,     // list a child who fell short in at least N matches
+  whole_minutes: Bool,  // round playing time to whole minutes: least down, greatest up
 }
 
 Command is cli.Cli
@@ -130,7 +132,10 @@ fn run(command: Command) -> Text {
       unit = unit_for(options.whole_minutes)
       reviews.map(reviewed => match_report.render(reviewed, unit)).join("\n\n")
     }
-    :season(files, options) => season_report.render(review_all(read_matches(files)), options.times)
+    :season(files, options) => {
+      reviews = review_all(read_matches(files))
+      season_report.render(reviews, options.times, unit_for(options.whole_minutes))
+    }
     :ask(files, options) => question_report.render(review_chosen(files, options.date))
   }
 }

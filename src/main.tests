@@ -669,6 +669,61 @@ test "whole minutes say no more than is known, even where the nearest minute wou
   })
 }
 
+test "a season total is rounded once, from the exact times" with scenarios {
+  with_tool(() => {
+    played = "0 start; 0 lineup 1 2; 10:20 gap; 12:40 resume; 12:40 lineup 1 3; 20 end"
+    body = "match 2026-09-12 v Herons; {played}; match 2026-09-19 v Badgers; {played}; "
+      + "match 2026-09-26 v Foxes; {played}"
+    write_file("a.txt", named_file(60, body))
+    expect run_command("season a.txt --times 3 --whole-minutes") == CommandResult {
+      stdout: """
+        Short in at least 3 matches
+          Cy Diaz (Otters): short in 3 of 3 matches
+            2026-09-12 v Herons: at most 10 min of the 12 min promised
+            2026-09-19 v Badgers: at most 10 min of the 12 min promised
+            2026-09-26 v Foxes: at most 10 min of the 12 min promised
+
+        Season totals
+          Team    Child       Met  Unclear  Doubtful  Short  Least  Greatest  Promised
+          Otters  Ava Chen      3        0         0      0     53        60        36
+          Otters  Ben Okafor    0        3         0      0     31        38        36
+          Otters  Cy Diaz       0        0         0      3     22        29        36
+
+        These minutes assume the fewest mistakes that reconcile each match's notes.
+
+        """,
+    }
+  })
+}
+
+test "a child who's short by seconds stays on the season list in whole minutes" with scenarios {
+  with_tool(() => {
+    played = "absent Di; 0 start; 0 lineup 1 2; 11:10 sub off 2 on 3; 20:20 end"
+    close = "absent Di; 0 start; 0 lineup 1 2; 10:11 sub off 2 on 3; 20:20 end"
+    write_file("a.txt", small_file("{played}; match 2026-09-19; {close}"))
+    report = run_command("season a.txt --whole-minutes").stdout
+    expect section(report, "Short in at least 2 matches") == [
+      "Cy (Otters): short in 2 of 2 matches",
+      "2026-09-12: at most 10 min of the 11 min promised",
+      "2026-09-19: at most 11 min of the 11 min promised",
+    ]
+    expect section(report, "Season totals")[1..] == [
+      "Otters Ava 2 0 0 0 40 41 21",
+      "Otters Bo 2 0 0 0 21 22 21",
+      "Otters Cy 0 0 0 2 19 20 21",
+      "Otters Di 0 0 0 0 0 0 0",
+    ]
+  })
+}
+
+test "the help describes --whole-minutes, except for ask" with scenarios {
+  with_tool(() => {
+    help = run_command(each("--help", "matches --help", "season --help")).stdout
+    expect help.contains("--whole-minutes")
+    expect not run_command("ask --help").stdout.contains("--whole-minutes")
+  })
+}
+
 const example: [u8] = embed "../examples/otters.txt"
 
 test "the README's example" with scenarios {

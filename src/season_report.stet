@@ -3,11 +3,11 @@ import ./layout
 import ./match_report
 import ./review { Review }
 import ./season { Record }
-import ./stopwatch
+import ./units { Unit }
 
 fn matches_text(count: Int) -> Text { count.with_noun("match", "matches") }
 
-fn shortfalls(record: Record) -> Text {
+fn shortfalls(record: Record, unit: Unit) -> Text {
   var text = layout.line(
     "  {record.name} ({record.team}): "
       + "short in {record.count(:short)} of {matches_text(record.appearances.size)}"
@@ -17,20 +17,25 @@ fn shortfalls(record: Record) -> Text {
     if standing.verdict != :short { continue }
     caution = if appearance.has_contradictions { " (has contradictions)" } else { "" }
     text += layout.line(
-      "    {appearance.match_label}: at most {stopwatch.format(standing.time.greatest)} "
-        + "of the {stopwatch.format(standing.promised)} promised{caution}"
+      "    {appearance.match_label}: at most {unit.phrase(standing.time.greatest, :up)} "
+        + "of the {unit.phrase(standing.promised, :up)} promised{caution}"
     )
   }
 
   text
 }
 
-fn watch_list(listed: [Record], times: Int) -> Text {
-  entries = if listed.is_empty() { "  Nobody\n" } else { listed.map(shortfalls).join("") }
+fn watch_list(listed: [Record], times: Int, unit: Unit) -> Text {
+  entries = if listed.is_empty() {
+    "  Nobody\n"
+  } else {
+    listed.map(record => shortfalls(record, unit)).join("")
+  }
+
   "Short in at least {matches_text(times)}\n{entries}"
 }
 
-fn totals(records: [Record]) -> Text {
+fn totals(records: [Record], unit: Unit) -> Text {
   var rows: List<List<Text>> = [
     ["Team", "Child", "Met", "Unclear", "Doubtful", "Short", "Least", "Greatest", "Promised"],
   ]
@@ -43,9 +48,9 @@ fn totals(records: [Record]) -> Text {
       "{record.count(:unclear)}",
       "{standings.count(standing => standing.verdict is :doubtful(_))}",
       "{record.count(:short)}",
-      stopwatch.format(standings.sum(standing => standing.time.least)),
-      stopwatch.format(standings.sum(standing => standing.time.greatest)),
-      stopwatch.format(standings.sum(standing => standing.promised)),
+      unit.figure(standings.sum(standing => standing.time.least), :down),
+      unit.figure(standings.sum(standing => standing.time.greatest), :up),
+      unit.figure(standings.sum(standing => standing.promised), :up),
     ])
   }
 
@@ -53,11 +58,14 @@ fn totals(records: [Record]) -> Text {
     + layout.columns(rows, [:left, :left, :right, :right, :right, :right, :right, :right, :right])
 }
 
-pub fn render(reviews: [Review], times: Int) -> Text {
+pub fn render(reviews: [Review], times: Int, unit: Unit) -> Text {
   proved require times >= 1 and season.are_different(reviews)
 
   gathered = season.of(reviews, times)
-  var parts: List<Text> = [watch_list(gathered.falling_short, times), totals(gathered.records)]
+  var parts: List<Text> = [
+    watch_list(gathered.falling_short, times, unit),
+    totals(gathered.records, unit),
+  ]
   contradictions = reviews.map(match_report.contradiction_list).join("")
   if not contradictions.is_empty() { parts.push("Contradictions\n{contradictions}") }
   parts.push("These minutes assume the fewest mistakes that reconcile each match's notes.\n")
