@@ -771,22 +771,45 @@ test "the promise is the file's, or else the match's own" with scenarios {
   })
 }
 
+// The two ways to ask for a report, and what follows a time in one of its sentences.
+table Style | option: Str        | suffix: Str {
+  exact     | ""                 | ""
+  rounded   | " --whole-minutes" | " min"
+}
+
+// The most that can be printed without going over.
+fn Style.below(self, seconds: Int) -> Text {
+  if self == :exact { return clock(seconds) }
+  var minutes = 0
+  while 60 * (minutes + 1) <= seconds { minutes += 1 }
+  "{minutes}"
+}
+
+// The least that can be printed without going under.
+fn Style.above(self, seconds: Int) -> Text {
+  if self == :exact { return clock(seconds) }
+  var minutes = 0
+  while 60 * minutes < seconds { minutes += 1 }
+  "{minutes}"
+}
+
 // The row that a child should have in the table of minutes.
-fn expected_row(ruling: Ruling, child: Int) -> Text {
+fn expected_row(ruling: Ruling, child: Int, style: Style) -> Text {
   (least, greatest) = (ruling.least[child], ruling.greatest[child])
   if ruling.available[child] == 0 { return "{child} {drawn.names[child]} - - - absent" }
   promised = ruling.promised[child]
   verdict = if ruling.is_short(child) {
-    "SHORT by at least {clock(promised - greatest)}"
+    "SHORT by at least {style.below(promised - greatest)}{style.suffix}"
   } else if ruling.is_doubtful(child) {
-    "doubtful: up to {clock(ruling.second_greatest[child])} if more was missed"
+    "doubtful: up to {style.above(ruling.second_greatest[child])}{style.suffix} if more was missed"
   } else if least < promised {
     "unclear"
   } else {
     "met"
   }
 
-  "{child} {drawn.names[child]} {clock(least)} {clock(greatest)} {clock(promised)} {verdict}"
+  times = "{style.below(least)} {style.above(greatest)} {style.above(promised)}"
+  "{child} {drawn.names[child]} {times} {verdict}"
 }
 
 // The lines below a heading of a report, with single spaces between their words.
@@ -806,12 +829,14 @@ test "the printed minutes and verdicts are those of a plain model" (seed: u64) w
   ruling = referee.ruling(sheet)
   with_tool(() => {
     write_file("a.txt", sheet.text())
-    report = run_command("matches a.txt").stdout
-    expect section(report, "Minutes")[1..]
-      == List.filled_by(drawn.names.size, child => expected_row(ruling, child))
-    expect report.contains(
-      if ruling.mistakes == 0 { "no substitution was missed" } else { "takes {ruling.mistakes} " }
-    )
+    for style in Style.all {
+      report = run_command("matches a.txt{style.option}").stdout
+      expect section(report, "Minutes")[1..]
+        == List.filled_by(drawn.names.size, child => expected_row(ruling, child, style))
+      expect report.contains(
+        if ruling.mistakes == 0 { "no substitution was missed" } else { "takes {ruling.mistakes} " }
+      )
+    }
   })
 }
 
@@ -903,12 +928,13 @@ test "the printed questions are those of a plain model" (seed: u64) with scenari
 // Match `at` of a drawn season. The labels are in order of date.
 fn label_of(at: Int) -> Text { "2026-10-{10 + at}" }
 
-fn shortfall_lines(rulings: [Ruling], child: Int) -> List<Text> {
+fn shortfall_lines(rulings: [Ruling], child: Int, style: Style) -> List<Text> {
   var lines = List<Text>()
   for at, ruling in rulings {
     (greatest, promised) = (ruling.greatest[child], ruling.promised[child])
     if ruling.is_short(child) {
-      times = "at most {clock(greatest)} of the {clock(promised)} promised"
+      times = "at most {style.above(greatest)}{style.suffix} "
+        + "of the {style.above(promised)}{style.suffix} promised"
       caution = if ruling.has_contradictions { " (has contradictions)" } else { "" }
       lines.push("{label_of(at)}: {times}{caution}")
     }
@@ -917,30 +943,32 @@ fn shortfall_lines(rulings: [Ruling], child: Int) -> List<Text> {
   lines
 }
 
-fn expected_list(rulings: [Ruling], times: Int) -> List<Text> {
+fn expected_list(rulings: [Ruling], times: Int, style: Style) -> List<Text> {
   var lines = List<Text>()
   for count in reverse times..=rulings.size {
-    for child in drawn.everyone.filter(child => shortfall_lines(rulings, child).size == count) {
+    for child in drawn.everyone.filter(
+      child => shortfall_lines(rulings, child, style).size == count
+    ) {
       played = rulings.count(ruling => ruling.available[child] > 0).with_noun("match", "matches")
       lines.push("{drawn.names[child]} (Otters): short in {count} of {played}")
-      lines.append(shortfall_lines(rulings, child))
+      lines.append(shortfall_lines(rulings, child, style))
     }
   }
 
   if lines.is_empty() { ["Nobody"] } else { lines }
 }
 
-fn expected_totals(rulings: [Ruling], child: Int) -> Text {
+fn expected_totals(rulings: [Ruling], child: Int, style: Style) -> Text {
   there = rulings.filter(ruling => ruling.available[child] > 0)
   met = there.count(ruling => ruling.least[child] >= ruling.promised[child])
   doubtful = there.count(ruling => ruling.is_doubtful(child))
   short = there.count(ruling => ruling.is_short(child))
   unclear = there.size - met - doubtful - short
   times = [
-    there.sum(ruling => ruling.least[child]),
-    there.sum(ruling => ruling.greatest[child]),
-    there.sum(ruling => ruling.promised[child]),
-  ].map(clock)
+    style.below(there.sum(ruling => ruling.least[child])),
+    style.above(there.sum(ruling => ruling.greatest[child])),
+    style.above(there.sum(ruling => ruling.promised[child])),
+  ]
   "Otters {drawn.names[child]} {met} {unclear} {doubtful} {short} {times.join(" ")}"
 }
 
@@ -954,11 +982,33 @@ test "the printed season is that of a plain model" (seeds: [u64; 4], times: Few)
       write_file("{at}.txt", sheet.text().replace("2026-09-12", label_of(at)))
     }
 
-    report = run_command("season 2.txt 0.txt 3.txt 1.txt --times {times}").stdout
     heading = "Short in at least {times.with_noun("match", "matches")}"
-    expect section(report, heading) == expected_list(rulings, times)
-    expect section(report, "Season totals")[1..]
-      == drawn.everyone.map(child => expected_totals(rulings, child))
+    for style in Style.all {
+      report = run_command("season 2.txt 0.txt 3.txt 1.txt --times {times}{style.option}").stdout
+      expect section(report, heading) == expected_list(rulings, times, style)
+      expect section(report, "Season totals")[1..]
+        == drawn.everyone.map(child => expected_totals(rulings, child, style))
+    }
+  })
+}
+
+// The parts of a report that don't give playing time.
+fn other_parts(report: Str) -> List<Text> {
+  timed = ["Minutes\n", "Short in at least ", "Season totals\n"]
+  report.split_text("\n\n")
+    .filter(text => not timed.any(heading => text.starts_with(heading)))
+    .map(text => "{text}")
+}
+
+test "whole minutes leave the rest of each report as it is" (seed: u64) with scenarios {
+  sheet = coach.sheet(seed)
+  with_tool(() => {
+    write_file("a.txt", sheet.text())
+    for command in ["matches a.txt", "season a.txt"] {
+      exact = other_parts(run_command(command).stdout)
+      expect not exact.is_empty()
+      expect other_parts(run_command("{command} --whole-minutes").stdout) == exact
+    }
   })
 }
 

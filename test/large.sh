@@ -32,6 +32,9 @@ write_season 1
 "$PROGRAM" season team*.txt > season
 [ "$(grep -c 'short in' season)" = 10 ]
 [ "$(grep -c 'Child 18 (Team [0-9]*): short in 10 of 10 matches' season)" = 10 ]
+"$PROGRAM" season team*.txt --whole-minutes > rounded
+[ "$(grep 'short in' rounded)" = "$(grep 'short in' season)" ]
+[ "$(grep -c 'at most 0 min of the 20 min promised' rounded)" = 100 ]
 
 # Without those lineups, Child 18 may have come on in the missed change.
 write_season 0
@@ -39,6 +42,8 @@ write_season 0
 [ "$(grep -c '^It takes 2 missed substitutions' matches)" = 100 ]
 [ "$(grep -c 'Child 18 .* doubtful: up to 80:00 if more was missed' matches)" = 100 ]
 [ "$(grep -c SHORT matches)" = 0 ]
+"$PROGRAM" matches team*.txt --whole-minutes > rounded
+[ "$(grep -c 'Child 18 .* doubtful: up to 80 min if more was missed' rounded)" = 100 ]
 
 # So the coach is asked about Child 18 in every match. Once the answer is that they sat throughout,
 # those shortfalls are declared again.
