@@ -7,7 +7,7 @@
     out/playtime season examples/otters.txt
     out/playtime ask examples/otters.txt
 
-Each command takes any number of files. `matches` and `ask` cover every match unless they're given a date. `season` lists the children who were short in at least two matches, or in `--times N`. The exit code is 0 for any report, 2 if the input can't be used, and 3 if the report couldn't be written. A closed pipe, as with `| head`, ends it quietly by SIGPIPE.
+Each command takes any number of files. `matches` and `ask` cover every match unless they're given a date. `season` lists the children who were short in at least two matches, or in `--times N`. `matches` and `season` also take [`--whole-minutes`](#whole-minutes). The exit code is 0 for any report, 2 if the input can't be used, and 3 if the report couldn't be written. A closed pipe, as with `| head`, ends it quietly by SIGPIPE.
 
 Here is part of the first report. The volunteer missed the substitution that brought #7 on:
 
@@ -26,6 +26,23 @@ Here is part of the first report. The volunteer missed the substitution that bro
       examples/otters.txt:25: 33:20 goal 7
         This needs #7 Gus Novak on the field, but the earlier notes point to the bench.
           See line 23: 25:00 lineup 1 3 4 5 6
+
+## Whole minutes
+
+For a form with no boxes for seconds, add `--whole-minutes` to `matches` or `season`. The rows above become:
+
+    #  Child       Least  Greatest  Promised  Verdict
+    5  Elena Ruiz     16        30        20  unclear
+    7  Gus Novak      21        24        20  met
+    8  Hana Sato       5         6        20  SHORT by at least 14 min
+
+It rounds the Least, Greatest and Promised columns, and the times in verdicts and in the season list. Everything else keeps its seconds, and `ask` refuses the option, since its lines are copied back into the notes.
+
+Times aren't rounded to the nearest minute, but in the direction that keeps the report true:
+- **Down:** Least, and `SHORT by at least`. A shortfall of under a minute is `SHORT by at least 0 min`.
+- **Up:** Greatest, Promised, `at most` and `up to`.
+
+A shortfall or a season total is worked out from the exact times, and then rounded once. **Verdicts and the season list go by the exact times,** so a close one can't be worked out again from the rounded figures. A child can be short with `at most 10 min of the 10 min promised`, or have met a promise of 8 with a least of 7. Leave the option out to see why.
 
 ## What "possible" means
 
@@ -126,7 +143,7 @@ After a break the lineup is unknown, unless the break has a `lineup`, a `same`, 
 
 ## What's proved, and what's tested
 
-The proofs begin with a match whose lines have been read, and end with the lineups, rows, lists and questions that a report is made from. They cover the runs that finish, and assume that comparing two names does too.
+The proofs begin with a match whose lines have been read, and end with the lineups, rows, lists and questions that a report is made from. They cover the runs that finish, and assume that comparing two names does too. Times are the exact ones, before any rounding to whole minutes.
 
 Proved:
 - No lineup has more children than the allowed size. None names a child who is absent, hasn't arrived yet or has left, at any second that it covers.
@@ -137,7 +154,7 @@ Proved:
 - A second reading only adds gaps, and in a match with no clash nobody is doubtful. Where the gaps go is only tested.
 - No lineup goes against a confirmation: for each second of play that it covers, the child is certainly on the field, or certainly not. Every account that either reading allows obeys it too, so no time comes from one that doesn't.
 - There's a question for just the children who are unclear or doubtful, and it lists none of their confirmed play.
-- Each row of a match's Minutes table spells out that child's own least, greatest and promised times, and their verdict.
+- Each row of a match's Minutes table spells out that child's own least, greatest and promised times, and their verdict. With `--whole-minutes` the verdict is the same, and each time in the row is less than a minute from the exact one: never above it for the least time and a shortfall, and never below it for the others.
 - A match's list of contradictions has every note that raises the fewest mistakes needed to explain the match so far, and every note that was flagged as wrong by itself, and no other. The flagging is only tested.
 - The season list has exactly the children who were declared short in enough different matches, and its count of their shortfalls is that number of matches, so a doubtful match never counts. Input that gives a match twice is refused. What makes two names or two matches the same is only tested.
 
@@ -154,4 +171,5 @@ Only tested, mostly against a plain model that goes from random notes to the pri
 - Which confirmations are refused, and that one holds at the notes in the middle of it but not at those at its ends or in a break. Simulated matches with true confirmations also compare the results with what really happened.
 - That all of a question's listed play is really open, and how it's joined and ordered.
 - The reason that's given for a contradiction, and that the lines it quotes are enough to cause it, with none to spare.
-- Laying out and printing the reports, and the season report's other numbers: its totals, how many matches a child was there for, and the times beside each shortfall.
+- Laying out and printing the reports, and the season report's other numbers: its totals, how many matches a child was there for, and the times beside each shortfall, and which way each of those times is rounded.
+- That `--whole-minutes` chooses the rounding, and leaves the rest of each report as it is.

@@ -734,6 +734,10 @@ test "the README's example" with scenarios {
     expect report.contains("5  Elena Ruiz  16:00     30:00     20:00  unclear\n")
     expect report.contains("7  Gus Novak   21:40     24:00     20:00  met\n")
     expect report.contains("bench.\n      See line 23: 25:00 lineup 1 3 4 5 6\n\n")
+    rounded = run_command("matches otters.txt --date 2026-09-12 --whole-minutes").stdout
+    expect rounded.contains("5  Elena Ruiz     16        30        20  unclear\n")
+    expect rounded.contains("7  Gus Novak      21        24        20  met\n")
+    expect rounded.contains("8  Hana Sato       5         6        20  SHORT by at least 14 min\n")
     expect run_command("season otters.txt").stdout
       .starts_with("Short in at least 2 matches\n  Hana Sato (Otters): short in 2 of 2 matches\n")
   })
