@@ -143,33 +143,55 @@ After a break the lineup is unknown, unless the break has a `lineup`, a `same`, 
 
 ## What's proved, and what's tested
 
-The proofs begin with a match whose lines have been read, and end with the lineups, rows, lists and questions that a report is made from. They cover the runs that finish, and assume that comparing two names does too. Times are the exact ones, before any rounding to whole minutes.
+**The proofs don't say that a verdict matches what really happened.** They say that it follows from the [best accounts](#what-possible-means) of the match. Reading the notes, and working out from them which accounts are allowed and what counts as a mistake, is mostly only tested. A slip there can give a wrong time or verdict with everything below still true. The proofs also stop short of printing the report, and don't say that a run finishes.
 
-Proved:
-- No lineup has more children than the allowed size. None names a child who is absent, hasn't arrived yet or has left, at any second that it covers.
-- Each second between a `start` and its `end` is counted once and has one lineup. No other second is, so halftime never counts.
-- No child's greatest time, nor the time in a doubtful verdict, is more than the play that they were there for.
-- A child's promised time is the match's own percentage of the play that they were there for, rounded up to a second.
-- A child who was there for any play is declared short exactly when their greatest time is below that in both readings. They're doubtful exactly when it's below in the first alone, and the verdict then gives the second. They've met the promise exactly when their least time reaches it. So no best account of either reading keeps the promise to a child who's short, and none of the first breaks one that's met.
-- A second reading only adds gaps, and in a match with no clash nobody is doubtful. Where the gaps go is only tested.
-- No lineup goes against a confirmation: for each second of play that it covers, the child is certainly on the field, or certainly not. Every account that either reading allows obeys it too, so no time comes from one that doesn't.
-- There's a question for just the children who are unclear or doubtful, and it lists none of their confirmed play.
-- Each row of a match's Minutes table spells out that child's own least, greatest and promised times, and their verdict. With `--whole-minutes` the verdict is the same, and each time in the row is less than a minute from the exact one: never above it for the least time and a shortfall, and never below it for the others.
-- A match's list of contradictions has every note that raises the fewest mistakes needed to explain the match so far, and every note that was flagged as wrong by itself, and no other. The flagging is only tested.
-- The season list has exactly the children who were declared short in enough different matches, and its count of their shortfalls is that number of matches, so a doubtful match never counts. Input that gives a match twice is refused. What makes two names or two matches the same is only tested.
+### Proved
 
-Checked on every run, by a check that's proved: the least and greatest times cover every best account, and each is reached by one. The search itself isn't proved, so if its answer ever failed the check, the program would stop instead of reporting. The proofs about lineups, verdicts and contradictions rest on this check.
+Times here are the exact ones, unless whole minutes are mentioned.
 
-Also checked on every run, by a check that's proved: each account that's considered for a child keeps their promise exactly when it gives them what they need of their listed play.
+Lineups and times:
+- No lineup has more children than the allowed size, or names a child who is absent, hasn't arrived yet or has left.
+- Each second between a `start` and its `end` is counted once and has one lineup. No other second is counted, so halftime never is.
+- No child is credited with more play than they were there for, even in a doubtful verdict.
+- No lineup goes against a confirmation, and nor does any account that a time comes from.
 
-Only tested, mostly against a plain model that goes from random notes to the printed report:
+Verdicts, for a child who was there for any play:
+- Their promised time is the match's percentage of the play that they were there for, rounded up to a second.
+- They've **met** the promise exactly when their least time reaches it.
+- They're **short** exactly when their greatest time is below it in both readings.
+- They're **doubtful** exactly when it's below in the first reading alone. The verdict then gives their greatest time in the second.
+- A second reading changes nothing but to add gaps. In a match with no clash, nobody is doubtful.
+
+Reports:
+- Each row of a match's Minutes has that child's own times and verdict.
+- With `--whole-minutes`, that row has the same verdict, and each time in it is rounded [as described above](#whole-minutes), by less than a minute.
+- A match's contradictions are all of its clashes and all of the notes that were found to be wrong by themselves, and no others.
+- `ask` has a question for each child who's unclear or doubtful, and for nobody else. It never lists play that's already confirmed for that child.
+- The season list has exactly the children who were declared short in enough different matches, each with the number of those matches. A doubtful match never counts.
+- Input that gives a match twice is refused.
+
+### Checked on every run
+
+The code that finds these answers isn't proved, but a proved check looks at each one. If a check ever failed, the program would stop instead of reporting. The proofs above rest on the first check.
+- A child's least and greatest times cover every best account, and each is reached by one.
+- A question from `ask` decides the promise: a best account keeps it exactly when the child plays what they need of the listed play.
+
+### Only tested
+
+Most of these are tested against a plain model of the rules, on random notes. Simulated matches, with missed changes, wrong numbers and true confirmations, also compare the results with what really happened.
+
+Reading the notes:
 - Reading the files, including the size, the promise and the confirmations, the order of notes that have the same time, and that usable notes aren't refused.
-- Turning the notes into the evidence that an account is judged by: who was seen where, how many places the team fills, and which changes a substitution, a gap or a break allows. Simulated matches with a careless volunteer also compare the results with what really happened.
-- Finding the substitutions that the other notes leave no room for, and which periods then become a gap. The proved times and lineups take that gap as given, and the proved contradictions are those without it.
-- Which clashes are in doubt for a child, and where their second reading's gaps begin and end. Simulated matches with a missed change also compare the shortfalls with what really happened.
+- What makes two names, or two matches, the same.
+- Who was seen where, how many places the team fills, and which changes a substitution, a gap, a break or a child's coming or going allows.
+- Finding the notes that are wrong by themselves, such as a number that nobody wears.
+- Finding the substitutions that the other notes leave no room for, and which periods then become a gap. Times and lineups allow for that gap, and clashes are found without it.
+- Which clashes are in doubt for a child, and so whether their second reading has gaps, and where.
+- Which confirmations are refused, and that one holds at the notes in the middle of it but not at those at its ends or in a break.
+
+Writing the reports:
 - Which children a lineup calls certain or possible, other than the confirmed ones.
-- Which confirmations are refused, and that one holds at the notes in the middle of it but not at those at its ends or in a break. Simulated matches with true confirmations also compare the results with what really happened.
 - That all of a question's listed play is really open, and how it's joined and ordered.
 - The reason that's given for a contradiction, and that the lines it quotes are enough to cause it, with none to spare.
-- Laying out and printing the reports, and the season report's other numbers: its totals, how many matches a child was there for, and the times beside each shortfall, and which way each of those times is rounded.
-- That `--whole-minutes` chooses the rounding, and leaves the rest of each report as it is.
+- The season report's totals, how many matches a child was there for, the times beside each shortfall, and how those times are rounded.
+- Laying out and printing the reports, that the options take effect, and that `--whole-minutes` changes nothing else.
