@@ -130,6 +130,45 @@ test "a field with nobody on it is reported as that" with scenarios {
   })
 }
 
+// The lineups, the children's minutes and the contradictions in the report on a small match.
+fn findings(body: Str) -> List<Text> {
+  write_file("a.txt", small_file(body))
+  report = run_command("matches a.txt").stdout
+  section(report, "Lineups") + section(report, "Minutes")[1..] + section(report, "Contradictions")
+}
+
+// Halves from 0 to 20 and from 25 to 45.
+fn halves(starters: Str, in_break: Str) -> Text {
+  "0 start; 0 lineup {starters}; 20 end; {in_break}; 25 start; 45 end"
+}
+
+test "a child who leaves in a break may be the one who's replaced later in it" with scenarios {
+  with_tool(() => {
+    expect findings(halves("1 ?", "21 leaves Bo; {each(21, 24)} sub on 3")) == [
+      "Period 1 0:00 to 20:00 1 and 1 of (2 4)",
+      "Period 2 25:00 to 45:00 3 and 1 of (1 4)",
+      "1 Ava 20:00 40:00 20:00 met",
+      "2 Bo 0:00 20:00 10:00 unclear",
+      "3 Cy 20:00 20:00 20:00 met",
+      "4 Di 0:00 40:00 20:00 unclear",
+    ]
+  })
+}
+
+test "a child who leaves in a break keeps the half that the notes give them" with scenarios {
+  with_tool(() => {
+    (starters, sub) = each(("1 ?", "off 2 on 3"), ("1 2", "on 3"))
+    expect findings(halves(starters, "21 leaves Bo; 24 sub {sub}")) == [
+      "Period 1 0:00 to 20:00 1 2",
+      "Period 2 25:00 to 45:00 1 3",
+      "1 Ava 40:00 40:00 20:00 met",
+      "2 Bo 20:00 20:00 10:00 met",
+      "3 Cy 20:00 20:00 20:00 met",
+      "4 Di 0:00 0:00 20:00 SHORT by at least 20:00",
+    ]
+  })
+}
+
 test "matches come in order of date, and --date picks a day" with scenarios {
   with_tool(() => {
     write_file("a.txt", small_file("0 start; 9 end; match 2026-09-05 v Voles; 0 start; 9 end"))
