@@ -26,4 +26,6 @@ pub fn answered(sheet: Sheet, seed: u64) -> Sheet {
 
 pub fn sheet(seed: u64) -> Sheet { answered(drawn.sheet(seed), seed) }
 
+pub fn busy_sheet(seed: u64) -> Sheet { answered(drawn.sheet(seed, is_busy: true), seed) }
+
 pub fn steadied_sheet(seed: u64) -> Sheet { answered(drawn.sheet(seed).steadied(), seed) }

@@ -118,6 +118,7 @@ test "every contradiction that a plain model finds is shown, and no other" (seed
     drawn.sheet(seed).steadied(),
     coach.sheet(seed),
     coach.steadied_sheet(seed),
+    coach.busy_sheet(seed),
   )
   shown = found_in(sheet)
   for at, objection in referee.objections(sheet) {
@@ -134,18 +135,18 @@ test "every contradiction that a plain model finds is shown, and no other" (seed
 }
 
 test "the quoted lines are enough to cause a clash, and each is needed for it" (seed: u64) {
-  sheet = each(drawn.sheet(seed), coach.sheet(seed))
+  sheet = each(drawn.sheet(seed), coach.sheet(seed), drawn.sheet(seed, is_busy: true))
   objections = referee.objections(sheet)
   for shown in found_in(sheet) {
     at = shown.line.number - sheet.entries[0].line
     entry = sheet.entries[at]
 
     // An arrival later in the same break counts from the break's beginning.
-    arrivals = referee.stoppage(sheet, entry)
-      .filter(other => { other.line > entry.line and other.happening is :arrives(_) })
-
-    quoted = (sheet.entries[..at] + arrivals).filter(earlier => {
+    arrivals = referee.stoppage(sheet, entry).filter(other => other.happening is :arrives(_))
+    quoted = sheet.entries.filter(earlier => {
       shown.earlier.has(Line { number: earlier.line, text: earlier.text() })
+        and (arrivals.has(earlier)
+          or referee.turn_of(sheet, earlier.line) < referee.turn_of(sheet, entry.line))
     })
 
     expect shown.line.text == entry.text() and quoted.size == shown.earlier.size

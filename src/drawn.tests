@@ -97,7 +97,21 @@ fn Volunteer.write_some(edit self) {
   for _ in 0..@rng.below(3) { @write_any() }
 }
 
-pub fn sheet(seed: u64) -> Sheet {
+fn Volunteer.write_changes(edit self) {
+  for _ in 0..@rng.below(4) {
+    happening: Happening = match @rng.below(6) {
+      0 => :lineup(@shirts(@sheet.size))
+      1 => :bench(@shirts(1))
+      2 => :sub([], @shirts(1))
+      else => :sub(@shirts(1), @shirts(1))
+    }
+
+    @write(happening)
+  }
+}
+
+// A busy match has more notes in its break, and more children leave then.
+pub fn sheet(seed: u64, is_busy: Bool = false) -> Sheet {
   var rng = random.new(seed)
   absent = everyone.filter(_ => rng.below(8) == 0)
   coming = everyone.filter(child => not absent.has(child))
@@ -117,11 +131,13 @@ pub fn sheet(seed: u64) -> Sheet {
 
     volunteer.write_some()
     if ends.has(tick) { volunteer.write(:end) }
+    is_rush = is_busy and ends[0] <= tick <= kickoffs[1]
+    if is_rush { volunteer.write_changes() }
     if ends[0] <= tick <= kickoffs[1] and volunteer.rng.below(5) == 0 { volunteer.write(:same) }
     if kickoffs.has(tick) { volunteer.write(:start) }
     if ends.has(tick) or kickoffs.has(tick) { volunteer.write_some() }
 
-    leaving = there.filter(_ => volunteer.rng.below(25) == 0)
+    leaving = there.filter(_ => volunteer.rng.below(if is_rush { 6 } else { 25 }) == 0)
     for child in leaving { volunteer.write(:leaves(child)) }
     there.retain(child => not leaving.has(child))
     gone = gone.filter(child => not returning.has(child)) + leaving

@@ -868,6 +868,7 @@ test "the printed minutes and verdicts are those of a plain model" (seed: u64) w
     drawn.sheet(seed).steadied(),
     coach.sheet(seed),
     coach.steadied_sheet(seed),
+    drawn.sheet(seed, is_busy: true),
   )
   ruling = referee.ruling(sheet)
   with_tool(() => {
@@ -1018,7 +1019,7 @@ fn expected_totals(rulings: [Ruling], child: Int, style: Style) -> Text {
 type Few = Int where 1 <= it <= 3
 
 test "the printed season is that of a plain model" (seeds: [u64; 4], times: Few) with scenarios {
-  sheets = seeds.map(drawn.sheet)
+  sheets = seeds.map(seed => drawn.sheet(seed))
   rulings = sheets.map(referee.ruling)
   with_tool(() => {
     for at, sheet in sheets {

@@ -25,7 +25,7 @@ data Confirmed { child: Int, is_on: Bool, until: Int }
 
 type Referee {
   sheet: read Sheet,
-  there: List<Int>,
+  there: List<Int>,  // a child is in it twice if their return is read before their leaving
   places: Int,
   ways: List<Way>,
   available: List<Int>,
@@ -104,8 +104,51 @@ fn moves(sheet: Sheet, entry: Entry, child: Int) -> List<Happening> {
     .filter(what => what == :arrives(child) or what == :leaves(child))
 }
 
+// The whistles on either side of halftime.
+fn halftime(sheet: Sheet) -> (Entry, Entry) {
+  whistles = sheet.entries.filter(entry => entry.happening is :start | :end)
+  (whistles[1], whistles[2])
+}
+
+// The entries after the first of those whistles, until there's play again.
+fn in_break(sheet: Sheet) -> List<Entry> {
+  (end, kickoff) = halftime(sheet)
+  sheet.entries.filter(entry => entry.line > end.line and entry.time <= kickoff.time)
+}
+
+// The entries in the order in which they're read. One that's put off takes the time at which it is.
+pub fn as_read(sheet: Sheet) -> List<Entry> {
+  (end, kickoff) = halftime(sheet)
+  last =
+    in_break(sheet).last_where(entry => entry.happening is :sub(_, _)) else return sheet.entries
+  put_off = sheet.entries.filter(entry => {
+    end.line < entry.line < min(kickoff.line, last.line) and entry.happening is :leaves(_)
+  })
+
+  sheet.entries.filter(entry => entry.line <= last.line and not put_off.has(entry))
+    + put_off.map(entry => Entry { ..entry, time: last.time })
+    + sheet.entries.filter(entry => entry.line > last.line)
+}
+
+// Where the entry on a line comes in that order.
+pub fn turn_of(sheet: Sheet, line: Int) -> Size {
+  as_read(sheet).find_where(entry => entry.line == line) else panic("every entry is read")
+}
+
+// Whether the child has left before this entry was written, and isn't back before there's play.
+fn has_gone(sheet: Sheet, entry: Entry, child: Int) -> Bool {
+  last = stoppage(sheet, entry).last_where(other => {
+    other.happening == :arrives(child) or other.happening == :leaves(child)
+  })
+
+  last is some(move) and move.happening is :leaves(_) and move.line < entry.line
+}
+
 fn Referee.pool_at(self, entry: Entry) -> List<Int> {
-  if @is_in_play and entry.happening is not :arrives(_) { return @there }
+  if @is_in_play and entry.happening is not :arrives(_) {
+    return everyone.filter(child => @there.has(child))
+  }
+
   later = stoppage(@sheet, entry).filter(other => other.line > entry.line)
   everyone.filter(
     child => @there.has(child) or later.any(other => other.happening == :arrives(child))
@@ -149,12 +192,16 @@ fn Referee.see(edit self, on: [Int], benched: [Int]) {
   }
 }
 
-// The children that these numbers can be taken to name.
-fn Referee.named(self, shirts: [Int]) -> List<Int> { @pool.filter(child => shirts.has(child)) }
+// The children that these numbers in an entry can be taken to name.
+fn Referee.named(self, entry: Entry, shirts: [Int]) -> List<Int> {
+  @pool_at(entry).filter(child => {
+    shirts.has(child) and (entry.happening is :sub(_, _) or not has_gone(@sheet, entry, child))
+  })
+}
 
 fn Referee.substitute(edit self, entry: Entry, off_shirts: [Int], on_shirts: [Int]) {
-  off = @named(off_shirts).filter(child => not on_shirts.has(child))
-  on = @named(on_shirts).filter(child => not off_shirts.has(child))
+  off = @named(entry, off_shirts).filter(child => not on_shirts.has(child))
+  on = @named(entry, on_shirts).filter(child => not off_shirts.has(child))
   coming = @pool.filter(child => moves(@sheet, entry, child).first() is some(:arrives(_)))
   going = @pool.filter(child => moves(@sheet, entry, child).last() is some(:leaves(_)))
 
@@ -176,11 +223,11 @@ fn Referee.substitute(edit self, entry: Entry, off_shirts: [Int], on_shirts: [In
 }
 
 fn is_break_watched(sheet: Sheet, end: Entry) -> Bool {
-  later = sheet.entries.filter(entry => entry.line > end.line)
-  kickoff = later.first_where(entry => entry.happening is :start) else return false
-  in_break = later.filter(entry => entry.time <= kickoff.time).map(entry => entry.happening)
+  (first_end, kickoff) = halftime(sheet)
+  if end != first_end { return false }
+  noted = in_break(sheet).map(entry => entry.happening)
   sheet.entries.any(entry => entry.happening is :same and end.time <= entry.time <= kickoff.time)
-    or (in_break.any(what => what is :sub(_, _)) and not in_break.any(what => what is :lineup(_)))
+    or (noted.any(what => what is :sub(_, _)) and not noted.any(what => what is :lineup(_)))
 }
 
 fn Referee.is_left_out(self, entry: Entry) -> Bool {
@@ -218,9 +265,9 @@ fn Referee.follow(edit self, entry: Entry, heeded: [Int]) {
     :resume => @is_in_gap = false
     :players(count) => @places = count
     :arrives(child) => @there.push(child)
-    :leaves(child) => @there.retain(other => other != child)
-    :lineup(shirts) | :goal(shirts) => @see(@named(shirts), [])
-    :bench(shirts) => @see([], @named(shirts))
+    :leaves(child) => _ = @there.remove(@there.find(child) else panic("they were there"))
+    :lineup(shirts) | :goal(shirts) => @see(@named(entry, shirts), [])
+    :bench(shirts) => @see([], @named(entry, shirts))
     :sub(off, on) => @substitute(entry, off, on)
     :confirmed(child, is_on, until) => if heeded.has(child) {
       @confirmed.push(Confirmed { child, is_on, until })
@@ -243,7 +290,7 @@ fn Referee.new(sheet: Sheet) -> Referee {
 }
 
 fn Referee.follow_all(edit self) {
-  for entry in copy @sheet.entries { @follow(entry, everyone) }
+  for entry in as_read(@sheet) { @follow(entry, everyone) }
 }
 
 // Leaves out those that may only say who filled a new place, or gave one up.
@@ -274,7 +321,7 @@ pub fn fewest_mistakes(sheet: Sheet) -> Int { best_way(sheet).mistakes }
 // Whether any way obeys the confirmations on these lines.
 pub fn can_obey_lines(sheet: Sheet, lines: [Int]) -> Bool {
   var referee = Referee(sheet)
-  for entry in sheet.entries {
+  for entry in as_read(sheet) {
     referee.follow(entry, everyone.filter(_ => lines.has(entry.line)))
   }
 
@@ -302,14 +349,14 @@ data Landmark { is_unknown_before: Bool, is_full_lineup: Bool }
 
 fn landmarks(sheet: Sheet) -> List<Landmark> {
   var referee = Referee.doubting(sheet), found = List<Landmark>()
-  for entry in sheet.entries {
+  for entry in as_read(sheet) {
     is_unknown_before = referee.is_in_gap
       or referee.doubted_spells.has(referee.spell)
       or not (referee.is_in_play or referee.is_break_followed)
     referee.follow(entry, everyone)
     is_full_lineup = entry.happening is :lineup(shirts) | :goal(shirts)
       and not referee.is_left_out(entry)
-      and referee.named(shirts).size >= referee.team_size
+      and referee.named(entry, shirts).size >= referee.team_size
     found.push(Landmark { is_unknown_before, is_full_lineup })
   }
 
@@ -344,9 +391,10 @@ fn second_gaps(marks: [Landmark], objected: [Objection], child: Int) -> Set<Int>
 // The best way, if the volunteer had written a gap just before each of these entries.
 fn best_way_with_gaps(fresh: Referee, gaps: Set<Int>) -> Way {
   var referee = copy fresh
-  for at, entry in fresh.sheet.entries {
+  entries = as_read(fresh.sheet)
+  for at, entry in entries {
     if gaps.has(at) and not referee.is_in_gap {
-      previous = fresh.sheet.entries[at - 1]
+      previous = entries[at - 1]
       referee.follow(Entry { ..previous, happening: :gap }, everyone)
       referee.follow(Entry { ..previous, time: entry.time, happening: :resume }, everyone)
     }
@@ -359,7 +407,7 @@ fn best_way_with_gaps(fresh: Referee, gaps: Set<Int>) -> Way {
 
 // Each child's greatest time in their second reading.
 fn second_greatest(sheet: Sheet) -> List<Int> {
-  (marks, objected, fresh) = (landmarks(sheet), objections(sheet), Referee.doubting(sheet))
+  (marks, objected, fresh) = (landmarks(sheet), objections_as_read(sheet), Referee.doubting(sheet))
   everyone.map(
     child => best_way_with_gaps(fresh, second_gaps(marks, objected, child)).greatest[child]
   )
@@ -372,7 +420,7 @@ pub type Presence = always | sometimes | not_at_all
 pub fn presences(sheet: Sheet, child: Int, is_doubtful: Bool) -> List<Presence> {
   var readings: List<Set<Int>> = [Set<Int>()]
   if is_doubtful {
-    readings.push(second_gaps(landmarks(sheet), objections(sheet), child))
+    readings.push(second_gaps(landmarks(sheet), objections_as_read(sheet), child))
   }
 
   fresh = Referee.doubting(sheet)
@@ -405,7 +453,7 @@ pub fn Ruling.is_doubtful(self, child: Int) -> Bool {
 
 pub fn ruling(sheet: Sheet) -> Ruling {
   var referee = Referee.doubting(sheet), has_flaws = not referee.doubted_spells.is_empty()
-  for entry in sheet.entries {
+  for entry in as_read(sheet) {
     if not referee.flaws(entry).is_empty() { has_flaws = true }
     referee.follow(entry, everyone)
   }
@@ -447,11 +495,12 @@ fn Referee.added_mistakes(self, entry: Entry, children: [Int]) -> Int {
 // The same, if the numbers in the earlier notes count only on the `believed` lines.
 pub fn mistakes_added_to(sheet: Sheet, believed: [Int], entry: Entry, children: [Int]) -> Int {
   var referee = Referee(sheet)
-  for earlier in sheet.entries.filter(earlier => earlier.line < entry.line) {
+  (entries, turn) = (as_read(sheet), turn_of(sheet, entry.line))
+  for earlier in entries[..turn] {
     referee.follow(earlier, everyone.filter(_ => believed.has(earlier.line)))
   }
 
-  referee.added_mistakes(entry, children)
+  referee.added_mistakes(entries[turn], children)
 }
 
 // What's wrong with a note by itself, each in words that its reason has to include.
@@ -462,7 +511,7 @@ fn Referee.flaws(self, entry: Entry) -> List<Text> {
   var flaws = List<Text>()
   if shirts.has(drawn.unworn) { flaws.push("Nobody wears #{drawn.unworn}") }
   for child in everyone.filter(child => shirts.has(child)) {
-    if not pool.has(child) {
+    if not @named(entry, shirts).has(child) {
       flaws.push("{names[child]} wasn't there")
     } else if shirts.count(shirt => shirt == child) > 1 {
       flaws.push("{names[child]} is named twice")
@@ -488,9 +537,14 @@ pub data Objection { flaws: List<Text>, is_clash: Bool, misplaced: List<Int>, ne
 
 // Returns one for each of the sheet's entries.
 pub fn objections(sheet: Sheet) -> List<Objection> {
+  found = objections_as_read(sheet)
+  sheet.entries.map(entry => found[turn_of(sheet, entry.line)])
+}
+
+fn objections_as_read(sheet: Sheet) -> List<Objection> {
   var referee = Referee(sheet), found = List<Objection>()
   doubted = without_room(sheet)
-  for entry in sheet.entries {
+  for entry in as_read(sheet) {
     misplaced = everyone.filter(child => {
       entry.shirts().has(child) and referee.added_mistakes(entry, [child]) > 0
     })

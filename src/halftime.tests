@@ -1,0 +1,93 @@
+// Plays matches in which a lot happens at halftime, and has a volunteer note it truly but in any
+// order. Then it compares the review with what really happened.
+import random
+import ./drawn { Entry, Happening, Sheet, everyone, unknown }
+import ./review
+import ./team_file
+
+const half = 20 * 60
+
+type Halftime {
+  rng: random.Rng,
+  is_vague: Bool,  // whether the volunteer misses some numbers
+  on: List<Int>,
+  bench: List<Int>,
+  notes: List<Happening> = [],  // from the `end` to the last note at the time of the `start`
+}
+
+fn Halftime.chance(edit self, one_in: Int) -> Bool { @rng.below(one_in) == 0 }
+
+fn Halftime.shirts(edit self, children: [Int]) -> List<Int> {
+  children.map(child => if @is_vague and @chance(3) { unknown } else { child })
+}
+
+fn Halftime.substitute(edit self) {
+  (place, seat) = (@rng.below(@on.size), @rng.below(@bench.size))
+  swap(edit @on[place], edit @bench[seat])
+  (off, on) = (@shirts([@bench[seat]]), @shirts([@on[place]]))
+  @notes.push(:sub(if @is_vague and @chance(3) { [] } else { off }, on))
+}
+
+// Writes a note anywhere from position `first` up to the kickoff, and returns where.
+fn Halftime.write_in_break(edit self, take note: Happening, first: Int = 0) -> Int {
+  kickoff = @notes.find(:start) else panic("the kickoff is noted first")
+  at = first + @rng.below(kickoff - first + 1)
+  @notes.insert(at, note)
+  at
+}
+
+// Anyone may go, but those who are about to play come back.
+fn Halftime.come_and_go(edit self) {
+  for child in @on + @bench {
+    if not @chance(3) { continue }
+    at = @write_in_break(:leaves(child))
+    if @on.has(child) or @chance(3) { _ = @write_in_break(:arrives(child), at + 1) }
+  }
+}
+
+// The notes, and who really played each half.
+data Played { sheet: Sheet, halves: List<List<Int>>, is_vague: Bool }
+
+fn play(seed: u64) -> Played {
+  var rng = random.new(seed), squad = copy everyone
+  rng.shuffle(edit squad)
+  size = 2 + rng.below(2)
+  count = size + 1 + rng.below(squad.size - size)
+  (starters, is_vague) = (copy squad[..size], rng.below(2) == 0)
+  var halftime = Halftime { rng, is_vague, on: starters, bench: copy squad[size..count] }
+  first_half: List<Happening> = [:start, :lineup(halftime.shirts(starters)), :end]
+
+  for _ in 0..1 + halftime.rng.below(3) { halftime.substitute() }
+  kickoff = if halftime.chance(3) {
+    halftime.rng.below(halftime.notes.size)
+  } else {
+    halftime.notes.size
+  }
+
+  halftime.notes.insert(kickoff, :start)
+  if halftime.chance(2) { _ = halftime.write_in_break(:same) }
+  halftime.come_and_go()
+
+  var entries = List<Entry>(), time = 0, is_in_play = false
+  for happening in first_half + halftime.notes + [Happening.end] {
+    if happening is :end { time += half } else if not is_in_play { time += 10 }
+    if happening is :start | :end { is_in_play = happening is :start }
+    entries.push(Entry { line: 0, time, happening })
+  }
+
+  (there_at_first, absent) = (copy squad[..count], copy squad[count..])
+  sheet = Sheet { size, promise: 50, absent, there_at_first, entries }
+  Played { sheet, halves: [starters, halftime.on], is_vague }
+}
+
+test "true halftime notes agree and cover the truth, in whatever order they come" (seed: u64) {
+  played = play(seed)
+  reviewed = review.of("file", team_file.parse(played.sheet.text())[0])
+  expect reviewed.contradictions.is_empty()
+  for child, standing in reviewed.standings {
+    seconds = half * played.halves.count(lineup => lineup.has(child))
+    expect standing.time.least <= seconds <= standing.time.greatest
+    expect played.is_vague or standing.time.least == standing.time.greatest
+    expect standing.verdict != :short or 2 * seconds < standing.available
+  }
+}
