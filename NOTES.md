@@ -17,9 +17,10 @@
 8. A match with no clash keeps all the verdicts of its first reading.
 9. No lineup or time, in either reading, goes against a confirmation. It's never taken for a mistake, and confirmations that no account can obey are refused.
 10. Each account that `ask` considers for a child keeps their promise exactly when it gives them what they need of their listed play. Their confirmed play is never listed.
-11. Notes with no confirmation get the reports that they got before there were confirmations.
+11. The rules about confirmations change no report on notes that have none.
 12. `--whole-minutes` never changes a verdict, or who is on the season list. Those go by the exact times.
 13. A time in whole minutes is less than a minute from the exact one, and never says more than is known. A least time and a shortfall are rounded down, and a greatest time, an `at most` and an `up to` are rounded up. So the printed bounds still cover every best account, though it's the exact ones that are reached.
+14. A true `leaves` note never causes a contradiction or a false shortfall by coming before its break's substitutions.
 
 ## Other rules
 
@@ -30,7 +31,7 @@
 - The team fills all its places whenever enough children are there, and otherwise plays everyone. A `players` note lasts through breaks, and a `gap` lasts until its `resume` or the end of the match.
 - Times and attendance are taken as written. Attendance goes by name, so that a mistyped number can't make the wrong child absent.
 - Notes are sorted by time, and ties stay as written, except that a child is there for every note at the time when they arrive or leave. So a child who leaves and comes back needs two different times, or the file is refused.
-- Children who arrive with no play between them, at one time or in one break, arrive together: any of them may take an empty place. So too for leaving: none of them is a spare player for another. A child who arrives in a break is there for all of its notes, and one who goes and comes back within it keeps their place.
+- Children who arrive with no play between them, at one time or in one break, arrive together: any of them may take an empty place. So too for leaving: none of them is a spare player for another. A child who arrives in a break is there for all of its notes, and one who goes and comes back within it keeps their place. A child who leaves in a break is there for all of its substitutions, including those at the time of its kickoff, and may be the one who's replaced.
 - A number that nobody wears, that belongs to a child who isn't there, or that's on both sides of a substitution is shown as a contradiction and then read as `?`. It adds nothing to the count of mistakes.
 - One sighting of a child who should be on the bench may be a wrong number, so it never raises their least time or lowers their greatest. It can raise their greatest only if missed substitutions explain it with as few mistakes as a wrong number does. Otherwise it changes no minutes, but it's shown as a contradiction and can make them doubtful.
 - A `?` stands for a child, so a `bench` note can't count more children than there are to spare.

@@ -139,7 +139,9 @@ Each note begins with a time, as `12` or `12:30`, in minutes and seconds on one 
 
 The team is taken to fill its places, so `sub off 4` means that somebody came on. If nobody did, note the smaller team with `players`, and then who went off with `bench`.
 
-After a break the lineup is unknown, unless the break has a `lineup`, a `same`, or the substitutions that were made.
+After a break the lineup is unknown, unless the break has a `lineup`, a `same`, or the substitutions that were made. A break's substitutions include those at the time of its kickoff.
+
+- **A child who leaves in a break** is there for all of its substitutions, and may be the one who's replaced. One who comes back within it keeps their place.
 
 ## What's proved, and what's tested
 

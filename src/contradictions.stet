@@ -197,14 +197,14 @@ fn late_arrivals(game: Match, spans: [Span]) -> List<Size> {
     if mark == :on_field { of_players.push(last_away.note + wait) }
   }
 
-  if of_players.is_empty() { arrivals.sorted() } else { of_players.sorted() }
+  if of_players.is_empty() { arrivals } else { of_players }
 }
 
 // The earlier lines that are enough to cause the last span's clash, with none to spare. The last
 // line that placed `child` is preferred, if it's enough.
 fn lines_against(game: Match, spans: [Span], child: Size?) -> List<Line> {
   last = spans[spans.size - 1]
-  sightings = spans.filter(span => span.note < last.note and span.marks.any(is_sighting))
+  sightings = spans.filter(span => span.note != last.note and span.marks.any(is_sighting))
   var suspects = sightings.map(span => span.note)
   suspects.dedup()
   latest = sightings.last_where(span => {
@@ -227,7 +227,7 @@ fn lines_against(game: Match, spans: [Span], child: Size?) -> List<Line> {
     needed = late_arrivals(game, spans)
   }
 
-  needed.map(note => game.notes[note].line)
+  needed.sorted().map(note => game.notes[note].line)
 }
 
 fn explain_misplaced(game: Match, spans: [Span], child: Size) -> Contradiction {

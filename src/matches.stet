@@ -241,6 +241,11 @@ pub fn Match.is_at_break(self, time: Seconds) -> Bool {
   any at in 1..@periods.size { @periods[at - 1].end <= time <= @periods[at].start }
 }
 
+// The position of the `end` that finishes the match.
+pub fn Match.last_whistle(self) -> Size {
+  @notes.find_last_where(note => note.event is :end) else panic("a match has a period")
+}
+
 // When play next goes on: at this very time, at the next kickoff, or after the match not at all.
 pub fn Match.next_play(self, time: Seconds) -> Seconds {
   max(time, @periods.first_where(period => time < period.end)?.start else seconds_per_day)

@@ -4,6 +4,9 @@
 // places before it and after it, and a free entry between them. The play between notes has no
 // marks. A confirmation begins with a sighting in each period, and is repeated in every span that
 // it covers.
+//
+// The order of a break's notes says little, since they're all about one change of lineup. So those
+// that tell how the change came out wait, and are laid out after the notes that make it.
 part proofs/timeline
 
 import ./accounts { Confirmed, Mark, Seconds, Span, is_away, seconds_available, seconds_per_day }
@@ -98,6 +101,8 @@ type Builder {
   is_break_followed: Bool = false,  // the latest one
   // From a break until the next evidence, nothing is known about the lineup.
   is_lineup_open: Bool = true,
+  last_change: Size = 0,  // the note that the latest break's others wait for
+  waiting: List<Size> = [],
 }
   claim @places <= @game.allowed_size and @is_there.size == @game.roster.size
   claim every child in 0..@is_there.size {
@@ -121,11 +126,27 @@ fn Builder.is_expected(self, child: Size) -> Bool {
   false
 }
 
-// Whether the current note can put a child on the field. Children who arrive with no play between
-// them arrive together, and in a break the team is picked from all who'll be there by the kickoff.
+// Whether the child leaves in a note that's waiting, among the match's first `count`.
+fn Builder.is_leaving(self, child: Size, count: Size) -> Bool {
+  not @game.roster[child].is_absent and @waiting.any(note => {
+    note < count
+      and @game.notes[note].event is :leaves(name)
+      and matches.find_child(@game.roster, name) == child
+  })
+}
+
+// Whether a child can be on the field at the current note. Children who arrive with no play between
+// them arrive together. In a break the team is picked from all who'll be there by the kickoff, and
+// those who leave stay on hand until it's been picked.
 fn Builder.is_on_hand(self, child: Size) -> Bool {
   looks_ahead = not @is_in_play or @game.notes[@note].event is :arrives(_)
-  @is_there[child] or (looks_ahead and @is_expected(child))
+  @is_there[child] or (looks_ahead and @is_expected(child)) or @is_leaving(child, @game.notes.size)
+}
+
+// Only a substitution can name a child who has left and is still on hand.
+fn Builder.can_name(self, child: Size) -> Bool {
+  has_gone = @is_leaving(child, @note) and not (@is_there[child] or @is_expected(child))
+  @is_on_hand(child) and (not has_gone or @game.notes[@note].event is :sub(_, _))
 }
 
 // The team fills all of its places, or else plays everyone who can.
@@ -232,7 +253,7 @@ fn Builder.identify(edit self, shirts: [Shirt]) -> List<Size> {
     :written(number) = shirt else continue
     match @game.wearer(number) {
       none => @flag(:not_on_roster(number))
-      some(child) if not @is_on_hand(child) => @flag(:not_there(child))
+      some(child) if not @can_name(child) => @flag(:not_there(child))
       some(child) if children.has(child) => @flag(:named_twice(child))
       some(child) => children.push(child)
     }
@@ -280,6 +301,8 @@ fn Builder.add_sub(edit self, off_shirts: [Shirt], on_shirts: [Shirt]) {
   @add_span(0, entries, sightings(on, :on_field) + sightings(to_bench, :on_bench))
 }
 
+fn Builder.is_in_break(self) -> Bool { not @is_in_play and @game.is_at_break(@now) }
+
 fn Builder.set_attendance(edit self, note: Note, name: Str, is_there: Bool) {
   child = matches.child_named(@game.roster, name, note.line)
   if @game.roster[child].is_absent { fail note.line.invalid("{name} is absent from this match") }
@@ -298,7 +321,7 @@ fn Builder.set_attendance(edit self, note: Note, name: Str, is_there: Bool) {
   }
 
   @is_there[child] = is_there
-  @add_span(0, 0, [])
+  if not is_there and @is_in_break() { @waiting.push(@note) } else { @add_span(0, 0, []) }
 }
 
 fn Builder.set_places(edit self, note: Note, places: Size) {
@@ -322,7 +345,28 @@ fn Builder.is_break_watched(self) -> Bool {
   has_same or (has_sub and not has_lineup)
 }
 
-fn Builder.is_over(self) -> Bool { not @game.notes[@note..].any(note => note.event is :end) }
+// The last substitution in the break that begins with the current note. One at the time of the
+// kickoff counts, even if it's written after the `start`.
+fn Builder.last_change_in_break(self) -> Size {
+  kickoff = @game.notes[@note..].first_where(note => note.event is :start) else return @note
+  before_over = @game.notes[..@game.last_whistle()]
+  before_over.find_last_where(note => note.event is :sub(_, _) and note.time <= kickoff.time)
+    else @note
+}
+
+fn Builder.is_over(self) -> Bool { @note > @game.last_whistle() }
+
+fn Builder.add_waiting_notes(edit self) {
+  claim @now == old @now and @is_there == old @is_there
+
+  current = @note
+  while not @waiting.is_empty() {
+    @note = @waiting.remove(0)
+    @add_span(0, 0, [])
+  }
+
+  @note = current
+}
 
 fn Builder.add_note(edit self, note: Note) {
   claim @now == old @now
@@ -337,6 +381,7 @@ fn Builder.add_note(edit self, note: Note) {
     :start => @is_in_play = true
     :end => {
       @is_in_play = false
+      @last_change = @last_change_in_break()
       @is_break_followed = @is_break_watched()
       @is_lineup_open = not @is_break_followed
       if @is_lineup_open { @spell += 1 }
@@ -410,6 +455,7 @@ pub fn build(game: Match, doubted: [UnnamedSub] = []) -> Timeline {
     builder.advance_to(note.time)
     builder.note = at
     builder.add_note(note)
+    if at >= builder.last_change { builder.add_waiting_notes() }
   }
 
   confirmations.check(game.roster, builder.timeline.spans)

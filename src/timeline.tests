@@ -147,6 +147,15 @@ test "a child who's there by the kickoff can be picked earlier in the break" {
   expect flaws("0 start; 20 goal 3; 20 end; 22 arrives Cy; 30 start; 50 end") == [:not_there(2)]
 }
 
+test "a child who leaves in a break is there for its substitutions, and for no other note" {
+  expect one_period("21 leaves Bo; 30 start; 30 sub off 2 on 3; 50 end") == "40 20 20 0"
+  expect one_period("21 leaves Ava; 22 arrives Ava; 24 sub off 2 on 3; 30 start; 50 end")
+    == "40 20 20 0"
+  expect one_period("21 leaves Bo; 24 sub off 1 on 3; 30 start; 50 end").ends_with("1 wrong")
+  later = each("30 goal 2; 30 sub on 3", "30:01 sub off 2 on 3")
+  expect flaws("0 start; 20 end; 21 leaves Bo; 30 start; {later}; 50 end") == [:not_there(1)]
+}
+
 test "a child who leaves from the field has to be replaced" {
   expect one_period("4 seen 1 2; 5 leaves Ava") == "4-5 20 0-16 0-16, 1 wrong"
 }
