@@ -169,6 +169,51 @@ test "a child who leaves in a break keeps the half that the notes give them" wit
   })
 }
 
+test "a bench note in a break says nothing about the half before it" with scenarios {
+  with_tool(() => {
+    expect findings(halves("1 ?", "21 bench 2; 24 sub on 3")) == [
+      "Period 1 0:00 to 20:00 1 and 1 of (2 4)",
+      "Period 2 25:00 to 45:00 3 and 1 of (1 4)",
+      "1 Ava 20:00 40:00 20:00 met",
+      "2 Bo 0:00 20:00 20:00 unclear",
+      "3 Cy 20:00 20:00 20:00 met",
+      "4 Di 0:00 40:00 20:00 unclear",
+    ]
+  })
+}
+
+test "a break's later substitution has the last word on the children it names" with scenarios {
+  with_tool(() => {
+    note = each("bench 2", "bench 3", "lineup 1 3", "lineup 1 2")
+    expect findings(halves("1 2", "21 {note}; 24 sub off 2 on 3")) == [
+      "Period 1 0:00 to 20:00 1 2",
+      "Period 2 25:00 to 45:00 1 3",
+      "1 Ava 40:00 40:00 20:00 met",
+      "2 Bo 20:00 20:00 20:00 met",
+      "3 Cy 20:00 20:00 20:00 met",
+      "4 Di 0:00 0:00 20:00 SHORT by at least 20:00",
+    ]
+  })
+}
+
+test "true halftime notes put nobody on the season list" with scenarios {
+  with_tool(() => {
+    (first, second) = ("21 leaves Bo; 24 sub on 3", "21 bench 2; 24 sub on 3")
+    write_file(
+      "a.txt",
+      small_file("{halves("1 ?", first)}; match 2026-09-19; {halves("1 ?", second)}"),
+    )
+    report = run_command("season a.txt").stdout
+    expect section(report, "Short in at least 2 matches") == ["Nobody"]
+    expect section(report, "Season totals")[1..] == [
+      "Otters Ava 2 0 0 0 40:00 80:00 40:00",
+      "Otters Bo 0 2 0 0 0:00 40:00 30:00",
+      "Otters Cy 2 0 0 0 40:00 40:00 40:00",
+      "Otters Di 0 2 0 0 0:00 80:00 40:00",
+    ]
+  })
+}
+
 test "matches come in order of date, and --date picks a day" with scenarios {
   with_tool(() => {
     write_file("a.txt", small_file("0 start; 9 end; match 2026-09-05 v Voles; 0 start; 9 end"))
