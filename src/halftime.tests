@@ -12,7 +12,8 @@ type Halftime {
   is_vague: Bool,  // whether the volunteer misses some numbers
   on: List<Int>,
   bench: List<Int>,
-  notes: List<Happening> = [],  // from the `end` to the last note at the time of the `start`
+  earlier: List<List<Int>> = [],  // the lineup before each substitution
+  notes: List<Happening> = [],    // from the `end` to the last note at the time of the `start`
 }
 
 fn Halftime.chance(edit self, one_in: Int) -> Bool { @rng.below(one_in) == 0 }
@@ -23,6 +24,7 @@ fn Halftime.shirts(edit self, children: [Int]) -> List<Int> {
 
 fn Halftime.substitute(edit self) {
   (place, seat) = (@rng.below(@on.size), @rng.below(@bench.size))
+  @earlier.push(@on)
   swap(edit @on[place], edit @bench[seat])
   (off, on) = (@shirts([@bench[seat]]), @shirts([@on[place]]))
   @notes.push(:sub(if @is_vague and @chance(3) { [] } else { off }, on))
@@ -43,6 +45,28 @@ fn Halftime.come_and_go(edit self) {
     at = @write_in_break(:leaves(child))
     if @on.has(child) or @chance(3) { _ = @write_in_break(:arrives(child), at + 1) }
   }
+}
+
+// Notes some who'll start the next half, or sit it out. If every number is caught, it may instead
+// be the children of that moment, since the later substitutions name all who differ.
+fn Halftime.look(edit self) {
+  at = @write_in_break(:lineup([]))
+  done = @notes[..at].count(note => note is :sub(_, _))
+  is_last = done == @earlier.size
+  on = if is_last or @is_vague or @chance(2) { copy @on } else { copy @earlier[done] }
+
+  // Once the substitutions are over, nobody writes about a child who has gone home.
+  benched = (@on + @bench).filter(child => {
+    not on.has(child) and not (is_last and @notes[..at].has(:leaves(child)))
+  })
+
+  note: Happening = if benched.is_empty() or @chance(2) {
+    :lineup(@shirts(on))
+  } else {
+    :bench(@shirts(benched.first_items(1 + @rng.below(benched.size))))
+  }
+
+  @notes[at] = note
 }
 
 // The notes, and who really played each half.
@@ -67,6 +91,7 @@ fn play(seed: u64) -> Played {
   halftime.notes.insert(kickoff, :start)
   if halftime.chance(2) { _ = halftime.write_in_break(:same) }
   halftime.come_and_go()
+  for _ in 0..halftime.rng.below(3) { halftime.look() }
 
   var entries = List<Entry>(), time = 0, is_in_play = false
   for happening in first_half + halftime.notes + [Happening.end] {

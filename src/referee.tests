@@ -118,16 +118,29 @@ fn in_break(sheet: Sheet) -> List<Entry> {
 
 // The entries in the order in which they're read. One that's put off takes the time at which it is.
 pub fn as_read(sheet: Sheet) -> List<Entry> {
-  (end, kickoff) = halftime(sheet)
-  last =
-    in_break(sheet).last_where(entry => entry.happening is :sub(_, _)) else return sheet.entries
-  put_off = sheet.entries.filter(entry => {
-    end.line < entry.line < min(kickoff.line, last.line) and entry.happening is :leaves(_)
-  })
+  (_, kickoff) = halftime(sheet)
+  last = in_break(sheet).last_where(entry => {
+    entry.happening is :sub(_, _) or (entry.happening is :players(_) and entry.line < kickoff.line)
+  }) else return sheet.entries
 
+  early = in_break(sheet).filter(entry => entry.line < min(kickoff.line, last.line))
+  put_off = early.filter(entry => entry.happening is :lineup(_) | :bench(_))
+    + early.filter(entry => entry.happening is :leaves(_))
   sheet.entries.filter(entry => entry.line <= last.line and not put_off.has(entry))
     + put_off.map(entry => Entry { ..entry, time: last.time })
     + sheet.entries.filter(entry => entry.line > last.line)
+}
+
+fn is_between_whistles(sheet: Sheet, entry: Entry) -> Bool {
+  (end, kickoff) = halftime(sheet)
+  end.line < entry.line < kickoff.line
+}
+
+// Whether a later substitution in the entry's break has the last word on a child.
+fn is_overruled(sheet: Sheet, entry: Entry, child: Int) -> Bool {
+  is_between_whistles(sheet, entry) and in_break(sheet).any(later => {
+    later.line > entry.line and later.happening is :sub(off, on) and off.has(child) != on.has(child)
+  })
 }
 
 // Where the entry on a line comes in that order.
@@ -157,10 +170,7 @@ fn Referee.pool_at(self, entry: Entry) -> List<Int> {
 
 fn Referee.muster(edit self, entry: Entry) {
   @pool = @pool_at(entry)
-  going = @pool.count(child => {
-    entry.happening is :leaves(_) and moves(@sheet, entry, child).last() is some(:leaves(_))
-  })
-
+  going = if entry.happening is :leaves(_) { @going(entry).size } else { 0 }
   @team_size = min(@places, @pool.size - going)
   @change(0)
 }
@@ -195,7 +205,28 @@ fn Referee.see(edit self, on: [Int], benched: [Int]) {
 // The children that these numbers in an entry can be taken to name.
 fn Referee.named(self, entry: Entry, shirts: [Int]) -> List<Int> {
   @pool_at(entry).filter(child => {
-    shirts.has(child) and (entry.happening is :sub(_, _) or not has_gone(@sheet, entry, child))
+    shirts.has(child)
+      and (entry.happening is :sub(_, _) | :bench(_)
+        or not has_gone(@sheet, entry, child)
+        or is_overruled(@sheet, entry, child))
+  })
+}
+
+// The children of this instant who'll be gone when play goes on.
+fn Referee.going(self, entry: Entry) -> List<Int> {
+  @pool.filter(child => moves(@sheet, entry, child).last() is some(:leaves(_)))
+}
+
+// Only a place that nobody is left to fill lets a child skip the bench on their way home.
+fn Referee.skips_bench(self, entry: Entry, child: Int) -> Bool {
+  @going(entry).has(child) and @pool.size - @going(entry).size < @team_size
+}
+
+// The children that a sighting says something about.
+fn Referee.sighted(self, entry: Entry) -> List<Int> {
+  is_for_kickoff = entry.happening is :bench(_) and is_between_whistles(@sheet, entry)
+  @named(entry, entry.shirts()).filter(child => {
+    not (is_overruled(@sheet, entry, child) or (is_for_kickoff and @skips_bench(entry, child)))
   })
 }
 
@@ -203,9 +234,8 @@ fn Referee.substitute(edit self, entry: Entry, off_shirts: [Int], on_shirts: [In
   off = @named(entry, off_shirts).filter(child => not on_shirts.has(child))
   on = @named(entry, on_shirts).filter(child => not off_shirts.has(child))
   coming = @pool.filter(child => moves(@sheet, entry, child).first() is some(:arrives(_)))
-  going = @pool.filter(child => moves(@sheet, entry, child).last() is some(:leaves(_)))
 
-  // Only a new place, or one that nobody is left to fill, lets a child skip the bench.
+  // Only a new place lets a child skip the bench as they arrive.
   @see(off, on.filter(child => not (coming.has(child) and @team_size > @size_in_play)))
   count = max(off_shirts.size, on_shirts.size)
   if count > max(off.size, on.size) {
@@ -219,7 +249,7 @@ fn Referee.substitute(edit self, entry: Entry, off_shirts: [Int], on_shirts: [In
   }
 
   @change(count, if @demand is some((line, demand)) and line == entry.line { demand } else { none })
-  @see(on, off.filter(child => not (going.has(child) and @pool.size - going.size < @team_size)))
+  @see(on, off.filter(child => not @skips_bench(entry, child)))
 }
 
 fn is_break_watched(sheet: Sheet, end: Entry) -> Bool {
@@ -266,8 +296,8 @@ fn Referee.follow(edit self, entry: Entry, heeded: [Int]) {
     :players(count) => @places = count
     :arrives(child) => @there.push(child)
     :leaves(child) => _ = @there.remove(@there.find(child) else panic("they were there"))
-    :lineup(shirts) | :goal(shirts) => @see(@named(entry, shirts), [])
-    :bench(shirts) => @see([], @named(entry, shirts))
+    :lineup(_) | :goal(_) => @see(@sighted(entry), [])
+    :bench(_) => @see([], @sighted(entry))
     :sub(off, on) => @substitute(entry, off, on)
     :confirmed(child, is_on, until) => if heeded.has(child) {
       @confirmed.push(Confirmed { child, is_on, until })
@@ -354,9 +384,9 @@ fn landmarks(sheet: Sheet) -> List<Landmark> {
       or referee.doubted_spells.has(referee.spell)
       or not (referee.is_in_play or referee.is_break_followed)
     referee.follow(entry, everyone)
-    is_full_lineup = entry.happening is :lineup(shirts) | :goal(shirts)
+    is_full_lineup = entry.happening is :lineup(_) | :goal(_)
       and not referee.is_left_out(entry)
-      and referee.named(entry, shirts).size >= referee.team_size
+      and referee.sighted(entry).size >= referee.team_size
     found.push(Landmark { is_unknown_before, is_full_lineup })
   }
 

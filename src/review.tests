@@ -299,7 +299,7 @@ fn ThinSquad.come_and_go(edit self, first: Int, last: Int) {
   @on = without(@on, off)
   on = @fill_places()
   if not (off.is_empty() or on.is_empty()) {
-    @notes.push("{first} sub off {shirts(off)} on {shirts(on)}")
+    @notes.push("{first + @rng.below(last - first + 1)} sub off {shirts(off)} on {shirts(on)}")
   }
 }
 
