@@ -20,7 +20,7 @@
 11. The rules about confirmations change no report on notes that have none.
 12. `--whole-minutes` never changes a verdict, or who is on the season list. Those go by the exact times.
 13. A time in whole minutes is less than a minute from the exact one, and never says more than is known. A least time and a shortfall are rounded down, and a greatest time, an `at most` and an `up to` are rounded up. So the printed bounds still cover every best account, though it's the exact ones that are reached.
-14. A true `leaves` note never causes a contradiction or a false shortfall by coming before its break's substitutions.
+14. A true `leaves`, `bench` or `lineup` note never causes a contradiction or a false shortfall by coming before its break's substitutions.
 
 ## Other rules
 
@@ -37,7 +37,7 @@
 - A `?` stands for a child, so a `bench` note can't count more children than there are to spare.
 - A substitution that counts more children than either side names is shown as a contradiction if too many stay on the field, or on the bench, across it in every best account. Its period is then read as a gap, and so is each that's joined to it by a break in which the lineup was followed. This isn't checked if the team changes size with no play in between. Otherwise a best account may leave out the unnamed changes. The gap can leave true shortfalls unclear. Two such notes that only conflict together aren't noticed, and the bounds then take one of them not to have happened.
 - A clash is shown at the first note that reveals it, and not again at later notes that confirm it.
-- A clash quotes earlier lines whose numbers or confirmations are enough to cause it, with none to spare. The whistles, the attendance and how many children each substitution changed are taken as given. If it takes no earlier number, it quotes the late arrivals that it overlooks, or nothing if the note is impossible by itself.
+- A clash quotes lines, among those that are read before it, whose numbers or confirmations are enough to cause it, with none to spare. The whistles, the attendance and how many children each substitution changed are taken as given. If it takes no earlier number, it quotes the late arrivals that it overlooks, or nothing if the note is impossible by itself.
 - A confirmation counts as a note at the time when it begins, after all the other notes there. Those that begin together stay as written. One that crosses a break can be a clash again at the next kickoff, but is one line when it's quoted as a cause.
 - A confirmation holds at the notes in the middle of it, so it's refused even if the team has too few or too many places for it only at an instant, as between two `players` notes with one time.
 - If confirmations can't all be obeyed, the refusal is at the last written of those that conflict, and gives the lines of the others.
@@ -45,7 +45,9 @@
 - For a full lineup, the team's places are those that it's filling at that note, so there are fewer after a `players` note or with too few children. A note that names enough children is a full lineup even if it has more numbers besides.
 - A clash at a time when the lineup is unknown, such as before the first `start`, is in doubt for every child unless it's a full lineup itself.
 - A second reading's gap can take no time, and anything may still have changed in it.
-- A lineup or a substitution in a break is for the next kickoff. An incident outside play, or a lineup note or substitution after the last whistle, is shown as a contradiction and left out.
+- A break's `lineup` and `bench` notes are read after its last substitution or `players` note, and then its `leaves` notes. Until that last note, a child who has left can still be named on the bench. A `gap` that lasts past it makes the lineup unknown again.
+- A substitution has the last word only on the children whom its numbers can be taken to name. A lineup that it overrules isn't a full one, but is still shown if it counts too many.
+- A substitution in a break is for the next kickoff. An incident outside play, or a lineup note or substitution after the last whistle, is shown as a contradiction and left out.
 - If a break has both substitutions and a `lineup`, but no `same`, the earlier lineup doesn't carry over.
 - A child who leaves from the field while there's a spare player needs a substitution, or that counts as a missed one.
 - A match with contradictions still gets verdicts. The season list marks the shortfalls that come from one.

@@ -142,6 +142,8 @@ The team is taken to fill its places, so `sub off 4` means that somebody came on
 After a break the lineup is unknown, unless the break has a `lineup`, a `same`, or the substitutions that were made. A break's substitutions include those at the time of its kickoff.
 
 - **A child who leaves in a break** is there for all of its substitutions, and may be the one who's replaced. One who comes back within it keeps their place.
+- **A `bench` or `lineup` note between `end` and `start`** describes the next kickoff, and is read after all of that break's substitutions. If a later one of those names a child, it has the last word, and the note says nothing about that child. So `21 lineup 1 2` and then `24 sub off 2 on 3` give `1 3`.
+- **A note about who finished a period belongs before its `end`.** After the `end` it's taken for the next kickoff, so `21 lineup 1 2` and then `24 sub on 3` are a contradiction.
 
 ## What's proved, and what's tested
 

@@ -87,6 +87,10 @@ fn sightings(children: [Size], mark: Mark) -> List<Sighting> {
   children.map(child => Sighting { child, mark })
 }
 
+// A break's `lineup` or `bench` note. It says nothing about the children whom a later substitution
+// has named.
+data WaitingSighting { note: Size, overruled: List<Size> = [] }
+
 type Builder {
   game: read Match,
   is_there: List<Bool>,
@@ -102,7 +106,8 @@ type Builder {
   // From a break until the next evidence, nothing is known about the lineup.
   is_lineup_open: Bool = true,
   last_change: Size = 0,  // the note that the latest break's others wait for
-  waiting: List<Size> = [],
+  waiting_sightings: List<WaitingSighting> = [],
+  waiting_leavings: List<Size> = [],
 }
   claim @places <= @game.allowed_size and @is_there.size == @game.roster.size
   claim every child in 0..@is_there.size {
@@ -126,12 +131,11 @@ fn Builder.is_expected(self, child: Size) -> Bool {
   false
 }
 
-// Whether the child leaves in a note that's waiting, among the match's first `count`.
-fn Builder.is_leaving(self, child: Size, count: Size) -> Bool {
-  not @game.roster[child].is_absent and @waiting.any(note => {
-    note < count
-      and @game.notes[note].event is :leaves(name)
-      and matches.find_child(@game.roster, name) == child
+// The last of the waiting notes in which the child leaves.
+fn Builder.waiting_leaving(self, child: Size) -> Size? {
+  if @game.roster[child].is_absent { return none }
+  @waiting_leavings.last_where(note => {
+    @game.notes[note].event is :leaves(name) and matches.find_child(@game.roster, name) == child
   })
 }
 
@@ -140,13 +144,15 @@ fn Builder.is_leaving(self, child: Size, count: Size) -> Bool {
 // those who leave stay on hand until it's been picked.
 fn Builder.is_on_hand(self, child: Size) -> Bool {
   looks_ahead = not @is_in_play or @game.notes[@note].event is :arrives(_)
-  @is_there[child] or (looks_ahead and @is_expected(child)) or @is_leaving(child, @game.notes.size)
+  @is_there[child] or (looks_ahead and @is_expected(child)) or @waiting_leaving(child) is not none
 }
 
-// Only a substitution can name a child who has left and is still on hand.
+// A child who has gone and is still on hand can be replaced or benched, but not seen on the field.
 fn Builder.can_name(self, child: Size) -> Bool {
-  has_gone = @is_leaving(child, @note) and not (@is_there[child] or @is_expected(child))
-  @is_on_hand(child) and (not has_gone or @game.notes[@note].event is :sub(_, _))
+  has_gone = @waiting_leaving(child) is some(leaving)
+    and leaving < @note
+    and not (@is_there[child] or @is_expected(child))
+  @is_on_hand(child) and (not has_gone or @game.notes[@note].event is :sub(_, _) | :bench(_))
 }
 
 // The team fills all of its places, or else plays everyone who can.
@@ -167,6 +173,12 @@ fn Builder.staying(self) -> List<Bool> {
 // Children who leave with no play between them leave together, so one can't fill another's place.
 fn Builder.team_size_at_note(self) -> Size {
   @team_size(if @game.notes[@note].event is :leaves(_) { @staying() } else { @on_hand() })
+}
+
+fn Builder.leaves_place_empty(self, child: Size) -> Bool {
+  @is_on_hand(child)
+    and @game.leaves_around(child, @now)
+    and @team_size(@staying()) < @team_size_at_note()
 }
 
 spec fn Builder.is_attendance_right_until(self, time: Int) -> Bool {
@@ -245,24 +257,24 @@ fn Builder.flag(edit self, take flaw: Flaw) {
   @timeline.flawed.push_unique(FlawedNote { note: @note, flaw })
 }
 
-// Returns the children who wear these shirts. A number that can't be right is flagged, and from
-// then on it could have been anyone's.
-fn Builder.identify(edit self, shirts: [Shirt]) -> List<Size> {
+// Returns the children who wear these shirts, apart from the `ignored`. A number that can't be
+// right is flagged, and from then on it could have been anyone's.
+fn Builder.identify(edit self, shirts: [Shirt], ignored: [Size] = []) -> List<Size> {
   var children = List<Size>()
   for shirt in shirts {
     :written(number) = shirt else continue
     match @game.wearer(number) {
       none => @flag(:not_on_roster(number))
-      some(child) if not @can_name(child) => @flag(:not_there(child))
+      some(child) if not (@can_name(child) or ignored.has(child)) => @flag(:not_there(child))
       some(child) if children.has(child) => @flag(:named_twice(child))
       some(child) => children.push(child)
     }
   }
 
-  children
+  children.filter(child => not ignored.has(child))
 }
 
-fn Builder.add_sighting(edit self, shirts: [Shirt], mark: Mark) {
+fn Builder.add_sighting(edit self, shirts: [Shirt], mark: Mark, ignored: [Size] = []) {
   team_size = @team_size_at_note()
   if mark == :on_field and shirts.size > team_size { @flag(:too_many(shirts.size, team_size)) }
 
@@ -272,7 +284,7 @@ fn Builder.add_sighting(edit self, shirts: [Shirt], mark: Mark) {
     if shirts.size > spare { @flag(:too_many_benched(shirts.size, spare)) }
   }
 
-  @add_span(0, 0, sightings(@identify(shirts), mark))
+  @add_span(0, 0, sightings(@identify(shirts, ignored), mark))
 }
 
 fn Builder.add_sub(edit self, off_shirts: [Shirt], on_shirts: [Shirt]) {
@@ -282,14 +294,14 @@ fn Builder.add_sub(edit self, off_shirts: [Shirt], on_shirts: [Shirt]) {
 
   off = named_off.filter(child => not named_on.has(child))
   on = named_on.filter(child => not named_off.has(child))
+  named = off + on
+  for edit earlier in @waiting_sightings { earlier.overruled.extend(named) }
 
   // A child who arrives to fill an empty place, or leaves one empty, is never on the bench.
   team_size = @team_size_at_note()
   has_grown = team_size > (@timeline.spans.last_where(span => span.seconds > 0)?.team_size else 0)
   from_bench = on.filter(child => not (has_grown and @game.arrives_around(child, @now)))
-  to_bench = off.filter(child => {
-    not (@game.leaves_around(child, @now) and @team_size(@staying()) < team_size)
-  })
+  to_bench = off.filter(child => not @leaves_place_empty(child))
 
   entries = max(off_shirts.size, on_shirts.size)
   @add_span(0, 0, sightings(off, :on_field) + sightings(from_bench, :on_bench))
@@ -321,7 +333,7 @@ fn Builder.set_attendance(edit self, note: Note, name: Str, is_there: Bool) {
   }
 
   @is_there[child] = is_there
-  if not is_there and @is_in_break() { @waiting.push(@note) } else { @add_span(0, 0, []) }
+  if not is_there and @is_in_break() { @waiting_leavings.push(@note) } else { @add_span(0, 0, []) }
 }
 
 fn Builder.set_places(edit self, note: Note, places: Size) {
@@ -345,13 +357,18 @@ fn Builder.is_break_watched(self) -> Bool {
   has_same or (has_sub and not has_lineup)
 }
 
-// The last substitution in the break that begins with the current note. One at the time of the
-// kickoff counts, even if it's written after the `start`.
+// The last substitution or `players` note in the break that begins with the current note. A
+// substitution at the time of the kickoff counts, even if it's written after the `start`.
 fn Builder.last_change_in_break(self) -> Size {
-  kickoff = @game.notes[@note..].first_where(note => note.event is :start) else return @note
-  before_over = @game.notes[..@game.last_whistle()]
-  before_over.find_last_where(note => note.event is :sub(_, _) and note.time <= kickoff.time)
-    else @note
+  var last = @note, kickoff: Seconds? = none
+  for at in @note..@game.last_whistle() {
+    note = @game.notes[at]
+    if kickoff is some(time) and note.time > time { break }
+    if note.event is :start { kickoff = note.time }
+    if note.event is :sub(_, _) or (note.event is :players(_) and kickoff is none) { last = at }
+  }
+
+  last
 }
 
 fn Builder.is_over(self) -> Bool { @note > @game.last_whistle() }
@@ -360,8 +377,23 @@ fn Builder.add_waiting_notes(edit self) {
   claim @now == old @now and @is_there == old @is_there
 
   current = @note
-  while not @waiting.is_empty() {
-    @note = @waiting.remove(0)
+  for waiting in replace(edit @waiting_sightings, []) {
+    @note = waiting.note
+    match @game.notes[@note].event {
+      :lineup(shirts) => @add_sighting(shirts, :on_field, waiting.overruled)
+      :bench(shirts) => {
+        // Such a child is off the field by the kickoff, but nobody takes their place.
+        unreplaced: List<Size> = List
+          .filled_by(@is_there.size, child => Size(child))
+          .filter(child => @leaves_place_empty(child))
+        @add_sighting(shirts, :on_bench, waiting.overruled + unreplaced)
+      }
+      else => panic("no other sighting waits")
+    }
+  }
+
+  while not @waiting_leavings.is_empty() {
+    @note = @waiting_leavings.remove(0)
     @add_span(0, 0, [])
   }
 
@@ -393,6 +425,8 @@ fn Builder.add_note(edit self, note: Note) {
     :incident(_) if not @is_in_play => @flag(:outside_play)
     // In a break these are about the lineup for the next kickoff, so there has to be one.
     :lineup(_) | :bench(_) | :sub(_, _) if @is_over() => @flag(:outside_play)
+    :lineup(_) | :bench(_) if @is_in_break() =>
+      @waiting_sightings.push(WaitingSighting { note: @note })
     :lineup(shirts) | :incident(shirts) => @add_sighting(shirts, :on_field)
     :bench(shirts) => @add_sighting(shirts, :on_bench)
     :sub(off, on) => @add_sub(off, on)

@@ -123,7 +123,7 @@ test "a team with no bench shrinks and grows as children leave and arrive" {
 
 test "with a full team, a child who arrives or leaves is on the bench like any other" {
   expect one_period("5 arrives Cy; 5 sub off 1 on 3; 5 sub off 2 on 3").ends_with("1 wrong")
-  expect one_period("22 arrives Cy; 24 lineup 1 3; 30 start; 30 sub off 1 on 3; 50 end")
+  expect one_period("22 arrives Cy; 24 sub off 2 on 3; 30 start; 30 sub off 1 on 3; 50 end")
     .ends_with("1 wrong")
   expect one_period("5 sub off 1 on 3; 5 sub off 1 on 4; 5 leaves Ava").ends_with("1 wrong")
 }
@@ -147,13 +147,45 @@ test "a child who's there by the kickoff can be picked earlier in the break" {
   expect flaws("0 start; 20 goal 3; 20 end; 22 arrives Cy; 30 start; 50 end") == [:not_there(2)]
 }
 
-test "a child who leaves in a break is there for its substitutions, and for no other note" {
+test "a child who leaves in a break is there for its substitutions, but not for the play" {
   expect one_period("21 leaves Bo; 30 start; 30 sub off 2 on 3; 50 end") == "40 20 20 0"
   expect one_period("21 leaves Ava; 22 arrives Ava; 24 sub off 2 on 3; 30 start; 50 end")
     == "40 20 20 0"
   expect one_period("21 leaves Bo; 24 sub off 1 on 3; 30 start; 50 end").ends_with("1 wrong")
   later = each("30 goal 2; 30 sub on 3", "30:01 sub off 2 on 3")
   expect flaws("0 start; 20 end; 21 leaves Bo; 30 start; {later}; 50 end") == [:not_there(1)]
+}
+
+// The same, with a second period from 30 to 50.
+fn two_periods(body: Str, absent: Str = "") -> Text {
+  one_period("30 start; {body}; 50 end", absent)
+}
+
+test "a break's lineup or bench note is about the kickoff, whatever changes before then" {
+  expect two_periods("21 lineup 1 3; 30 sub off 2 on 3") == "40 20 20 0"
+  expect two_periods("21 lineup 1 2; 22 sub off 2 on 3; 23 sub off 3 on 4") == "40 20 0 20"
+  expect two_periods("21 lineup 3; 22 players 1") == "20 20 20 0"
+  expect two_periods("21 bench 2; 22 players 1; 23 same", absent: "Cy Di") == "40 20 0 0"
+  expect two_periods("21 bench 2; 22 leaves Bo; 23 same", absent: "Cy Di") == "40 20 0 0"
+  expect two_periods("21 leaves Bo; 22 players 1; 23 same") == "40 20 0 0"
+}
+
+test "a substitution has no last word on a child whom it doesn't name" {
+  expect two_periods("21 lineup 1 2; 24 sub on 3").ends_with("1 wrong")
+  expect two_periods("21 bench 1; 24 sub off 2 on 3").ends_with("1 wrong")
+  expect two_periods("24 sub off 2 on 3; 25 bench 3").ends_with("1 wrong")
+}
+
+test "a note about who finished a period belongs before its end" {
+  expect minutes("0 start; 20 lineup 1 2; 20 end; 24 sub on 3; 30 start; 50 end")
+    == "20-40 20-40 20 0"
+}
+
+test "a break's lineup can't have a child who has left, unless they're then replaced" {
+  kickoff = "0 start; 20 end; 21 leaves Bo; 22 lineup 1 2; 30 start; 50 end"
+  expect flaws("{kickoff}; 24 sub off 1 on 3") == [:not_there(1)]
+  expect flaws("{kickoff}; 24 sub off 2 on 3").is_empty()
+  expect flaws("{kickoff}; 21:30 arrives Bo; 23 leaves Bo; 24 sub on 3").is_empty()
 }
 
 test "a child who leaves from the field has to be replaced" {
