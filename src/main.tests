@@ -214,6 +214,39 @@ test "true halftime notes put nobody on the season list" with scenarios {
   })
 }
 
+test "a break's substitution clashes with the half before, lineup or no lineup" with scenarios {
+  with_tool(() => {
+    lineup = each("", "; 25 lineup 1 2")
+    expect findings("absent Di; {halves("1 2", "22 sub off 3 on 2{lineup}")}") == [
+      "Period 1 0:00 to 20:00 1 and 1 of (2 3)",
+      "Period 2 25:00 to 45:00 1 2",
+      "1 Ava 40:00 40:00 20:00 met",
+      "2 Bo 20:00 40:00 20:00 met",
+      "3 Cy 0:00 20:00 20:00 unclear",
+      "4 Di - - - absent",
+      "a.txt:13: 22 sub off 3 on 2",
+      "This needs #2 Bo on the bench, but the earlier notes point to the field.",
+      "See line 11: 0 lineup 1 2",
+      "This needs #3 Cy on the field, but the earlier notes point to the bench.",
+      "See line 11: 0 lineup 1 2",
+    ]
+  })
+}
+
+test "a break's substitution shows who finished the half, and a lineup may add more"
+    with scenarios {
+  with_tool(() => {
+    expect findings(halves("1 ?", "22 sub off 2 on 3; 25 lineup 3 4")) == [
+      "Period 1 0:00 to 20:00 1 2",
+      "Period 2 25:00 to 45:00 3 4",
+      "1 Ava 20:00 20:00 20:00 met",
+      "2 Bo 20:00 20:00 20:00 met",
+      "3 Cy 20:00 20:00 20:00 met",
+      "4 Di 20:00 20:00 20:00 met",
+    ]
+  })
+}
+
 test "matches come in order of date, and --date picks a day" with scenarios {
   with_tool(() => {
     write_file("a.txt", small_file("0 start; 9 end; match 2026-09-05 v Voles; 0 start; 9 end"))
