@@ -2,6 +2,7 @@
 // order. Then it compares the review with what really happened.
 import random
 import ./drawn { Entry, Happening, Sheet, everyone, unknown }
+import ./referee
 import ./review
 import ./team_file
 
@@ -69,6 +70,16 @@ fn Halftime.look(edit self) {
   @notes[at] = note
 }
 
+// The coach changes any number of children, and only a lineup shows it.
+fn Halftime.reshuffle(edit self) {
+  var squad = @on + @bench
+  @rng.shuffle(edit squad)
+  @bench = squad.split_off(@on.size)
+  @on = squad
+  at = @notes.size - Int(@notes.last() is some(:start) and @chance(2))
+  @notes.insert(at, :lineup(@shirts(copy @on)))
+}
+
 // The notes, and who really played each half.
 data Played { sheet: Sheet, halves: List<List<Int>>, is_vague: Bool }
 
@@ -89,9 +100,14 @@ fn play(seed: u64) -> Played {
   }
 
   halftime.notes.insert(kickoff, :start)
-  if halftime.chance(2) { _ = halftime.write_in_break(:same) }
-  halftime.come_and_go()
-  for _ in 0..halftime.rng.below(3) { halftime.look() }
+  if halftime.chance(4) {
+    halftime.reshuffle()
+    halftime.come_and_go()
+  } else {
+    if halftime.chance(2) { _ = halftime.write_in_break(:same) }
+    halftime.come_and_go()
+    for _ in 0..halftime.rng.below(3) { halftime.look() }
+  }
 
   var entries = List<Entry>(), time = 0, is_in_play = false
   for happening in first_half + halftime.notes + [Happening.end] {
@@ -105,9 +121,11 @@ fn play(seed: u64) -> Played {
   Played { sheet, halves: [starters, halftime.on], is_vague }
 }
 
+fn review_of(sheet: Sheet) -> review.Review { review.of("file", team_file.parse(sheet.text())[0]) }
+
 test "true halftime notes agree and cover the truth, in whatever order they come" (seed: u64) {
   played = play(seed)
-  reviewed = review.of("file", team_file.parse(played.sheet.text())[0])
+  reviewed = review_of(played.sheet)
   expect reviewed.contradictions.is_empty()
   for child, standing in reviewed.standings {
     seconds = half * played.halves.count(lineup => lineup.has(child))
@@ -115,4 +133,23 @@ test "true halftime notes agree and cover the truth, in whatever order they come
     expect played.is_vague or standing.time.least == standing.time.greatest
     expect standing.verdict != :short or 2 * seconds < standing.available
   }
+}
+
+// The clashes that are shown at these entries.
+fn clashes_at(sheet: Sheet, entries: [Entry]) -> List<Text> {
+  review_of(sheet).contradictions
+    .filter(
+      shown => shown.clash is not none and entries.any(entry => entry.line == shown.line.number)
+    )
+    .map(shown => "{shown.line.text}: {shown.reason}")
+}
+
+test "a lineup after a break's substitutions changes none of their clashes" (seed: u64) {
+  sheet = drawn.sheet(seed, is_busy: true)
+  in_break = referee.in_break(sheet)
+  subs = in_break.filter(entry => entry.happening is :sub(_, _))
+  last = subs.last() else return
+  time = each(last.time, in_break[in_break.size - 1].time)
+  shirts = everyone[Int(seed % 3)..].first_items(sheet.size)
+  expect clashes_at(sheet.with_last_at(time, :lineup(copy shirts)), subs) == clashes_at(sheet, subs)
 }

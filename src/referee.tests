@@ -46,6 +46,7 @@ type Referee {
   is_in_gap: Bool = false,
   is_lineup_unknown: Bool = true,
   is_break_followed: Bool = false,
+  is_just_lost: Bool = false,  // the lineup was followed as far as the latest entry
 }
 
 fn choices(children: [Int], count: Int) -> List<List<Int>> {
@@ -111,7 +112,7 @@ fn halftime(sheet: Sheet) -> (Entry, Entry) {
 }
 
 // The entries after the first of those whistles, until there's play again.
-fn in_break(sheet: Sheet) -> List<Entry> {
+pub fn in_break(sheet: Sheet) -> List<Entry> {
   (end, kickoff) = halftime(sheet)
   sheet.entries.filter(entry => entry.line > end.line and entry.time <= kickoff.time)
 }
@@ -252,12 +253,26 @@ fn Referee.substitute(edit self, entry: Entry, off_shirts: [Int], on_shirts: [In
   @see(on, off.filter(child => not @skips_bench(entry, child)))
 }
 
+fn has_same(sheet: Sheet) -> Bool { sheet.entries.any(entry => entry.happening is :same) }
+
+// The break's substitutions that none of its lineups come before.
+fn subs_before_lineup(sheet: Sheet) -> List<Entry> {
+  noted = in_break(sheet)
+  count = noted.find_where(entry => entry.happening is :lineup(_)) else noted.size
+  noted[..count].filter(entry => entry.happening is :sub(_, _))
+}
+
 fn is_break_watched(sheet: Sheet, end: Entry) -> Bool {
-  (first_end, kickoff) = halftime(sheet)
-  if end != first_end { return false }
-  noted = in_break(sheet).map(entry => entry.happening)
-  sheet.entries.any(entry => entry.happening is :same and end.time <= entry.time <= kickoff.time)
-    or (noted.any(what => what is :sub(_, _)) and not noted.any(what => what is :lineup(_)))
+  if end != halftime(sheet).0 { return false }
+  has_same(sheet) or not subs_before_lineup(sheet).is_empty()
+}
+
+// Whether the lineup is followed up to this entry, and no further.
+fn is_last_followed(sheet: Sheet, entry: Entry) -> Bool {
+  entry.happening is :sub(_, _)
+    and subs_before_lineup(sheet).last() == entry
+    and in_break(sheet).any(other => other.happening is :lineup(_))
+    and not has_same(sheet)
 }
 
 fn Referee.is_left_out(self, entry: Entry) -> Bool {
@@ -280,6 +295,7 @@ fn Referee.follow(edit self, entry: Entry, heeded: [Int]) {
 
   @now = entry.time
   @heeded = copy heeded
+  @is_just_lost = is_last_followed(@sheet, entry)
   if @is_left_out(entry) { return }
   if entry.happening is :resume or not entry.shirts().is_empty() { @muster(entry) }
   match entry.happening {
@@ -306,6 +322,12 @@ fn Referee.follow(edit self, entry: Entry, heeded: [Int]) {
   }
 
   if entry.happening is :end | :players(_) | :arrives(_) | :leaves(_) { @muster(entry) }
+  if @is_just_lost {
+    @is_break_followed = false
+    @is_lineup_unknown = true
+    @spell += 1
+    @muster(entry)
+  }
 }
 
 fn Referee.new(sheet: Sheet) -> Referee {
@@ -381,6 +403,7 @@ fn landmarks(sheet: Sheet) -> List<Landmark> {
   var referee = Referee.doubting(sheet), found = List<Landmark>()
   for entry in as_read(sheet) {
     is_unknown_before = referee.is_in_gap
+      or referee.is_just_lost
       or referee.doubted_spells.has(referee.spell)
       or not (referee.is_in_play or referee.is_break_followed)
     referee.follow(entry, everyone)
