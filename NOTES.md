@@ -21,6 +21,7 @@
 12. `--whole-minutes` never changes a verdict, or who is on the season list. Those go by the exact times.
 13. A time in whole minutes is less than a minute from the exact one, and never says more than is known. A least time and a shortfall are rounded down, and a greatest time, an `at most` and an `up to` are rounded up. So the printed bounds still cover every best account, though it's the exact ones that are reached.
 14. A true `leaves`, `bench` or `lineup` note never causes a contradiction or a false shortfall by coming before its break's substitutions.
+15. Adding a `lineup` after a break's substitutions never hides their clash with the period before.
 
 ## Other rules
 
@@ -48,7 +49,7 @@
 - A break's `lineup` and `bench` notes are read after its last substitution or `players` note, and then its `leaves` notes. Until that last note, a child who has left can still be named on the bench. A `gap` that lasts past it makes the lineup unknown again.
 - A substitution has the last word only on the children whom its numbers can be taken to name. A lineup that it overrules isn't a full one, but is still shown if it counts too many.
 - A substitution in a break is for the next kickoff. An incident outside play, or a lineup note or substitution after the last whistle, is shown as a contradiction and left out.
-- If a break has both substitutions and a `lineup`, but no `same`, the earlier lineup doesn't carry over.
+- If a break has a `lineup` and no `same`, the earlier lineup is followed only as far as the last substitution before that `lineup`. Those substitutions belong to the period before, so that's the one that's read as a gap if they have no room. If the last is written after the `start`, any note between the two is checked against the earlier lineup too.
 - A child who leaves from the field while there's a spare player needs a substitution, or that counts as a missed one.
 - A match with contradictions still gets verdicts. The season list marks the shortfalls that come from one.
 - The season's total times are those of the first reading, even for a doubtful match.

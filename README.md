@@ -67,7 +67,7 @@ The rest of the report is from the first reading, including how much a child is 
 
 **Noting a full lineup late in each period clears most doubt.** These are the rules:
 - A *full lineup* is a `lineup` or an incident, such as `seen`, that names a different child, who's there, for every place in the team.
-- The lineup is *unknown* before the first kickoff, in a gap (written or read as one), in a break that it isn't followed through, and after the last whistle.
+- The lineup is *unknown* before the first kickoff, in a gap (written or read as one), in a break from where it's no longer followed, and after the last whistle.
 - A clash is *in doubt* for every child, unless it's a full lineup itself, or one follows it before the lineup is next unknown. It's always in doubt for a child whom the report says it needs on the field.
 - The gap begins just after the last full lineup before the clash, or where the lineup was last unknown if that's later. It ends just before the clashing note. All notes still count, and the first reading's gaps stay.
 
@@ -144,6 +144,7 @@ After a break the lineup is unknown, unless the break has a `lineup`, a `same`, 
 - **A child who leaves in a break** is there for all of its substitutions, and may be the one who's replaced. One who comes back within it keeps their place.
 - **A `bench` or `lineup` note between `end` and `start`** describes the next kickoff, and is read after all of that break's substitutions. If a later one of those names a child, it has the last word, and the note says nothing about that child. So `21 lineup 1 2` and then `24 sub off 2 on 3` give `1 3`.
 - **A note about who finished a period belongs before its `end`.** After the `end` it's taken for the next kickoff, so `21 lineup 1 2` and then `24 sub on 3` are a contradiction.
+- **In a break with a `lineup` and no `same`,** the substitutions that come before its first `lineup` are checked against the lineup at the whistle, and count as evidence of it. After them the lineup is unknown, so the `lineup` may show other changes with no contradiction.
 
 ## What's proved, and what's tested
 

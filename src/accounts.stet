@@ -21,8 +21,8 @@ pub data Span {
   // How many children can come on as the span begins without that being a missed substitution.
   free_entries: Size,
   marks: List<Mark>,  // one for each child on the roster
-  // It's in a gap, before the first kickoff, after the last whistle or in a break that the lineup
-  // isn't followed through.
+  // It's in a gap, before the first kickoff, after the last whistle or in a break where the lineup
+  // is no longer followed.
   is_lineup_unknown: Bool = false,
   confirmed: List<Confirmed> = [],
 }

@@ -65,6 +65,14 @@ test "a full lineup comes too late once the lineup has been unknown" {
   expect one_period("12 goal 3; 21 lineup 1 3").ends_with("doubtful(20)")
 }
 
+test "a break's lineup doesn't clear the doubt about a substitution before it" {
+  sub = each(
+    "12 sub off 3 on 2; 15 lineup 1 2; 15 start",
+    "15 start; 15 sub off 3 on 2; 15 lineup 1 2",
+  )
+  expect verdicts("0 start; 0 lineup 1 2; 10 end; {sub}; 25 end") == "met met unclear doubtful(10)"
+}
+
 test "a clash while the lineup is unknown stays in doubt" {
   expect verdicts("0 lineup 1 2; 0 bench 1; 0 start; 19 lineup 1 2; 20 end")
     == "met met doubtful(20) doubtful(20)"

@@ -10,6 +10,7 @@
 part proofs/timeline
 
 import ./accounts { Confirmed, Mark, Seconds, Span, is_away, seconds_available, seconds_per_day }
+import ./breaks { Break }
 import ./confirmations
 import ./matches { Child, Confirmation, Match }
 import ./notes { Note, Shirt }
@@ -102,10 +103,10 @@ type Builder {
   now: Seconds = 0,
   is_in_play: Bool = false,
   is_in_gap: Bool = false,
-  is_break_followed: Bool = false,  // the latest one
+  latest_break: Break = Break {},
   // From a break until the next evidence, nothing is known about the lineup.
   is_lineup_open: Bool = true,
-  last_change: Size = 0,  // the note that the latest break's others wait for
+  // These wait for the break's last change.
   waiting_sightings: List<WaitingSighting> = [],
   waiting_leavings: List<Size> = [],
 }
@@ -232,7 +233,7 @@ fn Builder.add_span(edit self, seconds: Seconds, noted_entries: Size, seen: [Sig
     team_size,
     free_entries: if @is_lineup_open or is_unwatched { team_size } else { noted_entries + growth },
     marks,
-    is_lineup_unknown: is_unwatched or not (@is_in_play or @is_break_followed),
+    is_lineup_unknown: is_unwatched or not (@is_in_play or @latest_break.is_followed),
     confirmed: @confirmed(seconds),
   })
 
@@ -345,30 +346,18 @@ fn Builder.set_places(edit self, note: Note, places: Size) {
   @add_span(0, 0, [])
 }
 
-// Whether the volunteer followed the lineup through the break that begins with the current note.
-// Otherwise the coach may have changed anything.
-fn Builder.is_break_watched(self) -> Bool {
-  later = @game.notes[@note + 1..]
-  kickoff = later.first_where(note => note.event is :start) else return false
-  in_break = later.filter(note => note.time <= kickoff.time)
-  has_sub = in_break.any(note => note.event is :sub(_, _))
-  has_lineup = in_break.any(note => note.event is :lineup(_))
-  has_same = @game.notes.any(note => note.event is :same and @now <= note.time <= kickoff.time)
-  has_same or (has_sub and not has_lineup)
-}
+// The lineup has been followed this far into a break, but anything else may have changed in it.
+fn Builder.lose_lineup(edit self) {
+  claim @now == old @now and @is_there == old @is_there
 
-// The last substitution or `players` note in the break that begins with the current note. A
-// substitution at the time of the kickoff counts, even if it's written after the `start`.
-fn Builder.last_change_in_break(self) -> Size {
-  var last = @note, kickoff: Seconds? = none
-  for at in @note..@game.last_whistle() {
-    note = @game.notes[at]
-    if kickoff is some(time) and note.time > time { break }
-    if note.event is :start { kickoff = note.time }
-    if note.event is :sub(_, _) or (note.event is :players(_) and kickoff is none) { last = at }
-  }
+  @latest_break.is_followed = false
+  @is_lineup_open = true
+  @spell += 1
 
-  last
+  // This instant is a gap, since it may come after the `start`.
+  was_in_gap = replace(edit @is_in_gap, true)
+  @add_span(0, 0, [])
+  @is_in_gap = was_in_gap
 }
 
 fn Builder.is_over(self) -> Bool { @note > @game.last_whistle() }
@@ -413,9 +402,8 @@ fn Builder.add_note(edit self, note: Note) {
     :start => @is_in_play = true
     :end => {
       @is_in_play = false
-      @last_change = @last_change_in_break()
-      @is_break_followed = @is_break_watched()
-      @is_lineup_open = not @is_break_followed
+      @latest_break = breaks.after(@game, @note)
+      @is_lineup_open = not @latest_break.is_followed
       if @is_lineup_open { @spell += 1 }
       @add_span(0, 0, [])  // The children who arrive in the break can fill any empty places.
     }
@@ -489,7 +477,8 @@ pub fn build(game: Match, doubted: [UnnamedSub] = []) -> Timeline {
     builder.advance_to(note.time)
     builder.note = at
     builder.add_note(note)
-    if at >= builder.last_change { builder.add_waiting_notes() }
+    if builder.latest_break.lost_after == at { builder.lose_lineup() }
+    if at >= builder.latest_break.last_change { builder.add_waiting_notes() }
   }
 
   confirmations.check(game.roster, builder.timeline.spans)

@@ -176,6 +176,14 @@ test "a substitution has no last word on a child whom it doesn't name" {
   expect two_periods("24 sub off 2 on 3; 25 bench 3").ends_with("1 wrong")
 }
 
+test "only the substitutions before a break's first lineup are checked against the whistle" {
+  expect two_periods("30 sub off 3 on 2; 30 lineup 1 2") == "40 20-40 0-20 0, 1 wrong"
+  expect two_periods("21 lineup 1 3; 22 sub off 3 on 2") == "40 40 0 0"
+  expect two_periods("21 sub off 1 on 3; 22 lineup 3 4; 23 sub off 4 on 1") == "40 20 20 0"
+  expect two_periods("21 leaves Bo; 22 sub off 1 on 3; 23 lineup 3 4") == "20 20 20 20"
+  expect two_periods("21 same; 22 sub off 1 on 3; 23 lineup 3 4").ends_with("1 wrong")
+}
+
 test "a note about who finished a period belongs before its end" {
   expect minutes("0 start; 20 lineup 1 2; 20 end; 24 sub on 3; 30 start; 50 end")
     == "20-40 20-40 20 0"
