@@ -247,6 +247,27 @@ test "a break's substitution shows who finished the half, and a lineup may add m
   })
 }
 
+test "a child who fills the place that the team gets back replaces nobody" with scenarios {
+  with_tool(() => {
+    never_played = "0:00 0:00 10:00 SHORT by at least 10:00"
+    (absent, cy, di) = each(
+      ("absent Cy; absent Di; ", "- - - absent", "- - - absent"),
+      ("absent Di; ", never_played, "- - - absent"),
+      ("", never_played, never_played),
+    )
+    back = each("10 players 2; 10 sub on 2", "10 sub on 2; 10 players 2")
+    expect findings("{absent}0 start; 0 lineup 1 2; 5 players 1; 5 bench 2; {back}; 20 end") == [
+      "Period 1 0:00 to 5:00 1 2",
+      "5:00 to 10:00 1",
+      "10:00 to 20:00 1 2",
+      "1 Ava 20:00 20:00 10:00 met",
+      "2 Bo 15:00 15:00 10:00 met",
+      "3 Cy {cy}",
+      "4 Di {di}",
+    ]
+  })
+}
+
 test "matches come in order of date, and --date picks a day" with scenarios {
   with_tool(() => {
     write_file("a.txt", small_file("0 start; 9 end; match 2026-09-05 v Voles; 0 start; 9 end"))
