@@ -99,10 +99,11 @@ fn Volunteer.write_some(edit self) {
 
 fn Volunteer.write_changes(edit self) {
   for _ in 0..@rng.below(4) {
-    happening: Happening = match @rng.below(6) {
+    happening: Happening = match @rng.below(7) {
       0 => :lineup(@shirts(@sheet.size))
       1 => :bench(@shirts(1))
       2 => :sub([], @shirts(1))
+      3 => :players(1 + @rng.below(@sheet.size))
       else => :sub(@shirts(1), @shirts(1))
     }
 
@@ -110,7 +111,17 @@ fn Volunteer.write_changes(edit self) {
   }
 }
 
-// A busy match has more notes in its break, and more children leave then.
+// The team goes down to one, or else it may get places back as children come on.
+fn Volunteer.write_resizing(edit self) {
+  if @rng.below(3) == 0 { return @write(:players(1)) }
+  var happenings: List<Happening> = [:players(2 + @rng.below(@sheet.size - 1))]
+  for _ in 0..@rng.below(3) { happenings.push(:sub([], @shirts(1 + @rng.below(2)))) }
+  @rng.shuffle(edit happenings)
+  for happening in happenings { @write(happening) }
+}
+
+// A busy match has more notes in its break, and more children leave then. Its team often changes
+// size.
 pub fn sheet(seed: u64, is_busy: Bool = false) -> Sheet {
   var rng = random.new(seed)
   absent = everyone.filter(_ => rng.below(8) == 0)
@@ -130,6 +141,7 @@ pub fn sheet(seed: u64, is_busy: Bool = false) -> Sheet {
     }
 
     volunteer.write_some()
+    if is_busy and volunteer.rng.below(3) == 0 { volunteer.write_resizing() }
     if ends.has(tick) { volunteer.write(:end) }
     is_rush = is_busy and ends[0] <= tick <= kickoffs[1]
     if is_rush { volunteer.write_changes() }

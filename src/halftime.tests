@@ -11,6 +11,8 @@ const half = 20 * 60
 type Halftime {
   rng: random.Rng,
   is_vague: Bool,  // whether the volunteer misses some numbers
+  // whether the team plays the first half with fewer, and then gets them back
+  is_short_handed: Bool,
   on: List<Int>,
   bench: List<Int>,
   earlier: List<List<Int>> = [],  // the lineup before each substitution
@@ -28,7 +30,31 @@ fn Halftime.substitute(edit self) {
   @earlier.push(@on)
   swap(edit @on[place], edit @bench[seat])
   (off, on) = (@shirts([@bench[seat]]), @shirts([@on[place]]))
-  @notes.push(:sub(if @is_vague and @chance(3) { [] } else { off }, on))
+
+  // With a place to fill, leaving out the `off` would say that nobody came off.
+  @notes.push(:sub(if @is_vague and not @is_short_handed and @chance(3) { [] } else { off }, on))
+}
+
+// Some children take the empty places, and nobody comes off.
+fn Halftime.fill(edit self, count: Int) {
+  @rng.shuffle(edit @bench)
+  coming = @bench.split_off(@bench.size - count)
+  @earlier.push(@on)
+  @on.extend(coming)
+  on = @shirts(coming)
+  @notes.push(:sub([], on))
+}
+
+fn Halftime.make_changes(edit self, size: Int) {
+  while @notes.is_empty() or @on.size < size or @chance(2) {
+    if @on.size < size and @chance(2) {
+      @fill(1 + @rng.below(size - @on.size))
+    } else if @bench.is_empty() {
+      return
+    } else {
+      @substitute()
+    }
+  }
 }
 
 // Writes a note anywhere from position `first` up to the kickoff, and returns where.
@@ -87,12 +113,14 @@ fn play(seed: u64) -> Played {
   var rng = random.new(seed), squad = copy everyone
   rng.shuffle(edit squad)
   size = 2 + rng.below(2)
-  count = size + 1 + rng.below(squad.size - size)
-  (starters, is_vague) = (copy squad[..size], rng.below(2) == 0)
-  var halftime = Halftime { rng, is_vague, on: starters, bench: copy squad[size..count] }
-  first_half: List<Happening> = [:start, :lineup(halftime.shirts(starters)), :end]
+  places = if rng.below(3) == 0 { 1 + rng.below(size - 1) } else { size }
+  count = max(size, places + 1 + rng.below(squad.size - places))
+  (starters, bench) = (copy squad[..places], copy squad[places..count])
+  (is_vague, is_short_handed) = (rng.below(2) == 0, places < size)
+  var halftime = Halftime { rng, is_vague, is_short_handed, on: starters, bench }
+  first_half: List<Happening> = [:players(places), :start, :lineup(halftime.shirts(starters)), :end]
 
-  for _ in 0..1 + halftime.rng.below(3) { halftime.substitute() }
+  halftime.make_changes(size)
   kickoff = if halftime.chance(3) {
     halftime.rng.below(halftime.notes.size)
   } else {
@@ -100,6 +128,7 @@ fn play(seed: u64) -> Played {
   }
 
   halftime.notes.insert(kickoff, :start)
+  if is_short_handed { _ = halftime.write_in_break(:players(size)) }
   if halftime.chance(4) {
     halftime.reshuffle()
     halftime.come_and_go()

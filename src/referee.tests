@@ -23,8 +23,12 @@ pub data UnnamedSub { entry: Entry, count: Int, spell: Int, team_size: Int, pool
 
 data Confirmed { child: Int, is_on: Bool, until: Int }
 
+// The substitution on one line fills this many of the places that the `players` on another adds.
+data Refill { sub_line: Int, players_line: Int, count: Int }
+
 type Referee {
   sheet: read Sheet,
+  refills: List<Refill>,
   there: List<Int>,  // a child is in it twice if their return is read before their leaving
   places: Int,
   ways: List<Way>,
@@ -231,6 +235,47 @@ fn Referee.sighted(self, entry: Entry) -> List<Int> {
   })
 }
 
+// The places that the `players` notes give, once the entry on this line is written.
+fn written_places(sheet: Sheet, line: Int) -> Int {
+  var places = sheet.size
+  for entry in sheet.entries {
+    if entry.line <= line and entry.happening is :players(count) { places = count }
+  }
+
+  places
+}
+
+fn refills(sheet: Sheet) -> List<Refill> {
+  (end, kickoff) = halftime(sheet)
+  added = sheet.entries.map(
+    entry => written_places(sheet, entry.line) - written_places(sheet, entry.line - 1)
+  )
+  var found = List<Refill>()
+  for sub_at, sub in sheet.entries {
+    :sub(off, on) = sub.happening else continue
+    if not off.is_empty() or is_after_match(sheet, sub) { continue }
+    for at, note in sheet.entries {
+      is_together =
+        note.time == sub.time or [note.time, sub.time].all(time => end.time <= time <= kickoff.time)
+      is_cut_between = added[min(at, sub_at)..max(at, sub_at)].any(count => count < 0)
+      taken = found.filter(refill => refill.players_line == note.line).sum(refill => refill.count)
+      if is_together and not is_cut_between and added[at] - taken >= on.size {
+        found.push(Refill { sub_line: sub.line, players_line: note.line, count: on.size })
+        break
+      }
+    }
+  }
+
+  found
+}
+
+// A place that's filled by a substitution is there from that substitution on.
+fn Referee.places_after(self, entry: Entry) -> Int {
+  written_places(@sheet, entry.line) + @refills.sum(refill => {
+    refill.count * (Int(refill.sub_line <= entry.line) - Int(refill.players_line <= entry.line))
+  })
+}
+
 fn Referee.substitute(edit self, entry: Entry, off_shirts: [Int], on_shirts: [Int]) {
   off = @named(entry, off_shirts).filter(child => not on_shirts.has(child))
   on = @named(entry, on_shirts).filter(child => not off_shirts.has(child))
@@ -249,7 +294,13 @@ fn Referee.substitute(edit self, entry: Entry, off_shirts: [Int], on_shirts: [In
     })
   }
 
-  @change(count, if @demand is some((line, demand)) and line == entry.line { demand } else { none })
+  swapped = if @refills.any(refill => refill.sub_line == entry.line) { 0 } else { count }
+  @places = @places_after(entry)
+  @team_size = min(@places, @pool.size)
+  @change(
+    swapped,
+    if @demand is some((line, demand)) and line == entry.line { demand } else { none },
+  )
   @see(on, off.filter(child => not @skips_bench(entry, child)))
 }
 
@@ -275,12 +326,14 @@ fn is_last_followed(sheet: Sheet, entry: Entry) -> Bool {
     and not has_same(sheet)
 }
 
+fn is_after_match(sheet: Sheet, entry: Entry) -> Bool {
+  not sheet.entries.any(later => later.line > entry.line and later.happening is :end)
+}
+
 fn Referee.is_left_out(self, entry: Entry) -> Bool {
   match entry.happening {
     :goal(_) => not @is_in_play
-    :lineup(_) | :bench(_) | :sub(_, _) => {
-      not @sheet.entries.any(later => later.line > entry.line and later.happening is :end)
-    }
+    :lineup(_) | :bench(_) | :sub(_, _) => is_after_match(@sheet, entry)
     else => false
   }
 }
@@ -309,7 +362,7 @@ fn Referee.follow(edit self, entry: Entry, heeded: [Int]) {
     :same => {}
     :gap => @is_in_gap = true
     :resume => @is_in_gap = false
-    :players(count) => @places = count
+    :players(_) => @places = @places_after(entry)
     :arrives(child) => @there.push(child)
     :leaves(child) => _ = @there.remove(@there.find(child) else panic("they were there"))
     :lineup(_) | :goal(_) => @see(@sighted(entry), [])
@@ -334,6 +387,7 @@ fn Referee.new(sheet: Sheet) -> Referee {
   zeros = List.filled(names.size, 0)
   Referee {
     sheet,
+    refills: refills(sheet),
     there: sheet.there_at_first,
     places: sheet.size,
     ways: [Way { on: [], mistakes: 0, least: zeros, greatest: zeros }],
