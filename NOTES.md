@@ -29,6 +29,7 @@
 - The promise is a percentage that the notes give. A child who comes late or leaves early is promised that share of the play that they were there for.
 - A child keeps falling short if they're declared short in two or more matches, in a row or not. The organizer can choose another number.
 - A team can't play short without a `players` note. So after `5 sub off 1` with one spare, that child is credited with the rest of the match, even if nobody went on. With no spare, #1 keeps the minutes and the note is shown as a contradiction.
+- A place that a substitution fills is added at that substitution, and not at its `players` note. Substitutions take new places in the order written, each from the first `players` note with enough left, and not across a note that takes places away. One that finds too few replaces children as usual.
 - The team fills all its places whenever enough children are there, and otherwise plays everyone. A `players` note lasts through breaks, and a `gap` lasts until its `resume` or the end of the match.
 - Times and attendance are taken as written. Attendance goes by name, so that a mistyped number can't make the wrong child absent.
 - Notes are sorted by time, and ties stay as written, except that a child is there for every note at the time when they arrive or leave. So a child who leaves and comes back needs two different times, or the file is refused.

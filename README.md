@@ -139,6 +139,8 @@ Each note begins with a time, as `12` or `12:30`, in minutes and seconds on one 
 
 The team is taken to fill its places, so `sub off 4` means that somebody came on. If nobody did, note the smaller team with `players`, and then who went off with `bench`.
 
+To go back up, write `10 players 2` and `10 sub on 2`. A substitution with no `off` fills the places that a `players` note adds, if it adds enough, and the two have one time or are in one break, in either order. Those children come from the bench, and nobody comes off.
+
 After a break the lineup is unknown, unless the break has a `lineup`, a `same`, or the substitutions that were made. A break's substitutions include those at the time of its kickoff.
 
 - **A child who leaves in a break** is there for all of its substitutions, and may be the one who's replaced. One who comes back within it keeps their place.

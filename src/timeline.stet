@@ -14,6 +14,7 @@ import ./breaks { Break }
 import ./confirmations
 import ./matches { Child, Confirmation, Match }
 import ./notes { Note, Shirt }
+import ./places
 
 // What's wrong with a note, other than a clash.
 pub type Flaw =
@@ -95,7 +96,8 @@ data WaitingSighting { note: Size, overruled: List<Size> = [] }
 type Builder {
   game: read Match,
   is_there: List<Bool>,
-  places: Size,  // how many the team is fielding, if it has enough children
+  places: Size,              // how many the team is fielding, if it has enough children
+  places_after: List<Size>,  // the same, just after each note
   doubted_spells: List<Int>,
   timeline: Timeline = Timeline {},
   spell: Int = 0,
@@ -111,6 +113,7 @@ type Builder {
   waiting_leavings: List<Size> = [],
 }
   claim @places <= @game.allowed_size and @is_there.size == @game.roster.size
+  claim every count in @places_after { count <= @game.allowed_size }
   claim every child in 0..@is_there.size {
     not (@is_there[child] and @game.roster[child].is_absent)
   }
@@ -311,7 +314,10 @@ fn Builder.add_sub(edit self, off_shirts: [Shirt], on_shirts: [Shirt]) {
     @timeline.unnamed_subs.push(UnnamedSub { note: @note, span, spell: @spell, count: entries })
   }
 
-  @add_span(0, entries, sightings(on, :on_field) + sightings(to_bench, :on_bench))
+  // Children who fill new places replace nobody.
+  swaps = if @places_after[@note] > @places { 0 } else { entries }
+  @places = @places_after[@note]
+  @add_span(0, swaps, sightings(on, :on_field) + sightings(to_bench, :on_bench))
 }
 
 fn Builder.is_in_break(self) -> Bool { not @is_in_play and @game.is_at_break(@now) }
@@ -337,12 +343,12 @@ fn Builder.set_attendance(edit self, note: Note, name: Str, is_there: Bool) {
   if not is_there and @is_in_break() { @waiting_leavings.push(@note) } else { @add_span(0, 0, []) }
 }
 
-fn Builder.set_places(edit self, note: Note, places: Size) {
-  if places > @game.allowed_size {
+fn Builder.set_places(edit self, note: Note, count: Size) {
+  if count > @game.allowed_size {
     fail note.line.invalid("only {@game.allowed_size} players are allowed")
   }
 
-  @places = places
+  @places = @places_after[@note]
   @add_span(0, 0, [])
 }
 
@@ -424,7 +430,7 @@ fn Builder.add_note(edit self, note: Note) {
       @add_span(0, 0, [])  // The lineup can change up to the last instant of the gap.
       @is_in_gap = false
     }
-    :players(places) => @set_places(note, places)
+    :players(count) => @set_places(note, count)
     :arrives(name) => @set_attendance(note, name, true)
     :leaves(name) => @set_attendance(note, name, false)
     :confirmation(name, is_on, _) => if @is_in_play {
@@ -461,7 +467,8 @@ pub fn build(game: Match, doubted: [UnnamedSub] = []) -> Timeline {
 
   is_there = List.filled_by(game.roster.size, child => game.is_there_at_first(child))
   doubted_spells = doubted.map(sub => sub.spell)
-  var builder = Builder { game, is_there, places: game.allowed_size, doubted_spells }
+  places_after = places.after_each_note(game)
+  var builder = Builder { game, is_there, places: game.allowed_size, places_after, doubted_spells }
   for at, note in game.notes {
     invariant builder.now == if at == 0 { 0 } else { game.notes[at - 1].time }
     invariant every child in 0..game.roster.size {
