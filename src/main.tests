@@ -802,8 +802,24 @@ test "whole minutes say no more than is known, even where the nearest minute wou
       "1 Ava 20 21 11 met",
       "2 Bo 10 11 11 met",
       "3 Cy 0 0 11 doubtful: up to 21 min if more was missed",
-      "4 Di 9 10 11 SHORT by at least 0 min",
+      "4 Di 9 10 11 SHORT by at least 0:45",
     ]
+  })
+}
+
+test "with whole minutes, a shortfall of under a minute keeps its seconds" with scenarios {
+  with_tool(() => {
+    (time, ava, cy) = each(
+      ("7:40", "7 8 8 met", "7 8 8 SHORT by at least 0:10"),
+      ("8:29", "8 9 8 met", "6 7 8 SHORT by at least 0:59"),
+      ("8:30", "8 9 8 met", "6 7 8 SHORT by at least 1 min"),
+    )
+    write_file(
+      "a.txt",
+      small_file("absent Di; 0 start; 0 lineup 1 2; {time} sub off 1 on 3; 15 end"),
+    )
+    expect section(run_command("matches a.txt --whole-minutes").stdout, "Minutes")[1..]
+      == ["1 Ava {ava}", "2 Bo 15 15 8 met", "3 Cy {cy}", "4 Di - - - absent"]
   })
 }
 
