@@ -956,7 +956,9 @@ fn expected_row(ruling: Ruling, child: Int, style: Style) -> Text {
   (least, greatest) = (ruling.least[child], ruling.greatest[child])
   if ruling.available[child] == 0 { return "{child} {drawn.names[child]} - - - absent" }
   promised = ruling.promised[child]
-  verdict = if ruling.is_short(child) {
+  verdict = if ruling.is_short(child) and promised - greatest < 60 {
+    "SHORT by at least {clock(promised - greatest)}"
+  } else if ruling.is_short(child) {
     "SHORT by at least {style.below(promised - greatest)}{style.suffix}"
   } else if ruling.is_doubtful(child) {
     "doubtful: up to {style.above(ruling.second_greatest[child])}{style.suffix} if more was missed"

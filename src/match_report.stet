@@ -62,8 +62,12 @@ spec fn shows_verdict(text: Str, standing: Standing, unit: Unit) -> Bool {
     :doubtful(up_to) => text.strip_prefix("doubtful: up to ") is some(rest)
       and rest.strip_suffix(" if more was missed") is some(time)
       and units.shows_phrase(time, up_to, unit, :up)
-    :short => text.strip_prefix("SHORT by at least ") is some(gap)
-      and units.shows_phrase(gap, standing.promised - standing.time.greatest, unit, :down)
+    :short => {
+      exact = standing.promised - standing.time.greatest
+      text.strip_prefix("SHORT by at least ") is some(gap)
+        and units.shows_some_of(gap, exact)
+        and units.shows_phrase(gap, exact, if exact < 60 { :seconds } else { unit }, :down)
+    }
     :absent => text == "absent"
   }
 }

@@ -34,6 +34,14 @@ pub spec fn shows_phrase(text: [u8], seconds: Int, unit: Unit, rounding: Roundin
   }
 }
 
+// In whichever unit it's written, the phrase is some time, and no more than that many seconds.
+pub spec fn shows_some_of(text: [u8], seconds: Int) -> Bool {
+  (seconds > 0 and stopwatch.shows(text, seconds))
+    or (text.strip_suffix(" min") is some(figure)
+      and figure.parse_digits(10) is some(minutes)
+      and 0 < 60 * minutes <= seconds)
+}
+
 // A time for a sentence, as in 16:00 or 16 min.
 pub fn Unit.phrase(self, seconds: Int, rounding: Rounding) -> Text {
   claim if seconds >= 0 { shows_phrase(result, seconds, self, rounding) }
