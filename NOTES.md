@@ -2,8 +2,7 @@
 
 ## Open questions about the spec
 
-- Is `SHORT by at least 0 min` the wording that the league wants? It's what `--whole-minutes` prints for a shortfall of under a minute, since `1 min` would be false and the ticket asks for whole minutes.
-- Which way does the league's form want times rounded? The ticket doesn't say, and its examples fit the nearest minute too. That would break rule 4, so they're rounded as in rule 13. An exact 9:30 is then a least of 9 and a greatest of 10.
+None.
 
 ## Rules that must always hold
 
@@ -22,6 +21,7 @@
 13. A time in whole minutes is less than a minute from the exact one, and never says more than is known. A least time and a shortfall are rounded down, and a greatest time, an `at most` and an `up to` are rounded up. So the printed bounds still cover every best account, though it's the exact ones that are reached.
 14. A true `leaves`, `bench` or `lineup` note never causes a contradiction or a false shortfall by coming before its break's substitutions.
 15. Adding a `lineup` after a break's substitutions never hides their clash with the period before.
+16. A printed shortfall is never zero, and never more than the exact one. So one of under a minute keeps its seconds.
 
 ## Other rules
 

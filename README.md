@@ -39,7 +39,7 @@ For a form with no boxes for seconds, add `--whole-minutes` to `matches` or `sea
 It rounds the Least, Greatest and Promised columns, and the times in verdicts and in the season list. Everything else keeps its seconds, and `ask` refuses the option, since its lines are copied back into the notes.
 
 Times aren't rounded to the nearest minute, but in the direction that keeps the report true:
-- **Down:** Least, and `SHORT by at least`. A shortfall of under a minute is `SHORT by at least 0 min`.
+- **Down:** Least, and `SHORT by at least`. But a shortfall of under a minute keeps its seconds, as in `SHORT by at least 0:10`.
 - **Up:** Greatest, Promised, `at most` and `up to`.
 
 A shortfall or a season total is worked out from the exact times, and then rounded once. **Verdicts and the season list go by the exact times,** so a close one can't be worked out again from the rounded figures. A child can be short with `at most 10 min of the 10 min promised`, or have met a promise of 8 with a least of 7. Leave the option out to see why.
@@ -172,6 +172,7 @@ Verdicts, for a child who was there for any play:
 Reports:
 - Each row of a match's Minutes has that child's own times and verdict.
 - With `--whole-minutes`, that row has the same verdict, and each time in it is rounded [as described above](#whole-minutes), by less than a minute.
+- The shortfall in that row is never zero, and never more than the exact one.
 - A match's contradictions are all of its clashes and all of the notes that were found to be wrong by themselves, and no others.
 - `ask` has a question for each child who's unclear or doubtful, and for nobody else. It never lists play that's already confirmed for that child.
 - The season list has exactly the children who were declared short in enough different matches, each with the number of those matches. A doubtful match never counts.

@@ -89,7 +89,11 @@ fn verdict_text(standing: Standing, unit: Unit) -> Text {
     :met => "met"
     :unclear => "unclear"
     :doubtful(up_to) => "doubtful: up to {unit.phrase(up_to, :up)} if more was missed"
-    :short => "SHORT by at least {unit.phrase(standing.promised - standing.time.greatest, :down)}"
+    :short => {
+      gap = standing.promised - standing.time.greatest
+      gap_unit: Unit = if gap < 60 { :seconds } else { unit }
+      "SHORT by at least {gap_unit.phrase(gap, :down)}"
+    }
     :absent => "absent"
   }
 }
