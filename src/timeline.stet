@@ -93,6 +93,8 @@ fn sightings(children: [Size], mark: Mark) -> List<Sighting> {
 // has named.
 data WaitingSighting { note: Size, overruled: List<Size> = [] }
 
+data WaitingLeaving { note: Size, child: Size }
+
 type Builder {
   game: read Match,
   is_there: List<Bool>,
@@ -110,7 +112,7 @@ type Builder {
   is_lineup_open: Bool = true,
   // These wait for the break's last change.
   waiting_sightings: List<WaitingSighting> = [],
-  waiting_leavings: List<Size> = [],
+  waiting_leavings: List<WaitingLeaving> = [],
 }
   claim @places <= @game.allowed_size and @is_there.size == @game.roster.size
   claim every count in @places_after { count <= @game.allowed_size }
@@ -138,9 +140,7 @@ fn Builder.is_expected(self, child: Size) -> Bool {
 // The last of the waiting notes in which the child leaves.
 fn Builder.waiting_leaving(self, child: Size) -> Size? {
   if @game.roster[child].is_absent { return none }
-  @waiting_leavings.last_where(note => {
-    @game.notes[note].event is :leaves(name) and matches.find_child(@game.roster, name) == child
-  })
+  @waiting_leavings.last_where(leaving => leaving.child == child)?.note
 }
 
 // Whether a child can be on the field at the current note. Children who arrive with no play between
@@ -340,7 +340,11 @@ fn Builder.set_attendance(edit self, note: Note, name: Str, is_there: Bool) {
   }
 
   @is_there[child] = is_there
-  if not is_there and @is_in_break() { @waiting_leavings.push(@note) } else { @add_span(0, 0, []) }
+  if not is_there and @is_in_break() {
+    @waiting_leavings.push(WaitingLeaving { note: @note, child })
+  } else {
+    @add_span(0, 0, [])
+  }
 }
 
 fn Builder.set_places(edit self, note: Note, count: Size) {
@@ -377,9 +381,9 @@ fn Builder.add_waiting_notes(edit self) {
     match @game.notes[@note].event {
       :lineup(shirts) => @add_sighting(shirts, :on_field, waiting.overruled)
       :bench(shirts) => {
-        // Such a child is off the field by the kickoff, but nobody takes their place.
-        unreplaced: List<Size> = List
-          .filled_by(@is_there.size, child => Size(child))
+        // A child who leaves a place empty is off the field by the kickoff, but never on the bench.
+        unreplaced = shirts
+          .filter_map(shirt => if shirt is :written(number) { @game.wearer(number) } else { none })
           .filter(child => @leaves_place_empty(child))
         @add_sighting(shirts, :on_bench, waiting.overruled + unreplaced)
       }
@@ -387,8 +391,9 @@ fn Builder.add_waiting_notes(edit self) {
     }
   }
 
+  // Each child is on hand until their own note has been taken from the list.
   while not @waiting_leavings.is_empty() {
-    @note = @waiting_leavings.remove(0)
+    @note = @waiting_leavings.remove(0).note
     @add_span(0, 0, [])
   }
 
