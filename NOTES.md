@@ -47,7 +47,8 @@ None.
 - For a full lineup, the team's places are those that it's filling at that note, so there are fewer after a `players` note or with too few children. A note that names enough children is a full lineup even if it has more numbers besides.
 - A clash at a time when the lineup is unknown, such as before the first `start`, is in doubt for every child unless it's a full lineup itself.
 - A second reading's gap can take no time, and anything may still have changed in it.
-- A break's `lineup` and `bench` notes are read after its last substitution or `players` note, and then its `leaves` notes. Until that last note, a child who has left can still be named on the bench. A `gap` that lasts past it makes the lineup unknown again.
+- A `lineup`, `bench` or `leaves` note that comes before its break's last substitution or `players` note is put off until just after it, with the `leaves` notes last. A `bench` note that's put off can name a child who has just left. A `gap` after the point where a `lineup` is read still makes the lineup unknown.
+- A break's `bench` note can name a child who leaves in it and isn't replaced, even if the team has no spare.
 - A substitution has the last word only on the children whom its numbers can be taken to name. A lineup that it overrules isn't a full one, but is still shown if it counts too many.
 - A substitution in a break is for the next kickoff. An incident outside play, or a lineup note or substitution after the last whistle, is shown as a contradiction and left out.
 - If a break has a `lineup` and no `same`, the earlier lineup is followed only as far as the last substitution before that `lineup`. Those substitutions belong to the period before, so that's the one that's read as a gap if they have no room. If the last is written after the `start`, any note between the two is checked against the earlier lineup too.

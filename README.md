@@ -189,9 +189,11 @@ The code that finds these answers isn't proved, but a proved check looks at each
 Most of these are tested against a plain model of the rules, on random notes. Simulated matches, with missed changes, wrong numbers and true confirmations, also compare the results with what really happened.
 
 Reading the notes:
-- Reading the files, including the size, the promise and the confirmations, the order of notes that have the same time, and that usable notes aren't refused.
+- Reading the files, including the size, the promise and the confirmations, the order of notes that have the same time or are in one break, and that usable notes aren't refused.
 - What makes two names, or two matches, the same.
 - Who was seen where, how many places the team fills, and which changes a substitution, a gap, a break or a child's coming or going allows.
+- That true `leaves`, `bench` and `lineup` notes can come before their break's substitutions, and that a later `lineup` never hides those substitutions' clashes.
+- Which substitutions fill the places that a `players` note adds.
 - Finding the notes that are wrong by themselves, such as a number that nobody wears.
 - Finding the substitutions that the other notes leave no room for, and which periods then become a gap. Times and lineups allow for that gap, and clashes are found without it.
 - Which clashes are in doubt for a child, and so whether their second reading has gaps, and where.
