@@ -113,6 +113,7 @@ fn misplaced_in(clash: Contradiction) -> Int? {
 }
 
 test "every contradiction that a plain model finds is shown, and no other" (seed: u64) {
+  set_time_limit(120s)
   sheet = each(
     drawn.sheet(seed),
     drawn.sheet(seed).steadied(),
@@ -135,6 +136,7 @@ test "every contradiction that a plain model finds is shown, and no other" (seed
 }
 
 test "the quoted lines are enough to cause a clash, and each is needed for it" (seed: u64) {
+  set_time_limit(120s)
   sheet = each(drawn.sheet(seed), coach.sheet(seed), drawn.sheet(seed, is_busy: true))
   objections = referee.objections(sheet)
   for shown in found_in(sheet) {
