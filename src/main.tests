@@ -317,10 +317,32 @@ test "a name can't send control characters to the terminal" with scenarios {
   })
 }
 
+test "a name can have several words, in the notes and in the reports" with scenarios {
+  with_tool(() => {
+    body = "absent Di; 0 start; 0 lineup 1 2; 4 arrives Cy; 20 end; 0 to 20 played Ava"
+    var text = small_file(body)
+    for name in ["Ava Chen", "Bo Okafor", "Cy Cruz", "Di Rao"] {
+      text = text.replace(name.cut(' ').0, name)
+    }
+
+    write_file("a.txt", text)
+    report = run_command("matches a.txt").stdout
+    expect report.contains("\n  3  Cy Cruz     0:00      0:00      8:00  SHORT by at least 8:00\n")
+    expect report.contains("\n  4  Di Rao         -         -         -  absent\n")
+    expect section(report, "Confirmed") == ["a.txt:14: 0 to 20 played Ava Chen"]
+    season = run_command("season a.txt --times 1").stdout
+    expect season.contains("\n  Cy Cruz (Otters): short in 1 of 1 match\n")
+    expect season.contains("\n  Otters  Cy Cruz      0        0         0      1   0:00  ")
+  })
+}
+
 test "a season's report" with scenarios {
   with_tool(() => {
     write_file("a.txt", small_file("0 start; 0 lineup 1 2; 15 sub off 1 on 3; 20 end"))
-    write_file("b.txt", small_file("0 start; 0 lineup 1 3; 9 goal 7; 20 end").replace("-12", "-19"))
+    write_file(
+      "b.txt",
+      small_file("0 start; 0 lineup 1 3; 9 goal 7; 20 end", heading: "2026-09-19"),
+    )
     expect run_command("season b.txt a.txt") == CommandResult {
       stdout: """
         Short in at least 2 matches
@@ -386,7 +408,7 @@ test "a match can't count twice" with scenarios {
 
 test "a match is known by its team, its date and its title in any case" with scenarios {
   with_tool(() => {
-    text = small_file("0 start; 9 end").replace("-12", "-12 v Voles")
+    text = small_file("0 start; 9 end", heading: "2026-09-12 v Voles")
     write_file("a.txt", text)
     write_file("loud.txt", text.replace("v Voles", "V  VOLES"))
     write_file("herons.txt", text.replace("Otters", "Herons"))
@@ -397,17 +419,12 @@ test "a match is known by its team, its date and its title in any case" with sce
   })
 }
 
-// The team's lines, a blank one and then `body`, in which a semicolon starts a new line.
-fn otters(body: Str) -> Text {
-  small_file("").cut_text("match").0 + "\n{body.replace("; ", "\n")}\n"
-}
-
 test "a match's report lists its confirmations as they were written" with scenarios {
   with_tool(() => {
-    body = "match 2026-09-12 v Herons; 0 start; 0 lineup 1 2; 4 gap; 10 end; 15 start; 21 resume; "
+    body = "0 start; 0 lineup 1 2; 4 gap; 10 end; 15 start; 21 resume; "
       + "21 lineup 3 4; 25 end; 6:30 to 19 played cy  // the coach's sheet; 4 to 21 sat Di; "
       + "4 to 10 played Ava; 8 to 10 played Cy"
-    write_file("a.txt", otters(body))
+    write_file("a.txt", small_file(body, heading: "2026-09-12 v Herons"))
     expect run_command("matches a.txt") == CommandResult {
       stdout: """
         Otters, 2026-09-12 v Herons
@@ -429,10 +446,10 @@ test "a match's report lists its confirmations as they were written" with scenar
           4  Di      4:00      4:00     10:00  SHORT by at least 6:00
 
         Confirmed
-          a.txt:18: 6:30 to 19 played cy
-          a.txt:19: 4 to 21 sat Di
-          a.txt:20: 4 to 10 played Ava
-          a.txt:21: 8 to 10 played Cy
+          a.txt:17: 6:30 to 19 played cy
+          a.txt:18: 4 to 21 sat Di
+          a.txt:19: 4 to 10 played Ava
+          a.txt:20: 8 to 10 played Cy
 
         These minutes assume that no substitution was missed without a trace.
 
@@ -443,8 +460,8 @@ test "a match's report lists its confirmations as they were written" with scenar
 
 test "a confirmation is printed as a clash" with scenarios {
   with_tool(() => {
-    body = "match 2026-09-12 v Herons; 0 start; 0 lineup 1 2; 20 end; 5 to 20 played Cy"
-    write_file("a.txt", otters(body))
+    body = "0 start; 0 lineup 1 2; 20 end; 5 to 20 played Cy"
+    write_file("a.txt", small_file(body, heading: "2026-09-12 v Herons"))
     expect run_command("matches a.txt") == CommandResult {
       stdout: """
         Otters, 2026-09-12 v Herons
@@ -462,12 +479,12 @@ test "a confirmation is printed as a clash" with scenarios {
           4  Di      0:00      0:00     10:00  doubtful: up to 20:00 if more was missed
 
         Confirmed
-          a.txt:13: 5 to 20 played Cy
+          a.txt:12: 5 to 20 played Cy
 
         Contradictions
-          a.txt:13: 5 to 20 played Cy
+          a.txt:12: 5 to 20 played Cy
             This needs #3 Cy on the field, but the earlier notes point to the bench.
-              See line 11: 0 lineup 1 2
+              See line 10: 0 lineup 1 2
 
         It takes 1 missed substitution or wrong number to reconcile the notes.
         These minutes allow for every way of doing that, and assume that there were no more.
@@ -479,9 +496,9 @@ test "a confirmation is printed as a clash" with scenarios {
 
 test "a confirmation is printed as the cause of a clash" with scenarios {
   with_tool(() => {
-    body = "match 2026-09-12 v Herons; 0 to 20 played Ava; 10 to 12 played Cy; 0 start; "
+    body = "0 to 20 played Ava; 10 to 12 played Cy; 0 start; "
       + "0 lineup 1 2; 10 sub off 2 on 3; 12 gap; 14 bench 1; 20 end"
-    write_file("a.txt", otters(body))
+    write_file("a.txt", small_file(body, heading: "2026-09-12 v Herons"))
     expect run_command("matches a.txt") == CommandResult {
       stdout: """
         Otters, 2026-09-12 v Herons
@@ -500,13 +517,13 @@ test "a confirmation is printed as the cause of a clash" with scenarios {
           4  Di      0:00      8:00     10:00  SHORT by at least 2:00
 
         Confirmed
-          a.txt:10: 0 to 20 played Ava
-          a.txt:11: 10 to 12 played Cy
+          a.txt:9: 0 to 20 played Ava
+          a.txt:10: 10 to 12 played Cy
 
         Contradictions
-          a.txt:16: 14 bench 1
+          a.txt:15: 14 bench 1
             This needs #1 Ava on the bench, but the earlier notes point to the field.
-              See line 10: 0 to 20 played Ava
+              See line 9: 0 to 20 played Ava
 
         It takes 1 missed substitution or wrong number to reconcile the notes.
         These minutes allow for every way of doing that, and assume that there were no more.
@@ -518,11 +535,11 @@ test "a confirmation is printed as the cause of a clash" with scenarios {
 
 test "a season's report has the verdicts that confirmations give" with scenarios {
   with_tool(() => {
-    body = "match 2026-09-12 v Herons; 0 start; 0 lineup 1 2; 12 goal 3; 20 end; 0 to 11 sat Di; "
+    body = "0 start; 0 lineup 1 2; 12 goal 3; 20 end; 0 to 11 sat Di; "
       + "; "
       + "match 2026-09-19 v Badgers; 0 start; 0 lineup 1 2; 5 gap; 20 end; 5 to 20 played Ava; "
       + "5 to 20 played Cy"
-    write_file("a.txt", otters(body))
+    write_file("a.txt", small_file(body, heading: "2026-09-12 v Herons"))
     expect run_command("season a.txt") == CommandResult {
       stdout: """
         Short in at least 2 matches
@@ -538,9 +555,9 @@ test "a season's report has the verdicts that confirmations give" with scenarios
           Otters  Di       0        0         0      2   0:00      0:00     20:00
 
         Contradictions
-          a.txt:12: 12 goal 3
+          a.txt:11: 12 goal 3
             This needs #3 Cy on the field, but the earlier notes point to the bench.
-              See line 11: 0 lineup 1 2
+              See line 10: 0 lineup 1 2
 
         These minutes assume the fewest mistakes that reconcile each match's notes.
 
@@ -551,21 +568,20 @@ test "a season's report has the verdicts that confirmations give" with scenarios
 
 test "a confirmation of a child who isn't there yet is refused" with scenarios {
   with_tool(() => {
-    body = "match 2026-09-12 v Herons; 0 start; 0 lineup 1 2; 8 arrives Cy; 20 end; "
-      + "8 to 20 sat Di; 7 to 20 played Cy"
-    write_file("a.txt", otters(body))
+    body = "0 start; 0 lineup 1 2; 8 arrives Cy; 20 end; " + "8 to 20 sat Di; 7 to 20 played Cy"
+    write_file("a.txt", small_file(body, heading: "2026-09-12 v Herons"))
     expect run_command("{each("matches", "season", "ask")} a.txt")
-      == refused("a.txt:15: at 7:00, Cy isn't there")
+      == refused("a.txt:14: at 7:00, Cy isn't there")
   })
 }
 
 test "the questions come by match, with the doubtful children first" with scenarios {
   with_tool(() => {
-    body = "match 2026-09-19 v Badgers; 0 start; 0 lineup 1 2; 8 gap; 10 end; 10 start; "
+    body = "0 start; 0 lineup 1 2; 8 gap; 10 end; 10 start; "
       + "13 resume; 13 lineup 3 4; 20 end; ; "
       + "match 2026-09-12 v Herons; 0 start; 0 lineup 1 2; 12 goal 3; 20 end; ; "
       + "match 2026-09-05 v Foxes; 0 start; 0 lineup 1 2; 10 sub off 1 on 3; 20 end"
-    write_file("a.txt", otters(body))
+    write_file("a.txt", small_file(body, heading: "2026-09-19 v Badgers"))
     expect run_command("ask a.txt") == CommandResult {
       stdout: """
         Otters, 2026-09-12 v Herons
@@ -599,10 +615,10 @@ test "the questions come by match, with the doubtful children first" with scenar
 
 test "the questions leave out confirmed play, and other days" with scenarios {
   with_tool(() => {
-    body = "match 2026-09-12 v Herons; 0 start; 0 lineup 1 4; 3 sub off 4 on 2; 14 goal 3; "
+    body = "0 start; 0 lineup 1 4; 3 sub off 4 on 2; 14 goal 3; "
       + "20 end; 5 to 7 sat Di; 14 to 15:30 played Bo; ; "
       + "match 2026-09-19 v Badgers; 0 start; 20 end"
-    write_file("a.txt", otters(body))
+    write_file("a.txt", small_file(body, heading: "2026-09-12 v Herons"))
     expect run_command("ask a.txt --date 2026-09-12") == CommandResult {
       stdout: """
         Otters, 2026-09-12 v Herons
@@ -621,29 +637,20 @@ test "the questions leave out confirmed play, and other days" with scenarios {
 
 test "there's nothing to ask once the answers settle every verdict" with scenarios {
   with_tool(() => {
-    body = "match 2026-09-12 v Herons; 0 start; 0 lineup 1 2; 8 gap; 13 resume; 13 lineup 3 4; "
+    body = "0 start; 0 lineup 1 2; 8 gap; 13 resume; 13 lineup 3 4; "
       + "20 end; 8 to 11 played Ava; 8 to 13 played Bo; 11 to 13 played Cy"
-    write_file("a.txt", otters(body))
+    write_file("a.txt", small_file(body, heading: "2026-09-12 v Herons"))
     expect run_command("ask a.txt") == CommandResult { stdout: "Nothing to ask.\n" }
     expect run_command("ask a.txt --date 2026-09-13") == refused("there's no match on 2026-09-13")
-    expect run_command("ask a.txt a.txt") == refused("a.txt:9: this match is already at a.txt:9")
+    expect run_command("ask a.txt a.txt") == refused("a.txt:8: this match is already at a.txt:8")
   })
-}
-
-// A file for Ava Chen, Ben Okafor and Cy Diaz, who play two at a time. A semicolon in `body` starts
-// a new line.
-fn named_file(promise: Int, body: Str) -> Text {
-  (
-    "team Otters; size 2; promise {promise}%; "
-      + "player 1 Ava Chen; player 2 Ben Okafor; player 3 Cy Diaz; {body}\n"
-  ).replace("; ", "\n")
 }
 
 test "whole minutes are bare numbers, and an absent child keeps their dashes" with scenarios {
   with_tool(() => {
-    body = "player 4 Di Rao; match 2026-09-12 v Herons; absent Di Rao; 0 start; 0 lineup 1 2; "
+    body = "absent Di; 0 start; 0 lineup 1 2; "
       + "20 end; 25 start; 25 lineup 1 2; 29 sub off 2 on 3; 45 end"
-    write_file("a.txt", named_file(50, body))
+    write_file("a.txt", small_file(body, heading: "2026-09-12 v Herons"))
     expect run_command("matches a.txt --whole-minutes") == CommandResult {
       stdout: """
         Otters, 2026-09-12 v Herons
@@ -655,11 +662,11 @@ test "whole minutes are bare numbers, and an absent child keeps their dashes" wi
                     29:00  to  45:00  1 3
 
         Minutes
-          #  Child       Least  Greatest  Promised  Verdict
-          1  Ava Chen       40        40        20  met
-          2  Ben Okafor     24        24        20  met
-          3  Cy Diaz        16        16        20  SHORT by at least 4 min
-          4  Di Rao          -         -         -  absent
+          #  Child  Least  Greatest  Promised  Verdict
+          1  Ava       40        40        20  met
+          2  Bo        24        24        20  met
+          3  Cy        16        16        20  SHORT by at least 4 min
+          4  Di         -         -         -  absent
 
         These minutes assume that no substitution was missed without a trace.
 
@@ -670,9 +677,8 @@ test "whole minutes are bare numbers, and an absent child keeps their dashes" wi
 
 test "times are rounded only with --whole-minutes, which ask refuses" with scenarios {
   with_tool(() => {
-    body = "player 4 Di Rao; match 2026-09-12 v Herons; 0 start; 0 lineup 1 2; 10:10 gap; "
-      + "12:50 resume; 12:50 lineup 1 3; 20 end"
-    write_file("a.txt", named_file(60, body))
+    body = "0 start; 0 lineup 1 2; 10:10 gap; " + "12:50 resume; 12:50 lineup 1 3; 20 end"
+    write_file("a.txt", small_file(body, heading: "2026-09-12 v Herons", promise: 60))
     expect run_command("matches a.txt --whole-minutes") == CommandResult {
       stdout: """
         Otters, 2026-09-12 v Herons
@@ -684,11 +690,11 @@ test "times are rounded only with --whole-minutes, which ask refuses" with scena
                     12:50  to  20:00  1 3
 
         Minutes
-          #  Child       Least  Greatest  Promised  Verdict
-          1  Ava Chen       17        20        12  met
-          2  Ben Okafor     10        13        12  unclear
-          3  Cy Diaz         7        10        12  SHORT by at least 2 min
-          4  Di Rao          0         3        12  SHORT by at least 9 min
+          #  Child  Least  Greatest  Promised  Verdict
+          1  Ava       17        20        12  met
+          2  Bo        10        13        12  unclear
+          3  Cy         7        10        12  SHORT by at least 2 min
+          4  Di         0         3        12  SHORT by at least 9 min
 
         These minutes assume that no substitution was missed without a trace.
 
@@ -706,11 +712,11 @@ test "times are rounded only with --whole-minutes, which ask refuses" with scena
                     12:50  to  20:00  1 3
 
         Minutes
-          #  Child       Least  Greatest  Promised  Verdict
-          1  Ava Chen    17:20     20:00     12:00  met
-          2  Ben Okafor  10:10     12:50     12:00  unclear
-          3  Cy Diaz      7:10      9:50     12:00  SHORT by at least 2:10
-          4  Di Rao       0:00      2:40     12:00  SHORT by at least 9:20
+          #  Child  Least  Greatest  Promised  Verdict
+          1  Ava    17:20     20:00     12:00  met
+          2  Bo     10:10     12:50     12:00  unclear
+          3  Cy      7:10      9:50     12:00  SHORT by at least 2:10
+          4  Di      0:00      2:40     12:00  SHORT by at least 9:20
 
         These minutes assume that no substitution was missed without a trace.
 
@@ -727,10 +733,10 @@ test "times are rounded only with --whole-minutes, which ask refuses" with scena
 
 test "with whole minutes, confirmations and contradictions keep their seconds" with scenarios {
   with_tool(() => {
-    body = "match 2026-09-12 v Herons; 0 start; 0 lineup 1 2; 5:15 goal 3; "
-      + "19:10 to 19:40 played Ava Chen; 19 lineup 1 2; 20 end; "
+    body = "absent Di; 0 start; 0 lineup 1 2; 5:15 goal 3; "
+      + "19:10 to 19:40 played Ava; 19 lineup 1 2; 20 end; "
       + "match 2026-09-19 v Badgers; 0 start; 0 lineup 1 3; 20 end"
-    write_file("a.txt", named_file(50, body))
+    write_file("a.txt", small_file(body, heading: "2026-09-12 v Herons"))
     expect run_command("matches --whole-minutes a.txt --date 2026-09-12") == CommandResult {
       stdout: """
         Otters, 2026-09-12 v Herons
@@ -740,18 +746,19 @@ test "with whole minutes, confirmations and contradictions keep their seconds" w
           Period 1  0:00  to  20:00  1 2
 
         Minutes
-          #  Child       Least  Greatest  Promised  Verdict
-          1  Ava Chen       20        20        10  met
-          2  Ben Okafor     20        20        10  met
-          3  Cy Diaz         0         0        10  doubtful: up to 20 min if more was missed
+          #  Child  Least  Greatest  Promised  Verdict
+          1  Ava       20        20        10  met
+          2  Bo        20        20        10  met
+          3  Cy         0         0        10  doubtful: up to 20 min if more was missed
+          4  Di         -         -         -  absent
 
         Confirmed
-          a.txt:11: 19:10 to 19:40 played Ava Chen
+          a.txt:13: 19:10 to 19:40 played Ava
 
         Contradictions
-          a.txt:10: 5:15 goal 3
-            This needs #3 Cy Diaz on the field, but the earlier notes point to the bench.
-              See line 9: 0 lineup 1 2
+          a.txt:12: 5:15 goal 3
+            This needs #3 Cy on the field, but the earlier notes point to the bench.
+              See line 11: 0 lineup 1 2
 
         It takes 1 missed substitution or wrong number to reconcile the notes.
         These minutes allow for every way of doing that, and assume that there were no more.
@@ -763,9 +770,8 @@ test "with whole minutes, confirmations and contradictions keep their seconds" w
 
 test "a late child's promise is given in whole minutes" with scenarios {
   with_tool(() => {
-    body = "match 2026-09-12 v Herons; 0 start; 0 lineup 1 2; 4:20 arrives Cy Diaz; "
-      + "10 sub off 2 on 3; 20 end"
-    write_file("a.txt", named_file(50, body))
+    body = "absent Di; 0 start; 0 lineup 1 2; 4:20 arrives Cy; " + "10 sub off 2 on 3; 20 end"
+    write_file("a.txt", small_file(body, heading: "2026-09-12 v Herons"))
     expect run_command("matches a.txt --whole-minutes") == CommandResult {
       stdout: """
         Otters, 2026-09-12 v Herons
@@ -776,10 +782,11 @@ test "a late child's promise is given in whole minutes" with scenarios {
                     10:00  to  20:00  1 3
 
         Minutes
-          #  Child       Least  Greatest  Promised  Verdict
-          1  Ava Chen       20        20        10  met
-          2  Ben Okafor     10        10        10  met
-          3  Cy Diaz        10        10         8  met
+          #  Child  Least  Greatest  Promised  Verdict
+          1  Ava       20        20        10  met
+          2  Bo        10        10        10  met
+          3  Cy        10        10         8  met
+          4  Di         -         -         -  absent
 
         These minutes assume that no substitution was missed without a trace.
 
@@ -825,23 +832,23 @@ test "with whole minutes, a shortfall of under a minute keeps its seconds" with 
 
 test "a season total is rounded once, from the exact times" with scenarios {
   with_tool(() => {
-    played = "0 start; 0 lineup 1 2; 10:20 gap; 12:40 resume; 12:40 lineup 1 3; 20 end"
-    body = "match 2026-09-12 v Herons; {played}; match 2026-09-19 v Badgers; {played}; "
-      + "match 2026-09-26 v Foxes; {played}"
-    write_file("a.txt", named_file(60, body))
+    played = "absent Di; 0 start; 0 lineup 1 2; 10:20 gap; 12:40 resume; 12:40 lineup 1 3; 20 end"
+    body = "{played}; match 2026-09-19 v Badgers; {played}; " + "match 2026-09-26 v Foxes; {played}"
+    write_file("a.txt", small_file(body, heading: "2026-09-12 v Herons", promise: 60))
     expect run_command("season a.txt --times 3 --whole-minutes") == CommandResult {
       stdout: """
         Short in at least 3 matches
-          Cy Diaz (Otters): short in 3 of 3 matches
+          Cy (Otters): short in 3 of 3 matches
             2026-09-12 v Herons: at most 10 min of the 12 min promised
             2026-09-19 v Badgers: at most 10 min of the 12 min promised
             2026-09-26 v Foxes: at most 10 min of the 12 min promised
 
         Season totals
-          Team    Child       Met  Unclear  Doubtful  Short  Least  Greatest  Promised
-          Otters  Ava Chen      3        0         0      0     53        60        36
-          Otters  Ben Okafor    0        3         0      0     31        38        36
-          Otters  Cy Diaz       0        0         0      3     22        29        36
+          Team    Child  Met  Unclear  Doubtful  Short  Least  Greatest  Promised
+          Otters  Ava      3        0         0      0     53        60        36
+          Otters  Bo       0        3         0      0     31        38        36
+          Otters  Cy       0        0         0      3     22        29        36
+          Otters  Di       0        0         0      0      0         0         0
 
         These minutes assume the fewest mistakes that reconcile each match's notes.
 
@@ -921,8 +928,8 @@ test "the README's round of asking, confirming and reporting" with scenarios {
 test "the promise is the file's, or else the match's own" with scenarios {
   with_tool(() => {
     played = "0 start; 0 lineup 1 2; 15 sub off 1 on 3; 20 end"
-    text = small_file("{played}; match 2026-09-19; promise 80%; {played}")
-    write_file("a.txt", text.replace("50%", "25%"))
+    text = small_file("{played}; match 2026-09-19; promise 80%; {played}", promise: 25)
+    write_file("a.txt", text)
     report = run_command("matches a.txt").stdout
     expect report.contains("Cy      5:00      5:00      5:00  met\n")
     expect report.contains("Ava    15:00     15:00     16:00  SHORT by at least 1:00\n")

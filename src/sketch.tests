@@ -25,12 +25,12 @@ pub fn lineups(text: Str) -> List<Lineup> {
   text.words().map(word => word.bytes.map(digit => digit == '1'))
 }
 
-// A file with one match, for a team of four that plays two at a time. The match's own lines begin
-// at line 9, and a semicolon in `body` starts a new one.
-pub fn small_file(body: Str) -> Text {
+// A file for a team of four that plays two at a time. `heading` follows the word `match` on line 8.
+// The `body` begins at line 9, and a semicolon in it starts a new one.
+pub fn small_file(body: Str, heading: Str = "2026-09-12", promise: Int = 50) -> Text {
   (
-    "team Otters; size 2; promise 50%; player 1 Ava; player 2 Bo; player 3 Cy; player 4 Di; "
-      + "match 2026-09-12; {body}\n"
+    "team Otters; size 2; promise {promise}%; player 1 Ava; player 2 Bo; player 3 Cy; player 4 Di; "
+      + "match {heading}; {body}\n"
   ).replace("; ", "\n")
 }
 
