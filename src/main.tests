@@ -1,15 +1,31 @@
-// These tests run the real main on a simulated machine.
+// Runs the real main on a simulated machine. The tests in commands/ share these helpers.
 import server/scenarios { CommandResult, run_command, write_file }
 import ./coach
-import ./drawn { clock }
-import ./questions
-import ./referee { Ruling }
 import ./sketch { small_file }
 
-fn with_tool(scene: fn()) { scenarios.run(main, autostart: false, scene) }
+pub fn with_tool(scene: fn()) { scenarios.run(main, autostart: false, scene) }
 
-fn refused(message: Str) -> CommandResult {
+pub fn refused(message: Str) -> CommandResult {
   CommandResult { exit_code: 2, stderr: "playtime: {message}\n" }
+}
+
+// The lines below a heading of a report, with single spaces between their words.
+pub fn section(report: Str, heading: Str) -> List<Text> {
+  below = report.cut_text("{heading}\n").1 else ""
+  below.cut_text("\n\n").0.lines().map(line => line.words().list().join(" "))
+}
+
+// The numbers of the lines of a.txt that a report quotes as contradictions.
+pub fn contradictory_lines(report: Str) -> List<Int> {
+  section(report, "Contradictions")
+    .filter_map(line => line.strip_prefix("a.txt:")?.cut(':').0.to_int())
+}
+
+// The lineups, the children's minutes and the contradictions in the report on a small match.
+pub fn findings(body: Str) -> List<Text> {
+  write_file("a.txt", small_file(body))
+  report = run_command("matches a.txt").stdout
+  section(report, "Lineups") + section(report, "Minutes")[1..] + section(report, "Contradictions")
 }
 
 test "a match's report" with scenarios {
@@ -128,13 +144,6 @@ test "a field with nobody on it is reported as that" with scenarios {
     expect section(run_command("matches a.txt").stdout, "Lineups")
       == ["Period 1 0:00 to 5:00 1", "5:00 to 9:00 nobody"]
   })
-}
-
-// The lineups, the children's minutes and the contradictions in the report on a small match.
-fn findings(body: Str) -> List<Text> {
-  write_file("a.txt", small_file(body))
-  report = run_command("matches a.txt").stdout
-  section(report, "Lineups") + section(report, "Minutes")[1..] + section(report, "Contradictions")
 }
 
 // Halves from 0 to 20 and from 25 to 45.
@@ -936,230 +945,6 @@ test "the promise is the file's, or else the match's own" with scenarios {
   })
 }
 
-// The two ways to ask for a report, and what follows a time in one of its sentences.
-table Style | option: Str        | suffix: Str {
-  exact     | ""                 | ""
-  rounded   | " --whole-minutes" | " min"
-}
-
-// The most that can be printed without going over.
-fn Style.below(self, seconds: Int) -> Text {
-  if self == :exact { return clock(seconds) }
-  var minutes = 0
-  while 60 * (minutes + 1) <= seconds { minutes += 1 }
-  "{minutes}"
-}
-
-// The least that can be printed without going under.
-fn Style.above(self, seconds: Int) -> Text {
-  if self == :exact { return clock(seconds) }
-  var minutes = 0
-  while 60 * minutes < seconds { minutes += 1 }
-  "{minutes}"
-}
-
-// The row that a child should have in the table of minutes.
-fn expected_row(ruling: Ruling, child: Int, style: Style) -> Text {
-  (least, greatest) = (ruling.least[child], ruling.greatest[child])
-  if ruling.available[child] == 0 { return "{child} {drawn.names[child]} - - - absent" }
-  promised = ruling.promised[child]
-  verdict = if ruling.is_short(child) and promised - greatest < 60 {
-    "SHORT by at least {clock(promised - greatest)}"
-  } else if ruling.is_short(child) {
-    "SHORT by at least {style.below(promised - greatest)}{style.suffix}"
-  } else if ruling.is_doubtful(child) {
-    "doubtful: up to {style.above(ruling.second_greatest[child])}{style.suffix} if more was missed"
-  } else if least < promised {
-    "unclear"
-  } else {
-    "met"
-  }
-
-  times = "{style.below(least)} {style.above(greatest)} {style.above(promised)}"
-  "{child} {drawn.names[child]} {times} {verdict}"
-}
-
-// The lines below a heading of a report, with single spaces between their words.
-fn section(report: Str, heading: Str) -> List<Text> {
-  below = report.cut_text("{heading}\n").1 else ""
-  below.cut_text("\n\n").0.lines().map(line => line.words().list().join(" "))
-}
-
-test "the printed minutes and verdicts are those of a plain model" (seed: u64) with scenarios {
-  set_time_limit(120s)
-  sheet = each(
-    drawn.sheet(seed),
-    drawn.sheet(seed).steadied(),
-    coach.sheet(seed),
-    coach.steadied_sheet(seed),
-    drawn.sheet(seed, is_busy: true),
-  )
-  ruling = referee.ruling(sheet)
-  with_tool(() => {
-    write_file("a.txt", sheet.text())
-    for style in Style.all {
-      report = run_command("matches a.txt{style.option}").stdout
-      expect section(report, "Minutes")[1..]
-        == List.filled_by(drawn.names.size, child => expected_row(ruling, child, style))
-      expect report.contains(
-        if ruling.mistakes == 0 { "no substitution was missed" } else { "takes {ruling.mistakes} " }
-      )
-    }
-  })
-}
-
-fn expected_lineup(sight: referee.Sight) -> Text {
-  if sight.team_size == 0 { return "nobody" }
-  var parts = List<Text>()
-  if not sight.certain.is_empty() { parts.push(sight.certain.map(child => "{child}").join(" ")) }
-  if not sight.possible.is_empty() {
-    shirts = sight.possible.map(child => "{child}").join(" ")
-    parts.push("{sight.team_size - sight.certain.size} of ({shirts})")
-  }
-
-  parts.join(" and ")
-}
-
-// The rows that a period should have in the table of lineups.
-fn expected_lineups(sheet: drawn.Sheet, period: Int, start: Int, end: Int) -> List<Text> {
-  tick = drawn.seconds_per_tick
-  var rows = List<Text>(), from = start, label = "Period {period} "
-  for at in start / tick..end / tick {
-    (sight, to) = (referee.sight(sheet, at * tick), (at + 1) * tick)
-    if to < end and referee.sight(sheet, to) == sight { continue }
-    rows.push("{label}{clock(from)} to {clock(to)} {expected_lineup(sight)}")
-    from = to
-    label = ""
-  }
-
-  rows
-}
-
-test "the printed lineups are those of a plain model" (seed: u64) with scenarios {
-  set_time_limit(120s)
-  sheet = each(drawn.sheet(seed), coach.sheet(seed))
-  whistles = sheet.entries.filter(entry => entry.happening is :start | :end)
-  [kickoff, halftime, restart, end] =
-    whistles.map(entry => entry.time) else panic("it has two halves")
-  with_tool(() => {
-    write_file("a.txt", sheet.text())
-    report = run_command("matches a.txt").stdout
-    expect report.contains("\n{clock(halftime - kickoff + end - restart)} of play, {sheet.size} a")
-    expect section(report, "Lineups")
-      == expected_lineups(sheet, 1, kickoff, halftime) + expected_lineups(sheet, 2, restart, end)
-  })
-}
-
-fn expected_question(sheet: drawn.Sheet, ruling: Ruling, child: Int) -> Text {
-  tick = drawn.seconds_per_tick
-  presences = referee.presences(sheet, child, ruling.is_doubtful(child))
-  verdict = if ruling.is_doubtful(child) { "doubtful" } else { "unclear" }
-  needed = ruling.promised[child] - tick * presences.count(presence => presence == :always)
-  var text =
-    "  #{child} {drawn.names[child]} is {verdict}, and needs {clock(needed)} of this play:\n"
-  var from = 0
-  for at, presence in presences {
-    to = (at + 1) * tick
-    is_whistle = sheet.entries.any(entry => entry.time == to and entry.happening is :end)
-    if presence == :sometimes {
-      if presences.get(at + 1) == presence and not is_whistle { continue }
-      text += "    {clock(from)} to {clock(to)}\n"
-    }
-
-    from = to
-  }
-
-  text
-}
-
-test "the printed questions are those of a plain model" (seed: u64) with scenarios {
-  set_time_limit(120s)
-  sheet = each(drawn.sheet(seed), coach.sheet(seed), coach.steadied_sheet(seed))
-  ruling = referee.ruling(sheet)
-  doubtful = drawn.everyone.filter(child => ruling.is_doubtful(child))
-  unclear = drawn.everyone.filter(
-    child => ruling.least[child] < ruling.promised[child] <= ruling.greatest[child]
-  )
-  questions = (doubtful + unclear).map(child => expected_question(sheet, ruling, child)).join("")
-  with_tool(() => {
-    write_file("a.txt", sheet.text())
-    expect run_command("ask a.txt") == CommandResult {
-      stdout: if questions.is_empty() {
-        "Nothing to ask.\n"
-      } else {
-        "Otters, 2026-09-12\n{questions}"
-      },
-    }
-  })
-}
-
-// Match `at` of a drawn season. The labels are in order of date.
-fn label_of(at: Int) -> Text { "2026-10-{10 + at}" }
-
-fn shortfall_lines(rulings: [Ruling], child: Int, style: Style) -> List<Text> {
-  var lines = List<Text>()
-  for at, ruling in rulings {
-    (greatest, promised) = (ruling.greatest[child], ruling.promised[child])
-    if ruling.is_short(child) {
-      times = "at most {style.above(greatest)}{style.suffix} "
-        + "of the {style.above(promised)}{style.suffix} promised"
-      caution = if ruling.has_contradictions { " (has contradictions)" } else { "" }
-      lines.push("{label_of(at)}: {times}{caution}")
-    }
-  }
-
-  lines
-}
-
-fn expected_list(rulings: [Ruling], times: Int, style: Style) -> List<Text> {
-  var lines = List<Text>()
-  for count in reverse times..=rulings.size {
-    for child in drawn.everyone.filter(
-      child => shortfall_lines(rulings, child, style).size == count
-    ) {
-      played = rulings.count(ruling => ruling.available[child] > 0).with_noun("match", "matches")
-      lines.push("{drawn.names[child]} (Otters): short in {count} of {played}")
-      lines.append(shortfall_lines(rulings, child, style))
-    }
-  }
-
-  if lines.is_empty() { ["Nobody"] } else { lines }
-}
-
-fn expected_totals(rulings: [Ruling], child: Int, style: Style) -> Text {
-  there = rulings.filter(ruling => ruling.available[child] > 0)
-  met = there.count(ruling => ruling.least[child] >= ruling.promised[child])
-  doubtful = there.count(ruling => ruling.is_doubtful(child))
-  short = there.count(ruling => ruling.is_short(child))
-  unclear = there.size - met - doubtful - short
-  times = [
-    style.below(there.sum(ruling => ruling.least[child])),
-    style.above(there.sum(ruling => ruling.greatest[child])),
-    style.above(there.sum(ruling => ruling.promised[child])),
-  ]
-  "Otters {drawn.names[child]} {met} {unclear} {doubtful} {short} {times.join(" ")}"
-}
-
-type Few = Int where 1 <= it <= 3
-
-test "the printed season is that of a plain model" (seeds: [u64; 4], times: Few) with scenarios {
-  sheets = seeds.map(seed => drawn.sheet(seed))
-  rulings = sheets.map(referee.ruling)
-  with_tool(() => {
-    for at, sheet in sheets {
-      write_file("{at}.txt", sheet.text().replace("2026-09-12", label_of(at)))
-    }
-
-    heading = "Short in at least {times.with_noun("match", "matches")}"
-    for style in Style.all {
-      report = run_command("season 2.txt 0.txt 3.txt 1.txt --times {times}{style.option}").stdout
-      expect section(report, heading) == expected_list(rulings, times, style)
-      expect section(report, "Season totals")[1..]
-        == drawn.everyone.map(child => expected_totals(rulings, child, style))
-    }
-  })
-}
-
 // The parts of a report that don't give playing time.
 fn other_parts(report: Str) -> List<Text> {
   timed = ["Minutes\n", "Short in at least ", "Season totals\n"]
@@ -1178,103 +963,4 @@ test "whole minutes leave the rest of each report as it is" (seed: u64) with sce
       expect other_parts(run_command("{command} --whole-minutes").stdout) == exact
     }
   })
-}
-
-// The numbers of the lines of a.txt that a report quotes as contradictions.
-fn contradictory_lines(report: Str) -> List<Int> {
-  section(report, "Contradictions")
-    .filter_map(line => line.strip_prefix("a.txt:")?.cut(':').0.to_int())
-}
-
-test "both reports quote every line that a plain model objects to" (seed: u64) with scenarios {
-  sheet = each(drawn.sheet(seed), coach.sheet(seed))
-  var expected = List<Int>()
-  for at, objection in referee.objections(sheet) {
-    if objection.is_clash or not objection.flaws.is_empty() {
-      expected.push(sheet.entries[at].line)
-    }
-  }
-
-  with_tool(() => {
-    write_file("a.txt", sheet.text())
-    expect contradictory_lines(run_command("matches a.txt").stdout) == expected
-    expect contradictory_lines(run_command("season a.txt").stdout) == expected
-  })
-}
-
-// Notes of every kind, in any order and whether or not they make sense.
-table Scribble | text: Str {
-  full_lineup  | "lineup 1 2"
-  long_lineup  | "lineup 2 3 4"
-  goal         | "goal 3"
-  bench        | "bench 1 4"
-  sub          | "sub off 1 on 3"
-  double_sub   | "sub off 2 3 on 1 4"
-  half_sub     | "sub off 4"
-  ava_leaves   | "leaves Ava"
-  ava_arrives  | "arrives Ava"
-  bo_leaves    | "leaves Bo"
-  cy_arrives   | "arrives Cy"
-  di_leaves    | "leaves Di"
-  short_team   | "players 1"
-  full_team    | "players 2"
-  gap          | "gap"
-  resume       | "resume"
-  same         | "same"
-}
-
-type Minute = Int where 0 <= it <= 9
-type Scribbles = List<(Minute, Scribble)> where it.size <= 12
-
-test "any notes are either refused or reported, with the breaks left out" (scribbles: Scribbles) {
-  body = scribbles.map(((minute, scribble)) => "{minute} {scribble.text}").join("; ")
-  game = sketch.small_match("1 start; 4 end; 6 start; 8 end; {body}")
-  reviewed = review.of("a.txt", game) catch _ { return }
-  expect match_report.render(reviewed, :seconds).contains("Contradictions")
-    or reviewed.mistakes == 0
-  expect reviewed.stretches.sum(stretch => stretch.end - stretch.start) == 5 * 60
-  expect reviewed.standings.all(standing => standing.time.greatest <= standing.available <= 5 * 60)
-}
-
-table Answer | text: Str {
-  ava_played | "played Ava"
-  ava_sat    | "sat Ava"
-  cy_played  | "played Cy"
-  di_sat     | "sat Di"
-}
-
-type Answers = List<(Minute, Minute, Answer)> where 1 <= it.size <= 3
-
-test "any confirmations are either refused or obeyed, and never asked about" (
-  scribbles: Scribbles,
-  answers: Answers,
-) {
-  // One period takes no time, and so does the break after it.
-  whistles = "1 start; 3 end; 4 start; 4 end; 4 start; 6 end; 7 start; 9 end"
-  lines = scribbles.map(((minute, scribble)) => "{minute} {scribble.text}") + answers.map(
-    ((one, other, answer)) => "{min(one, other)} to {max(one, other) + 1} {answer.text}"
-  )
-  reviewed = review.of("a.txt", sketch.small_match("{whistles}; {lines.join("; ")}")) catch _ {
-    return
-  }
-
-  expect match_report.render(reviewed, :seconds).contains("Contradictions")
-    or reviewed.mistakes == 0
-  asked = questions.of(reviewed)
-  for given in reviewed.game.confirmations {
-    covered = reviewed.game.periods.sum(
-      period => max(min(Int(period.end), given.to) - max(period.start, given.from), 0)
-    )
-    standing = reviewed.standings[given.child]
-    most = if standing.verdict is :doubtful(up_to) { up_to } else { standing.time.greatest }
-    expect if given.is_on {
-      standing.time.least >= covered
-    } else {
-      most <= standing.available - covered
-    }
-
-    for question in asked.filter(question => question.child == given.child) {
-      expect question.open.all(open => open.end <= given.from or given.to <= open.start)
-    }
-  }
 }
