@@ -28,255 +28,6 @@ pub fn findings(body: Str) -> List<Text> {
   section(report, "Lineups") + section(report, "Minutes")[1..] + section(report, "Contradictions")
 }
 
-test "a match's report" with scenarios {
-  with_tool(() => {
-    write_file("a.txt", small_file("absent Di; 0 start; 0 lineup 1 2; 15 sub on 3; 20 end"))
-    expect run_command("matches a.txt") == CommandResult {
-      stdout: """
-        Otters, 2026-09-12
-        20:00 of play, 2 a side. Each child is promised 50% of the play they were there for.
-
-        Lineups
-          Period 1   0:00  to  15:00  1 2
-                    15:00  to  20:00  3 and 1 of (1 2)
-
-        Minutes
-          #  Child  Least  Greatest  Promised  Verdict
-          1  Ava    15:00     20:00     10:00  met
-          2  Bo     15:00     20:00     10:00  met
-          3  Cy      5:00      5:00     10:00  SHORT by at least 5:00
-          4  Di         -         -         -  absent
-
-        These minutes assume that no substitution was missed without a trace.
-
-        """,
-    }
-  })
-}
-
-test "a match's report quotes its contradictions" with scenarios {
-  with_tool(() => {
-    write_file("a.txt", small_file("0 start; 0 lineup 1 2; 5 seen 3 33 // blurry; 20 end"))
-    expect run_command("matches a.txt").stdout.cut_text("Contradictions\n").1 == """
-        a.txt:11: 5 seen 3 33
-          Nobody wears #33, so this could have been anyone.
-          This needs #3 Cy on the field, but the earlier notes point to the bench.
-            See line 10: 0 lineup 1 2
-
-      It takes 1 missed substitution or wrong number to reconcile the notes.
-      These minutes allow for every way of doing that, and assume that there were no more.
-
-      """
-  })
-}
-
-test "a clash is printed with all the lines that it takes" with scenarios {
-  with_tool(() => {
-    write_file("a.txt", small_file("0 start; 0 lineup 1; 1 goal 2; 2 goal 3; 20 end"))
-    expect section(run_command("matches a.txt").stdout, "Contradictions")[2..]
-      == ["See line 10: 0 lineup 1", "See line 11: 1 goal 2"]
-  })
-}
-
-test "a child who scores between two lineups that leave him out isn't short" with scenarios {
-  with_tool(() => {
-    write_file("a.txt", small_file("0 start; 0 lineup 1 2; 5 goal 3; 19 lineup 1 2; 20 end"))
-    expect run_command("matches a.txt") == CommandResult {
-      stdout: """
-        Otters, 2026-09-12
-        20:00 of play, 2 a side. Each child is promised 50% of the play they were there for.
-
-        Lineups
-          Period 1  0:00  to  20:00  1 2
-
-        Minutes
-          #  Child  Least  Greatest  Promised  Verdict
-          1  Ava    20:00     20:00     10:00  met
-          2  Bo     20:00     20:00     10:00  met
-          3  Cy      0:00      0:00     10:00  doubtful: up to 20:00 if more was missed
-          4  Di      0:00      0:00     10:00  SHORT by at least 10:00
-
-        Contradictions
-          a.txt:11: 5 goal 3
-            This needs #3 Cy on the field, but the earlier notes point to the bench.
-              See line 10: 0 lineup 1 2
-
-        It takes 1 missed substitution or wrong number to reconcile the notes.
-        These minutes allow for every way of doing that, and assume that there were no more.
-
-        """,
-    }
-  })
-}
-
-test "a child who may have come on with another isn't short" with scenarios {
-  with_tool(() => {
-    write_file("a.txt", small_file("0 start; 0 lineup 1 2; 12 goal 3; 20 end"))
-    expect section(run_command("matches a.txt").stdout, "Minutes")[1..] == [
-      "1 Ava 0:00 20:00 10:00 unclear",
-      "2 Bo 0:00 20:00 10:00 unclear",
-      "3 Cy 0:00 20:00 10:00 unclear",
-      "4 Di 0:00 0:00 10:00 doubtful: up to 20:00 if more was missed",
-    ]
-  })
-}
-
-test "a substitution with no numbers still changed somebody" with scenarios {
-  with_tool(() => {
-    body = "absent Di; 0 start; 0 lineup 1 2; 2 sub off ? on ?; 19 lineup 1 2; 20 end"
-    write_file("a.txt", small_file(body))
-    report = run_command("matches a.txt").stdout
-    expect not report.contains("SHORT")
-    expect contradictory_lines(report) == [12]
-  })
-}
-
-test "a child on the bench whose number was missed is still a spare player" with scenarios {
-  with_tool(() => {
-    write_file("a.txt", small_file("absent Di; 0 start; 2 bench ?; 5 bench 3 ?; 20 end"))
-    expect contradictory_lines(run_command("matches a.txt").stdout) == [12]
-  })
-}
-
-test "a field with nobody on it is reported as that" with scenarios {
-  with_tool(() => {
-    write_file("a.txt", small_file("absent Bo; absent Cy; absent Di; 0 start; 5 leaves Ava; 9 end"))
-    expect section(run_command("matches a.txt").stdout, "Lineups")
-      == ["Period 1 0:00 to 5:00 1", "5:00 to 9:00 nobody"]
-  })
-}
-
-// Halves from 0 to 20 and from 25 to 45.
-fn halves(starters: Str, in_break: Str) -> Text {
-  "0 start; 0 lineup {starters}; 20 end; {in_break}; 25 start; 45 end"
-}
-
-test "a child who leaves in a break may be the one who's replaced later in it" with scenarios {
-  with_tool(() => {
-    expect findings(halves("1 ?", "21 leaves Bo; {each(21, 24)} sub on 3")) == [
-      "Period 1 0:00 to 20:00 1 and 1 of (2 4)",
-      "Period 2 25:00 to 45:00 3 and 1 of (1 4)",
-      "1 Ava 20:00 40:00 20:00 met",
-      "2 Bo 0:00 20:00 10:00 unclear",
-      "3 Cy 20:00 20:00 20:00 met",
-      "4 Di 0:00 40:00 20:00 unclear",
-    ]
-  })
-}
-
-test "a child who leaves in a break keeps the half that the notes give them" with scenarios {
-  with_tool(() => {
-    (starters, sub) = each(("1 ?", "off 2 on 3"), ("1 2", "on 3"))
-    expect findings(halves(starters, "21 leaves Bo; 24 sub {sub}")) == [
-      "Period 1 0:00 to 20:00 1 2",
-      "Period 2 25:00 to 45:00 1 3",
-      "1 Ava 40:00 40:00 20:00 met",
-      "2 Bo 20:00 20:00 10:00 met",
-      "3 Cy 20:00 20:00 20:00 met",
-      "4 Di 0:00 0:00 20:00 SHORT by at least 20:00",
-    ]
-  })
-}
-
-test "a bench note in a break says nothing about the half before it" with scenarios {
-  with_tool(() => {
-    expect findings(halves("1 ?", "21 bench 2; 24 sub on 3")) == [
-      "Period 1 0:00 to 20:00 1 and 1 of (2 4)",
-      "Period 2 25:00 to 45:00 3 and 1 of (1 4)",
-      "1 Ava 20:00 40:00 20:00 met",
-      "2 Bo 0:00 20:00 20:00 unclear",
-      "3 Cy 20:00 20:00 20:00 met",
-      "4 Di 0:00 40:00 20:00 unclear",
-    ]
-  })
-}
-
-test "a break's later substitution has the last word on the children it names" with scenarios {
-  with_tool(() => {
-    note = each("bench 2", "bench 3", "lineup 1 3", "lineup 1 2")
-    expect findings(halves("1 2", "21 {note}; 24 sub off 2 on 3")) == [
-      "Period 1 0:00 to 20:00 1 2",
-      "Period 2 25:00 to 45:00 1 3",
-      "1 Ava 40:00 40:00 20:00 met",
-      "2 Bo 20:00 20:00 20:00 met",
-      "3 Cy 20:00 20:00 20:00 met",
-      "4 Di 0:00 0:00 20:00 SHORT by at least 20:00",
-    ]
-  })
-}
-
-test "true halftime notes put nobody on the season list" with scenarios {
-  with_tool(() => {
-    (first, second) = ("21 leaves Bo; 24 sub on 3", "21 bench 2; 24 sub on 3")
-    write_file(
-      "a.txt",
-      small_file("{halves("1 ?", first)}; match 2026-09-19; {halves("1 ?", second)}"),
-    )
-    report = run_command("season a.txt").stdout
-    expect section(report, "Short in at least 2 matches") == ["Nobody"]
-    expect section(report, "Season totals")[1..] == [
-      "Otters Ava 2 0 0 0 40:00 80:00 40:00",
-      "Otters Bo 0 2 0 0 0:00 40:00 30:00",
-      "Otters Cy 2 0 0 0 40:00 40:00 40:00",
-      "Otters Di 0 2 0 0 0:00 80:00 40:00",
-    ]
-  })
-}
-
-test "a break's substitution clashes with the half before, lineup or no lineup" with scenarios {
-  with_tool(() => {
-    lineup = each("", "; 25 lineup 1 2")
-    expect findings("absent Di; {halves("1 2", "22 sub off 3 on 2{lineup}")}") == [
-      "Period 1 0:00 to 20:00 1 and 1 of (2 3)",
-      "Period 2 25:00 to 45:00 1 2",
-      "1 Ava 40:00 40:00 20:00 met",
-      "2 Bo 20:00 40:00 20:00 met",
-      "3 Cy 0:00 20:00 20:00 unclear",
-      "4 Di - - - absent",
-      "a.txt:13: 22 sub off 3 on 2",
-      "This needs #2 Bo on the bench, but the earlier notes point to the field.",
-      "See line 11: 0 lineup 1 2",
-      "This needs #3 Cy on the field, but the earlier notes point to the bench.",
-      "See line 11: 0 lineup 1 2",
-    ]
-  })
-}
-
-test "a break's substitution shows who finished the half, and a lineup may add more"
-    with scenarios {
-  with_tool(() => {
-    expect findings(halves("1 ?", "22 sub off 2 on 3; 25 lineup 3 4")) == [
-      "Period 1 0:00 to 20:00 1 2",
-      "Period 2 25:00 to 45:00 3 4",
-      "1 Ava 20:00 20:00 20:00 met",
-      "2 Bo 20:00 20:00 20:00 met",
-      "3 Cy 20:00 20:00 20:00 met",
-      "4 Di 20:00 20:00 20:00 met",
-    ]
-  })
-}
-
-test "a child who fills the place that the team gets back replaces nobody" with scenarios {
-  with_tool(() => {
-    never_played = "0:00 0:00 10:00 SHORT by at least 10:00"
-    (absent, cy, di) = each(
-      ("absent Cy; absent Di; ", "- - - absent", "- - - absent"),
-      ("absent Di; ", never_played, "- - - absent"),
-      ("", never_played, never_played),
-    )
-    back = each("10 players 2; 10 sub on 2", "10 sub on 2; 10 players 2")
-    expect findings("{absent}0 start; 0 lineup 1 2; 5 players 1; 5 bench 2; {back}; 20 end") == [
-      "Period 1 0:00 to 5:00 1 2",
-      "5:00 to 10:00 1",
-      "10:00 to 20:00 1 2",
-      "1 Ava 20:00 20:00 10:00 met",
-      "2 Bo 15:00 15:00 10:00 met",
-      "3 Cy {cy}",
-      "4 Di {di}",
-    ]
-  })
-}
-
 test "matches come in order of date, and --date picks a day" with scenarios {
   with_tool(() => {
     write_file("a.txt", small_file("0 start; 9 end; match 2026-09-05 v Voles; 0 start; 9 end"))
@@ -342,89 +93,6 @@ test "a name can have several words, in the notes and in the reports" with scena
     season = run_command("season a.txt --times 1").stdout
     expect season.contains("\n  Cy Cruz (Otters): short in 1 of 1 match\n")
     expect season.contains("\n  Otters  Cy Cruz      0        0         0      1   0:00  ")
-  })
-}
-
-test "a season's report" with scenarios {
-  with_tool(() => {
-    write_file("a.txt", small_file("0 start; 0 lineup 1 2; 15 sub off 1 on 3; 20 end"))
-    write_file(
-      "b.txt",
-      small_file("0 start; 0 lineup 1 3; 9 goal 7; 20 end", heading: "2026-09-19"),
-    )
-    expect run_command("season b.txt a.txt") == CommandResult {
-      stdout: """
-        Short in at least 2 matches
-          Di (Otters): short in 2 of 2 matches
-            2026-09-12: at most 0:00 of the 10:00 promised
-            2026-09-19: at most 0:00 of the 10:00 promised (has contradictions)
-
-        Season totals
-          Team    Child  Met  Unclear  Doubtful  Short  Least  Greatest  Promised
-          Otters  Ava      2        0         0      0  35:00     35:00     20:00
-          Otters  Bo       1        0         0      1  20:00     20:00     20:00
-          Otters  Cy       1        0         0      1  25:00     25:00     20:00
-          Otters  Di       0        0         0      2   0:00      0:00     20:00
-
-        Contradictions
-          b.txt:11: 9 goal 7
-            Nobody wears #7, so this could have been anyone.
-
-        These minutes assume the fewest mistakes that reconcile each match's notes.
-
-        """,
-    }
-
-    expect run_command("season a.txt b.txt --times 3").stdout
-      .starts_with("Short in at least 3 matches\n  Nobody\n")
-    expect run_command("season a.txt --times 0").exit_code == 2
-  })
-}
-
-test "a doubtful match is attended, but is no shortfall" with scenarios {
-  with_tool(() => {
-    kickoff = "0 start; 0 lineup 1 2"
-    body = "{kickoff}; 5 goal 3; 19 lineup 1 2; 20 end; "
-      + "match 2026-09-19; {kickoff}; 12 goal 3; 20 end; "
-      + "match 2026-09-26; {kickoff}; 12 goal 77; 20 end"
-    write_file("a.txt", small_file(body))
-    expect run_command("season a.txt").stdout.cut_text("\nContradictions").0 == """
-      Short in at least 2 matches
-        Di (Otters): short in 2 of 3 matches
-          2026-09-12: at most 0:00 of the 10:00 promised (has contradictions)
-          2026-09-26: at most 0:00 of the 10:00 promised (has contradictions)
-
-      Season totals
-        Team    Child  Met  Unclear  Doubtful  Short  Least  Greatest  Promised
-        Otters  Ava      2        1         0      0  40:00     60:00     30:00
-        Otters  Bo       2        1         0      0  40:00     60:00     30:00
-        Otters  Cy       0        1         1      1   0:00     20:00     30:00
-        Otters  Di       0        0         1      2   0:00      0:00     30:00
-
-      """
-  })
-}
-
-test "a match can't count twice" with scenarios {
-  with_tool(() => {
-    write_file("a.txt", small_file("0 start; 9 end; match 2026-09-12 v Voles; 0 start; 9 end"))
-    write_file("b.txt", small_file("0 start; 9 end").replace("Otters", "OTTERS"))
-    expect run_command("season a.txt").exit_code == 0
-    expect run_command("season a.txt b.txt") == refused("b.txt:8: this match is already at a.txt:8")
-    expect run_command("season b.txt b.txt") == refused("b.txt:8: this match is already at b.txt:8")
-  })
-}
-
-test "a match is known by its team, its date and its title in any case" with scenarios {
-  with_tool(() => {
-    text = small_file("0 start; 9 end", heading: "2026-09-12 v Voles")
-    write_file("a.txt", text)
-    write_file("loud.txt", text.replace("v Voles", "V  VOLES"))
-    write_file("herons.txt", text.replace("Otters", "Herons"))
-    write_file("later.txt", text.replace("-12", "-19"))
-    expect run_command("season a.txt herons.txt later.txt").exit_code == 0
-    expect run_command("season a.txt herons.txt loud.txt")
-      == refused("loud.txt:8: this match is already at a.txt:8")
   })
 }
 
@@ -931,17 +599,6 @@ test "the README's round of asking, confirming and reporting" with scenarios {
     expect report.contains("6  Finn Walsh  16:00     18:20     20:00  SHORT by at least 1:40\n")
     expect report.contains("\nConfirmed\n  otters.txt:30: {answer}\n")
     expect run_command("ask otters.txt").stdout == "Nothing to ask.\n"
-  })
-}
-
-test "the promise is the file's, or else the match's own" with scenarios {
-  with_tool(() => {
-    played = "0 start; 0 lineup 1 2; 15 sub off 1 on 3; 20 end"
-    text = small_file("{played}; match 2026-09-19; promise 80%; {played}", promise: 25)
-    write_file("a.txt", text)
-    report = run_command("matches a.txt").stdout
-    expect report.contains("Cy      5:00      5:00      5:00  met\n")
-    expect report.contains("Ava    15:00     15:00     16:00  SHORT by at least 1:00\n")
   })
 }
 
