@@ -1,5 +1,5 @@
 // What the reports make of a break's notes.
-import server/scenarios { run_command, write_file }
+import server/scenarios { CommandResult, run_command, write_file }
 import ../main { findings, section, with_tool }
 import ../sketch { small_file }
 
@@ -110,5 +110,106 @@ test "a break's substitution shows who finished the half, and a lineup may add m
       "3 Cy 20:00 20:00 20:00 met",
       "4 Di 20:00 20:00 20:00 met",
     ]
+  })
+}
+
+test "a break's lineup and bench notes describe the smaller team that kicks off" with scenarios {
+  with_tool(() => {
+    body = "0 start; 0 lineup 1 2; 20 end; 21 lineup 3; 22 players 1; 25 start; 45 end; "
+      + "match 2026-09-19; absent Cy; absent Di; 0 start; 0 lineup 1 2; 20 end; 21 bench 2; "
+      + "22 leaves Bo; 23 same; 25 start; 45 end"
+    write_file("a.txt", small_file(body))
+    expect run_command("matches a.txt") == CommandResult {
+      stdout: """
+        Otters, 2026-09-12
+        40:00 of play, 2 a side. Each child is promised 50% of the play they were there for.
+
+        Lineups
+          Period 1   0:00  to  20:00  1 2
+          Period 2  25:00  to  45:00  3
+
+        Minutes
+          #  Child  Least  Greatest  Promised  Verdict
+          1  Ava    20:00     20:00     20:00  met
+          2  Bo     20:00     20:00     20:00  met
+          3  Cy     20:00     20:00     20:00  met
+          4  Di      0:00      0:00     20:00  SHORT by at least 20:00
+
+        These minutes assume that no substitution was missed without a trace.
+
+
+        Otters, 2026-09-19
+        40:00 of play, 2 a side. Each child is promised 50% of the play they were there for.
+
+        Lineups
+          Period 1   0:00  to  20:00  1 2
+          Period 2  25:00  to  45:00  1
+
+        Minutes
+          #  Child  Least  Greatest  Promised  Verdict
+          1  Ava    40:00     40:00     20:00  met
+          2  Bo     20:00     20:00     10:00  met
+          3  Cy         -         -         -  absent
+          4  Di         -         -         -  absent
+
+        These minutes assume that no substitution was missed without a trace.
+
+        """,
+    }
+  })
+}
+
+test "a kickoff's substitution is the break's, and a child who comes back keeps their place"
+    with scenarios {
+  with_tool(() => {
+    body = "0 start; 0 lineup 1 2; 20 end; 25 start; 25 sub off 3 on 2; 25 lineup 1 2; 45 end; "
+      + "match 2026-09-19; 0 start; 0 lineup 1 2; 20 end; 21 leaves Ava; 22 arrives Ava; "
+      + "24 sub off 2 on 3; 25 start; 45 end"
+    write_file("a.txt", small_file(body))
+    expect run_command("matches a.txt") == CommandResult {
+      stdout: """
+        Otters, 2026-09-12
+        40:00 of play, 2 a side. Each child is promised 50% of the play they were there for.
+
+        Lineups
+          Period 1   0:00  to  20:00  1 and 1 of (2 3)
+          Period 2  25:00  to  45:00  1 2
+
+        Minutes
+          #  Child  Least  Greatest  Promised  Verdict
+          1  Ava    40:00     40:00     20:00  met
+          2  Bo     20:00     40:00     20:00  met
+          3  Cy      0:00     20:00     20:00  unclear
+          4  Di      0:00      0:00     20:00  doubtful: up to 20:00 if more was missed
+
+        Contradictions
+          a.txt:13: 25 sub off 3 on 2
+            This needs #2 Bo on the bench, but the earlier notes point to the field.
+              See line 10: 0 lineup 1 2
+            This needs #3 Cy on the field, but the earlier notes point to the bench.
+              See line 10: 0 lineup 1 2
+
+        It takes 1 missed substitution or wrong number to reconcile the notes.
+        These minutes allow for every way of doing that, and assume that there were no more.
+
+
+        Otters, 2026-09-19
+        40:00 of play, 2 a side. Each child is promised 50% of the play they were there for.
+
+        Lineups
+          Period 1   0:00  to  20:00  1 2
+          Period 2  25:00  to  45:00  1 3
+
+        Minutes
+          #  Child  Least  Greatest  Promised  Verdict
+          1  Ava    40:00     40:00     20:00  met
+          2  Bo     20:00     20:00     20:00  met
+          3  Cy     20:00     20:00     20:00  met
+          4  Di      0:00      0:00     20:00  SHORT by at least 20:00
+
+        These minutes assume that no substitution was missed without a trace.
+
+        """,
+    }
   })
 }

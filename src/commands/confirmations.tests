@@ -158,3 +158,12 @@ test "a confirmation of a child who isn't there yet is refused" with scenarios {
       == refused("a.txt:14: at 7:00, Cy isn't there")
   })
 }
+
+test "confirmations that disagree are refused, with the lines of both" with scenarios {
+  with_tool(() => {
+    body = "0 start; 0 lineup 1 2; 20 end; 5 to 9 sat Ava; 0 to 6 played Ava"
+    write_file("a.txt", small_file(body))
+    expect run_command("ask a.txt")
+      == refused("a.txt:13: at 5:00, Ava can't have both played and sat (see line 12)")
+  })
+}

@@ -81,7 +81,41 @@ test "a match is known by its team, its date and its title in any case" with sce
     write_file("herons.txt", text.replace("Otters", "Herons"))
     write_file("later.txt", text.replace("-12", "-19"))
     expect run_command("season a.txt herons.txt later.txt").exit_code == 0
-    expect run_command("season a.txt herons.txt loud.txt")
+    expect run_command("season a.txt {each("herons.txt loud.txt", "loud.txt")}")
       == refused("loud.txt:8: this match is already at a.txt:8")
+  })
+}
+
+test "a season tells children apart by team, whatever their shirt or their promise" with scenarios {
+  with_tool(() => {
+    body = "absent Di; 0 start; 0 lineup 1 2; 10:10 sub off 2 on 3; 20 end; "
+      + "match 2026-09-19 v Herons; promise 25%; absent Ava; player 1 DI; 0 start; "
+      + "0 lineup 1 2; 15:30 sub off 2 on 3; 20 end"
+    write_file("a.txt", small_file(body, heading: "2026-09-12 v Voles"))
+    voles = "team Voles; size 1; promise 50%; player 7 Ava; player 8 Cy; "
+      + "match 2026-09-12 v Otters; 0 start; 0 lineup 7; 12:30 sub off 7 on 8; 20 end"
+    write_file("b.txt", voles.replace("; ", "\n"))
+    expect run_command("season b.txt a.txt --times 1 --whole-minutes") == CommandResult {
+      stdout: """
+        Short in at least 1 match
+          Cy (Otters): short in 2 of 2 matches
+            2026-09-12 v Voles: at most 10 min of the 10 min promised
+            2026-09-19 v Herons: at most 5 min of the 5 min promised
+          Cy (Voles): short in 1 of 1 match
+            2026-09-12 v Otters: at most 8 min of the 10 min promised
+
+        Season totals
+          Team    Child  Met  Unclear  Doubtful  Short  Least  Greatest  Promised
+          Otters  Ava      1        0         0      0     20        20        10
+          Otters  Bo       2        0         0      0     25        26        15
+          Otters  Cy       0        0         0      2     14        15        15
+          Otters  Di       1        0         0      0     20        20         5
+          Voles   Ava      1        0         0      0     12        13        10
+          Voles   Cy       0        0         0      1      7         8        10
+
+        These minutes assume the fewest mistakes that reconcile each match's notes.
+
+        """,
+    }
   })
 }
