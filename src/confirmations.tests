@@ -2,9 +2,7 @@ import random
 import ./coach
 import ./drawn
 import ./referee
-import ./review
-import ./sketch { small_match }
-import ./team_file
+import ./sketch { first_match, review_of, small_match }
 import ./timeline
 
 // The match has two halves, from 0 to 10 and from 15 to 25. The first line of `body` is line 13.
@@ -58,7 +56,7 @@ test "a confirmation holds at the notes in the middle of it, but not in a break"
 test "they're refused just when a plain model can't obey them, by the lines at fault" (seed: u64) {
   var rng = random.new(seed)
   sheet = coach.with_any_answer(coach.sheet(seed), edit rng)
-  _ = timeline.build(team_file.parse(sheet.text())[0]) catch e {
+  _ = timeline.build(first_match(sheet.text())) catch e {
     others = e.message.split_text("line ")
       .list()[1..]
       .filter_map(rest => rest.trim_chars(ascii_set(", )")).to_int())
@@ -72,7 +70,7 @@ test "they're refused just when a plain model can't obey them, by the lines at f
 
 // All that's worked out for a match, apart from the contradictions' lines, unless it's refused.
 fn outcome(text: Str) -> Text? {
-  reviewed = review.of("file", team_file.parse(text)[0]) catch _ { return none }
+  reviewed = review_of(text) catch _ { return none }
   reasons = reviewed.contradictions.map(shown => shown.reason).sorted()
   "{reviewed.stretches} {reviewed.standings} {reviewed.mistakes} {reasons}"
 }

@@ -1,9 +1,7 @@
 import ./coach
 import ./drawn { names }
 import ./referee
-import ./review
-import ./sketch { small_match }
-import ./team_file
+import ./sketch { review_of, small_match }
 
 // The first note in `body` is line 10, or one line later for each child who's absent.
 fn found(body: Str, absent: Str = "") -> List<Text> {
@@ -102,10 +100,6 @@ test "a note can be wrong by itself" {
   ]
 }
 
-fn found_in(sheet: drawn.Sheet) -> List<Contradiction> {
-  review.of("file", team_file.parse(sheet.text())[0]).contradictions
-}
-
 // The child that a clash says is in the wrong place, if it names one.
 fn misplaced_in(clash: Contradiction) -> Int? {
   if clash.reason.contains("leaves from the field") { return none }
@@ -121,7 +115,7 @@ test "every contradiction that a plain model finds is shown, and no other" (seed
     coach.steadied_sheet(seed),
     coach.busy_sheet(seed),
   )
-  shown = found_in(sheet)
+  shown = review_of(sheet.text()).contradictions
   for at, objection in referee.objections(sheet) {
     here = shown.filter(each_one => each_one.line.number == sheet.entries[at].line)
     for flaw in objection.flaws {
@@ -139,7 +133,7 @@ test "the quoted lines are enough to cause a clash, and each is needed for it" (
   set_time_limit(120s)
   sheet = each(drawn.sheet(seed), coach.sheet(seed), drawn.sheet(seed, is_busy: true))
   objections = referee.objections(sheet)
-  for shown in found_in(sheet) {
+  for shown in review_of(sheet.text()).contradictions {
     at = shown.line.number - sheet.entries[0].line
     entry = sheet.entries[at]
 

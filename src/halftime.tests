@@ -3,8 +3,7 @@
 import random
 import ./drawn { Entry, Happening, Sheet, everyone, unknown }
 import ./referee
-import ./review
-import ./team_file
+import ./sketch { review_of }
 
 const half = 20 * 60
 
@@ -150,11 +149,9 @@ fn play(seed: u64) -> Played {
   Played { sheet, halves: [starters, halftime.on], is_vague }
 }
 
-fn review_of(sheet: Sheet) -> review.Review { review.of("file", team_file.parse(sheet.text())[0]) }
-
 test "true halftime notes agree and cover the truth, in whatever order they come" (seed: u64) {
   played = play(seed)
-  reviewed = review_of(played.sheet)
+  reviewed = review_of(played.sheet.text())
   expect reviewed.contradictions.is_empty()
   for child, standing in reviewed.standings {
     seconds = half * played.halves.count(lineup => lineup.has(child))
@@ -166,7 +163,7 @@ test "true halftime notes agree and cover the truth, in whatever order they come
 
 // The clashes that are shown at these entries.
 fn clashes_at(sheet: Sheet, entries: [Entry]) -> List<Text> {
-  review_of(sheet).contradictions
+  review_of(sheet.text()).contradictions
     .filter(
       shown => shown.clash is not none and entries.any(entry => entry.line == shown.line.number)
     )

@@ -4,7 +4,7 @@ import random
 import ./drawn
 import ./questions
 import ./referee
-import ./team_file
+import ./sketch { review_of }
 
 const roster_size = 7
 const allowed_size = 4
@@ -105,8 +105,6 @@ fn play(seed: u64, carelessness: Size) -> Pitch {
   pitch
 }
 
-fn Pitch.review(self) -> Review { of("file", team_file.parse(@text)[0]) }
-
 fn Review.stretch_at(self, minute: Minute) -> Stretch {
   @stretches.first_where(stretch => stretch.start <= minute.start < stretch.end)
     else panic("every minute of play is in a stretch")
@@ -131,7 +129,7 @@ fn expect_truth_is_covered(minutes: [Minute], reviewed: Review) {
 test "incomplete notes with no mistakes cover the truth, and have no contradictions" (seed: u64) {
   set_time_limit(120s)
   pitch = play(seed, 0)
-  reviewed = pitch.review()
+  reviewed = review_of(pitch.text)
   expect reviewed.contradictions.is_empty() and reviewed.mistakes == 0
   expect_truth_is_covered(pitch.minutes, reviewed)
 }
@@ -139,7 +137,7 @@ test "incomplete notes with no mistakes cover the truth, and have no contradicti
 test "careless notes cover the truth whenever every mistake left a trace" (seed: u64) {
   set_time_limit(120s)
   pitch = play(seed, 4)
-  reviewed = pitch.review()
+  reviewed = review_of(pitch.text)
   expect reviewed.mistakes <= pitch.mistakes
   if reviewed.mistakes == pitch.mistakes { expect_truth_is_covered(pitch.minutes, reviewed) }
 }
@@ -147,7 +145,7 @@ test "careless notes cover the truth whenever every mistake left a trace" (seed:
 test "however bad the notes are, lineups are legal and the trouble is shown" (seed: u64) {
   set_time_limit(120s)
   pitch = play(seed, 30)
-  reviewed = pitch.review()
+  reviewed = review_of(pitch.text)
   expect reviewed.mistakes == 0 or not reviewed.contradictions.is_empty()
   expect reviewed.stretches.sum(stretch => stretch.end - stretch.start) == 20 * 60
   for minute in pitch.minutes {
@@ -181,7 +179,7 @@ test "true confirmations hold however bad the notes are, and add no mistake" (se
   set_time_limit(120s)
   var pitch = play(seed, each(0, 4, 30))
   covered = pitch.confirm_some()
-  reviewed = pitch.review()
+  reviewed = review_of(pitch.text)
   expect reviewed.mistakes <= pitch.mistakes
   if reviewed.mistakes == pitch.mistakes { expect_truth_is_covered(pitch.minutes, reviewed) }
   for (child, minute) in covered {
@@ -202,9 +200,9 @@ fn Pitch.answer(edit self, question: questions.Question) {
 test "if the notes are only incomplete, true answers settle a child's verdict" (seed: u64) {
   set_time_limit(120s)
   var pitch = play(seed, 0)
-  question = questions.of(pitch.review()).first() else return
+  question = questions.of(review_of(pitch.text)).first() else return
   pitch.answer(question)
-  standing = pitch.review().standings[question.child]
+  standing = review_of(pitch.text).standings[question.child]
   played = pitch.minutes.filter(minute => minute.on.has(question.child))
   listed = played.count(minute => question.open.any(open => open.start <= minute.start < open.end))
   expect standing.time.least == 60 * played.size and standing.time.greatest == 60 * played.size
@@ -243,7 +241,7 @@ fn missed_change(seed: u64, is_changed_back: Bool) -> MissedChange {
 }
 
 fn MissedChange.falsely_short(self) -> List<Int> {
-  standings = of("file", team_file.parse(@text)[0]).standings
+  standings = review_of(@text).standings
   List.filled_by(roster_size, child => Int(child)).filter(child => {
     standings[child].verdict == :short and 60 * @minutes_played[child] >= standings[child].promised
   })
@@ -338,14 +336,14 @@ test "true notes cover the truth, in whatever order children come and go" (seed:
   roster = thin_roster.map(child => "player {child} Child {child}\n").join("")
   text = "team Otters\nsize {squad.size}\npromise 50%\n{roster}match 2026-09-12\n"
     + squad.notes.join("\n")
-  reviewed = of("file", team_file.parse(text)[0])
+  reviewed = review_of(text)
   expect reviewed.contradictions.is_empty()
   expect_truth_is_covered(squad.minutes, reviewed)
 }
 
 test "a change of one unnamed child is allowed for, and shown if it doesn't fit" (seed: u64) {
   sheet = each(drawn.sheet(seed), drawn.sheet(seed).steadied())
-  reviewed = of("file", team_file.parse(sheet.text())[0])
+  reviewed = review_of(sheet.text())
   for sub in referee.unnamed_subs(sheet).filter(sub => sub.count == 1) {
     way = referee.best_way_with(sheet, sub)
     does_fit = way?.mistakes == referee.fewest_mistakes(sheet)

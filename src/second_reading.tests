@@ -1,9 +1,8 @@
-import ./review
-import ./sketch { small_match }
+import ./sketch { review_of, small_file }
 
 // Each child's verdict, with a doubtful child's second greatest time in minutes.
 fn verdicts(body: Str) -> Text {
-  words = review.of("file", small_match(body)).standings.map(standing => {
+  words = review_of(small_file(body)).standings.map(standing => {
     match standing.verdict {
       :met => "met"
       :unclear => "unclear"

@@ -1,6 +1,7 @@
-// Short ways for tests to write spans, lineups and matches.
+// Short ways for tests to write spans, lineups and matches, and to review a match.
 import ./accounts { Confirmed, Lineup, Mark, Seconds, Span }
 import ./matches { Match }
+import ./review { Review }
 import ./team_file
 
 table mark_of(symbol: u8) -> Mark {
@@ -34,8 +35,12 @@ pub fn small_file(body: Str, heading: Str = "2026-09-12", promise: Int = 50) -> 
   ).replace("; ", "\n")
 }
 
+pub fn first_match(text: Str) -> Match { team_file.parse(text)[0] }
+
+pub fn review_of(text: Str) -> Review { review.of("a.txt", first_match(text)) }
+
 // Each name in `absent` gets a line above the body.
 pub fn small_match(body: Str, absent: Str = "") -> Match {
   absences = absent.words().map(name => "absent {name}; ").join("")
-  team_file.parse(small_file(absences + body))[0]
+  first_match(small_file(absences + body))
 }

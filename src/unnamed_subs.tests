@@ -1,5 +1,4 @@
-import ./review
-import ./sketch { small_match }
+import ./sketch { review_of, small_file, small_match }
 
 // The lines that there's no room for. The first note in `body` is line 11, or one line later for
 // each child who's absent.
@@ -24,7 +23,7 @@ test "a substitution may only say that the team grew or shrank" {
 test "only the periods that the lineup is followed through become a gap" {
   first = "0 start; 0 lineup 1 2; 5 sub off ? on ?; 9 lineup 1 2; 10 end"
   for (in_break, greatest) in [("lineup 1 2", 10 * 60), ("same", 20 * 60)] {
-    reviewed = review.of("file", small_match("{first}; 12 {in_break}; 15 start; 25 end"))
+    reviewed = review_of(small_file("{first}; 12 {in_break}; 15 start; 25 end"))
     expect reviewed.standings[2].time.greatest == greatest
   }
 }
