@@ -2,6 +2,7 @@ import random
 import ./coach
 import ./drawn
 import ./referee
+import ./sheets
 import ./sketch { first_match, review_of, small_match }
 import ./timeline
 
@@ -78,13 +79,12 @@ fn outcome(text: Str) -> Text? {
 test "one that crosses a break is read as one for each period" (seed: u64) {
   var rng = random.new(seed)
   sheet = each(drawn.sheet(seed), coach.sheet(seed))
-  whistles = sheet.entries.filter(entry => entry.happening is :start | :end)
-  [kickoff, halftime, restart, end] =
-    whistles.map(entry => entry.time) else panic("it has two halves")
+  [first, second] = sheet.halves()
+  (halftime, restart, end) = (first.end.time, second.start.time, second.end.time)
   (from, to) = (rng.below(halftime), restart + 1 + rng.below(end - restart + 100))
-  place = "{each("played", "sat")} {drawn.names[rng.below(drawn.names.size)]}"
-  lines = [(from, to), (max(from, kickoff), halftime), (restart, min(to, end))].map(
-    ((first, second)) => "{drawn.clock(first)} to {drawn.clock(second)} {place}\n"
+  place = "{each("played", "sat")} {sheets.names[rng.below(sheets.names.size)]}"
+  lines = [(from, to), (max(from, first.start.time), halftime), (restart, min(to, end))].map(
+    ((start, until)) => "{sheets.clock(start)} to {sheets.clock(until)} {place}\n"
   )
   expect outcome(sheet.text() + lines[0]) == outcome(sheet.text() + lines[1] + lines[2])
 }

@@ -1,6 +1,7 @@
 import ./coach
-import ./drawn { names }
+import ./drawn
 import ./referee
+import ./sheets { names }
 import ./sketch { review_of, small_match }
 
 // The first note in `body` is line 10, or one line later for each child who's absent.
@@ -110,7 +111,7 @@ test "every contradiction that a plain model finds is shown, and no other" (seed
   set_time_limit(120s)
   sheet = each(
     drawn.sheet(seed),
-    drawn.sheet(seed).steadied(),
+    drawn.steadied(drawn.sheet(seed)),
     coach.sheet(seed),
     coach.steadied_sheet(seed),
     coach.busy_sheet(seed),
@@ -151,7 +152,7 @@ test "the quoted lines are enough to cause a clash, and each is needed for it" (
       continue
     }
 
-    children = drawn.everyone.filter(child => (misplaced_in(shown) else child) == child)
+    children = sheets.everyone.filter(child => (misplaced_in(shown) else child) == child)
     lines = quoted.map(earlier => earlier.line)
     added = referee.mistakes_added_to(sheet, lines, entry, children)
     expect added > 0

@@ -1,53 +1,11 @@
 // Draws small matches with every kind of note. The numbers are random, so the notes often disagree,
 // but no line is ever one that the program may refuse.
 import random
-
-pub const names: List<Text> = ["Ava", "Bo", "Cy", "Di", "Eve"]
-pub const everyone: List<Int> = [0, 1, 2, 3, 4]
-
-// Child n wears #n. These two stand for a number that nobody wears, and for a ?.
-pub const unworn = 9
-pub const unknown = -1
-
-pub type Happening =
-  | start
-  | end
-  | same
-  | gap
-  | resume
-  | players(Int)
-  | arrives(child: Int)
-  | leaves(child: Int)
-  | lineup(List<Int>)
-  | goal(List<Int>)
-  | bench(List<Int>)
-  | sub(off: List<Int>, on: List<Int>)
-  | confirmed(child: Int, is_on: Bool, until: Int)  // within one period
-
-pub data Entry { line: Int, time: Int, happening: Happening }
-
-pub fn Entry.shirts(self) -> List<Int> {
-  match @happening {
-    :lineup(shirts) | :goal(shirts) | :bench(shirts) => shirts
-    :sub(off, on) => off + on
-    :confirmed(child, _, _) => [child]
-    else => []
-  }
-}
-
-pub data Sheet {
-  size: Int,
-  promise: Int,
-  absent: List<Int>,
-  there_at_first: List<Int>,
-  entries: List<Entry> = [],  // in order of time
-}
+import ./sheets { Entry, Happening, Sheet, everyone, names, seconds_per_tick, unknown, unworn }
 
 // The entries are written after these, and after a line for each absent child.
 const heading_lines = 4 + names.size
 
-// Notes are taken at whole ticks, so that many tie. A tick isn't a round number of seconds.
-pub const seconds_per_tick = 97
 const last_tick = 9
 
 type Volunteer { rng: random.Rng, sheet: Sheet, time: Int = 0, is_in_gap: Bool = false }
@@ -160,11 +118,11 @@ pub fn sheet(seed: u64, is_busy: Bool = false) -> Sheet {
 
 // The same match with no numbers in its substitutions, and with sightings that all agree on one
 // lineup. So there's often no room for a substitution to have happened.
-pub fn Sheet.steadied(self) -> Sheet {
-  regulars = @there_at_first + everyone.filter(child => not @there_at_first.has(child))
-  entries = @entries.map(entry => {
+pub fn steadied(noted: Sheet) -> Sheet {
+  regulars = noted.there_at_first + everyone.filter(child => not noted.there_at_first.has(child))
+  entries = noted.entries.map(entry => {
     happening: Happening = match entry.happening {
-      :lineup(_) | :goal(_) => :lineup(copy regulars[..@size])
+      :lineup(_) | :goal(_) => :lineup(copy regulars[..noted.size])
       :sub(off, on) => :sub(off.map(_ => unknown), on.map(_ => unknown))
       else => entry.happening
     }
@@ -172,47 +130,5 @@ pub fn Sheet.steadied(self) -> Sheet {
     Entry { ..entry, happening }
   })
 
-  Sheet { ..self, entries }
-}
-
-// Adds an entry after all the others at its time.
-pub fn Sheet.with_last_at(self, time: Int, take happening: Happening) -> Sheet {
-  var entries = copy @entries
-  entries.insert(entries.count(entry => entry.time <= time), Entry { line: 0, time, happening })
-  for at in 0..entries.size { entries[at].line = @entries[0].line + at }
-  Sheet { ..self, entries }
-}
-
-pub fn clock(seconds: Int) -> Text { "{seconds / 60}:{seconds % 60 / 10}{seconds % 10}" }
-
-fn listed(word: Str, shirts: [Int]) -> Text {
-  numbers = shirts.map(shirt => if shirt == unknown { " ?" } else { " {shirt}" }).join("")
-  if shirts.is_empty() { "" } else { " {word}{numbers}" }
-}
-
-pub fn Entry.text(self) -> Text {
-  clock(@time) + match @happening {
-    :start => " start"
-    :end => " end"
-    :same => " same"
-    :gap => " gap"
-    :resume => " resume"
-    :players(count) => " players {count}"
-    :arrives(child) => " arrives {names[child]}"
-    :leaves(child) => " leaves {names[child]}"
-    :lineup(shirts) => listed("lineup", shirts)
-    :goal(shirts) => listed("goal", shirts)
-    :bench(shirts) => listed("bench", shirts)
-    :sub(off, on) => " sub{listed("off", off)}{listed("on", on)}"
-    :confirmed(child, is_on, until) =>
-      " to {clock(until)} {if is_on { "played" } else { "sat" }} {names[child]}"
-  }
-}
-
-pub fn Sheet.text(self) -> Text {
-  var text = "team Otters\nsize {@size}\npromise {@promise}%\n"
-  for child, name in names { text += "player {child} {name}\n" }
-  text += "match 2026-09-12\n"
-  for child in @absent { text += "absent {names[child]}\n" }
-  text + @entries.map(entry => "{entry.text()}\n").join("")
+  Sheet { ..noted, entries }
 }

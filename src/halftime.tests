@@ -1,8 +1,9 @@
 // Plays matches in which a lot happens at halftime, and has a volunteer note it truly but in any
 // order. Then it compares the review with what really happened.
 import random
-import ./drawn { Entry, Happening, Sheet, everyone, unknown }
+import ./drawn
 import ./referee
+import ./sheets { Entry, Happening, Sheet, everyone, unknown }
 import ./sketch { review_of }
 
 const half = 20 * 60

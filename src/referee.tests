@@ -1,6 +1,6 @@
 // A slow model of the rules in README.md and NOTES.md. It goes through a drawn match note by note,
 // and keeps the best way to reach every lineup. It shares no code with the program.
-import ./drawn { Entry, Happening, Sheet, everyone, names }
+import ./sheets { Entry, Happening, Sheet, everyone, names }
 
 // The fewest mistakes that end in this lineup, and each child's least and greatest time with them.
 pub data Way { on: List<Int>, mistakes: Int, least: List<Int>, greatest: List<Int> }
@@ -94,11 +94,10 @@ fn Referee.change(edit self, noted: Int, demand: Demand? = none) {
 
 // The entries that have no play between them and this one.
 pub fn stoppage(sheet: Sheet, entry: Entry) -> List<Entry> {
-  whistles =
-    sheet.entries.filter(other => other.happening is :start | :end).map(other => other.time)
+  halves = sheet.halves()
   sheet.entries.filter(other => {
     (from, to) = (min(entry.time, other.time), max(entry.time, other.time))
-    whistles.chunks(2).all(period => min(to, period[1]) <= max(from, period[0]))
+    halves.all(half => min(to, half.end.time) <= max(from, half.start.time))
   })
 }
 
@@ -111,8 +110,8 @@ fn moves(sheet: Sheet, entry: Entry, child: Int) -> List<Happening> {
 
 // The whistles on either side of halftime.
 fn halftime(sheet: Sheet) -> (Entry, Entry) {
-  whistles = sheet.entries.filter(entry => entry.happening is :start | :end)
-  (whistles[1], whistles[2])
+  [first, second] = sheet.halves()
+  (first.end, second.start)
 }
 
 // The entries after the first of those whistles, until there's play again.
@@ -531,8 +530,8 @@ pub fn presences(sheet: Sheet, child: Int, is_doubtful: Bool) -> List<Presence> 
   }
 
   fresh = Referee.doubting(sheet)
-  List.filled_by(sheet.entries[sheet.entries.size - 1].time / drawn.seconds_per_tick, tick => {
-    watching = Referee { ..fresh, only_second: tick * drawn.seconds_per_tick }
+  List.filled_by(sheet.entries[sheet.entries.size - 1].time / sheets.seconds_per_tick, tick => {
+    watching = Referee { ..fresh, only_second: tick * sheets.seconds_per_tick }
     ways = readings.map(gaps => best_way_with_gaps(watching, gaps))
     if ways.all(way => way.least[child] == 1) { return Presence.always }
     if ways.any(way => way.greatest[child] == 1) { Presence.sometimes } else { Presence.not_at_all }
@@ -616,7 +615,7 @@ fn Referee.flaws(self, entry: Entry) -> List<Text> {
   shirts = entry.shirts()
   pool = @pool_at(entry)
   var flaws = List<Text>()
-  if shirts.has(drawn.unworn) { flaws.push("Nobody wears #{drawn.unworn}") }
+  if shirts.has(sheets.unworn) { flaws.push("Nobody wears #{sheets.unworn}") }
   for child in everyone.filter(child => shirts.has(child)) {
     if not @named(entry, shirts).has(child) {
       flaws.push("{names[child]} wasn't there")
@@ -631,7 +630,7 @@ fn Referee.flaws(self, entry: Entry) -> List<Text> {
   }
 
   spare = pool.size - team_size
-  if entry.happening is :bench(_) and shirts.has(drawn.unknown) and shirts.size > spare {
+  if entry.happening is :bench(_) and shirts.has(sheets.unknown) and shirts.size > spare {
     flaws.push("puts {shirts.size} on the bench, with {spare} to spare")
   }
 

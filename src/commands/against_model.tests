@@ -1,9 +1,10 @@
 // Compares what each command prints for drawn matches with what the plain model expects.
 import server/scenarios { CommandResult, run_command, write_file }
 import ../coach
-import ../drawn { clock }
+import ../drawn
 import ../main { contradictory_lines, section, with_tool }
 import ../referee { Ruling }
+import ../sheets { clock }
 
 // The two ways to ask for a report, and what follows a time in one of its sentences.
 table Style | option: Str        | suffix: Str {
@@ -30,7 +31,7 @@ fn Style.above(self, seconds: Int) -> Text {
 // The row that a child should have in the table of minutes.
 fn expected_row(ruling: Ruling, child: Int, style: Style) -> Text {
   (least, greatest) = (ruling.least[child], ruling.greatest[child])
-  if ruling.available[child] == 0 { return "{child} {drawn.names[child]} - - - absent" }
+  if ruling.available[child] == 0 { return "{child} {sheets.names[child]} - - - absent" }
   promised = ruling.promised[child]
   verdict = if ruling.is_short(child) and promised - greatest < 60 {
     "SHORT by at least {clock(promised - greatest)}"
@@ -45,14 +46,14 @@ fn expected_row(ruling: Ruling, child: Int, style: Style) -> Text {
   }
 
   times = "{style.below(least)} {style.above(greatest)} {style.above(promised)}"
-  "{child} {drawn.names[child]} {times} {verdict}"
+  "{child} {sheets.names[child]} {times} {verdict}"
 }
 
 test "the printed minutes and verdicts are those of a plain model" (seed: u64) with scenarios {
   set_time_limit(120s)
   sheet = each(
     drawn.sheet(seed),
-    drawn.sheet(seed).steadied(),
+    drawn.steadied(drawn.sheet(seed)),
     coach.sheet(seed),
     coach.steadied_sheet(seed),
     drawn.sheet(seed, is_busy: true),
@@ -63,7 +64,7 @@ test "the printed minutes and verdicts are those of a plain model" (seed: u64) w
     for style in Style.all {
       report = run_command("matches a.txt{style.option}").stdout
       expect section(report, "Minutes")[1..]
-        == List.filled_by(drawn.names.size, child => expected_row(ruling, child, style))
+        == List.filled_by(sheets.names.size, child => expected_row(ruling, child, style))
       expect report.contains(
         if ruling.mistakes == 0 { "no substitution was missed" } else { "takes {ruling.mistakes} " }
       )
@@ -84,8 +85,8 @@ fn expected_lineup(sight: referee.Sight) -> Text {
 }
 
 // The rows that a period should have in the table of lineups.
-fn expected_lineups(sheet: drawn.Sheet, period: Int, start: Int, end: Int) -> List<Text> {
-  tick = drawn.seconds_per_tick
+fn expected_lineups(sheet: sheets.Sheet, period: Int, half: sheets.Half) -> List<Text> {
+  (start, end, tick) = (half.start.time, half.end.time, sheets.seconds_per_tick)
   var rows = List<Text>(), from = start, label = "Period {period} "
   for at in start / tick..end / tick {
     (sight, to) = (referee.sight(sheet, at * tick), (at + 1) * tick)
@@ -101,15 +102,14 @@ fn expected_lineups(sheet: drawn.Sheet, period: Int, start: Int, end: Int) -> Li
 test "the printed lineups are those of a plain model" (seed: u64) with scenarios {
   set_time_limit(120s)
   sheet = each(drawn.sheet(seed), coach.sheet(seed))
-  whistles = sheet.entries.filter(entry => entry.happening is :start | :end)
-  [kickoff, halftime, restart, end] =
-    whistles.map(entry => entry.time) else panic("it has two halves")
+  halves = sheet.halves()
+  play = halves.sum(half => half.end.time - half.start.time)
   with_tool(() => {
     write_file("a.txt", sheet.text())
     report = run_command("matches a.txt").stdout
-    expect report.contains("\n{clock(halftime - kickoff + end - restart)} of play, {sheet.size} a")
+    expect report.contains("\n{clock(play)} of play, {sheet.size} a")
     expect section(report, "Lineups")
-      == expected_lineups(sheet, 1, kickoff, halftime) + expected_lineups(sheet, 2, restart, end)
+      == expected_lineups(sheet, 1, halves[0]) + expected_lineups(sheet, 2, halves[1])
   })
 }
 
@@ -129,13 +129,13 @@ test "both reports quote every line that a plain model objects to" (seed: u64) w
   })
 }
 
-fn expected_question(sheet: drawn.Sheet, ruling: Ruling, child: Int) -> Text {
-  tick = drawn.seconds_per_tick
+fn expected_question(sheet: sheets.Sheet, ruling: Ruling, child: Int) -> Text {
+  tick = sheets.seconds_per_tick
   presences = referee.presences(sheet, child, ruling.is_doubtful(child))
   verdict = if ruling.is_doubtful(child) { "doubtful" } else { "unclear" }
   needed = ruling.promised[child] - tick * presences.count(presence => presence == :always)
   var text =
-    "  #{child} {drawn.names[child]} is {verdict}, and needs {clock(needed)} of this play:\n"
+    "  #{child} {sheets.names[child]} is {verdict}, and needs {clock(needed)} of this play:\n"
   var from = 0
   for at, presence in presences {
     to = (at + 1) * tick
@@ -155,8 +155,8 @@ test "the printed questions are those of a plain model" (seed: u64) with scenari
   set_time_limit(120s)
   sheet = each(drawn.sheet(seed), coach.sheet(seed), coach.steadied_sheet(seed))
   ruling = referee.ruling(sheet)
-  doubtful = drawn.everyone.filter(child => ruling.is_doubtful(child))
-  unclear = drawn.everyone.filter(
+  doubtful = sheets.everyone.filter(child => ruling.is_doubtful(child))
+  unclear = sheets.everyone.filter(
     child => ruling.least[child] < ruling.promised[child] <= ruling.greatest[child]
   )
   questions = (doubtful + unclear).map(child => expected_question(sheet, ruling, child)).join("")
@@ -193,11 +193,11 @@ fn shortfall_lines(rulings: [Ruling], child: Int, style: Style) -> List<Text> {
 fn expected_list(rulings: [Ruling], times: Int, style: Style) -> List<Text> {
   var lines = List<Text>()
   for count in reverse times..=rulings.size {
-    for child in drawn.everyone.filter(
+    for child in sheets.everyone.filter(
       child => shortfall_lines(rulings, child, style).size == count
     ) {
       played = rulings.count(ruling => ruling.available[child] > 0).with_noun("match", "matches")
-      lines.push("{drawn.names[child]} (Otters): short in {count} of {played}")
+      lines.push("{sheets.names[child]} (Otters): short in {count} of {played}")
       lines.append(shortfall_lines(rulings, child, style))
     }
   }
@@ -216,16 +216,16 @@ fn expected_totals(rulings: [Ruling], child: Int, style: Style) -> Text {
     style.above(there.sum(ruling => ruling.greatest[child])),
     style.above(there.sum(ruling => ruling.promised[child])),
   ]
-  "Otters {drawn.names[child]} {met} {unclear} {doubtful} {short} {times.join(" ")}"
+  "Otters {sheets.names[child]} {met} {unclear} {doubtful} {short} {times.join(" ")}"
 }
 
 type Few = Int where 1 <= it <= 3
 
 test "the printed season is that of a plain model" (seeds: [u64; 4], times: Few) with scenarios {
-  sheets = seeds.map(seed => drawn.sheet(seed))
-  rulings = sheets.map(referee.ruling)
+  season = seeds.map(seed => drawn.sheet(seed))
+  rulings = season.map(referee.ruling)
   with_tool(() => {
-    for at, sheet in sheets {
+    for at, sheet in season {
       write_file("{at}.txt", sheet.text().replace("2026-09-12", label_of(at)))
     }
 
@@ -234,7 +234,7 @@ test "the printed season is that of a plain model" (seeds: [u64; 4], times: Few)
       report = run_command("season 2.txt 0.txt 3.txt 1.txt --times {times}{style.option}").stdout
       expect section(report, heading) == expected_list(rulings, times, style)
       expect section(report, "Season totals")[1..]
-        == drawn.everyone.map(child => expected_totals(rulings, child, style))
+        == sheets.everyone.map(child => expected_totals(rulings, child, style))
     }
   })
 }
