@@ -1,5 +1,4 @@
 import random
-import ./coach
 import ./drawn
 import ./referee
 import ./sheets
@@ -56,7 +55,7 @@ test "a confirmation holds at the notes in the middle of it, but not in a break"
 
 test "they're refused just when a plain model can't obey them, by the lines at fault" (seed: u64) {
   var rng = random.new(seed)
-  sheet = coach.with_any_answer(coach.sheet(seed), edit rng)
+  sheet = drawn.with_any_answer(drawn.sheet(seed, each(drawn.Kind.all)), edit rng)
   _ = timeline.build(first_match(sheet.text())) catch e {
     others = e.message.split_text("line ")
       .list()[1..]
@@ -78,7 +77,7 @@ fn outcome(text: Str) -> Text? {
 
 test "one that crosses a break is read as one for each period" (seed: u64) {
   var rng = random.new(seed)
-  sheet = each(drawn.sheet(seed), coach.sheet(seed))
+  sheet = drawn.sheet(seed, each(drawn.Kind.all))
   [first, second] = sheet.halves()
   (halftime, restart, end) = (first.end.time, second.start.time, second.end.time)
   (from, to) = (rng.below(halftime), restart + 1 + rng.below(end - restart + 100))

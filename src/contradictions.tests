@@ -1,4 +1,3 @@
-import ./coach
 import ./drawn
 import ./referee
 import ./sheets { names }
@@ -109,13 +108,7 @@ fn misplaced_in(clash: Contradiction) -> Int? {
 
 test "every contradiction that a plain model finds is shown, and no other" (seed: u64) {
   set_time_limit(120s)
-  sheet = each(
-    drawn.sheet(seed),
-    drawn.steadied(drawn.sheet(seed)),
-    coach.sheet(seed),
-    coach.steadied_sheet(seed),
-    coach.busy_sheet(seed),
-  )
+  sheet = drawn.sheet(seed, each(drawn.Kind.all))
   shown = review_of(sheet.text()).contradictions
   for at, objection in referee.objections(sheet) {
     here = shown.filter(each_one => each_one.line.number == sheet.entries[at].line)
@@ -132,7 +125,7 @@ test "every contradiction that a plain model finds is shown, and no other" (seed
 
 test "the quoted lines are enough to cause a clash, and each is needed for it" (seed: u64) {
   set_time_limit(120s)
-  sheet = each(drawn.sheet(seed), coach.sheet(seed), drawn.sheet(seed, is_busy: true))
+  sheet = drawn.sheet(seed, each(drawn.Kind.all))
   objections = referee.objections(sheet)
   for shown in review_of(sheet.text()).contradictions {
     at = shown.line.number - sheet.entries[0].line

@@ -1,7 +1,23 @@
 // Draws small matches with every kind of note. The numbers are random, so the notes often disagree,
 // but no line is ever one that the program may refuse.
 import random
+import ./referee
 import ./sheets { Entry, Happening, Sheet, everyone, names, seconds_per_tick, unknown, unworn }
+
+// A test tries every kind, or says why it doesn't.
+// - A busy match has more notes in its break, and more children leave then. Its team often changes
+//   size.
+// - A steady match has no numbers in its substitutions, and sightings that all agree on one lineup.
+//   So there's often no room for a substitution to have happened.
+// - A confirmed match has confirmations that can be obeyed, though they often go against the notes.
+pub table Kind     | is_busy: Bool | is_steady: Bool | is_confirmed: Bool {
+  plain            | false         | false           | false
+  busy             | true          | false           | false
+  steady           | false         | true            | false
+  confirmed        | false         | false           | true
+  confirmed_busy   | true          | false           | true
+  confirmed_steady | false         | true            | true
+}
 
 // The entries are written after these, and after a line for each absent child.
 const heading_lines = 4 + names.size
@@ -78,9 +94,7 @@ fn Volunteer.write_resizing(edit self) {
   for happening in happenings { @write(happening) }
 }
 
-// A busy match has more notes in its break, and more children leave then. Its team often changes
-// size.
-pub fn sheet(seed: u64, is_busy: Bool = false) -> Sheet {
+fn volunteers_sheet(seed: u64, kind: Kind) -> Sheet {
   var rng = random.new(seed)
   absent = everyone.filter(_ => rng.below(8) == 0)
   coming = everyone.filter(child => not absent.has(child))
@@ -99,9 +113,9 @@ pub fn sheet(seed: u64, is_busy: Bool = false) -> Sheet {
     }
 
     volunteer.write_some()
-    if is_busy and volunteer.rng.below(3) == 0 { volunteer.write_resizing() }
+    if kind.is_busy and volunteer.rng.below(3) == 0 { volunteer.write_resizing() }
     if ends.has(tick) { volunteer.write(:end) }
-    is_rush = is_busy and ends[0] <= tick <= kickoffs[1]
+    is_rush = kind.is_busy and ends[0] <= tick <= kickoffs[1]
     if is_rush { volunteer.write_changes() }
     if ends[0] <= tick <= kickoffs[1] and volunteer.rng.below(5) == 0 { volunteer.write(:same) }
     if kickoffs.has(tick) { volunteer.write(:start) }
@@ -116,9 +130,7 @@ pub fn sheet(seed: u64, is_busy: Bool = false) -> Sheet {
   volunteer.sheet
 }
 
-// The same match with no numbers in its substitutions, and with sightings that all agree on one
-// lineup. So there's often no room for a substitution to have happened.
-pub fn steadied(noted: Sheet) -> Sheet {
+fn steadied(noted: Sheet) -> Sheet {
   regulars = noted.there_at_first + everyone.filter(child => not noted.there_at_first.has(child))
   entries = noted.entries.map(entry => {
     happening: Happening = match entry.happening {
@@ -131,4 +143,30 @@ pub fn steadied(noted: Sheet) -> Sheet {
   })
 
   Sheet { ..noted, entries }
+}
+
+// Adds a confirmation within one half, whether or not it can be obeyed.
+pub fn with_any_answer(noted: Sheet, edit rng: random.Rng) -> Sheet {
+  half = noted.halves()[rng.below(2)]
+  (kickoff, end) = (half.start.time, half.end.time)
+  from = kickoff + seconds_per_tick * rng.below((end - kickoff) / seconds_per_tick)
+  until = end - seconds_per_tick * rng.below((end - from) / seconds_per_tick)
+  noted.with_last_at(from, :confirmed(rng.below(everyone.size), rng.below(2) == 0, until))
+}
+
+// Adds only confirmations that can be obeyed.
+fn answered(noted: Sheet, seed: u64) -> Sheet {
+  var rng = random.new(~seed), kept = copy noted
+  for _ in 0..2 + rng.below(10) {
+    trial = with_any_answer(kept, edit rng)
+    if referee.can_obey(trial) { kept = trial }
+  }
+
+  kept
+}
+
+pub fn sheet(seed: u64, kind: Kind) -> Sheet {
+  var noted = volunteers_sheet(seed, kind)
+  if kind.is_steady { noted = steadied(noted) }
+  if kind.is_confirmed { answered(noted, seed) } else { noted }
 }

@@ -172,7 +172,8 @@ fn clashes_at(sheet: Sheet, entries: [Entry]) -> List<Text> {
 }
 
 test "a lineup after a break's substitutions changes none of their clashes" (seed: u64) {
-  sheet = drawn.sheet(seed, is_busy: true)
+  // The other kinds seldom have a substitution in their break.
+  sheet = drawn.sheet(seed, :busy)
   in_break = referee.in_break(sheet)
   subs = in_break.filter(entry => entry.happening is :sub(_, _))
   last = subs.last() else return

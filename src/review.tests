@@ -342,7 +342,7 @@ test "true notes cover the truth, in whatever order children come and go" (seed:
 }
 
 test "a change of one unnamed child is allowed for, and shown if it doesn't fit" (seed: u64) {
-  sheet = each(drawn.sheet(seed), drawn.steadied(drawn.sheet(seed)))
+  sheet = drawn.sheet(seed, each(drawn.Kind.all))
   reviewed = review_of(sheet.text())
   for sub in referee.unnamed_subs(sheet).filter(sub => sub.count == 1) {
     way = referee.best_way_with(sheet, sub)

@@ -1,6 +1,5 @@
 // Compares what each command prints for drawn matches with what the plain model expects.
 import server/scenarios { CommandResult, run_command, write_file }
-import ../coach
 import ../drawn
 import ../main { contradictory_lines, section, with_tool }
 import ../referee { Ruling }
@@ -51,13 +50,7 @@ fn expected_row(ruling: Ruling, child: Int, style: Style) -> Text {
 
 test "the printed minutes and verdicts are those of a plain model" (seed: u64) with scenarios {
   set_time_limit(120s)
-  sheet = each(
-    drawn.sheet(seed),
-    drawn.steadied(drawn.sheet(seed)),
-    coach.sheet(seed),
-    coach.steadied_sheet(seed),
-    drawn.sheet(seed, is_busy: true),
-  )
+  sheet = drawn.sheet(seed, each(drawn.Kind.all))
   ruling = referee.ruling(sheet)
   with_tool(() => {
     write_file("a.txt", sheet.text())
@@ -101,7 +94,7 @@ fn expected_lineups(sheet: sheets.Sheet, period: Int, half: sheets.Half) -> List
 
 test "the printed lineups are those of a plain model" (seed: u64) with scenarios {
   set_time_limit(120s)
-  sheet = each(drawn.sheet(seed), coach.sheet(seed))
+  sheet = drawn.sheet(seed, each(drawn.Kind.all))
   halves = sheet.halves()
   play = halves.sum(half => half.end.time - half.start.time)
   with_tool(() => {
@@ -114,7 +107,7 @@ test "the printed lineups are those of a plain model" (seed: u64) with scenarios
 }
 
 test "both reports quote every line that a plain model objects to" (seed: u64) with scenarios {
-  sheet = each(drawn.sheet(seed), coach.sheet(seed))
+  sheet = drawn.sheet(seed, each(drawn.Kind.all))
   var expected = List<Int>()
   for at, objection in referee.objections(sheet) {
     if objection.is_clash or not objection.flaws.is_empty() {
@@ -153,7 +146,7 @@ fn expected_question(sheet: sheets.Sheet, ruling: Ruling, child: Int) -> Text {
 
 test "the printed questions are those of a plain model" (seed: u64) with scenarios {
   set_time_limit(120s)
-  sheet = each(drawn.sheet(seed), coach.sheet(seed), coach.steadied_sheet(seed))
+  sheet = drawn.sheet(seed, each(drawn.Kind.all))
   ruling = referee.ruling(sheet)
   doubtful = sheets.everyone.filter(child => ruling.is_doubtful(child))
   unclear = sheets.everyone.filter(
@@ -222,7 +215,8 @@ fn expected_totals(rulings: [Ruling], child: Int, style: Style) -> Text {
 type Few = Int where 1 <= it <= 3
 
 test "the printed season is that of a plain model" (seeds: [u64; 4], times: Few) with scenarios {
-  season = seeds.map(seed => drawn.sheet(seed))
+  // A season only adds up its matches' verdicts, which are compared above for every kind.
+  season = seeds.map(seed => drawn.sheet(seed, :plain))
   rulings = season.map(referee.ruling)
   with_tool(() => {
     for at, sheet in season {

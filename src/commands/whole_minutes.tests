@@ -1,6 +1,6 @@
 // What `--whole-minutes` rounds, and what it leaves alone.
 import server/scenarios { CommandResult, run_command, write_file }
-import ../coach
+import ../drawn
 import ../main { section, with_tool }
 import ../sketch { small_file }
 
@@ -252,7 +252,7 @@ fn other_parts(report: Str) -> List<Text> {
 }
 
 test "whole minutes leave the rest of each report as it is" (seed: u64) with scenarios {
-  sheet = coach.sheet(seed)
+  sheet = drawn.sheet(seed, each(drawn.Kind.all))
   with_tool(() => {
     write_file("a.txt", sheet.text())
     for command in ["matches a.txt", "season a.txt"] {
