@@ -1,3 +1,5 @@
+import ./drawn
+import ./referee
 import ./sketch { review_of, small_file, small_match }
 
 // The lines that there's no room for. The first note in `body` is line 11, or one line later for
@@ -32,4 +34,22 @@ test "confirmations can leave a substitution no room" {
   expect doubted("5 sub off ? on ?; 0 to 9 played Ava").is_empty()
   expect doubted("5 sub off ? on ?; 0 to 9 played Ava; 0 to 9 played Bo") == [11]
   expect doubted("5 sub off ? on ?; 0 to 9 sat Cy; 0 to 9 sat Di") == [11]
+}
+
+test "a change of one unnamed child is allowed for, and shown if it doesn't fit" (seed: u64) {
+  sheet = drawn.sheet(seed, each(drawn.Kind.all))
+  reviewed = review_of(sheet.text())
+  for sub in referee.unnamed_subs(sheet).filter(sub => sub.count == 1) {
+    way = referee.best_way_with(sheet, sub)
+    does_fit = way?.mistakes == referee.fewest_mistakes(sheet)
+    expect does_fit != reviewed.contradictions.any(shown => {
+      shown.line.number == sub.entry.line and shown.reason.contains("no room")
+    })
+
+    some(best) = way else continue
+    for child, standing in reviewed.standings {
+      expect standing.time.least <= best.least[child]
+      expect best.greatest[child] <= standing.time.greatest
+    }
+  }
 }

@@ -1,10 +1,10 @@
 // Plays matches in which a lot happens at halftime, and has a volunteer note it truly but in any
 // order. Then it compares the review with what really happened.
 import random
-import ./drawn
-import ./referee
-import ./sheets { Entry, Happening, Sheet, everyone, unknown }
-import ./sketch { review_of }
+import ../drawn
+import ../referee
+import ../sheets { Entry, Happening, Sheet, everyone, unknown }
+import ../sketch { review_of }
 
 const half = 20 * 60
 
