@@ -19,7 +19,19 @@ fn minutes(body: Str, absent: Str = "") -> Text {
 
 // The same, for one period of 20 minutes that children 1 and 2 start.
 fn one_period(body: Str, absent: Str = "") -> Text {
+  expect not body.contains("start")
   minutes("0 start; 0 lineup 1 2; {body}; 20 end", absent)
+}
+
+// The same, with a second period from 30 to 50. A note at 30 is written after its `start`.
+fn two_periods(body: Str, absent: Str = "") -> Text {
+  expect not body.contains("start")
+  minutes("0 start; 0 lineup 1 2; 30 start; {body}; 50 end; 20 end", absent)
+}
+
+fn refusal(body: Str, absent: Str = "") -> Text {
+  _ = one_period(body, absent) catch e { return e.message }
+  "accepted"
 }
 
 fn flaws(body: Str) -> List<Flaw> { build(small_match(body)).flawed.map(flawed => flawed.flaw) }
@@ -73,31 +85,32 @@ test "a team that's short of children plays them all" {
 }
 
 test "a break isn't play, whether or not the stopwatch runs" {
-  expect one_period("30 start; 30 lineup 1 3; 50 end") == "40 20 20 0"
+  expect two_periods("30 lineup 1 3") == "40 20 20 0"
   expect minutes("0 start; 0 lineup 1 2; 20 end; 20 lineup 1 3; 20 start; 40 end") == "40 20 20 0"
   expect minutes("1 lineup 1 2; 5 start; 25 end") == "20 20 0 0"
 }
 
 test "the lineup carries over a break only if the volunteer followed it" {
-  expect one_period("30 start; 50 end") == "20-40 20-40 0-20 0-20"
-  expect one_period("25 same; 30 start; 50 end") == "40 40 0 0"
-  expect one_period("25 sub off 1 on 3; 30 start; 50 end") == "20 40 20 0"
-  expect one_period("30 start; 30 sub off 1 on 3; 50 end") == "20 40 20 0"
+  expect two_periods("") == "20-40 20-40 0-20 0-20"
+  expect two_periods("25 same") == "40 40 0 0"
+  expect two_periods("25 sub off 1 on 3") == "20 40 20 0"
+  expect two_periods("30 sub off 1 on 3") == "20 40 20 0"
   expect one_period("5 same") fails notes.Invalid { line_number: 11, .. }
 }
 
 test "each break is followed, or not, by itself" {
-  expect one_period("25 same; 30 start; 40 end; 45 start; 50 end") == "30-35 30-35 0-5 0-5"
-  expect one_period("30 start; 40 end; 42 same; 45 start; 50 end") == "20-35 20-35 0-15 0-15"
+  three_periods = "0 start; 0 lineup 1 2; 20 end; 30 start; 40 end; 45 start; 50 end"
+  expect minutes("{three_periods}; 25 same") == "30-35 30-35 0-5 0-5"
+  expect minutes("{three_periods}; 42 same") == "20-35 20-35 0-15 0-15"
 }
 
 test "a substitution just after the kickoff says nothing about the break" {
-  expect one_period("30 start; 30:01 sub off 3 on 1; 50 end") == "39 20-40 0 0-20"
+  expect two_periods("30:01 sub off 3 on 1") == "39 20-40 0 0-20"
 }
 
 test "a new lineup at a break needs no substitutions to explain it, even if some are noted" {
-  expect one_period("30 start; 30 lineup 3 4; 30 sub off 3 on 1; 50 end") == "40 20 0 20"
-  expect one_period("25 sub off 1 on 3; 30 start; 30 lineup 3 4; 50 end") == "20 20 20 20"
+  expect two_periods("30 lineup 3 4; 30 sub off 3 on 1") == "40 20 0 20"
+  expect two_periods("25 sub off 1 on 3; 30 lineup 3 4") == "20 20 20 20"
 }
 
 test "an incident outside play, or a change after the match, is flagged and left out" {
@@ -123,8 +136,7 @@ test "a team with no bench shrinks and grows as children leave and arrive" {
 
 test "with a full team, a child who arrives or leaves is on the bench like any other" {
   expect one_period("5 arrives Cy; 5 sub off 1 on 3; 5 sub off 2 on 3").ends_with("1 wrong")
-  expect one_period("22 arrives Cy; 24 sub off 2 on 3; 30 start; 30 sub off 1 on 3; 50 end")
-    .ends_with("1 wrong")
+  expect two_periods("22 arrives Cy; 24 sub off 2 on 3; 30 sub off 1 on 3").ends_with("1 wrong")
   expect one_period("5 sub off 1 on 3; 5 sub off 1 on 4; 5 leaves Ava").ends_with("1 wrong")
 }
 
@@ -142,23 +154,17 @@ test "a child who leaves with another isn't a spare player for them" {
 }
 
 test "a child who's there by the kickoff can be picked earlier in the break" {
-  expect one_period("22 lineup 1 3; 24 arrives Cy; 30 start; 50 end") == "40 20 20 0"
-  expect one_period("21 same; 22 leaves Ava; 23 arrives Ava; 30 start; 50 end") == "40 40 0 0"
+  expect two_periods("22 lineup 1 3; 24 arrives Cy") == "40 20 20 0"
+  expect two_periods("21 same; 22 leaves Ava; 23 arrives Ava") == "40 40 0 0"
   expect flaws("0 start; 20 goal 3; 20 end; 22 arrives Cy; 30 start; 50 end") == [:not_there(2)]
 }
 
 test "a child who leaves in a break is there for its substitutions, but not for the play" {
-  expect one_period("21 leaves Bo; 30 start; 30 sub off 2 on 3; 50 end") == "40 20 20 0"
-  expect one_period("21 leaves Ava; 22 arrives Ava; 24 sub off 2 on 3; 30 start; 50 end")
-    == "40 20 20 0"
-  expect one_period("21 leaves Bo; 24 sub off 1 on 3; 30 start; 50 end").ends_with("1 wrong")
+  expect two_periods("21 leaves Bo; 30 sub off 2 on 3") == "40 20 20 0"
+  expect two_periods("21 leaves Ava; 22 arrives Ava; 24 sub off 2 on 3") == "40 20 20 0"
+  expect two_periods("21 leaves Bo; 24 sub off 1 on 3").ends_with("1 wrong")
   later = each("30 goal 2; 30 sub on 3", "30:01 sub off 2 on 3")
   expect flaws("0 start; 20 end; 21 leaves Bo; 30 start; {later}; 50 end") == [:not_there(1)]
-}
-
-// The same, with a second period from 30 to 50.
-fn two_periods(body: Str, absent: Str = "") -> Text {
-  one_period("30 start; {body}; 50 end", absent)
 }
 
 test "a break's lineup or bench note is about the kickoff, whatever changes before then" {
@@ -256,12 +262,11 @@ test "a confirmation covers none of the notes at its first time or its second" {
 
 test "a confirmation that crosses a break covers none of it" {
   swaps = "20 sub off 1 on 3; 20 sub off 3 on 1"
-  expect one_period("0 to 50 played Ava; {swaps}; 25 same; 30 start; 50 end") == "40 40 0 0"
-  expect one_period("0 to 50 played Ava; {swaps.replace("20", "25")}; 30 start; 50 end")
-    == "40 40 0 0"
+  expect two_periods("0 to 50 played Ava; {swaps}; 25 same") == "40 40 0 0"
+  expect two_periods("0 to 50 played Ava; {swaps.replace("20", "25")}") == "40 40 0 0"
   expect minutes("0 start; 0 lineup 1 2; 20 end; {swaps}; 20 start; 40 end; 0 to 40 played Ava")
     == "40 40 0 0"
-  expect one_period("30 start; 50 end; {each("15", "25")} to 31 sat Cy") == "20-40 20-40 0 0-20"
+  expect two_periods("{each("15", "25")} to 31 sat Cy") == "20-40 20-40 0 0-20"
 }
 
 test "a child who leaves and comes back at the same time isn't taken for absent" {
@@ -269,11 +274,6 @@ test "a child who leaves and comes back at the same time isn't taken for absent"
     == "Cy left at this very time, so add the seconds or drop both notes"
   expect one_period("5 leaves Cy; 5:30 arrives Cy; 10 sub off 1 on 3") == "10 20 10 0"
   expect one_period("5 arrives Cy; 5 leaves Cy") == "20 20 0 0"
-}
-
-fn refusal(body: Str, absent: Str = "") -> Text {
-  _ = one_period(body, absent) catch e { return e.message }
-  "accepted"
 }
 
 test "an absent child can't arrive" {
