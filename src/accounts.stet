@@ -24,6 +24,7 @@ pub data Span {
   // It's in a gap, before the first kickoff, after the last whistle or in a break where the lineup
   // is no longer followed.
   is_lineup_unknown: Bool = false,
+  spell: Int = 0,  // numbers the runs of periods that one lineup is followed through
   confirmed: List<Confirmed> = [],
 }
 

@@ -8,7 +8,7 @@ import ./accounts { Lineup, Mark, Span, is_allowed, is_fewest, mistakes_in }
 import ./bounds
 import ./matches { Child, Match }
 import ./notes { Line }
-import ./timeline { Flaw, Timeline }
+import ./timeline { Flaw, FlawedNote }
 
 // `needs_on_field` is the child whom the reason says that the note needs there, if any.
 pub data Clash { note: Size, needs_on_field: Size? = none }
@@ -34,20 +34,23 @@ pub spec fn Contradiction.is_about(self, game: Match, note: Int) -> Bool {
 }
 
 // Every flawed note and every clash is among them, and there are no others.
-pub spec fn are_all_found(found: [Contradiction], game: Match, laid_out: Timeline) -> Bool {
-  every flawed in laid_out.flawed {
+pub spec fn are_all_found(
+  found: [Contradiction],
+  game: Match,
+  spans: [Span],
+  flawed_notes: [FlawedNote],
+) -> Bool {
+  every flawed in flawed_notes {
     any shown in found { shown.is_about(game, flawed.note) }
   }
-    and every at, span in laid_out.spans {
-      if is_clash(laid_out.spans, at) {
+    and every at, span in spans {
+      if is_clash(spans, at) {
         any shown in found { shown.is_about(game, span.note) }
       }
     }
     and every shown in found {
-      any flawed in laid_out.flawed { shown.is_about(game, flawed.note) }
-        or any at, span in laid_out.spans {
-          is_clash(laid_out.spans, at) and shown.is_about(game, span.note)
-        }
+      any flawed in flawed_notes { shown.is_about(game, flawed.note) }
+        or any at, span in spans { is_clash(spans, at) and shown.is_about(game, span.note) }
     }
 }
 
@@ -278,26 +281,24 @@ fn explain_clash(game: Match, spans: [Span]) -> List<Contradiction> {
 }
 
 // Returns them in the order of their lines.
-pub fn find(game: Match, laid_out: Timeline) -> List<Contradiction> {
-  claim are_all_found(result, game, laid_out)
+pub fn find(game: Match, spans: [Span], flawed_notes: [FlawedNote]) -> List<Contradiction> {
+  claim are_all_found(result, game, spans, flawed_notes)
 
   // If there's no clash, nothing is marked as one.
-  claim result.all(shown => shown.clash is none)
-    or any at in 0..laid_out.spans.size { is_clash(laid_out.spans, at) }
+  claim result.all(shown => shown.clash is none) or any at in 0..spans.size { is_clash(spans, at) }
 
   // Notes that can't all be right are never reconciled in silence.
-  claim if result.is_empty() { is_fewest(laid_out.spans, 0) }
+  claim if result.is_empty() { is_fewest(spans, 0) }
 
-  var found = laid_out.flawed.map(flawed => Contradiction {
+  var found = flawed_notes.map(flawed => Contradiction {
     line: game.notes[flawed.note].line,
     reason: flaw_reason(game.roster, flawed.flaw),
   })
 
-  spans = laid_out.spans
   proof nothing_needs_no_mistakes(spans[..0])
   clashes = clashing_spans(spans, 0, spans.size, 0, bounds.fewest_mistakes(spans))
   for done, at in clashes {
-    invariant every flawed in laid_out.flawed {
+    invariant every flawed in flawed_notes {
       any shown in found { shown.is_about(game, flawed.note) }
     }
 

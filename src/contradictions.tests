@@ -6,7 +6,8 @@ import ./sketch { review_of, small_match }
 // The first note in `body` is line 10, or one line later for each child who's absent.
 fn found(body: Str, absent: Str = "") -> List<Text> {
   game = small_match("0 start; {body}; 20 end", absent)
-  find(game, timeline.build(game)).map(each_one => {
+  as_written = timeline.build(game)
+  find(game, as_written.spans, as_written.flawed).map(each_one => {
     "{each_one.line.number}: {each_one.reason} {each_one.earlier.map(line => line.number)}"
   })
 }

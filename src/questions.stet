@@ -52,7 +52,7 @@ spec fn is_decisive(question: Question, reading: [Span], promised: Int) -> Bool 
 }
 
 spec fn is_right(question: Question, reviewed: Review) -> Bool {
-  (game, spans, child) = (reviewed.game, reviewed.spans, question.child)
+  (game, spans, child) = (reviewed.game, reviewed.first_reading, question.child)
   standing = reviewed.standings.get(child) else return false
   lists_nothing_confirmed(question.open, game, child)
     and is_decisive(question, spans, standing.promised)
@@ -129,11 +129,12 @@ fn settled_time(spans: [Span], open: [OpenPlay], child: Size) -> Int {
 fn about(reviewed: Review, child: Size) -> Question {
   claim result.child == child and is_right(result, reviewed)
   claim if reviewed.standings[child].verdict is :doubtful(_) {
-    second = second_reading.of(reviewed.game, reviewed.spans, reviewed.contradictions, child)
+    second =
+      second_reading.of(reviewed.game, reviewed.first_reading, reviewed.contradictions, child)
     is_decisive(result, second, reviewed.standings[child].promised)
   }
 
-  (game, spans, standing) = (reviewed.game, reviewed.spans, reviewed.standings[child])
+  (game, spans, standing) = (reviewed.game, reviewed.first_reading, reviewed.standings[child])
   is_doubtful = standing.verdict is :doubtful(_)
   second = if is_doubtful {
     second_reading.of(game, spans, reviewed.contradictions, child)

@@ -38,10 +38,10 @@ type Referee {
   size_in_play: Int = 0,              // the team's size during the latest play
   team_sizes: List<(Int, Int)> = [],  // each time and size so far
   unnamed_subs: List<UnnamedSub> = [],
-  demand: (Int, Demand)? = none,  // with the line that it's for
-  spell: Int = 0,                 // how many times the lineup has been lost at a break
-  doubted_spells: List<Int> = [],
-  confirmed: List<Confirmed> = [],  // those that have begun, and not ended
+  demand: (Int, Demand)? = none,        // with the line that it's for
+  spell: Int = 0,                       // how many times the lineup has been lost at a break
+  spells_with_no_room: List<Int> = [],  // these are read as gaps
+  confirmed: List<Confirmed> = [],      // those that have begun, and not ended
   now: Int = 0,
   only_second: Int? = none,  // if it's given, no other play is counted
   place_seconds: Int = 0,    // the time that the whole team has played between them
@@ -84,7 +84,7 @@ fn Referee.change(edit self, noted: Int, demand: Demand? = none) {
 
     best_of(@ways.map(way => {
       unexplained = on.count(child => not way.on.has(child)) - noted - max(on.size - way.on.size, 0)
-      is_unwatched = @is_lineup_unknown or @is_in_gap or @doubted_spells.has(@spell)
+      is_unwatched = @is_lineup_unknown or @is_in_gap or @spells_with_no_room.has(@spell)
       missed = if is_unwatched { 0 } else { max(unexplained, 0) }
       is_ruled_out = disobeys or (demand is some(demanded) and not demanded.is_met(way.on, on))
       Way { ..way, on, mistakes: way.mistakes + missed + ruled_out * Int(is_ruled_out) }
@@ -445,19 +445,19 @@ fn without_room(sheet: Sheet) -> List<UnnamedSub> {
   })
 }
 
-fn Referee.doubting(sheet: Sheet) -> Referee {
-  Referee { ..Referee(sheet), doubted_spells: without_room(sheet).map(sub => sub.spell) }
+fn Referee.for_first_reading(sheet: Sheet) -> Referee {
+  Referee { ..Referee(sheet), spells_with_no_room: without_room(sheet).map(sub => sub.spell) }
 }
 
 // What the second reading goes by, for one entry.
 data Landmark { is_unknown_before: Bool, is_full_lineup: Bool }
 
 fn landmarks(sheet: Sheet) -> List<Landmark> {
-  var referee = Referee.doubting(sheet), found = List<Landmark>()
+  var referee = Referee.for_first_reading(sheet), found = List<Landmark>()
   for entry in as_read(sheet) {
     is_unknown_before = referee.is_in_gap
       or referee.is_just_lost
-      or referee.doubted_spells.has(referee.spell)
+      or referee.spells_with_no_room.has(referee.spell)
       or not (referee.is_in_play or referee.is_break_followed)
     referee.follow(entry, everyone)
     is_full_lineup = entry.happening is :lineup(_) | :goal(_)
@@ -513,7 +513,8 @@ fn best_way_with_gaps(fresh: Referee, gaps: Set<Int>) -> Way {
 
 // Each child's greatest time in their second reading.
 fn second_greatest(sheet: Sheet) -> List<Int> {
-  (marks, objected, fresh) = (landmarks(sheet), objections_as_read(sheet), Referee.doubting(sheet))
+  (marks, objected, fresh) =
+    (landmarks(sheet), objections_as_read(sheet), Referee.for_first_reading(sheet))
   everyone.map(
     child => best_way_with_gaps(fresh, second_gaps(marks, objected, child)).greatest[child]
   )
@@ -529,7 +530,7 @@ pub fn presences(sheet: Sheet, child: Int, is_doubtful: Bool) -> List<Presence> 
     readings.push(second_gaps(landmarks(sheet), objections_as_read(sheet), child))
   }
 
-  fresh = Referee.doubting(sheet)
+  fresh = Referee.for_first_reading(sheet)
   List.filled_by(sheet.entries[sheet.entries.size - 1].time / sheets.seconds_per_tick, tick => {
     watching = Referee { ..fresh, only_second: tick * sheets.seconds_per_tick }
     ways = readings.map(gaps => best_way_with_gaps(watching, gaps))
@@ -558,7 +559,8 @@ pub fn Ruling.is_doubtful(self, child: Int) -> Bool {
 }
 
 pub fn ruling(sheet: Sheet) -> Ruling {
-  var referee = Referee.doubting(sheet), has_flaws = not referee.doubted_spells.is_empty()
+  var referee = Referee.for_first_reading(sheet)
+  var has_flaws = not referee.spells_with_no_room.is_empty()
   for entry in as_read(sheet) {
     if not referee.flaws(entry).is_empty() { has_flaws = true }
     referee.follow(entry, everyone)
@@ -580,7 +582,7 @@ pub data Sight { team_size: Int, certain: List<Int>, possible: List<Int> }
 
 // Who's on the field during one second.
 pub fn sight(sheet: Sheet, second: Int) -> Sight {
-  var referee = Referee { ..Referee.doubting(sheet), only_second: second }
+  var referee = Referee { ..Referee.for_first_reading(sheet), only_second: second }
   referee.follow_all()
 
   best = best_of(referee.ways)
@@ -649,7 +651,7 @@ pub fn objections(sheet: Sheet) -> List<Objection> {
 
 fn objections_as_read(sheet: Sheet) -> List<Objection> {
   var referee = Referee(sheet), found = List<Objection>()
-  doubted = without_room(sheet)
+  no_room = without_room(sheet)
   for entry in as_read(sheet) {
     misplaced = everyone.filter(child => {
       entry.shirts().has(child) and referee.added_mistakes(entry, [child]) > 0
@@ -657,7 +659,7 @@ fn objections_as_read(sheet: Sheet) -> List<Objection> {
 
     found.push(Objection {
       flaws: referee.flaws(entry)
-        + doubted.filter(sub => sub.entry == entry).map(sub => "no room to change {sub.count} "),
+        + no_room.filter(sub => sub.entry == entry).map(sub => "no room to change {sub.count} "),
       is_clash: referee.added_mistakes(entry, everyone) > 0,
       misplaced,
       needed_on: misplaced.filter(child => {

@@ -38,14 +38,14 @@ pub spec fn obeys_confirmations(reading: [Span], game: Match) -> Bool {
 pub type Review {
   pub readonly file_name: Text,
   pub readonly game: Match,
-  pub readonly spans: List<Span>,  // the evidence that the rest is worked out from
+  pub readonly first_reading: List<Span>,  // what the lineups and times are worked out from
   pub readonly contradictions: List<Contradiction>,
   pub readonly mistakes: Int,
   pub readonly stretches: List<Stretch>,
   pub readonly standings: List<Standing>,  // one for each child on the roster
 }
   claim @standings.size == @game.roster.size
-  claim every child, standing in @standings { is_right(standing, @game, @spans, child) }
+  claim every child, standing in @standings { is_right(standing, @game, @first_reading, child) }
 
   // Whatever counts as an allowed account, nobody is credited with more play than they were there
   // for.
@@ -53,25 +53,27 @@ pub type Review {
     standing.time.greatest <= @game.seconds_there(child, seconds_per_day)
   }
 
-  claim has_confirmations(@spans, @game)
+  claim has_confirmations(@first_reading, @game)
 
   // No lineup goes against a confirmation, and nor does any account that a time comes from.
-  claim lineups.obey_confirmations(@stretches, @game) and obeys_confirmations(@spans, @game)
+  claim lineups.obey_confirmations(@stretches, @game) and obeys_confirmations(@first_reading, @game)
 
 pub fn of(file_name: Str, take game: Match) -> Review {
   // The review is of this match, and of all the evidence in its notes.
   claim if succeeds {
-    doubted = unnamed_subs.without_room(timeline.build(game))
-    identical(result.game, game) and result.spans == timeline.build(game, doubted).spans
+    as_written = timeline.build(game)
+    identical(result.game, game)
+      and result.first_reading
+        == unnamed_subs.with_gaps(as_written.spans, unnamed_subs.without_room(as_written))
   }
 
-  claim if succeeds { is_fewest(result.spans, result.mistakes) }
+  claim if succeeds { is_fewest(result.first_reading, result.mistakes) }
 
   // Every contradiction is listed, so a review that lists none takes every note at its word.
   claim if succeeds {
-    laid_out = timeline.build(game)
-    as_noted = unnamed_subs.flagged(laid_out, unnamed_subs.without_room(laid_out))
-    contradictions.are_all_found(result.contradictions, game, as_noted)
+    as_written = timeline.build(game)
+    flawed = unnamed_subs.flawed_with(as_written, unnamed_subs.without_room(as_written))
+    contradictions.are_all_found(result.contradictions, game, as_written.spans, flawed)
   }
 
   claim if succeeds and result.contradictions.is_empty() { result.mistakes == 0 }
@@ -79,7 +81,7 @@ pub fn of(file_name: Str, take game: Match) -> Review {
   // Nobody is declared short if their second reading can keep the promise to them.
   claim if succeeds {
     every child, standing in result.standings {
-      second = second_reading.of(game, result.spans, result.contradictions, child)
+      second = second_reading.of(game, result.first_reading, result.contradictions, child)
       promise.follows_second_reading(standing, second, child)
     }
   }
@@ -96,7 +98,10 @@ pub fn of(file_name: Str, take game: Match) -> Review {
   // The gaps of a second reading can't undo a confirmation.
   claim if succeeds {
     every child in 0..game.roster.size {
-      obeys_confirmations(second_reading.of(game, result.spans, result.contradictions, child), game)
+      obeys_confirmations(
+        second_reading.of(game, result.first_reading, result.contradictions, child),
+        game,
+      )
     }
   }
 
@@ -136,22 +141,23 @@ pub fn of(file_name: Str, take game: Match) -> Review {
     }
   }
 
-  laid_out = timeline.build(game)
+  // The contradictions come from the notes as they're written.
+  as_written = timeline.build(game)
+  no_room = unnamed_subs.without_room(as_written)
+  flawed = unnamed_subs.flawed_with(as_written, no_room)
+  found = contradictions.find(game, as_written.spans, flawed)
+  prove if found.is_empty() { flawed.is_empty() }
 
-  // A substitution that there's no room for shows that some mistake has gone unnoticed, and the
-  // bounds have to allow for that. The clashes are still those of the notes as they stand.
-  doubted = unnamed_subs.without_room(laid_out)
-  spans = timeline.build(game, doubted).spans
-  stretches = lineups.stretches(spans, game.periods)
-  as_noted = unnamed_subs.flagged(laid_out, doubted)
-  found = contradictions.find(game, as_noted)
-  prove if found.is_empty() { as_noted.flawed.is_empty() }
+  // The lineups and times also allow for a gap wherever a substitution has no room.
+  first_reading = unnamed_subs.with_gaps(as_written.spans, no_room)
+  stretches = lineups.stretches(first_reading, game.periods)
   standings = List.filled_by(game.roster.size, child => {
-    promise.standing(spans, second_reading.of(game, spans, found, child), child, game.promise)
+    second = second_reading.of(game, first_reading, found, child)
+    promise.standing(first_reading, second, child, game.promise)
   })
 
-  proof lineups_obey(stretches, spans, game)
-  proof reading_obeys(spans, spans, game)
-  mistakes = bounds.fewest_mistakes(spans)
-  Review { file_name, game, spans, contradictions: found, mistakes, stretches, standings }
+  proof lineups_obey(stretches, first_reading, game)
+  proof reading_obeys(first_reading, first_reading, game)
+  mistakes = bounds.fewest_mistakes(first_reading)
+  Review { file_name, game, first_reading, contradictions: found, mistakes, stretches, standings }
 }

@@ -29,8 +29,8 @@ pub type Flaw =
 pub data FlawedNote { note: Size, flaw: Flaw }
 
 // A substitution that counts more children than either of its sides names. `span` is the instant
-// just after it. A spell is the periods that one lineup is followed through.
-pub data UnnamedSub { note: Size, span: Size, spell: Int, count: Size }
+// just after it.
+pub data UnnamedSub { note: Size, span: Size, count: Size }
 
 pub data Timeline {
   spans: List<Span> = [],
@@ -100,7 +100,6 @@ type Builder {
   is_there: List<Bool>,
   places: Size,              // how many the team is fielding, if it has enough children
   places_after: List<Size>,  // the same, just after each note
-  doubted_spells: List<Int>,
   timeline: Timeline = Timeline {},
   spell: Int = 0,
   note: Size = 0,
@@ -228,15 +227,15 @@ fn Builder.add_span(edit self, seconds: Seconds, noted_entries: Size, seen: [Sig
   })
 
   growth = max(team_size - (@timeline.spans.last()?.team_size else 0), 0)
-  is_unwatched = @is_in_gap or @doubted_spells.has(@spell)
   @timeline.spans.push(Span {
     note: @note,
     start: @now,
     seconds,
     team_size,
-    free_entries: if @is_lineup_open or is_unwatched { team_size } else { noted_entries + growth },
+    free_entries: if @is_lineup_open or @is_in_gap { team_size } else { noted_entries + growth },
     marks,
-    is_lineup_unknown: is_unwatched or not (@is_in_play or @latest_break.is_followed),
+    is_lineup_unknown: @is_in_gap or not (@is_in_play or @latest_break.is_followed),
+    spell: @spell,
     confirmed: @confirmed(seconds),
   })
 
@@ -311,7 +310,7 @@ fn Builder.add_sub(edit self, off_shirts: [Shirt], on_shirts: [Shirt]) {
   @add_span(0, 0, sightings(off, :on_field) + sightings(from_bench, :on_bench))
   if entries > max(off.size, on.size) {
     span = @timeline.spans.size
-    @timeline.unnamed_subs.push(UnnamedSub { note: @note, span, spell: @spell, count: entries })
+    @timeline.unnamed_subs.push(UnnamedSub { note: @note, span, count: entries })
   }
 
   // Children who fill new places replace nobody.
@@ -446,8 +445,7 @@ fn Builder.add_note(edit self, note: Note) {
   }
 }
 
-// Each spell that has a `doubted` substitution is read as one long gap.
-pub fn build(game: Match, doubted: [UnnamedSub] = []) -> Timeline {
+pub fn build(game: Match) -> Timeline {
   claim if succeeds {
     every span in result.spans { is_legal(game, span) and follows_attendance(game, span) }
   }
@@ -471,9 +469,8 @@ pub fn build(game: Match, doubted: [UnnamedSub] = []) -> Timeline {
   }
 
   is_there = List.filled_by(game.roster.size, child => game.is_there_at_first(child))
-  doubted_spells = doubted.map(sub => sub.spell)
   places_after = places.after_each_note(game)
-  var builder = Builder { game, is_there, places: game.allowed_size, places_after, doubted_spells }
+  var builder = Builder { game, is_there, places: game.allowed_size, places_after }
   for at, note in game.notes {
     invariant builder.now == if at == 0 { 0 } else { game.notes[at - 1].time }
     invariant every child in 0..game.roster.size {

@@ -3,11 +3,11 @@
 // A span only limits how many children come on. It's the numbers in a substitution that show that
 // anyone did, so a best account may pass over "sub off ? on ?". That only widens the bounds, unless
 // every best account has to.
-import ./accounts { Lineup, Span }
+import ./accounts { Lineup, Seconds, Span, seconds_available }
 import ./bounds
 import ./certificate
 import ./search
-import ./timeline { Timeline, UnnamedSub }
+import ./timeline { FlawedNote, Timeline, UnnamedSub }
 
 // Whether the team has one size from the play before this span until the play after it. Otherwise a
 // substitution may only say who filled a new place, or gave one up.
@@ -33,9 +33,9 @@ fn room_for_change(spans: [Span], at: Size, account: [Lineup], alternatives: [Li
   min(field, bench)
 }
 
-pub fn without_room(laid_out: Timeline) -> List<UnnamedSub> {
-  spans = laid_out.spans
-  swaps = laid_out.unnamed_subs.filter(sub => is_size_steady(spans, sub.span))
+pub fn without_room(as_written: Timeline) -> List<UnnamedSub> {
+  spans = as_written.spans
+  swaps = as_written.unnamed_subs.filter(sub => is_size_steady(spans, sub.span))
   if swaps.is_empty() { return [] }
   solution = search.solve(spans, certificate.no_bias)
   account = bounds.checked_account(spans, certificate.no_bias, solution)
@@ -43,8 +43,37 @@ pub fn without_room(laid_out: Timeline) -> List<UnnamedSub> {
   swaps.filter(sub => room_for_change(spans, sub.span, account, alternatives) < sub.count)
 }
 
-// Adds them to the flawed notes.
-pub fn flagged(laid_out: Timeline, subs: [UnnamedSub]) -> Timeline {
-  flawed = subs.map(sub => timeline.FlawedNote { note: sub.note, flaw: :no_room(sub.count) })
-  Timeline { ..laid_out, flawed: laid_out.flawed + flawed }
+// The notes that are wrong by themselves, and then these substitutions.
+pub fn flawed_with(as_written: Timeline, no_room: [UnnamedSub]) -> List<FlawedNote> {
+  as_written.flawed + no_room.map(sub => FlawedNote { note: sub.note, flaw: :no_room(sub.count) })
+}
+
+spec fn as_gap(span: Span) -> Span {
+  Span { ..span, free_entries: span.team_size, is_lineup_unknown: true }
+}
+
+// A substitution with no room shows that some mistake has gone unnoticed, and there's no telling
+// where. So its whole spell is read as a gap.
+pub fn with_gaps(spans: [Span], no_room: [UnnamedSub]) -> List<Span> {
+  claim result.size == spans.size
+  claim every at, span in spans { result[at] == span or result[at] == as_gap(span) }
+  claim if no_room.is_empty() { result == spans }
+  claim every child: Int {
+    seconds_available(result, child) == seconds_available(spans, child)
+  }
+
+  claim every second: Seconds {
+    result.count(span => span.covers(second)) == spans.count(span => span.covers(second))
+  }
+
+  spells = no_room.map(sub => spans[sub.span].spell)
+  var reading = copy spans
+  for at, span in spans {
+    if spells.has(span.spell) {
+      reading[at].free_entries = span.team_size
+      reading[at].is_lineup_unknown = true
+    }
+  }
+
+  reading
 }

@@ -4,22 +4,22 @@ import ./sketch { review_of, small_file, small_match }
 
 // The lines that there's no room for. The first note in `body` is line 11, or one line later for
 // each child who's absent.
-fn doubted(body: Str, absent: Str = "") -> List<Int> {
+fn no_room(body: Str, absent: Str = "") -> List<Int> {
   game = small_match("0 start; 0 lineup 1 2; {body}; 20 end", absent)
   without_room(timeline.build(game)).map(sub => game.notes[sub.note].line.number)
 }
 
 test "a substitution has to have room for all the children that it counts" {
-  expect doubted("5 sub off ? on ?; 9 lineup 1 3").is_empty()
-  expect doubted("5 sub on ?; 9 lineup 1 2") == [11]
-  expect doubted("5 sub off 1 ? on 3 ?; 9 goal 4").is_empty()
-  expect doubted("5 sub off 1 ? on 3 ?; 9 goal 2") == [11]
-  expect doubted("5 sub off ? on ?", absent: "Cy Di") == [13]
+  expect no_room("5 sub off ? on ?; 9 lineup 1 3").is_empty()
+  expect no_room("5 sub on ?; 9 lineup 1 2") == [11]
+  expect no_room("5 sub off 1 ? on 3 ?; 9 goal 4").is_empty()
+  expect no_room("5 sub off 1 ? on 3 ?; 9 goal 2") == [11]
+  expect no_room("5 sub off ? on ?", absent: "Cy Di") == [13]
 }
 
 test "a substitution may only say that the team grew or shrank" {
-  expect doubted("5 players 1; 5 sub off ?; 6 goal 1; 6 bench 2").is_empty()
-  expect doubted("5 sub off ?; 5 leaves Ava", absent: "Cy Di").is_empty()
+  expect no_room("5 players 1; 5 sub off ?; 6 goal 1; 6 bench 2").is_empty()
+  expect no_room("5 sub off ?; 5 leaves Ava", absent: "Cy Di").is_empty()
 }
 
 test "only the periods that the lineup is followed through become a gap" {
@@ -31,9 +31,9 @@ test "only the periods that the lineup is followed through become a gap" {
 }
 
 test "confirmations can leave a substitution no room" {
-  expect doubted("5 sub off ? on ?; 0 to 9 played Ava").is_empty()
-  expect doubted("5 sub off ? on ?; 0 to 9 played Ava; 0 to 9 played Bo") == [11]
-  expect doubted("5 sub off ? on ?; 0 to 9 sat Cy; 0 to 9 sat Di") == [11]
+  expect no_room("5 sub off ? on ?; 0 to 9 played Ava").is_empty()
+  expect no_room("5 sub off ? on ?; 0 to 9 played Ava; 0 to 9 played Bo") == [11]
+  expect no_room("5 sub off ? on ?; 0 to 9 sat Cy; 0 to 9 sat Di") == [11]
 }
 
 test "a change of one unnamed child is allowed for, and shown if it doesn't fit" (seed: u64) {
