@@ -24,7 +24,7 @@ pub spec fn are_exact(time: Bounds, spans: [Span], child: Int) -> Bool {
 }
 
 // The search's answer, which is only used once its certificate has been checked.
-pub fn checked_account(spans: [Span], bias: Bias, solution: search.Solution) -> List<Lineup> {
+fn checked_account(spans: [Span], bias: Bias, solution: search.Solution) -> List<Lineup> {
   claim is_allowed(spans, result)
   claim every other: List<Lineup> {
     if is_allowed(spans, other) {
@@ -42,6 +42,20 @@ pub fn checked_account(spans: [Span], bias: Bias, solution: search.Solution) -> 
 
 fn cheapest_account(spans: [Span], bias: Bias) -> List<Lineup> {
   checked_account(spans, bias, search.solve(spans, bias))
+}
+
+// One best account. For each span and child, `alternatives` says whether another best account puts
+// the child in the other place.
+pub data BestAccounts { account: List<Lineup>, alternatives: List<List<Bool>> }
+
+pub fn best_accounts(spans: [Span]) -> BestAccounts {
+  claim is_best(spans, result.account)
+
+  solution = search.solve(spans, no_bias)
+  BestAccounts {
+    account: checked_account(spans, no_bias, solution),
+    alternatives: solution.alternatives(),
+  }
 }
 
 pub fn fewest_mistakes(spans: [Span]) -> Int {

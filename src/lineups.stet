@@ -1,9 +1,7 @@
 // Works out who was certainly on the field, and who may have been, over all the best accounts.
 import ./accounts { Seconds, Span }
 import ./bounds
-import ./certificate
 import ./matches { Match, Period }
-import ./search
 
 // A time during which the same things are known about the lineup.
 pub data Stretch {
@@ -95,9 +93,7 @@ pub fn stretches(spans: [Span], periods: [Period]) -> List<Stretch> {
     result.count(stretch => stretch.covers(second)) == spans.count(span => span.covers(second))
   }
 
-  solution = search.solve(spans, certificate.no_bias)
-  account = bounds.checked_account(spans, certificate.no_bias, solution)
-  alternatives = solution.alternatives()
+  best = bounds.best_accounts(spans)
   var found = List<Stretch>()
   for at, span in spans {
     invariant every stretch in found { fits_throughout(stretch, spans) }
@@ -107,7 +103,7 @@ pub fn stretches(spans: [Span], periods: [Period]) -> List<Stretch> {
     }
 
     if span.seconds == 0 { continue }
-    stretch = stretch_of(span, periods, account[at], alternatives[at])
+    stretch = stretch_of(span, periods, best.account[at], best.alternatives[at])
     if found.last() is some(earlier) and stretch.continues(earlier) {
       found[found.size - 1].end = stretch.end
     } else {

@@ -3,10 +3,8 @@
 // A span only limits how many children come on. It's the numbers in a substitution that show that
 // anyone did, so a best account may pass over "sub off ? on ?". That only widens the bounds, unless
 // every best account has to.
-import ./accounts { Lineup, Seconds, Span, seconds_available }
-import ./bounds
-import ./certificate
-import ./search
+import ./accounts { Seconds, Span, seconds_available }
+import ./bounds { BestAccounts }
 import ./timeline { FlawedNote, Timeline, UnnamedSub }
 
 // Whether the team has one size from the play before this span until the play after it. Otherwise a
@@ -18,7 +16,8 @@ fn is_size_steady(spans: [Span], at: Size) -> Bool {
 }
 
 // No best account changes more children than this as span `at` begins.
-fn room_for_change(spans: [Span], at: Size, account: [Lineup], alternatives: [List<Bool>]) -> Int {
+fn room_for_change(spans: [Span], at: Size, best: BestAccounts) -> Int {
+  BestAccounts { account, alternatives } = best
   var field = Int(spans[at].team_size), bench = -field
   for child, mark in spans[at].marks {
     if mark == :absent { continue }
@@ -37,10 +36,8 @@ pub fn without_room(as_written: Timeline) -> List<UnnamedSub> {
   spans = as_written.spans
   swaps = as_written.unnamed_subs.filter(sub => is_size_steady(spans, sub.span))
   if swaps.is_empty() { return [] }
-  solution = search.solve(spans, certificate.no_bias)
-  account = bounds.checked_account(spans, certificate.no_bias, solution)
-  alternatives = solution.alternatives()
-  swaps.filter(sub => room_for_change(spans, sub.span, account, alternatives) < sub.count)
+  best = bounds.best_accounts(spans)
+  swaps.filter(sub => room_for_change(spans, sub.span, best) < sub.count)
 }
 
 // The notes that are wrong by themselves, and then these substitutions.
