@@ -3,7 +3,18 @@
 // A `players` note gives the number. But a place that a substitution fills is added at that
 // substitution, so that nobody else takes it first, and nobody has to come off.
 import ./matches { Match }
-import ./notes { Note }
+import ./notes { Line, Note }
+
+// A note is given by its position in the match.
+pub type Places {
+  pub readonly allowed: Size,
+  count: Size,               // how many the team is fielding, if it has enough children
+  count_after: List<Size>,   // the same, just after each note
+  filling_subs: List<Size>,  // the substitutions that fill new places
+}
+  claim @count <= @allowed
+  claim every count in @count_after { count <= @allowed }
+  claim every method { @allowed == old @allowed }
 
 fn are_together(game: Match, one: Note, other: Note) -> Bool {
   one.time == other.time
@@ -27,23 +38,43 @@ fn source_of(game: Match, places: [Size], sub: Size, count: Size) -> Size? {
   none
 }
 
-// Returns a number for each note, which holds from just after it.
-pub fn after_each_note(game: Match) -> List<Size> {
-  claim every count in result { count <= game.allowed_size }
+pub fn Places.new(game: Match) -> Places {
+  claim result.allowed == game.allowed_size
 
-  var places = List<Size>(), written = game.allowed_size
+  var count_after = List<Size>(), written = game.allowed_size
   for note in game.notes {
-    // The timeline refuses a larger number when it gets there.
+    // `set` refuses a larger number, so that a file's first fault is the one that's reported.
     if note.event is :players(count) and count <= game.allowed_size { written = count }
-    places.push(written)
+    count_after.push(written)
   }
 
+  var filling_subs = List<Size>()
   for sub, note in game.notes[..game.last_whistle()] {
     :sub([], on) = note.event else continue
-    source = source_of(game, places, sub, on.size) else continue
-    for at in source..sub { places[at] -= on.size }
-    for at in sub..source { places[at] += on.size }
+    source = source_of(game, count_after, sub, on.size) else continue
+    for at in source..sub { count_after[at] -= on.size }
+    for at in sub..source { count_after[at] += on.size }
+    filling_subs.push(sub)
   }
 
-  places
+  Places { allowed: game.allowed_size, count: game.allowed_size, count_after, filling_subs }
+}
+
+// Follows the `players` note at position `at`, which gives this `count`.
+pub fn Places.set(edit self, at: Size, line: Line, count: Size) {
+  if count > @allowed { fail line.invalid("only {@allowed} players are allowed") }
+  @count = @count_after[at]
+}
+
+// Adds the new places that a substitution fills, and returns whether it fills any.
+pub fn Places.fill(edit self, sub: Size) -> Bool {
+  @count = @count_after[sub]
+  @filling_subs.has(sub)
+}
+
+// The team fills all of its places, or else plays everyone who can.
+pub fn Places.team_size(self, can_play: [Bool]) -> Size {
+  claim result <= @allowed
+
+  min(@count, can_play.count(can => can))
 }

@@ -14,7 +14,7 @@ import ./breaks { Break }
 import ./confirmations
 import ./matches { Child, Confirmation, Match }
 import ./notes { Note, Shirt }
-import ./places
+import ./places { Places }
 
 // What's wrong with a note, other than a clash.
 pub type Flaw =
@@ -98,8 +98,7 @@ data WaitingLeaving { note: Size, child: Size }
 type Builder {
   game: read Match,
   is_there: List<Bool>,
-  places: Size,              // how many the team is fielding, if it has enough children
-  places_after: List<Size>,  // the same, just after each note
+  places: Places,
   timeline: Timeline = Timeline {},
   spell: Int = 0,
   note: Size = 0,
@@ -113,8 +112,7 @@ type Builder {
   waiting_sightings: List<WaitingSighting> = [],
   waiting_leavings: List<WaitingLeaving> = [],
 }
-  claim @places <= @game.allowed_size and @is_there.size == @game.roster.size
-  claim every count in @places_after { count <= @game.allowed_size }
+  claim @places.allowed == @game.allowed_size and @is_there.size == @game.roster.size
   claim every child in 0..@is_there.size {
     not (@is_there[child] and @game.roster[child].is_absent)
   }
@@ -158,9 +156,6 @@ fn Builder.can_name(self, child: Size) -> Bool {
   @is_on_hand(child) and (not has_gone or @game.notes[@note].event is :sub(_, _) | :bench(_))
 }
 
-// The team fills all of its places, or else plays everyone who can.
-fn Builder.team_size(self, can_play: [Bool]) -> Size { min(@places, can_play.count(can => can)) }
-
 fn Builder.on_hand(self) -> List<Bool> {
   List.filled_by(@is_there.size, child => @is_on_hand(child))
 }
@@ -175,13 +170,13 @@ fn Builder.staying(self) -> List<Bool> {
 
 // Children who leave with no play between them leave together, so one can't fill another's place.
 fn Builder.team_size_at_note(self) -> Size {
-  @team_size(if @game.notes[@note].event is :leaves(_) { @staying() } else { @on_hand() })
+  @places.team_size(if @game.notes[@note].event is :leaves(_) { @staying() } else { @on_hand() })
 }
 
 fn Builder.leaves_place_empty(self, child: Size) -> Bool {
   @is_on_hand(child)
     and @game.leaves_around(child, @now)
-    and @team_size(@staying()) < @team_size_at_note()
+    and @places.team_size(@staying()) < @team_size_at_note()
 }
 
 spec fn Builder.is_attendance_right_until(self, time: Int) -> Bool {
@@ -220,7 +215,7 @@ fn Builder.add_span(edit self, seconds: Seconds, noted_entries: Size, seen: [Sig
 
   claim @now == old @now + seconds and @is_there == old @is_there
 
-  team_size = if seconds > 0 { @team_size(@is_there) } else { @team_size_at_note() }
+  team_size = if seconds > 0 { @places.team_size(@is_there) } else { @team_size_at_note() }
   marks = List.filled_by(@game.roster.size, child => {
     if not (@is_there[child] or (seconds == 0 and @is_on_hand(child))) { return Mark.absent }
     seen.first_where(sighting => sighting.child == child)?.mark else Mark.unseen
@@ -314,8 +309,8 @@ fn Builder.add_sub(edit self, off_shirts: [Shirt], on_shirts: [Shirt]) {
   }
 
   // Children who fill new places replace nobody.
-  swaps = if @places_after[@note] > @places { 0 } else { entries }
-  @places = @places_after[@note]
+  fills_new_places = @places.fill(@note)
+  swaps = if fills_new_places { 0 } else { entries }
   @add_span(0, swaps, sightings(on, :on_field) + sightings(to_bench, :on_bench))
 }
 
@@ -344,15 +339,6 @@ fn Builder.set_attendance(edit self, note: Note, name: Str, is_there: Bool) {
   } else {
     @add_span(0, 0, [])
   }
-}
-
-fn Builder.set_places(edit self, note: Note, count: Size) {
-  if count > @game.allowed_size {
-    fail note.line.invalid("only {@game.allowed_size} players are allowed")
-  }
-
-  @places = @places_after[@note]
-  @add_span(0, 0, [])
 }
 
 // The lineup has been followed this far into a break, but anything else may have changed in it.
@@ -434,7 +420,10 @@ fn Builder.add_note(edit self, note: Note) {
       @add_span(0, 0, [])  // The lineup can change up to the last instant of the gap.
       @is_in_gap = false
     }
-    :players(count) => @set_places(note, count)
+    :players(count) => {
+      @places.set(@note, note.line, count)
+      @add_span(0, 0, [])
+    }
     :arrives(name) => @set_attendance(note, name, true)
     :leaves(name) => @set_attendance(note, name, false)
     :confirmation(name, is_on, _) => if @is_in_play {
@@ -469,8 +458,7 @@ pub fn build(game: Match) -> Timeline {
   }
 
   is_there = List.filled_by(game.roster.size, child => game.is_there_at_first(child))
-  places_after = places.after_each_note(game)
-  var builder = Builder { game, is_there, places: game.allowed_size, places_after }
+  var builder = Builder { game, is_there, places: Places(game) }
   for at, note in game.notes {
     invariant builder.now == if at == 0 { 0 } else { game.notes[at - 1].time }
     invariant every child in 0..game.roster.size {

@@ -2,7 +2,7 @@ import ./bounds
 import ./sketch { small_match }
 
 // Each child's least and greatest minutes, and then the fewest mistakes if there are any.
-fn minutes(body: Str, absent: Str = "") -> Text {
+pub fn minutes(body: Str, absent: Str = "") -> Text {
   spans = build(small_match(body, absent)).spans
   ranges = List.filled_by(4, child => {
     time = bounds.playing_time(spans, child)
@@ -18,23 +18,23 @@ fn minutes(body: Str, absent: Str = "") -> Text {
 }
 
 // The same, for one period of 20 minutes that children 1 and 2 start.
-fn one_period(body: Str, absent: Str = "") -> Text {
+pub fn one_period(body: Str, absent: Str = "") -> Text {
   expect not body.contains("start")
   minutes("0 start; 0 lineup 1 2; {body}; 20 end", absent)
 }
 
 // The same, with a second period from 30 to 50. A note at 30 is written after its `start`.
-fn two_periods(body: Str, absent: Str = "") -> Text {
+pub fn two_periods(body: Str, absent: Str = "") -> Text {
   expect not body.contains("start")
   minutes("0 start; 0 lineup 1 2; 30 start; {body}; 50 end; 20 end", absent)
 }
 
-fn refusal(body: Str, absent: Str = "") -> Text {
+pub fn refusal(body: Str, absent: Str = "") -> Text {
   _ = one_period(body, absent) catch e { return e.message }
   "accepted"
 }
 
-fn flaws(body: Str) -> List<Flaw> { build(small_match(body)).flawed.map(flawed => flawed.flaw) }
+pub fn flaws(body: Str) -> List<Flaw> { build(small_match(body)).flawed.map(flawed => flawed.flaw) }
 
 test "complete notes give exact minutes" {
   expect one_period("5 sub off 1 on 3; 8 goal 3; 15 sub off 2 3 on 1 4") == "10 15 10 5"
@@ -204,34 +204,6 @@ test "a break's lineup can't have a child who has left, unless they're then repl
 
 test "a child who leaves from the field has to be replaced" {
   expect one_period("4 seen 1 2; 5 leaves Ava") == "4-5 20 0-16 0-16, 1 wrong"
-}
-
-test "a team can play short, as after a red card" {
-  expect one_period("5 card 1; 5 leaves Ava; 5 players 1") == "5 20 0 0"
-  expect one_period("5 players 1; 5 bench 2; 15 players 2; 16 goal 3") == "20 5 5 0"
-}
-
-test "a substitution with no off fills a new place, if there's no play between them" {
-  short = "5 players 1; 5 bench 2"
-  back = each("21 players 2; 24 sub on 3", "21 sub on 3; 24 players 2", "21 players 2; 30 sub on 3")
-  expect two_periods("{short}; {back}") == "40 5 20 0"
-  expect two_periods("{short}; 21 lineup 1 3; {back}") == "40 5 20 0"
-  expect one_period("{short}; 10 players 2; 10 sub on ?") == "20 5-15 0-10 0-10"
-  expect one_period("{short}; 10 players 2; 11 sub on 2") == "11-20 14 0-10 0-10"
-}
-
-test "a new place is filled once, from the bench, by a substitution that it's enough for" {
-  short = "5 players 1; 5 bench 2; 10 players 2"
-  expect one_period("{short}; 10 sub on 2; 10 sub on 3") == "10-20 5-15 10 0"
-  expect one_period("{short}; 10 sub on 2 3") == "10 15 10 0"
-  expect one_period("{short}; 10 sub off 1 on 2") == "10 15 0-10 0-10"
-  expect one_period("{short}; 10 sub on 1").ends_with("1 wrong")
-}
-
-test "a place isn't filled before the team has given it up, or after" {
-  expect one_period("10 sub on 3; 10 players 1; 10 players 2; 10 bench 4") == "10-20 10-20 0-10 0"
-  expect one_period("5 players 1; 5 bench 2; 10 players 2; 10 players 1; 10 sub on 3")
-    == "10 5 10 0"
 }
 
 test "anything can change during a gap" {
