@@ -15,6 +15,7 @@ import ./confirmations
 import ./matches { Child, Confirmation, Match }
 import ./notes { Note, Shirt }
 import ./places { Places }
+import ./watch { Watch }
 
 // What's wrong with a note, other than a clash.
 pub type Flaw =
@@ -100,14 +101,11 @@ type Builder {
   is_there: List<Bool>,
   places: Places,
   timeline: Timeline = Timeline {},
-  spell: Int = 0,
+  watch: Watch = Watch(),
   note: Size = 0,
   now: Seconds = 0,
   is_in_play: Bool = false,
-  is_in_gap: Bool = false,
   latest_break: Break = Break {},
-  // From a break until the next evidence, nothing is known about the lineup.
-  is_lineup_open: Bool = true,
   // These wait for the break's last change.
   waiting_sightings: List<WaitingSighting> = [],
   waiting_leavings: List<WaitingLeaving> = [],
@@ -227,15 +225,15 @@ fn Builder.add_span(edit self, seconds: Seconds, noted_entries: Size, seen: [Sig
     start: @now,
     seconds,
     team_size,
-    free_entries: if @is_lineup_open or @is_in_gap { team_size } else { noted_entries + growth },
+    free_entries: if @watch.allows_any_change() { team_size } else { noted_entries + growth },
     marks,
-    is_lineup_unknown: @is_in_gap or not (@is_in_play or @latest_break.is_followed),
-    spell: @spell,
+    is_lineup_unknown: @watch.is_lineup_unknown(),
+    spell: @watch.spell,
     confirmed: @confirmed(seconds),
   })
 
   @now += seconds
-  if seconds > 0 or not seen.is_empty() { @is_lineup_open = false }
+  if seconds > 0 or not seen.is_empty() { @watch.fix_lineup() }
 }
 
 fn Builder.advance_to(edit self, time: Seconds) {
@@ -345,14 +343,11 @@ fn Builder.set_attendance(edit self, note: Note, name: Str, is_there: Bool) {
 fn Builder.lose_lineup(edit self) {
   claim @now == old @now and @is_there == old @is_there
 
-  @latest_break.is_followed = false
-  @is_lineup_open = true
-  @spell += 1
-
-  // This instant is a gap, since it may come after the `start`.
-  was_in_gap = replace(edit @is_in_gap, true)
+  @watch.lose_lineup()
   @add_span(0, 0, [])
-  @is_in_gap = was_in_gap
+
+  // A break's last substitution may be written after the `start`.
+  if @is_in_play { @watch.kick_off() }
 }
 
 fn Builder.is_over(self) -> Bool { @note > @game.last_whistle() }
@@ -395,12 +390,14 @@ fn Builder.add_note(edit self, note: Note) {
   }
 
   match note.event {
-    :start => @is_in_play = true
+    :start => {
+      @is_in_play = true
+      @watch.kick_off()
+    }
     :end => {
       @is_in_play = false
       @latest_break = breaks.after(@game, @note)
-      @is_lineup_open = not @latest_break.is_followed
-      if @is_lineup_open { @spell += 1 }
+      if @latest_break.is_followed { @watch.keep_lineup() } else { @watch.lose_lineup() }
       @add_span(0, 0, [])  // The children who arrive in the break can fill any empty places.
     }
     :same => if not @game.is_at_break(note.time) {
@@ -414,11 +411,11 @@ fn Builder.add_note(edit self, note: Note) {
     :lineup(shirts) | :incident(shirts) => @add_sighting(shirts, :on_field)
     :bench(shirts) => @add_sighting(shirts, :on_bench)
     :sub(off, on) => @add_sub(off, on)
-    :gap => @is_in_gap = true
+    :gap => @watch.is_in_gap = true
     :resume => {
-      if not @is_in_gap { fail note.line.invalid("there's no 'gap' before this") }
+      if not @watch.is_in_gap { fail note.line.invalid("there's no 'gap' before this") }
       @add_span(0, 0, [])  // The lineup can change up to the last instant of the gap.
-      @is_in_gap = false
+      @watch.is_in_gap = false
     }
     :players(count) => {
       @places.set(@note, note.line, count)
