@@ -4,13 +4,10 @@
 // places before it and after it, and a free entry between them. The play between notes has no
 // marks. A confirmation begins with a sighting in each period, and is repeated in every span that
 // it covers.
-//
-// The order of a break's notes says little, since they're all about one change of lineup. So those
-// that tell how the change came out wait, and are laid out after the notes that make it.
 part proofs/timeline
 
 import ./accounts { Confirmed, Mark, Seconds, Span, is_away, seconds_available, seconds_per_day }
-import ./breaks { Break }
+import ./breaks { Step }
 import ./confirmations
 import ./matches { Child, Confirmation, Match }
 import ./notes { Note, Shirt }
@@ -90,25 +87,17 @@ fn sightings(children: [Size], mark: Mark) -> List<Sighting> {
   children.map(child => Sighting { child, mark })
 }
 
-// A break's `lineup` or `bench` note. It says nothing about the children whom a later substitution
-// has named.
-data WaitingSighting { note: Size, overruled: List<Size> = [] }
-
-data WaitingLeaving { note: Size, child: Size }
+data Leaving { note: Size, child: Size }
 
 type Builder {
   game: read Match,
   is_there: List<Bool>,
+  lingering: List<Leaving> = [],  // those whose notes are yet to be read
   places: Places,
-  timeline: Timeline = Timeline {},
   watch: Watch = Watch(),
-  note: Size = 0,
+  latest_sub: Map<Size, Size> = Map(),  // for each child, the last substitution that named them
+  timeline: Timeline = Timeline {},
   now: Seconds = 0,
-  is_in_play: Bool = false,
-  latest_break: Break = Break {},
-  // These wait for the break's last change.
-  waiting_sightings: List<WaitingSighting> = [],
-  waiting_leavings: List<WaitingLeaving> = [],
 }
   claim @places.allowed == @game.allowed_size and @is_there.size == @game.roster.size
   claim every child in 0..@is_there.size {
@@ -120,9 +109,9 @@ type Builder {
   claim every method { identical(@game, old @game) }
 
 // Whether the child arrives in a later note, but before there's any more play.
-fn Builder.is_expected(self, child: Size) -> Bool {
-  until = @game.next_play(@now)
-  for note in @game.notes[@note + 1..] {
+fn Builder.is_expected(self, step: Step, child: Size) -> Bool {
+  until = @game.next_play(step.time)
+  for note in @game.notes[step.note + 1..] {
     if note.time > until { break }
     if note.event is :arrives(name) and matches.find_child(@game.roster, name) == child {
       return not @game.roster[child].is_absent
@@ -132,49 +121,41 @@ fn Builder.is_expected(self, child: Size) -> Bool {
   false
 }
 
-// The last of the waiting notes in which the child leaves.
-fn Builder.waiting_leaving(self, child: Size) -> Size? {
+// The last of the unread notes in which the child has left.
+fn Builder.unread_leaving(self, child: Size) -> Size? {
   if @game.roster[child].is_absent { return none }
-  @waiting_leavings.last_where(leaving => leaving.child == child)?.note
+  @lingering.last_where(leaving => leaving.child == child)?.note
 }
 
-// Whether a child can be on the field at the current note. Children who arrive with no play between
-// them arrive together. In a break the team is picked from all who'll be there by the kickoff, and
-// those who leave stay on hand until it's been picked.
-fn Builder.is_on_hand(self, child: Size) -> Bool {
-  looks_ahead = not @is_in_play or @game.notes[@note].event is :arrives(_)
-  @is_there[child] or (looks_ahead and @is_expected(child)) or @waiting_leaving(child) is not none
+// Whether a child can be on the field at a step. Children who arrive with no play between them
+// arrive together. In a break the team is picked from all who'll be there by the kickoff, and those
+// who leave stay on hand until it's been picked.
+fn Builder.is_on_hand(self, step: Step, child: Size) -> Bool {
+  looks_ahead = not step.is_in_play or @game.notes[step.note].event is :arrives(_)
+  @is_there[child]
+    or (looks_ahead and @is_expected(step, child))
+    or @unread_leaving(child) is not none
 }
 
 // A child who has gone and is still on hand can be replaced or benched, but not seen on the field.
-fn Builder.can_name(self, child: Size) -> Bool {
-  has_gone = @waiting_leaving(child) is some(leaving)
-    and leaving < @note
-    and not (@is_there[child] or @is_expected(child))
-  @is_on_hand(child) and (not has_gone or @game.notes[@note].event is :sub(_, _) | :bench(_))
+fn Builder.can_name(self, step: Step, child: Size) -> Bool {
+  has_gone = @unread_leaving(child) is some(leaving)
+    and leaving < step.note
+    and not (@is_there[child] or @is_expected(step, child))
+  @is_on_hand(step, child)
+    and (not has_gone or @game.notes[step.note].event is :sub(_, _) | :bench(_))
 }
 
-fn Builder.on_hand(self) -> List<Bool> {
-  List.filled_by(@is_there.size, child => @is_on_hand(child))
+fn Builder.on_hand(self, step: Step) -> List<Bool> {
+  List.filled_by(@is_there.size, child => @is_on_hand(step, child))
 }
 
 // The children who'll be there when play goes on.
-fn Builder.staying(self) -> List<Bool> {
+fn Builder.staying(self, step: Step) -> List<Bool> {
   List.filled_by(
     @is_there.size,
-    child => @is_on_hand(child) and not @game.leaves_around(child, @now),
+    child => @is_on_hand(step, child) and not @game.leaves_around(child, step.time),
   )
-}
-
-// Children who leave with no play between them leave together, so one can't fill another's place.
-fn Builder.team_size_at_note(self) -> Size {
-  @places.team_size(if @game.notes[@note].event is :leaves(_) { @staying() } else { @on_hand() })
-}
-
-fn Builder.leaves_place_empty(self, child: Size) -> Bool {
-  @is_on_hand(child)
-    and @game.leaves_around(child, @now)
-    and @places.team_size(@staying()) < @team_size_at_note()
 }
 
 spec fn Builder.is_attendance_right_until(self, time: Int) -> Bool {
@@ -185,136 +166,19 @@ spec fn Builder.is_attendance_right_until(self, time: Int) -> Bool {
   }
 }
 
-// Whether a confirmation that covers the coming second already holds at the current note. In each
-// period it begins just after the other notes at its first time, and ends just before the whistle.
-fn Builder.has_begun(self, confirmation: Confirmation) -> Bool {
-  note = @game.notes[@note]
-  (note.event is :confirmation(_, _, _) and confirmation.line.number <= note.line.number)
-    or @game.periods.any(period => max(confirmation.from, period.start) < @now < period.end)
-}
-
-// The confirmed places in a span that begins now.
-fn Builder.confirmed(self, seconds: Seconds) -> List<Confirmed> {
-  @game.confirmations
-    .filter(given => given.covers(@now) and (seconds > 0 or @has_begun(given)))
-    .map(given => Confirmed {
-      line_number: given.line.number,
-      child: given.child,
-      is_on: given.is_on,
-    })
-}
-
-fn Builder.add_span(edit self, seconds: Seconds, noted_entries: Size, seen: [Sighting]) {
-  proved require seconds == 0 or is_during_play(@game, @now, seconds)
-  proved require seconds == 0 or (seen.is_empty() and @is_attendance_right_until(@now + seconds))
-  proved require every given in @game.confirmations {
-    not (@now < given.from < @now + seconds or @now < given.to < @now + seconds)
-  }
-
-  claim @now == old @now + seconds and @is_there == old @is_there
-
-  team_size = if seconds > 0 { @places.team_size(@is_there) } else { @team_size_at_note() }
-  marks = List.filled_by(@game.roster.size, child => {
-    if not (@is_there[child] or (seconds == 0 and @is_on_hand(child))) { return Mark.absent }
-    seen.first_where(sighting => sighting.child == child)?.mark else Mark.unseen
-  })
-
-  growth = max(team_size - (@timeline.spans.last()?.team_size else 0), 0)
-  @timeline.spans.push(Span {
-    note: @note,
-    start: @now,
-    seconds,
-    team_size,
-    free_entries: if @watch.allows_any_change() { team_size } else { noted_entries + growth },
-    marks,
-    is_lineup_unknown: @watch.is_lineup_unknown(),
-    spell: @watch.spell,
-    confirmed: @confirmed(seconds),
-  })
-
-  @now += seconds
-  if seconds > 0 or not seen.is_empty() { @watch.fix_lineup() }
-}
-
-fn Builder.advance_to(edit self, time: Seconds) {
-  proved require @now <= time
-    and every note in @game.notes { note.time <= @now or time <= note.time }
-  proved require @is_attendance_right_until(time)
-  claim @now == time and @is_there == old @is_there
-
-  if @now < time and @game.periods.any(period => period.start <= @now and time <= period.end) {
-    @add_span(time - @now, 0, [])
-  }
-
-  @now = time
-}
-
-fn Builder.flag(edit self, take flaw: Flaw) {
-  @timeline.flawed.push_unique(FlawedNote { note: @note, flaw })
-}
-
-// Returns the children who wear these shirts, apart from the `ignored`. A number that can't be
-// right is flagged, and from then on it could have been anyone's.
-fn Builder.identify(edit self, shirts: [Shirt], ignored: [Size] = []) -> List<Size> {
-  var children = List<Size>()
-  for shirt in shirts {
-    :written(number) = shirt else continue
-    match @game.wearer(number) {
-      none => @flag(:not_on_roster(number))
-      some(child) if not (@can_name(child) or ignored.has(child)) => @flag(:not_there(child))
-      some(child) if children.has(child) => @flag(:named_twice(child))
-      some(child) => children.push(child)
+// Follows the note at position `at`, if it's of a child's coming or going.
+fn Builder.follow(edit self, at: Size) {
+  claim if succeeds {
+    note = @game.notes[at]
+    every child in 0..@is_there.size {
+      @is_there[child]
+        == if @game.moves(note, child) { note.event is :arrives(_) } else { (old @is_there)[child] }
     }
   }
 
-  children.filter(child => not ignored.has(child))
-}
-
-fn Builder.add_sighting(edit self, shirts: [Shirt], mark: Mark, ignored: [Size] = []) {
-  team_size = @team_size_at_note()
-  if mark == :on_field and shirts.size > team_size { @flag(:too_many(shirts.size, team_size)) }
-
-  // If they're all named, then too many on the bench are a clash.
-  if mark == :on_bench and shirts.has(:unknown) {
-    spare = @on_hand().count(is_here => is_here) - team_size
-    if shirts.size > spare { @flag(:too_many_benched(shirts.size, spare)) }
-  }
-
-  @add_span(0, 0, sightings(@identify(shirts, ignored), mark))
-}
-
-fn Builder.add_sub(edit self, off_shirts: [Shirt], on_shirts: [Shirt]) {
-  named_off = @identify(off_shirts)
-  named_on = @identify(on_shirts)
-  for child in named_off.filter(child => named_on.has(child)) { @flag(:named_twice(child)) }
-
-  off = named_off.filter(child => not named_on.has(child))
-  on = named_on.filter(child => not named_off.has(child))
-  named = off + on
-  for edit earlier in @waiting_sightings { earlier.overruled.extend(named) }
-
-  // A child who arrives to fill an empty place, or leaves one empty, is never on the bench.
-  team_size = @team_size_at_note()
-  has_grown = team_size > (@timeline.spans.last_where(span => span.seconds > 0)?.team_size else 0)
-  from_bench = on.filter(child => not (has_grown and @game.arrives_around(child, @now)))
-  to_bench = off.filter(child => not @leaves_place_empty(child))
-
-  entries = max(off_shirts.size, on_shirts.size)
-  @add_span(0, 0, sightings(off, :on_field) + sightings(from_bench, :on_bench))
-  if entries > max(off.size, on.size) {
-    span = @timeline.spans.size
-    @timeline.unnamed_subs.push(UnnamedSub { note: @note, span, count: entries })
-  }
-
-  // Children who fill new places replace nobody.
-  fills_new_places = @places.fill(@note)
-  swaps = if fills_new_places { 0 } else { entries }
-  @add_span(0, swaps, sightings(on, :on_field) + sightings(to_bench, :on_bench))
-}
-
-fn Builder.is_in_break(self) -> Bool { not @is_in_play and @game.is_at_break(@now) }
-
-fn Builder.set_attendance(edit self, note: Note, name: Str, is_there: Bool) {
+  note = @game.notes[at]
+  :arrives(name) | :leaves(name) = note.event else return
+  is_there = note.event is :arrives(_)
   child = matches.child_named(@game.roster, name, note.line)
   if @game.roster[child].is_absent { fail note.line.invalid("{name} is absent from this match") }
 
@@ -332,102 +196,226 @@ fn Builder.set_attendance(edit self, note: Note, name: Str, is_there: Bool) {
   }
 
   @is_there[child] = is_there
-  if not is_there and @is_in_break() {
-    @waiting_leavings.push(WaitingLeaving { note: @note, child })
+  if not is_there { @lingering.push(Leaving { note: at, child }) }
+}
+
+// Children who leave with no play between them leave together, so one can't fill another's place.
+fn Builder.team_size(self, step: Step) -> Size {
+  is_leaving = @game.notes[step.note].event is :leaves(_)
+  @places.team_size(if is_leaving { @staying(step) } else { @on_hand(step) })
+}
+
+fn Builder.leaves_place_empty(self, step: Step, child: Size) -> Bool {
+  @is_on_hand(step, child)
+    and @game.leaves_around(child, @now)
+    and @places.team_size(@staying(step)) < @team_size(step)
+}
+
+// Whether a confirmation that covers the coming second already holds at a note. In each period it
+// begins just after the other notes at its first time, and ends just before the whistle.
+fn Builder.has_begun(self, confirmation: Confirmation, at: Size) -> Bool {
+  note = @game.notes[at]
+  (note.event is :confirmation(_, _, _) and confirmation.line.number <= note.line.number)
+    or @game.periods.any(period => max(confirmation.from, period.start) < @now < period.end)
+}
+
+// The confirmed places in a span that begins now.
+fn Builder.confirmed(self, note: Size, seconds: Seconds) -> List<Confirmed> {
+  @game.confirmations
+    .filter(given => given.covers(@now) and (seconds > 0 or @has_begun(given, note)))
+    .map(given => Confirmed {
+      line_number: given.line.number,
+      child: given.child,
+      is_on: given.is_on,
+    })
+}
+
+// A span that begins now. `swaps` is how many children are noted as replacing others.
+fn Builder.next_span(
+  self,
+  note: Size,
+  seconds: Seconds,
+  team_size: Size,
+  swaps: Size,
+  take marks: List<Mark>,
+) -> Span {
+  growth = max(team_size - (@timeline.spans.last()?.team_size else 0), 0)
+  Span {
+    note,
+    start: @now,
+    seconds,
+    team_size,
+    free_entries: if @watch.allows_any_change() { team_size } else { swaps + growth },
+    marks,
+    is_lineup_unknown: @watch.is_lineup_unknown(),
+    spell: @watch.spell,
+    confirmed: @confirmed(note, seconds),
+  }
+}
+
+// Moves on to the time of the note at position `at`, through any play since the one before it.
+fn Builder.advance_to(edit self, at: Size, time: Seconds) {
+  proved require @now <= time
+    and every note in @game.notes { note.time <= @now or time <= note.time }
+  proved require @is_attendance_right_until(time)
+  claim @now == time and @is_there == old @is_there
+
+  if @now < time and @game.periods.any(period => period.start <= @now and time <= period.end) {
+    marks = @is_there.map(is_there => if is_there { Mark.unseen } else { Mark.absent })
+    @timeline.spans.push(@next_span(at - 1, time - @now, @places.team_size(@is_there), 0, marks))
+    @now = time
+    @watch.fix_lineup()
+  }
+
+  @now = time
+}
+
+fn Builder.add_instant(edit self, step: Step, seen: [Sighting] = [], swaps: Size = 0) {
+  marks = List.filled_by(@game.roster.size, child => {
+    if not @is_on_hand(step, child) { return Mark.absent }
+    seen.first_where(sighting => sighting.child == child)?.mark else Mark.unseen
+  })
+
+  @timeline.spans.push(@next_span(step.note, 0, @team_size(step), swaps, marks))
+  if not seen.is_empty() { @watch.fix_lineup() }
+}
+
+fn Builder.flag(edit self, step: Step, take flaw: Flaw) {
+  @timeline.flawed.push_unique(FlawedNote { note: step.note, flaw })
+}
+
+// Returns the children who wear these shirts, apart from the `ignored`. A number that can't be
+// right is flagged, and from then on it could have been anyone's.
+fn Builder.identify(edit self, step: Step, shirts: [Shirt], ignored: [Size] = []) -> List<Size> {
+  var children = List<Size>()
+  for shirt in shirts {
+    :written(number) = shirt else continue
+    match @game.wearer(number) {
+      none => @flag(step, :not_on_roster(number))
+      some(child) if not (@can_name(step, child) or ignored.has(child)) =>
+        @flag(step, :not_there(child))
+      some(child) if children.has(child) => @flag(step, :named_twice(child))
+      some(child) => children.push(child)
+    }
+  }
+
+  children.filter(child => not ignored.has(child))
+}
+
+// The children whom a break's sighting says nothing about. A later substitution has the last word
+// on those it names. One who leaves a place empty is off the field by the kickoff, but is never on
+// the bench.
+fn Builder.passed_over(self, step: Step, shirts: [Shirt], mark: Mark) -> List<Size> {
+  shirts
+    .filter_map(shirt => if shirt is :written(number) { @game.wearer(number) } else { none })
+    .filter(child => {
+      (@latest_sub.get(child) is some(sub) and sub > step.note)
+        or (mark == :on_bench and @leaves_place_empty(step, child))
+    })
+}
+
+fn Builder.add_sighting(edit self, step: Step, shirts: [Shirt], mark: Mark) {
+  team_size = @team_size(step)
+  if mark == :on_field and shirts.size > team_size {
+    @flag(step, :too_many(shirts.size, team_size))
+  }
+
+  // If they're all named, then too many on the bench are a clash.
+  if mark == :on_bench and shirts.has(:unknown) {
+    spare = @on_hand(step).count(is_here => is_here) - team_size
+    if shirts.size > spare { @flag(step, :too_many_benched(shirts.size, spare)) }
+  }
+
+  ignored: List<Size> = if step.action == :read_for_kickoff {
+    @passed_over(step, shirts, mark)
   } else {
-    @add_span(0, 0, [])
+    []
   }
+
+  @add_instant(step, sightings(@identify(step, shirts, ignored), mark))
 }
 
-// The lineup has been followed this far into a break, but anything else may have changed in it.
-fn Builder.lose_lineup(edit self) {
-  claim @now == old @now and @is_there == old @is_there
+fn Builder.add_sub(edit self, step: Step, off_shirts: [Shirt], on_shirts: [Shirt]) {
+  named_off = @identify(step, off_shirts)
+  named_on = @identify(step, on_shirts)
+  for child in named_off.filter(child => named_on.has(child)) { @flag(step, :named_twice(child)) }
 
-  @watch.lose_lineup()
-  @add_span(0, 0, [])
+  off = named_off.filter(child => not named_on.has(child))
+  on = named_on.filter(child => not named_off.has(child))
+  for child in off + on { @latest_sub[child] = step.note }
 
-  // A break's last substitution may be written after the `start`.
-  if @is_in_play { @watch.kick_off() }
+  // A child who arrives to fill an empty place, or leaves one empty, is never on the bench.
+  team_size = @team_size(step)
+  has_grown = team_size > (@timeline.spans.last_where(span => span.seconds > 0)?.team_size else 0)
+  from_bench = on.filter(child => not (has_grown and @game.arrives_around(child, @now)))
+  to_bench = off.filter(child => not @leaves_place_empty(step, child))
+
+  entries = max(off_shirts.size, on_shirts.size)
+  @add_instant(step, sightings(off, :on_field) + sightings(from_bench, :on_bench))
+  if entries > max(off.size, on.size) {
+    span = @timeline.spans.size
+    @timeline.unnamed_subs.push(UnnamedSub { note: step.note, span, count: entries })
+  }
+
+  // Children who fill new places replace nobody.
+  fills_new_places = @places.fill(step.note)
+  swaps = if fills_new_places { 0 } else { entries }
+  @add_instant(step, sightings(on, :on_field) + sightings(to_bench, :on_bench), swaps)
 }
 
-fn Builder.is_over(self) -> Bool { @note > @game.last_whistle() }
-
-fn Builder.add_waiting_notes(edit self) {
-  claim @now == old @now and @is_there == old @is_there
-
-  current = @note
-  for waiting in replace(edit @waiting_sightings, []) {
-    @note = waiting.note
-    match @game.notes[@note].event {
-      :lineup(shirts) => @add_sighting(shirts, :on_field, waiting.overruled)
-      :bench(shirts) => {
-        // A child who leaves a place empty is off the field by the kickoff, but never on the bench.
-        unreplaced = shirts
-          .filter_map(shirt => if shirt is :written(number) { @game.wearer(number) } else { none })
-          .filter(child => @leaves_place_empty(child))
-        @add_sighting(shirts, :on_bench, waiting.overruled + unreplaced)
-      }
-      else => panic("no other sighting waits")
-    }
-  }
-
-  // Each child is on hand until their own note has been taken from the list.
-  while not @waiting_leavings.is_empty() {
-    @note = @waiting_leavings.remove(0).note
-    @add_span(0, 0, [])
-  }
-
-  @note = current
-}
-
-fn Builder.add_note(edit self, note: Note) {
-  claim @now == old @now
-  claim if succeeds {
-    every child in 0..@is_there.size {
-      @is_there[child]
-        == if @game.moves(note, child) { note.event is :arrives(_) } else { (old @is_there)[child] }
-    }
-  }
-
+fn Builder.read_note(edit self, step: Step) {
+  note = @game.notes[step.note]
   match note.event {
-    :start => {
-      @is_in_play = true
-      @watch.kick_off()
-    }
-    :end => {
-      @is_in_play = false
-      @latest_break = breaks.after(@game, @note)
-      if @latest_break.is_followed { @watch.keep_lineup() } else { @watch.lose_lineup() }
-      @add_span(0, 0, [])  // The children who arrive in the break can fill any empty places.
-    }
+    :start => @watch.kick_off()
     :same => if not @game.is_at_break(note.time) {
       fail note.line.invalid("'same' belongs in a break between periods")
     }
-    :incident(_) if not @is_in_play => @flag(:outside_play)
+    :incident(_) if not step.is_in_play => @flag(step, :outside_play)
     // In a break these are about the lineup for the next kickoff, so there has to be one.
-    :lineup(_) | :bench(_) | :sub(_, _) if @is_over() => @flag(:outside_play)
-    :lineup(_) | :bench(_) if @is_in_break() =>
-      @waiting_sightings.push(WaitingSighting { note: @note })
-    :lineup(shirts) | :incident(shirts) => @add_sighting(shirts, :on_field)
-    :bench(shirts) => @add_sighting(shirts, :on_bench)
-    :sub(off, on) => @add_sub(off, on)
+    :lineup(_) | :bench(_) | :sub(_, _) if step.note > @game.last_whistle() =>
+      @flag(step, :outside_play)
+    :lineup(shirts) | :incident(shirts) => @add_sighting(step, shirts, :on_field)
+    :bench(shirts) => @add_sighting(step, shirts, :on_bench)
+    :sub(off, on) => @add_sub(step, off, on)
     :gap => @watch.is_in_gap = true
     :resume => {
       if not @watch.is_in_gap { fail note.line.invalid("there's no 'gap' before this") }
-      @add_span(0, 0, [])  // The lineup can change up to the last instant of the gap.
+      @add_instant(step)  // The lineup can change up to the last instant of the gap.
       @watch.is_in_gap = false
     }
     :players(count) => {
-      @places.set(@note, note.line, count)
-      @add_span(0, 0, [])
+      @places.set(step.note, note.line, count)
+      @add_instant(step)
     }
-    :arrives(name) => @set_attendance(note, name, true)
-    :leaves(name) => @set_attendance(note, name, false)
-    :confirmation(name, is_on, _) => if @is_in_play {
+    :arrives(_) => @add_instant(step)
+    :leaves(_) => {
+      @lingering.retain(leaving => leaving.note != step.note)
+      @add_instant(step)
+    }
+    :confirmation(name, is_on, _) => if step.is_in_play {
       child = matches.child_named(@game.roster, name, note.line)
-      @add_span(0, 0, sightings([child], if is_on { :on_field } else { :on_bench }))
+      @add_instant(step, sightings([child], if is_on { :on_field } else { :on_bench }))
     }
-    :confirmation_ends => {}  // The play is divided here, which is all that it takes.
+    :end | :confirmation_ends => {}  // The play is divided here, which is all that it takes.
+  }
+}
+
+fn Builder.take_step(edit self, step: Step) {
+  claim @now == old @now and @is_there == old @is_there
+
+  match step.action {
+    :read_note | :read_for_kickoff => @read_note(step)
+    :keep_lineup => {
+      @watch.keep_lineup()
+      @add_instant(step)  // The children who arrive in the break can fill any empty places.
+    }
+    :lose_lineup => {
+      @watch.lose_lineup()
+      @add_instant(step)
+
+      // A break's last substitution may be written after the `start`.
+      if step.is_in_play { @watch.kick_off() }
+    }
   }
 }
 
@@ -456,6 +444,7 @@ pub fn build(game: Match) -> Timeline {
 
   is_there = List.filled_by(game.roster.size, child => game.is_there_at_first(child))
   var builder = Builder { game, is_there, places: Places(game) }
+  order = breaks.reading_order(game)
   for at, note in game.notes {
     invariant builder.now == if at == 0 { 0 } else { game.notes[at - 1].time }
     invariant every child in 0..game.roster.size {
@@ -468,11 +457,9 @@ pub fn build(game: Match) -> Timeline {
       if builder.now <= second < note.time { notes_by(game.notes, at, second) }
     }
 
-    builder.advance_to(note.time)
-    builder.note = at
-    builder.add_note(note)
-    if builder.latest_break.lost_after == at { builder.lose_lineup() }
-    if at >= builder.latest_break.last_change { builder.add_waiting_notes() }
+    builder.advance_to(at, note.time)
+    builder.follow(at)
+    for step in order[at] { builder.take_step(step) }
   }
 
   confirmations.check(game.roster, builder.timeline.spans)
