@@ -1,4 +1,4 @@
-import ./timeline { one_period, two_periods }
+import ./timeline { one_period, refusal, two_periods }
 
 test "a team can play short, as after a red card" {
   expect one_period("5 card 1; 5 leaves Ava; 5 players 1") == "5 20 0 0"
@@ -26,4 +26,8 @@ test "a place isn't filled before the team has given it up, or after" {
   expect one_period("10 sub on 3; 10 players 1; 10 players 2; 10 bench 4") == "10-20 10-20 0-10 0"
   expect one_period("5 players 1; 5 bench 2; 10 players 2; 10 players 1; 10 sub on 3")
     == "10 5 10 0"
+}
+
+test "a team can't have more places than are allowed" {
+  expect refusal(each("5 players 3", "5 sub on 3; 5 players 3")) == "only 2 players are allowed"
 }

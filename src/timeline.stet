@@ -7,6 +7,7 @@
 part proofs/timeline
 
 import ./accounts { Confirmed, Mark, Seconds, Span, is_away, seconds_available, seconds_per_day }
+import ./attendance { Attendance }
 import ./breaks { Step }
 import ./confirmations
 import ./matches { Child, Confirmation, Match }
@@ -87,128 +88,39 @@ fn sightings(children: [Size], mark: Mark) -> List<Sighting> {
   children.map(child => Sighting { child, mark })
 }
 
-data Leaving { note: Size, child: Size }
-
 type Builder {
   game: read Match,
-  is_there: List<Bool>,
-  lingering: List<Leaving> = [],  // those whose notes are yet to be read
+  attendance: Attendance,
   places: Places,
   watch: Watch = Watch(),
   latest_sub: Map<Size, Size> = Map(),  // for each child, the last substitution that named them
   timeline: Timeline = Timeline {},
   now: Seconds = 0,
 }
-  claim @places.allowed == @game.allowed_size and @is_there.size == @game.roster.size
-  claim every child in 0..@is_there.size {
-    not (@is_there[child] and @game.roster[child].is_absent)
-  }
+  claim @places.allowed == @game.allowed_size and identical(@attendance.game, @game)
   claim every span in @timeline.spans { is_legal(@game, span) and follows_attendance(@game, span) }
   claim every span in @timeline.spans { follows_confirmations(@game, span) }
   claim counts_play_once(@game, @timeline.spans, @now)
   claim every method { identical(@game, old @game) }
 
-// Whether the child arrives in a later note, but before there's any more play.
-fn Builder.is_expected(self, step: Step, child: Size) -> Bool {
-  until = @game.next_play(step.time)
-  for note in @game.notes[step.note + 1..] {
-    if note.time > until { break }
-    if note.event is :arrives(name) and matches.find_child(@game.roster, name) == child {
-      return not @game.roster[child].is_absent
-    }
-  }
-
-  false
-}
-
-// The last of the unread notes in which the child has left.
-fn Builder.unread_leaving(self, child: Size) -> Size? {
-  if @game.roster[child].is_absent { return none }
-  @lingering.last_where(leaving => leaving.child == child)?.note
-}
-
-// Whether a child can be on the field at a step. Children who arrive with no play between them
-// arrive together. In a break the team is picked from all who'll be there by the kickoff, and those
-// who leave stay on hand until it's been picked.
-fn Builder.is_on_hand(self, step: Step, child: Size) -> Bool {
-  looks_ahead = not step.is_in_play or @game.notes[step.note].event is :arrives(_)
-  @is_there[child]
-    or (looks_ahead and @is_expected(step, child))
-    or @unread_leaving(child) is not none
-}
-
-// A child who has gone and is still on hand can be replaced or benched, but not seen on the field.
-fn Builder.can_name(self, step: Step, child: Size) -> Bool {
-  has_gone = @unread_leaving(child) is some(leaving)
-    and leaving < step.note
-    and not (@is_there[child] or @is_expected(step, child))
-  @is_on_hand(step, child)
-    and (not has_gone or @game.notes[step.note].event is :sub(_, _) | :bench(_))
-}
-
-fn Builder.on_hand(self, step: Step) -> List<Bool> {
-  List.filled_by(@is_there.size, child => @is_on_hand(step, child))
-}
-
-// The children who'll be there when play goes on.
-fn Builder.staying(self, step: Step) -> List<Bool> {
-  List.filled_by(
-    @is_there.size,
-    child => @is_on_hand(step, child) and not @game.leaves_around(child, step.time),
-  )
-}
-
 spec fn Builder.is_attendance_right_until(self, time: Int) -> Bool {
   every second: Seconds {
-    every child in 0..@is_there.size {
-      if @now <= second < time { @is_there[child] == @game.is_there(child, second) }
+    every child in 0..@attendance.is_there.size {
+      if @now <= second < time { @attendance.is_there[child] == @game.is_there(child, second) }
     }
   }
-}
-
-// Follows the note at position `at`, if it's of a child's coming or going.
-fn Builder.follow(edit self, at: Size) {
-  claim if succeeds {
-    note = @game.notes[at]
-    every child in 0..@is_there.size {
-      @is_there[child]
-        == if @game.moves(note, child) { note.event is :arrives(_) } else { (old @is_there)[child] }
-    }
-  }
-
-  note = @game.notes[at]
-  :arrives(name) | :leaves(name) = note.event else return
-  is_there = note.event is :arrives(_)
-  child = matches.child_named(@game.roster, name, note.line)
-  if @game.roster[child].is_absent { fail note.line.invalid("{name} is absent from this match") }
-
-  // Sorting has turned such a pair around, so it would read as being there for that instant only.
-  is_straight_back = is_there and @game.comings_and_goings(child).any(other => {
-    other.event is :leaves(_) and other.time == note.time and other.line.number < note.line.number
-  })
-
-  if is_straight_back {
-    fail note.line.invalid("{name} left at this very time, so add the seconds or drop both notes")
-  }
-
-  if @is_there[child] == is_there {
-    fail note.line.invalid("{name} has already {if is_there { "arrived" } else { "left" }}")
-  }
-
-  @is_there[child] = is_there
-  if not is_there { @lingering.push(Leaving { note: at, child }) }
 }
 
 // Children who leave with no play between them leave together, so one can't fill another's place.
 fn Builder.team_size(self, step: Step) -> Size {
   is_leaving = @game.notes[step.note].event is :leaves(_)
-  @places.team_size(if is_leaving { @staying(step) } else { @on_hand(step) })
+  @places.team_size(if is_leaving { @attendance.staying(step) } else { @attendance.on_hand(step) })
 }
 
 fn Builder.leaves_place_empty(self, step: Step, child: Size) -> Bool {
-  @is_on_hand(step, child)
+  @attendance.is_on_hand(step, child)
     and @game.leaves_around(child, @now)
-    and @places.team_size(@staying(step)) < @team_size(step)
+    and @places.team_size(@attendance.staying(step)) < @team_size(step)
 }
 
 // Whether a confirmation that covers the coming second already holds at a note. In each period it
@@ -258,11 +170,13 @@ fn Builder.advance_to(edit self, at: Size, time: Seconds) {
   proved require @now <= time
     and every note in @game.notes { note.time <= @now or time <= note.time }
   proved require @is_attendance_right_until(time)
-  claim @now == time and @is_there == old @is_there
+  claim @now == time and @attendance.is_there == old @attendance.is_there
 
   if @now < time and @game.periods.any(period => period.start <= @now and time <= period.end) {
-    marks = @is_there.map(is_there => if is_there { Mark.unseen } else { Mark.absent })
-    @timeline.spans.push(@next_span(at - 1, time - @now, @places.team_size(@is_there), 0, marks))
+    marks = @attendance.is_there.map(is_there => if is_there { Mark.unseen } else { Mark.absent })
+    @timeline.spans.push(
+      @next_span(at - 1, time - @now, @places.team_size(@attendance.is_there), 0, marks)
+    )
     @now = time
     @watch.fix_lineup()
   }
@@ -272,7 +186,7 @@ fn Builder.advance_to(edit self, at: Size, time: Seconds) {
 
 fn Builder.add_instant(edit self, step: Step, seen: [Sighting] = [], swaps: Size = 0) {
   marks = List.filled_by(@game.roster.size, child => {
-    if not @is_on_hand(step, child) { return Mark.absent }
+    if not @attendance.is_on_hand(step, child) { return Mark.absent }
     seen.first_where(sighting => sighting.child == child)?.mark else Mark.unseen
   })
 
@@ -292,7 +206,7 @@ fn Builder.identify(edit self, step: Step, shirts: [Shirt], ignored: [Size] = []
     :written(number) = shirt else continue
     match @game.wearer(number) {
       none => @flag(step, :not_on_roster(number))
-      some(child) if not (@can_name(step, child) or ignored.has(child)) =>
+      some(child) if not (@attendance.can_name(step, child) or ignored.has(child)) =>
         @flag(step, :not_there(child))
       some(child) if children.has(child) => @flag(step, :named_twice(child))
       some(child) => children.push(child)
@@ -322,7 +236,7 @@ fn Builder.add_sighting(edit self, step: Step, shirts: [Shirt], mark: Mark) {
 
   // If they're all named, then too many on the bench are a clash.
   if mark == :on_bench and shirts.has(:unknown) {
-    spare = @on_hand(step).count(is_here => is_here) - team_size
+    spare = @attendance.on_hand(step).count(is_here => is_here) - team_size
     if shirts.size > spare { @flag(step, :too_many_benched(shirts.size, spare)) }
   }
 
@@ -389,7 +303,7 @@ fn Builder.read_note(edit self, step: Step) {
     }
     :arrives(_) => @add_instant(step)
     :leaves(_) => {
-      @lingering.retain(leaving => leaving.note != step.note)
+      @attendance.let_go(step.note)
       @add_instant(step)
     }
     :confirmation(name, is_on, _) => if step.is_in_play {
@@ -401,7 +315,7 @@ fn Builder.read_note(edit self, step: Step) {
 }
 
 fn Builder.take_step(edit self, step: Step) {
-  claim @now == old @now and @is_there == old @is_there
+  claim @now == old @now and @attendance.is_there == old @attendance.is_there
 
   match step.action {
     :read_note | :read_for_kickoff => @read_note(step)
@@ -442,13 +356,12 @@ pub fn build(game: Match) -> Timeline {
     }
   }
 
-  is_there = List.filled_by(game.roster.size, child => game.is_there_at_first(child))
-  var builder = Builder { game, is_there, places: Places(game) }
+  var builder = Builder { game, attendance: Attendance(game), places: Places(game) }
   order = breaks.reading_order(game)
   for at, note in game.notes {
     invariant builder.now == if at == 0 { 0 } else { game.notes[at - 1].time }
     invariant every child in 0..game.roster.size {
-      builder.is_there[child] == game.is_there_after(child, at)
+      builder.attendance.is_there[child] == game.is_there_after(child, at)
     }
 
     prove every second: Seconds {
@@ -458,7 +371,7 @@ pub fn build(game: Match) -> Timeline {
     }
 
     builder.advance_to(at, note.time)
-    builder.follow(at)
+    builder.attendance.follow(at)
     for step in order[at] { builder.take_step(step) }
   }
 

@@ -1,5 +1,5 @@
 import ./notes
-import ./timeline { minutes, one_period, two_periods }
+import ./timeline { minutes, one_period, refusal, two_periods }
 
 test "anything can change during a gap" {
   expect one_period("5 gap; 10 resume; 10 lineup 1 2") == "15-20 15-20 0-5 0-5"
@@ -29,3 +29,5 @@ test "a new lineup at a break needs no substitutions to explain it, even if some
   expect two_periods("30 lineup 3 4; 30 sub off 3 on 1") == "40 20 0 20"
   expect two_periods("25 sub off 1 on 3; 30 lineup 3 4") == "20 20 20 20"
 }
+
+test "a resume needs a gap" { expect refusal("5 resume") == "there's no 'gap' before this" }
