@@ -1,32 +1,15 @@
-// Finds the notes that can't be taken at their word, and says why.
-//
-// A note clashes with the earlier ones if it takes more mistakes to explain the match up to that
-// note than up to the one before. So each mistake is reported once, where it first shows.
-part proofs/contradictions
-
-import ./accounts { Lineup, Mark, Span, is_allowed, is_fewest, mistakes_in }
+// Says why each clashing or flawed note can't be taken at its word.
+import ./accounts { Span }
 import ./bounds
+import ./clashes { Clash, is_clash, is_sighting, only_about, without_sightings }
 import ./matches { Child, Match }
 import ./notes { Line }
 import ./timeline { Flaw, FlawedNote }
-
-// `needs_on_field` is the child whom the reason says that the note needs there, if any.
-pub data Clash { note: Size, needs_on_field: Size? = none }
 
 pub data Contradiction {
   line: Line,
   reason: Text,
   earlier: List<Line> = [],  // the lines that this one disagrees with
-  clash: Clash? = none,      // none if the reason is a flaw
-}
-
-// It takes more mistakes to explain the spans up to this one than those before it.
-pub spec fn is_clash(spans: [Span], at: Int) -> Bool {
-  0 <= at < spans.size and any before: Int {
-    any after: Int {
-      is_fewest(spans[..at], before) and is_fewest(spans[..at + 1], after) and before < after
-    }
-  }
 }
 
 pub spec fn Contradiction.is_about(self, game: Match, note: Int) -> Bool {
@@ -70,59 +53,18 @@ fn flaw_reason(roster: [Child], flaw: Flaw) -> Text {
   }
 }
 
-// The spans in `from..to` that raise the fewest mistakes, given that number before and after them.
-fn clashing_spans(spans: [Span], from: Size, to: Size, before: Int, after: Int) -> List<Size> {
-  proved require from <= to <= spans.size
-  proved require is_fewest(spans[..from], before) and is_fewest(spans[..to], after)
-  claim every at in result { from <= at < to and is_clash(spans, at) }
-  claim every at in from..to {
-    if is_clash(spans, at) { result.has(at) }
+fn clash_reason(roster: [Child], kind: clashes.Kind) -> Text {
+  match kind {
+    :needs_on_field(child) =>
+      "This needs {who(roster[child])} on the field, but the earlier notes point to the bench."
+    :needs_on_bench(child) =>
+      "This needs {who(roster[child])} on the bench, but the earlier notes point to the field."
+    :no_spare(child) =>
+      "{who(roster[child])} can't be on the bench when there are no spare players."
+    :leaves_from_field(child) =>
+      "{who(roster[child])} leaves from the field, but no substitution is noted."
+    :together => "These children can't all be where this note puts them."
   }
-
-  claim result.is_empty() == (before == after)
-
-  proof mistakes_only_grow(spans, from, to, before, after)
-  if before == after {
-    prove every at in from..to { not is_clash(spans, at) } by {
-      no_clash_between(spans, from, to, before, at)
-    }
-
-    return []
-  }
-
-  if to == from + 1 { return [from] }
-  middle = (from + to) / 2
-  between = bounds.fewest_mistakes(spans[..middle])
-  clashing_spans(spans, from, middle, before, between)
-    + clashing_spans(spans, middle, to, between, after)
-}
-
-fn is_sighting(mark: Mark) -> Bool { mark is :on_field | :on_bench }
-
-fn without_sightings(marks: [Mark]) -> List<Mark> {
-  marks.map(mark => if is_sighting(mark) { Mark.unseen } else { mark })
-}
-
-// Leaves out the last span's sightings of everyone but `child`.
-fn only_about(spans: [Span], child: Size) -> List<Span> {
-  at = spans.size - 1
-  var trial = copy spans
-  trial[at].marks = without_sightings(spans[at].marks)
-  trial[at].marks[child] = spans[at].marks[child]
-  trial
-}
-
-// The children whose sighting in the last span would be enough to cause its clash.
-fn misplaced_children(spans: [Span]) -> List<Size> {
-  marks = spans[spans.size - 1].marks
-  var sighted = List<Size>()
-  for child, mark in marks {
-    if is_sighting(mark) { sighted.push(child) }
-  }
-
-  if sighted.size == 1 { return sighted }
-  before = bounds.fewest_mistakes(spans[..spans.size - 1])
-  sighted.filter(child => bounds.fewest_mistakes(only_about(spans, child)) > before)
 }
 
 // Whether a span names nobody, and has the same team to pick from as the one before it.
@@ -233,81 +175,39 @@ fn lines_against(game: Match, spans: [Span], child: Size?) -> List<Line> {
   needed.sorted().map(note => game.notes[note].line)
 }
 
-fn explain_misplaced(game: Match, spans: [Span], child: Size) -> Contradiction {
-  claim spans.last() is some(last) and result.is_about(game, last.note)
-
-  span = spans[spans.size - 1]
-  line = game.notes[span.note].line
-  name = who(game.roster[child])
-  mark = span.marks[child]
-  if span.marks.count(other => other != :absent) == span.team_size {
-    reason = "{name} can't be on the bench when there are no spare players."
-    return Contradiction { line, reason, clash: Clash { note: span.note } }
+// The earlier lines that a clash disagrees with.
+fn causes_of(game: Match, spans: [Span], clash: Clash) -> List<Line> {
+  so_far = spans[..=clash.span]
+  match clash.kind {
+    :needs_on_field(child) | :needs_on_bench(child) =>
+      lines_against(game, only_about(so_far, child), child)
+    :no_spare(_) => []
+    :leaves_from_field(child) => lines_against(game, so_far, child)
+    :together => lines_against(game, so_far, none)
   }
-
-  (here, before) = if mark == :on_field { ("field", "bench") } else { ("bench", "field") }
-  Contradiction {
-    line,
-    reason: "This needs {name} on the {here}, but the earlier notes point to the {before}.",
-    earlier: lines_against(game, only_about(spans, child), child),
-    clash: Clash { note: span.note, needs_on_field: if mark == :on_field { child } else { none } },
-  }
-}
-
-// Explains why the last span clashes with those before it.
-fn explain_clash(game: Match, spans: [Span]) -> List<Contradiction> {
-  claim not result.is_empty()
-  claim every shown in result {
-    spans.last() is some(span) and shown.is_about(game, span.note)
-  }
-
-  clash = Clash { note: spans[spans.size - 1].note }
-  note = game.notes[clash.note]
-  if note.event is :leaves(name) {
-    child = matches.find_child(game.roster, name) else panic("the timeline has checked this name")
-    reason = "{who(game.roster[child])} leaves from the field, but no substitution is noted."
-    earlier = lines_against(game, spans, child)
-    return [Contradiction { line: note.line, reason, earlier, clash }]
-  }
-
-  misplaced = misplaced_children(spans)
-  if misplaced.is_empty() {
-    reason = "These children can't all be where this note puts them."
-    earlier = lines_against(game, spans, none)
-    return [Contradiction { line: note.line, reason, earlier, clash }]
-  }
-
-  misplaced.map(child => explain_misplaced(game, spans, child))
 }
 
 // Returns them in the order of their lines.
-pub fn find(game: Match, spans: [Span], flawed_notes: [FlawedNote]) -> List<Contradiction> {
+pub fn list(
+  game: Match,
+  spans: [Span],
+  clashing: [Clash],
+  flawed_notes: [FlawedNote],
+) -> List<Contradiction> {
+  proved require clashes.are_all_found(clashing, spans)
   claim are_all_found(result, game, spans, flawed_notes)
+  claim if result.is_empty() { clashing.is_empty() and flawed_notes.is_empty() }
 
-  // If there's no clash, nothing is marked as one.
-  claim result.all(shown => shown.clash is none) or any at in 0..spans.size { is_clash(spans, at) }
-
-  // Notes that can't all be right are never reconciled in silence.
-  claim if result.is_empty() { is_fewest(spans, 0) }
-
-  var found = flawed_notes.map(flawed => Contradiction {
+  of_flaws = flawed_notes.map(flawed => Contradiction {
     line: game.notes[flawed.note].line,
     reason: flaw_reason(game.roster, flawed.flaw),
   })
 
-  proof nothing_needs_no_mistakes(spans[..0])
-  clashes = clashing_spans(spans, 0, spans.size, 0, bounds.fewest_mistakes(spans))
-  for done, at in clashes {
-    invariant every flawed in flawed_notes {
-      any shown in found { shown.is_about(game, flawed.note) }
-    }
+  of_clashes = clashing.map(clash => Contradiction {
+    line: game.notes[clash.note].line,
+    reason: clash_reason(game.roster, clash.kind),
+    earlier: causes_of(game, spans, clash),
+  })
 
-    invariant every clash in clashes[..done] {
-      any shown in found { shown.is_about(game, spans[clash].note) }
-    }
-
-    found.append(explain_clash(game, spans[..=at]))
-  }
-
-  found.sorted_by(contradiction => contradiction.line.number)
+  (of_flaws + of_clashes).sorted_by(contradiction => contradiction.line.number)
 }

@@ -7,7 +7,8 @@ import ./sketch { review_of, small_match }
 fn found(body: Str, absent: Str = "") -> List<Text> {
   game = small_match("0 start; {body}; 20 end", absent)
   as_written = timeline.build(game)
-  find(game, as_written.spans, as_written.flawed).map(each_one => {
+  spans = as_written.spans
+  list(game, spans, clashes.find(game, spans), as_written.flawed).map(each_one => {
     "{each_one.line.number}: {each_one.reason} {each_one.earlier.map(line => line.number)}"
   })
 }

@@ -129,18 +129,13 @@ fn settled_time(spans: [Span], open: [OpenPlay], child: Size) -> Int {
 fn about(reviewed: Review, child: Size) -> Question {
   claim result.child == child and is_right(result, reviewed)
   claim if reviewed.standings[child].verdict is :doubtful(_) {
-    second =
-      second_reading.of(reviewed.game, reviewed.first_reading, reviewed.contradictions, child)
+    second = second_reading.of(reviewed.game, reviewed.first_reading, reviewed.clashes, child)
     is_decisive(result, second, reviewed.standings[child].promised)
   }
 
   (game, spans, standing) = (reviewed.game, reviewed.first_reading, reviewed.standings[child])
   is_doubtful = standing.verdict is :doubtful(_)
-  second = if is_doubtful {
-    second_reading.of(game, spans, reviewed.contradictions, child)
-  } else {
-    spans
-  }
+  second = if is_doubtful { second_reading.of(game, spans, reviewed.clashes, child) } else { spans }
 
   second_stretches = lineups.stretches(second, game.periods)
   open = open_play(reviewed.stretches, second_stretches, child)

@@ -3,6 +3,7 @@ part proofs/review
 
 import ./accounts { Lineup, Seconds, Span, is_allowed, is_fewest, plays, seconds_per_day }
 import ./bounds
+import ./clashes { Clash }
 import ./contradictions { Contradiction }
 import ./lineups { Stretch }
 import ./matches { Match }
@@ -39,6 +40,7 @@ pub type Review {
   pub readonly file_name: Text,
   pub readonly game: Match,
   pub readonly first_reading: List<Span>,  // what the lineups and times are worked out from
+  pub readonly clashes: List<Clash>,
   pub readonly contradictions: List<Contradiction>,
   pub readonly mistakes: Int,
   pub readonly stretches: List<Stretch>,
@@ -69,6 +71,11 @@ pub fn of(file_name: Str, take game: Match) -> Review {
 
   claim if succeeds { is_fewest(result.first_reading, result.mistakes) }
 
+  // The second readings go by every clash, and by nothing else.
+  claim if succeeds {
+    clashes.are_all_found(result.clashes, timeline.build(game).spans)
+  }
+
   // Every contradiction is listed, so a review that lists none takes every note at its word.
   claim if succeeds {
     as_written = timeline.build(game)
@@ -81,7 +88,7 @@ pub fn of(file_name: Str, take game: Match) -> Review {
   // Nobody is declared short if their second reading can keep the promise to them.
   claim if succeeds {
     every child, standing in result.standings {
-      second = second_reading.of(game, result.first_reading, result.contradictions, child)
+      second = second_reading.of(game, result.first_reading, result.clashes, child)
       promise.follows_second_reading(standing, second, child)
     }
   }
@@ -99,7 +106,7 @@ pub fn of(file_name: Str, take game: Match) -> Review {
   claim if succeeds {
     every child in 0..game.roster.size {
       obeys_confirmations(
-        second_reading.of(game, result.first_reading, result.contradictions, child),
+        second_reading.of(game, result.first_reading, result.clashes, child),
         game,
       )
     }
@@ -108,7 +115,7 @@ pub fn of(file_name: Str, take game: Match) -> Review {
   // If no note clashes, every verdict is that of the first reading.
   claim if succeeds {
     spans = timeline.build(game).spans
-    if every at in 0..spans.size { not contradictions.is_clash(spans, at) } {
+    if every at in 0..spans.size { not clashes.is_clash(spans, at) } {
       every standing in result.standings { standing.verdict is not :doubtful(_) }
     }
   }
@@ -141,23 +148,32 @@ pub fn of(file_name: Str, take game: Match) -> Review {
     }
   }
 
-  // The contradictions come from the notes as they're written.
+  // The clashes come from the notes as they're written.
   as_written = timeline.build(game)
   no_room = unnamed_subs.without_room(as_written)
   flawed = unnamed_subs.flawed_with(as_written, no_room)
-  found = contradictions.find(game, as_written.spans, flawed)
-  prove if found.is_empty() { flawed.is_empty() }
+  clashing = clashes.find(game, as_written.spans)
+  found = contradictions.list(game, as_written.spans, clashing, flawed)
 
   // The lineups and times also allow for a gap wherever a substitution has no room.
   first_reading = unnamed_subs.with_gaps(as_written.spans, no_room)
   stretches = lineups.stretches(first_reading, game.periods)
   standings = List.filled_by(game.roster.size, child => {
-    second = second_reading.of(game, first_reading, found, child)
+    second = second_reading.of(game, first_reading, clashing, child)
     promise.standing(first_reading, second, child, game.promise)
   })
 
   proof lineups_obey(stretches, first_reading, game)
   proof reading_obeys(first_reading, first_reading, game)
   mistakes = bounds.fewest_mistakes(first_reading)
-  Review { file_name, game, first_reading, contradictions: found, mistakes, stretches, standings }
+  Review {
+    file_name,
+    game,
+    first_reading,
+    clashes: clashing,
+    contradictions: found,
+    mistakes,
+    stretches,
+    standings,
+  }
 }

@@ -4,7 +4,7 @@
 // A clash shows that something went wrong, and the first reading takes that to be as little as
 // possible. But a missed change may have moved several children, or have been undone by another.
 import ./accounts { Span, seconds_available }
-import ./contradictions { Contradiction }
+import ./clashes { Clash }
 import ./matches { Match }
 
 // Only the different children who are there get a mark.
@@ -35,16 +35,15 @@ pub spec fn adds_only_gaps(second: [Span], spans: [Span]) -> Bool {
 }
 
 // Returns the first reading's `spans` with the child's gaps added.
-pub fn of(game: Match, spans: [Span], found: [Contradiction], child: Size) -> List<Span> {
+pub fn of(game: Match, spans: [Span], clashing: [Clash], child: Size) -> List<Span> {
   claim adds_only_gaps(result, spans)
   claim seconds_available(result, child) == seconds_available(spans, child)
-  claim if found.all(shown => shown.clash is none) { result == spans }
+  claim if clashing.is_empty() { result == spans }
 
   var second = copy spans
-  for shown in found {
-    clash = shown.clash else continue
+  for clash in clashing {
     at = spans.find_where(span => span.note == clash.note) else panic("a clashing note has a span")
-    if clash.needs_on_field != child and is_settled(game, spans, at) { continue }
+    if clash.kind != :needs_on_field(child) and is_settled(game, spans, at) { continue }
     for in_gap in gap_start(game, spans, at)..=at {
       second[in_gap].free_entries = spans[in_gap].team_size
     }

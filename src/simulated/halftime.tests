@@ -162,13 +162,13 @@ test "true halftime notes agree and cover the truth, in whatever order they come
   }
 }
 
-// The clashes that are shown at these entries.
+// The clashes at these entries.
 fn clashes_at(sheet: Sheet, entries: [Entry]) -> List<Text> {
-  review_of(sheet.text()).contradictions
-    .filter(
-      shown => shown.clash is not none and entries.any(entry => entry.line == shown.line.number)
-    )
-    .map(shown => "{shown.line.text}: {shown.reason}")
+  reviewed = review_of(sheet.text())
+  reviewed.clashes.filter_map(clash => {
+    line = reviewed.game.notes[clash.note].line
+    if entries.any(entry => entry.line == line.number) { "{line.text}: {clash.kind}" } else { none }
+  })
 }
 
 test "a lineup after a break's substitutions changes none of their clashes" (seed: u64) {

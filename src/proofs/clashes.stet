@@ -1,5 +1,5 @@
 // Why halving finds every clash: more of a match never takes fewer mistakes to explain.
-part of contradictions
+part of clashes
 
 proof fn nothing_needs_no_mistakes(spans: [Span]) {
   require spans.is_empty()
