@@ -88,12 +88,8 @@ fn verdict_text(standing: Standing, unit: Unit) -> Text {
   match standing.verdict {
     :met => "met"
     :unclear => "unclear"
-    :doubtful(up_to) => "doubtful: up to {unit.phrase(up_to, :up)} if more was missed"
-    :short => {
-      gap = standing.promised - standing.time.greatest
-      gap_unit: Unit = if gap < 60 { :seconds } else { unit }
-      "SHORT by at least {gap_unit.phrase(gap, :down)}"
-    }
+    :doubtful(up_to) => "doubtful: up to {unit.phrase(:greatest, up_to)} if more was missed"
+    :short => "SHORT by at least {unit.shortfall(standing.promised - standing.time.greatest)}"
     :absent => "absent"
   }
 }
@@ -109,9 +105,9 @@ fn minutes_row(child: Child, standing: Standing, unit: Unit) -> List<Text> {
   [
     child.shirt,
     child.name,
-    unit.figure(standing.time.least, :down),
-    unit.figure(standing.time.greatest, :up),
-    unit.figure(standing.promised, :up),
+    unit.figure(:least, standing.time.least),
+    unit.figure(:greatest, standing.time.greatest),
+    unit.figure(:promised, standing.promised),
     verdict,
   ]
 }

@@ -17,8 +17,8 @@ fn shortfalls(record: Record, unit: Unit) -> Text {
     if standing.verdict != :short { continue }
     caution = if appearance.has_contradictions { " (has contradictions)" } else { "" }
     text += layout.line(
-      "    {appearance.match_label}: at most {unit.phrase(standing.time.greatest, :up)} "
-        + "of the {unit.phrase(standing.promised, :up)} promised{caution}"
+      "    {appearance.match_label}: at most {unit.phrase(:greatest, standing.time.greatest)} "
+        + "of the {unit.phrase(:promised, standing.promised)} promised{caution}"
     )
   }
 
@@ -48,9 +48,9 @@ fn totals(records: [Record], unit: Unit) -> Text {
       "{record.count(:unclear)}",
       "{standings.count(standing => standing.verdict is :doubtful(_))}",
       "{record.count(:short)}",
-      unit.figure(standings.sum(standing => standing.time.least), :down),
-      unit.figure(standings.sum(standing => standing.time.greatest), :up),
-      unit.figure(standings.sum(standing => standing.promised), :up),
+      unit.figure(:least, standings.sum(standing => standing.time.least)),
+      unit.figure(:greatest, standings.sum(standing => standing.time.greatest)),
+      unit.figure(:promised, standings.sum(standing => standing.promised)),
     ])
   }
 

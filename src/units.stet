@@ -3,8 +3,15 @@ import ./stopwatch
 
 pub type Unit = seconds | whole_minutes
 
-// A lower bound is only still true if it's rounded down, and an upper bound if it's rounded up.
 pub type Rounding = down | up
+
+// A lower bound is only still true if it's rounded down, and an upper bound if it's rounded up. A
+// promised time goes up too, so that a short child's greatest time is never printed above it.
+pub table Measure | rounding: Rounding {
+  least           | :down
+  greatest        | :up
+  promised        | :up
+}
 
 // The text is that many seconds, or else whole minutes that are less than one away, on that side.
 pub spec fn shows(text: [u8], seconds: Int, unit: Unit, rounding: Rounding) -> Bool {
@@ -18,11 +25,11 @@ pub spec fn shows(text: [u8], seconds: Int, unit: Unit, rounding: Rounding) -> B
 }
 
 // A time for a column, as in 16:00 or 16.
-pub fn Unit.figure(self, seconds: Int, rounding: Rounding) -> Text {
-  claim if seconds >= 0 { shows(result, seconds, self, rounding) }
+pub fn Unit.figure(self, measure: Measure, seconds: Int) -> Text {
+  claim if seconds >= 0 { shows(result, seconds, self, measure.rounding) }
 
   if self == :seconds { return stopwatch.format(seconds) }
-  minutes = if rounding == :down { seconds / 60 } else { seconds.ceil_div(60) }
+  minutes = if measure.rounding == :down { seconds / 60 } else { seconds.ceil_div(60) }
   "{minutes}"
 }
 
@@ -43,19 +50,34 @@ pub spec fn shows_some_of(text: [u8], seconds: Int) -> Bool {
 }
 
 // A time for a sentence, as in 16:00 or 16 min.
-pub fn Unit.phrase(self, seconds: Int, rounding: Rounding) -> Text {
-  claim if seconds >= 0 { shows_phrase(result, seconds, self, rounding) }
+pub fn Unit.phrase(self, measure: Measure, seconds: Int) -> Text {
+  claim if seconds >= 0 { shows_phrase(result, seconds, self, measure.rounding) }
 
-  figure = @figure(seconds, rounding)
+  figure = @figure(measure, seconds)
   if self == :seconds { figure } else { "{figure} min" }
 }
 
+// The least that a child is short by, for a sentence. Under a minute it keeps its seconds, since it
+// would be rounded down to nothing.
+pub fn Unit.shortfall(self, seconds: Int) -> Text {
+  unit: Unit = if seconds < 60 { :seconds } else { self }
+  unit.phrase(:least, seconds)
+}
+
 test Unit.figure {
-  :seconds, 961, :down       => "16:01"
-  :seconds, 961, :up         => "16:01"
-  :whole_minutes, 0, :up     => "0"
-  :whole_minutes, 959, :down => "15"
-  :whole_minutes, 960, :down => "16"
-  :whole_minutes, 960, :up   => "16"
-  :whole_minutes, 961, :up   => "17"
+  :seconds, :least, 961          => "16:01"
+  :seconds, :greatest, 961       => "16:01"
+  :whole_minutes, :greatest, 0   => "0"
+  :whole_minutes, :least, 959    => "15"
+  :whole_minutes, :least, 960    => "16"
+  :whole_minutes, :greatest, 960 => "16"
+  :whole_minutes, :greatest, 961 => "17"
+  :whole_minutes, :promised, 961 => "17"
+}
+
+test Unit.shortfall {
+  :seconds, 119       => "1:59"
+  :whole_minutes, 59  => "0:59"
+  :whole_minutes, 60  => "1 min"
+  :whole_minutes, 119 => "1 min"
 }
