@@ -1,15 +1,12 @@
 // The report on one match.
 import ./layout
 import ./lineups { Stretch }
-import ./matches { Child, Match }
-import ./notes { Line }
+import ./matches { Child }
 import ./promise { Standing }
+import ./report_parts { contradiction_list, quotation, title }
 import ./review { Review }
 import ./stopwatch
 import ./units { Unit }
-
-// The report's first line.
-pub fn title(game: Match) -> Text { layout.line("{game.team}, {game.label()}") }
 
 fn heading(reviewed: Review) -> Text {
   game = reviewed.game
@@ -131,26 +128,6 @@ fn minutes_rows(reviewed: Review, unit: Unit) -> List<List<Text>> {
 fn minutes(reviewed: Review, unit: Unit) -> Text {
   rows = minutes_rows(reviewed, unit)
   "Minutes\n" + layout.columns(rows, [:right, :left, :right, :right, :right])
-}
-
-fn quotation(reviewed: Review, line: Line) -> Text {
-  layout.line("  {reviewed.file_name}:{line.number}: {line.text}")
-}
-
-// Quotes each contradictory line, with why it's wrong and the lines that it disagrees with.
-pub fn contradiction_list(reviewed: Review) -> Text {
-  var text = "", quoted = 0
-  for contradiction in reviewed.contradictions {
-    line = contradiction.line
-    if line.number != quoted { text += quotation(reviewed, line) }
-    quoted = line.number
-    text += layout.line("    {contradiction.reason}")
-    for earlier in contradiction.earlier {
-      text += layout.line("      See line {earlier.number}: {earlier.text}")
-    }
-  }
-
-  text
 }
 
 fn assumption(mistakes: Int) -> Text {

@@ -1,8 +1,8 @@
 // The list of what to ask the coach.
 import cores
 import ./layout
-import ./match_report
 import ./questions { Question }
+import ./report_parts
 import ./review { Review }
 import ./stopwatch
 
@@ -23,7 +23,7 @@ fn question_text(reviewed: Review, question: Question) -> Text {
 fn match_text(reviewed: Review) -> Text? {
   asked = questions.of(reviewed)
   if asked.is_empty() { return none }
-  match_report.title(reviewed.game)
+  report_parts.title(reviewed.game)
     + asked.map(question => question_text(reviewed, question)).join("")
 }
 

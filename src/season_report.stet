@@ -1,6 +1,6 @@
 // The report on a season.
 import ./layout
-import ./match_report
+import ./report_parts
 import ./review { Review }
 import ./season { Record }
 import ./units { Unit }
@@ -66,7 +66,7 @@ pub fn render(reviews: [Review], times: Int, unit: Unit) -> Text {
     watch_list(gathered.falling_short, times, unit),
     totals(gathered.records, unit),
   ]
-  contradictions = reviews.map(match_report.contradiction_list).join("")
+  contradictions = reviews.map(report_parts.contradiction_list).join("")
   if not contradictions.is_empty() { parts.push("Contradictions\n{contradictions}") }
   parts.push("These minutes assume the fewest mistakes that reconcile each match's notes.\n")
   parts.join("\n")
