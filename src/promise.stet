@@ -7,6 +7,17 @@ import ./matches { Percent }
 // greatest time in that reading.
 pub type Verdict = met | unclear | doubtful(up_to: Int) | short | absent
 
+// A verdict without its time.
+pub type VerdictKind = met | unclear | doubtful | short | absent
+
+pub table kind_of(verdict: Verdict) -> VerdictKind {
+  :met         => :met
+  :unclear     => :unclear
+  :doubtful(_) => :doubtful
+  :short       => :short
+  :absent      => :absent
+}
+
 // `available` is the play that the child was there for. All times are in seconds.
 pub data Standing { time: Bounds, available: Int, promised: Int, verdict: Verdict }
 

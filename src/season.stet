@@ -1,6 +1,6 @@
 // Gathers each child's matches, and finds the children who keep falling short.
 import unicode
-import ./promise { Standing, Verdict }
+import ./promise { Standing, VerdictKind }
 import ./review { Review }
 
 pub data Appearance { match_label: Text, standing: Standing, has_contradictions: Bool }
@@ -8,8 +8,8 @@ pub data Appearance { match_label: Text, standing: Standing, has_contradictions:
 // The matches that one child was there for.
 pub data Record { team: Text, name: Text, appearances: List<Appearance> = [] }
 
-pub fn Record.count(self, verdict: Verdict) -> Int {
-  @appearances.count(appearance => appearance.standing.verdict == verdict)
+pub fn Record.count(self, kind: VerdictKind) -> Int {
+  @appearances.count(appearance => promise.kind_of(appearance.standing.verdict) == kind)
 }
 
 // A child is known by their team and name, since shirts change hands.

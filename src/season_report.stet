@@ -46,7 +46,7 @@ fn totals(records: [Record], unit: Unit) -> Text {
       record.name,
       "{record.count(:met)}",
       "{record.count(:unclear)}",
-      "{standings.count(standing => standing.verdict is :doubtful(_))}",
+      "{record.count(:doubtful)}",
       "{record.count(:short)}",
       unit.figure(:least, standings.sum(standing => standing.time.least)),
       unit.figure(:greatest, standings.sum(standing => standing.time.greatest)),
