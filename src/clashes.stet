@@ -120,6 +120,7 @@ fn kinds_of_clash(game: Match, spans: [Span]) -> List<Kind> {
 // Returns them in the order of their spans.
 pub fn find(game: Match, spans: [Span]) -> List<Clash> {
   claim are_all_found(result, spans)
+  claim result.is_empty() or any at in 0..spans.size { is_clash(spans, at) }
 
   // Notes that can't all be right are never reconciled in silence.
   claim if result.is_empty() { is_fewest(spans, 0) }

@@ -177,8 +177,7 @@ fn Builder.advance_to(edit self, at: Size, time: Seconds) {
     @timeline.spans.push(
       @next_span(at - 1, time - @now, @places.team_size(@attendance.is_there), 0, marks)
     )
-    @now = time
-    @watch.fix_lineup()
+    @watch.pin_lineup()
   }
 
   @now = time
@@ -191,7 +190,7 @@ fn Builder.add_instant(edit self, step: Step, seen: [Sighting] = [], swaps: Size
   })
 
   @timeline.spans.push(@next_span(step.note, 0, @team_size(step), swaps, marks))
-  if not seen.is_empty() { @watch.fix_lineup() }
+  if not seen.is_empty() { @watch.pin_lineup() }
 }
 
 fn Builder.flag(edit self, step: Step, take flaw: Flaw) {

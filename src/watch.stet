@@ -39,7 +39,7 @@ pub fn Watch.kick_off(edit self) {
 }
 
 // A note has placed a child, or there's been some play, so a change now takes a substitution.
-pub fn Watch.fix_lineup(edit self) {
+pub fn Watch.pin_lineup(edit self) {
   @trail = match @trail {
     :lost | :lost_but_sighted => :lost_but_sighted
     :followed | :lost_at_kickoff => :followed
