@@ -1,15 +1,112 @@
 # Did Everyone Get to Play
 
-`playtime` rebuilds youth soccer lineups from a volunteer's incomplete notes. It gives each child's least and greatest possible minutes, shows the notes that contradict each other, and lists the children who keep falling short of the league's promise. Where the notes can't settle a verdict, it says what to ask the coach, and takes the answers.
+A youth soccer league promises every child a fair share of each match, but the volunteer who takes notes can miss a substitution or mistype a shirt number. `playtime` is a command that rebuilds the lineups from those incomplete notes. It gives each child's least and greatest possible minutes, shows the notes that contradict each other, and lists the children who keep falling short over a season. Where the notes can't settle whether the promise was kept, it says what to ask the coach, and takes the answers.
+
+## A first report
+
+The notes are a plain text file. This one, [examples/small.txt](examples/small.txt), is for a team of four that plays two at a time, and promises each child half of the match. Each note begins with the minute on the stopwatch, and `?` stands for a shirt number that the volunteer didn't catch.
+
+    team Otters
+    size 2
+    promise 50%
+    player 1 Ava
+    player 2 Ben
+    player 3 Cy
+    player 4 Dev
+
+    match 2026-09-12 v Herons
+    0 start
+    0 lineup 1 2
+    8 sub off 2 on ?    // didn't catch who came on
+    12 goal 3
+    16 sub off ? on 4
+    20 end
+
+Build the program, and ask it for the report on that match:
 
     stet release -o out/playtime
-    out/playtime matches examples/otters.txt --date 2026-09-12
-    out/playtime season examples/otters.txt
-    out/playtime ask examples/otters.txt
+    out/playtime matches examples/small.txt
 
-Each command takes any number of files. `matches` and `ask` cover every match unless they're given a date. `season` lists the children who were short in at least two matches, or in `--times N`. `matches` and `season` also take [`--whole-minutes`](#whole-minutes). The exit code is 0 for any report, 2 if the input can't be used, and 3 if the report couldn't be written. A closed pipe, as with `| head`, ends it quietly by SIGPIPE.
+It prints this:
 
-Here is part of the first report. The volunteer missed the substitution that brought #7 on:
+    Otters, 2026-09-12 v Herons
+    20:00 of play, 2 a side. Each child is promised 50% of the play they were there for.
+
+    Lineups
+      Period 1   0:00  to   8:00  1 2
+                 8:00  to  16:00  1 3
+                16:00  to  20:00  4 and 1 of (1 3)
+
+    Minutes
+      #  Child  Least  Greatest  Promised  Verdict
+      1  Ava    16:00     20:00     10:00  met
+      2  Ben     8:00      8:00     10:00  SHORT by at least 2:00
+      3  Cy      8:00     12:00     10:00  unclear
+      4  Dev     4:00      4:00     10:00  SHORT by at least 6:00
+
+    These minutes assume that no substitution was missed without a trace.
+
+The goal shows that it was Cy who came on at 8:00. Nothing shows whether he or Ava came off at 16:00, so he played between 8 and 12 minutes, and his verdict is unclear. Ava had her 10 minutes either way, and Ben and Dev didn't.
+
+The main rules are proved, such as that no lineup is too large, that halftime never counts, and that a child is short only if their greatest time is below the promise. How the notes are read, and how the report is printed, are mostly only tested. [The full list](#whats-proved-and-whats-tested) is at the end. Before you act on a shortfall, read the [limits](#limits), since some mistakes in the notes can cause a false one.
+
+## Commands
+
+Each command takes any number of files.
+- `playtime matches` prints a report like the one above for every match, or with `--date 2026-09-12` for one day's.
+- `playtime season` lists the children who were short in at least two matches, or in `--times N`, and gives everyone's totals.
+- `playtime ask` says [what to ask the coach](#asking-the-coach) about every match, and also takes `--date`.
+
+`matches` and `season` also take [`--whole-minutes`](#whole-minutes). The exit code is 0 for any report, 2 if the input can't be used, and 3 if the report couldn't be written. A closed pipe, as with `| head`, ends it quietly by SIGPIPE.
+
+## Writing the notes
+
+A file is for one team, and [examples/otters.txt](examples/otters.txt) has one with two matches. `//` begins a comment.
+
+    team Otters
+    size 5                       // the most players allowed on the field
+    promise 50%                  // of the play that each child was there for
+    player 1 Ava Chen            // one line for each child
+    player 2 Ben Okafor
+
+    match 2026-09-12 v Herons    // then any number of matches
+    absent Ben Okafor
+    0:00 start
+    20:00 end
+
+A `size`, `promise` or `player` line just below a `match` line is for that match alone, as for a guest or a borrowed shirt. An `absent` line goes there too. Any of these is refused if it follows a timed note of its match, since it may be meant for the next.
+
+Each note begins with a time, as `12` or `12:30`, in minutes and seconds on one stopwatch. It can run or stop during a break, but it can't go back. Write `?` for a number that you didn't catch.
+
+| Note | Meaning |
+|-|-|
+| `start`, `end` | The whistles for a period. |
+| `lineup 1 2 3 4 5` | These children are on the field. It needn't name them all. |
+| `sub off 4 5 on 6 7` | A substitution. Either side can be left out. |
+| `goal 4` | This child is on the field. So too for `assist`, `shot`, `save`, `foul`, `card`, `injury` and `seen`. |
+| `bench 8` | This child isn't on the field. |
+| `arrives Gus Novak`, `leaves Gus Novak` | A child comes late or goes early. |
+| `players 4` | The team plays with this many from now on, as after a red card. |
+| `gap`, `resume` | Nobody was watching in between, so anything may have changed. |
+| `same` | In a break: the lineup carries over. |
+| `to 45 played Elena Ruiz`, `to 20 sat Ben Okafor` | A confirmation: the child was on the field, or on the bench, until that time. |
+
+The team is taken to fill its places, so `sub off 4` means that somebody came on. If nobody did, note the smaller team with `players`, and then who went off with `bench`.
+
+To go back up, write `10 players 2` and `10 sub on 2`. A substitution with no `off` fills the places that a `players` note adds, if it adds enough, and the two have one time or are in one break, in either order. Those children come from the bench, and nobody comes off.
+
+After a break the lineup is unknown, unless the break has a `lineup`, a `same`, or the substitutions that were made. A break's substitutions include those at the time of its kickoff.
+
+- **A child who leaves in a break** is there for all of its substitutions, and may be the one who's replaced. One who comes back within it keeps their place.
+- **A `bench` or `lineup` note between `end` and `start`** describes the next kickoff, and is read after all of that break's substitutions. If a later one of those names a child, it has the last word, and the note says nothing about that child. So `21 lineup 1 2` and then `24 sub off 2 on 3` give `1 3`.
+- **A note about who finished a period belongs before its `end`.** After the `end` it's taken for the next kickoff, so `21 lineup 1 2` and then `24 sub on 3` are a contradiction.
+- **In a break with a `lineup` and no `same`,** the substitutions that come before its first `lineup` are checked against the lineup at the whistle, and count as evidence of it. After them the lineup is unknown, so the `lineup` may show other changes with no contradiction.
+
+## What "possible" means
+
+An *account* of a match says who was on the field at each moment. A *best account* is one that needs the fewest mistakes in the notes, counting missed substitutions and wrong shirt numbers, among those that obey every [confirmation](#asking-the-coach). Least and greatest are taken over all the best accounts. A child has **met** the promise if even their least time reaches it, and is **unclear** if only their greatest time does. If even that is below the promise, the notes get a second reading, and the child is either **short** or **doubtful**.
+
+Here is part of what `out/playtime matches examples/otters.txt --date 2026-09-12` prints. The volunteer missed the substitution that brought #7 on, so the report shows the note that gives that away, and allows for every way of explaining it:
 
     Lineups
       Period 2  25:00  to  31:00  1 3 4 5 6
@@ -26,31 +123,6 @@ Here is part of the first report. The volunteer missed the substitution that bro
       examples/otters.txt:25: 33:20 goal 7
         This needs #7 Gus Novak on the field, but the earlier notes point to the bench.
           See line 23: 25:00 lineup 1 3 4 5 6
-
-## Whole minutes
-
-For a form with no boxes for seconds, add `--whole-minutes` to `matches` or `season`. The rows above become:
-
-    #  Child       Least  Greatest  Promised  Verdict
-    5  Elena Ruiz     16        30        20  unclear
-    7  Gus Novak      21        24        20  met
-    8  Hana Sato       5         6        20  SHORT by at least 14 min
-
-It rounds the Least, Greatest and Promised columns, and the times in verdicts and in the season list. Everything else keeps its seconds, and `ask` refuses the option, since its lines are copied back into the notes.
-
-Times aren't rounded to the nearest minute, but in the direction that keeps the report true:
-- **Down:** Least, and `SHORT by at least`. But a shortfall of under a minute keeps its seconds, as in `SHORT by at least 0:10`.
-- **Up:** Greatest, Promised, `at most` and `up to`.
-
-A shortfall or a season total is worked out from the exact times, and then rounded once. **Verdicts and the season list go by the exact times,** so a close one can't be worked out again from the rounded figures. A child can be short with `at most 10 min of the 10 min promised`, or have met a promise of 8 with a least of 7. Leave the option out to see why.
-
-## What "possible" means
-
-An *account* of a match says who was on the field at each moment. A *best account* is one that needs the fewest mistakes in the notes, counting missed substitutions and wrong shirt numbers, among those that obey every [confirmation](#asking-the-coach). Least and greatest are taken over all the best accounts. A child has **met** the promise if even their least time reaches it, and is **unclear** if only their greatest time does. If even that is below the promise, the notes get a second reading, and the child is either **short** or **doubtful**.
-
-**A mistake that leaves no trace can still cause a false shortfall.** If a child goes on and comes off again with no note of it, the report won't know. So write `gap` when you look away, and note a lineup now and then.
-
-**A substitution with no numbers can leave a period unclear.** Take `0 lineup 1 2`, `2 sub off ? on ?` and `19 lineup 1 2`. Somebody came on, so something else was missed or mistyped, and there's no telling what. The substitution is shown as a contradiction, and its period is read as a `gap`, along with any that the lineup carries over to or from. To get those minutes back, correct the notes. Each substitution is checked by itself, so two such notes that only conflict together aren't noticed.
 
 ## Doubtful, or short?
 
@@ -101,52 +173,43 @@ Then report again. The answer settles Finn's verdict too, and `ask` now prints `
 
 - **Answers can raise new questions.** One that disagrees with the notes shows that more was missed, and can make another child unclear or doubtful. So ask again after each round.
 - **Any stretch can be confirmed,** whether or not it was asked about, as when a coach disputes a shortfall.
-- **Confirmations are taken on trust.** One is never taken for a mistake, however many notes are against it, so a wrong one gives wrong verdicts. It can be shown as a clash where it begins, or be quoted as the cause of one. It's never a full lineup.
+- **A confirmation is never taken for a mistake,** however many notes are against it. It can be shown as a clash where it begins, or be quoted as the cause of one. It's never a full lineup.
 
 A confirmation holds from just after all the notes at its first time until just before all those at its second. It covers only play, so one that crosses a break is read as one for each period. Confirmations may overlap if they agree. One is refused, with its file and line, if its name is unknown, it covers no play, or the child isn't there for all of that play. So are confirmations that no account could obey: a child both played and sat, more played than the team has places, or too few are left to fill them.
 
-## Writing the notes
+## Whole minutes
 
-A file is for one team, and [examples/otters.txt](examples/otters.txt) is a whole one. `//` begins a comment.
+For a form with no boxes for seconds, add `--whole-minutes` to `matches` or `season`. The rows for the first match in examples/otters.txt become:
 
-    team Otters
-    size 5                       // the most players allowed on the field
-    promise 50%                  // of the play that each child was there for
-    player 1 Ava Chen            // one line for each child
-    player 2 Ben Okafor
+    #  Child       Least  Greatest  Promised  Verdict
+    5  Elena Ruiz     16        30        20  unclear
+    7  Gus Novak      21        24        20  met
+    8  Hana Sato       5         6        20  SHORT by at least 14 min
 
-    match 2026-09-12 v Herons    // then any number of matches
-    absent Ben Okafor
-    0:00 start
-    20:00 end
+It rounds the Least, Greatest and Promised columns, and the times in verdicts and in the season list. Everything else keeps its seconds, and `ask` refuses the option, since its lines are copied back into the notes.
 
-A `size`, `promise` or `player` line just below a `match` line is for that match alone, as for a guest or a borrowed shirt. An `absent` line goes there too. Any of these is refused if it follows a timed note of its match, since it may be meant for the next.
+Times aren't rounded to the nearest minute, but in the direction that keeps the report true:
+- **Down:** Least, and `SHORT by at least`. But a shortfall of under a minute keeps its seconds, as in `SHORT by at least 0:10`.
+- **Up:** Greatest, Promised, `at most` and `up to`.
 
-Each note begins with a time, as `12` or `12:30`, in minutes and seconds on one stopwatch. It can run or stop during a break, but it can't go back. Write `?` for a number that you didn't catch.
+A shortfall or a season total is worked out from the exact times, and then rounded once. **Verdicts and the season list go by the exact times.**
 
-| Note | Meaning |
-|-|-|
-| `start`, `end` | The whistles for a period. |
-| `lineup 1 2 3 4 5` | These children are on the field. It needn't name them all. |
-| `sub off 4 5 on 6 7` | A substitution. Either side can be left out. |
-| `goal 4` | This child is on the field. So too for `assist`, `shot`, `save`, `foul`, `card`, `injury` and `seen`. |
-| `bench 8` | This child isn't on the field. |
-| `arrives Gus Novak`, `leaves Gus Novak` | A child comes late or goes early. |
-| `players 4` | The team plays with this many from now on, as after a red card. |
-| `gap`, `resume` | Nobody was watching in between, so anything may have changed. |
-| `same` | In a break: the lineup carries over. |
-| `to 45 played Elena Ruiz`, `to 20 sat Ben Okafor` | A confirmation: the child was on the field, or on the bench, until that time. |
+## Limits
 
-The team is taken to fill its places, so `sub off 4` means that somebody came on. If nobody did, note the smaller team with `players`, and then who went off with `bench`.
+The program knows only what the notes say. Each of these can make a child falsely short:
+- **A mistake that leaves no trace** goes unnoticed, as when a child goes on and comes off again with no note of it. So write `gap` when you look away, and note a lineup now and then.
+- **A replacement that's noted a little after a child leaves during play,** as with `15 leaves Ben` and `15:20 sub on 3`, can be read as showing that Ben was on the bench all along, so give both notes the same time.
+- **A substitution that has the time of a kickoff** counts as the break's even if it's written after the `start`, so it carries the old lineup over a break in which nobody was watching.
+- **A contradiction doesn't always put a shortfall in doubt,** so #3 can still be short after `5 goal 33`, after a `20 goal 3` that's written below `20 end`, or after a `5 bench 1` that a later lineup goes against, though he was the only spare.
+- **A substitution that's written backwards,** such as `5 sub off 3 on 1` or `5 sub off 3 on ?` when #3 really went on, is shown as a contradiction, but can leave him short and not doubtful.
+- **A mistyped time,** such as `1` for `11`, is taken as written, and the note is sorted into that place with no warning.
+- **A misspelled name on a borrowed shirt,** such as `player 9 Avah` for Ava, adds a guest who gets her minutes, and no contradiction is shown.
+- **Two substitutions with no numbers that only conflict together** aren't noticed, since each is checked by itself. The times then take one of them not to have happened.
+- **A wrong confirmation** gives wrong verdicts, since confirmations are taken on trust.
 
-To go back up, write `10 players 2` and `10 sub on 2`. A substitution with no `off` fills the places that a `players` note adds, if it adds enough, and the two have one time or are in one break, in either order. Those children come from the bench, and nobody comes off.
-
-After a break the lineup is unknown, unless the break has a `lineup`, a `same`, or the substitutions that were made. A break's substitutions include those at the time of its kickoff.
-
-- **A child who leaves in a break** is there for all of its substitutions, and may be the one who's replaced. One who comes back within it keeps their place.
-- **A `bench` or `lineup` note between `end` and `start`** describes the next kickoff, and is read after all of that break's substitutions. If a later one of those names a child, it has the last word, and the note says nothing about that child. So `21 lineup 1 2` and then `24 sub off 2 on 3` give `1 3`.
-- **A note about who finished a period belongs before its `end`.** After the `end` it's taken for the next kickoff, so `21 lineup 1 2` and then `24 sub on 3` are a contradiction.
-- **In a break with a `lineup` and no `same`,** the substitutions that come before its first `lineup` are checked against the lineup at the whistle, and count as evidence of it. After them the lineup is unknown, so the `lineup` may show other changes with no contradiction.
+These two can make a report say less than you'd like:
+- **A substitution with no numbers can leave a period unclear.** Take `0 lineup 1 2`, `2 sub off ? on ?` and `19 lineup 1 2`. Somebody came on, so something else was missed or mistyped, and there's no telling what. The substitution is shown as a contradiction, and its period is read as a `gap`, along with any that the lineup carries over to or from. To get those minutes back, correct the notes.
+- **A close verdict can't be worked out again from whole minutes.** A child can be short with `at most 10 min of the 10 min promised`, or have met a promise of 8 with a least of 7. Leave the option out to see why.
 
 ## What's proved, and what's tested
 

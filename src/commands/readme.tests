@@ -2,9 +2,25 @@
 import server/scenarios { run_command, write_file }
 import ../main { with_tool }
 
+const readme: [u8] = embed "../../README.md"
+const small: [u8] = embed "../../examples/small.txt"
 const example: [u8] = embed "../../examples/otters.txt"
 
-test "the README's example" with scenarios {
+// Whether README.md has this text, and no more, in a block below a line that ends with `above`.
+fn is_shown(above: Str, text: Str) -> Bool {
+  block = text.lines().map(line => if line.is_empty() { "\n" } else { "    {line}\n" }).join("")
+  readme.cut_bytes("{above}\n\n{block}\n").1 is some(rest) and not rest.starts_with(" ")
+}
+
+test "the README's first file and its whole report are as shown" with scenarios {
+  with_tool(() => {
+    write_file("small.txt", small)
+    expect is_shown("didn't catch.", small.utf8_lossy())
+    expect is_shown("It prints this:", run_command("matches small.txt").stdout)
+  })
+}
+
+test "the README's longer example" with scenarios {
   with_tool(() => {
     write_file("otters.txt", example)
     report = run_command("matches otters.txt --date 2026-09-12").stdout
