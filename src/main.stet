@@ -64,6 +64,7 @@ fn refuse_repeats(sources: [Source]) {
 
   var places = Map<(Text, Text), Text>()
   for at, source in sources {
+    // No repeat has got past the loop so far.
     invariant are_different(sources[..at])
     invariant every earlier in 0..at { places.has(sources[earlier].game.key()) }
     invariant every key, _ in places {
